@@ -1,0 +1,1 @@
+// Finds the dips in a road that are worth patching. These are the functions that C calls.
