@@ -1,0 +1,120 @@
+// Chooses the most valuable items that fit a budget. The choice is exact, and takes time and memory
+// in proportion to the number of items times the budget.
+
+must not panic
+
+part proofs/knapsack
+
+pub type Amount = Int where it >= 0
+pub data Item { cost: Amount, value: Amount }
+
+// The values add up to more than an Int holds.
+pub type Overflow {}
+
+pub spec fn cost_of(items: [Item], picks: [Bool]) -> Int {
+  range_list(0, min(items.size, picks.size)).sum(at => if picks[at] { items[at].cost } else { 0 })
+}
+
+pub spec fn value_of(items: [Item], picks: [Bool]) -> Int {
+  range_list(0, min(items.size, picks.size)).sum(at => if picks[at] { items[at].value } else { 0 })
+}
+
+// Returns whether to take each item. Of several sets that are worth the same, it takes the
+// cheapest, and of items that are alike, the earliest.
+pub fn choose(items: [Item], budget: i32) -> List<Bool> fails Overflow {
+  require budget >= 0
+
+  claim if succeeds {
+    result.size == items.size and cost_of(items, result) <= budget
+  }
+
+  claim if succeeds {
+    every other: [Bool] {
+      if other.size == items.size and cost_of(items, other) <= budget {
+        value_of(items, other) <= value_of(items, result)
+      }
+    }
+  }
+
+  // The tables needn't be wider than all the items could use.
+  var usable = 0
+  for at, item in items {
+    invariant usable == min(budget, items[..at].sum(each_item => each_item.cost))
+    invariant usable >= 0
+
+    usable += min(item.cost, budget - usable)
+  }
+
+  var best = List.filled(usable + 1, Amount(0)), helps = List<List<Bool>>()
+  for at, item in items {
+    invariant best.size == usable + 1 and helps.size == at
+    invariant every spend in 0..=usable { best[spend] == most(items, at, spend) }
+    invariant every done in 0..at { says_when_it_helps(items, done, helps[done], usable) }
+
+    helps.push(offer(item, edit best))
+  }
+
+  var spend = usable
+  while spend > 0 and best[spend - 1] == best[spend] {
+    invariant 0 <= spend <= usable and best[spend] == best[usable]
+
+    spend -= 1
+  }
+
+  prove every other: [Bool] {
+    if other.size == items.size and cost_of(items, other) <= budget {
+      value_of(items, other) <= most(items, items.size, spend)
+    }
+  } by {
+    nothing_beats_most(items, other, items.size, usable)
+  }
+
+  read_back(items, helps, usable, spend)
+}
+
+// `best` has the most that each budget can buy. This adds one more item to the choice, and returns
+// which budgets it helps.
+fn offer(item: Item, edit best: [Amount]) -> List<Bool> fails Overflow {
+  claim if succeeds {
+    result.size == best.size
+      and every spend in 0..best.size { is_offered(item, old best, best, result, spend) }
+  }
+
+  var helps = List.filled(best.size, false)
+  for spend in reverse 0..best.size {
+    invariant helps.size == best.size
+    invariant every i in 0..spend { best[i] == (old best)[i] and not helps[i] }
+    invariant every i in spend..best.size { is_offered(item, old best, best, helps, i) }
+
+    if spend < item.cost { break }
+    value = best[spend - item.cost].checked_add(item.value) else fail Overflow {}
+    if value > best[spend] { (best[spend], helps[spend]) = (value, true) }
+  }
+
+  helps
+}
+
+// Returns the items that the best use of `spend` takes, working back from the last one offered.
+fn read_back(items: [Item], helps: [List<Bool>], usable: Int, spend: Int) -> List<Bool> {
+  proved require helps.size == items.size, 0 <= spend <= usable
+  proved require every at in 0..items.size { says_when_it_helps(items, at, helps[at], usable) }
+
+  claim result.size == items.size and cost_of(items, result) <= spend
+  claim value_of(items, result) == most(items, items.size, spend)
+
+  var picks = List.filled(items.size, false), left = spend
+  for at in reverse 0..items.size {
+    invariant picks.size == items.size and 0 <= left <= spend
+    invariant every i in 0..at { not picks[i] }
+    invariant cost_of(items, picks) + left == spend
+    invariant value_of(items, picks) + most(items, at, left) == most(items, items.size, spend)
+
+    if helps[at][left] {
+      proof picking_adds(items, picks, at)
+      picks[at] = true
+      left -= items[at].cost
+    }
+  }
+
+  picks
+}
