@@ -1,0 +1,111 @@
+// Finds the dips in one track's gaps, and merges those that are near each other.
+
+must not panic
+
+// The stations from `first` to `last`, including both.
+pub data Span { first: Size, last: Size }
+
+pub spec fn Span.has(self, station: Int) -> Bool { @first <= station <= @last }
+
+// Whether the spans are on a track of this size, in order, and don't overlap.
+pub spec fn are_laid_out(spans: [Span], track_size: Int) -> Bool {
+  (every span in spans { span.first <= span.last < track_size })
+    and every i in 0..spans.size, j in i + 1..spans.size { spans[i].last < spans[j].first }
+}
+
+pub spec fn is_deep(gaps: [u32], span: Span, min_depth: Int) -> Bool {
+  any at in 0..gaps.size { span.has(at) and gaps[at] >= min_depth }
+}
+
+pub spec fn is_unmarked(is_marked: [Bool], span: Span) -> Bool {
+  every at in 0..is_marked.size {
+    if span.has(at) { not is_marked[at] }
+  }
+}
+
+// Returns each run of gaps above `tolerance` in which some gap is at least `min_depth`. A dip keeps
+// its shallow edges, because filling only its deep middle would leave a lump.
+pub fn find_dips(gaps: [u32], tolerance: Int, min_depth: Int) -> List<Span> {
+  claim are_laid_out(result, gaps.size)
+  claim every dip in result { is_deep(gaps, dip, min_depth) }
+  claim every dip in result, at in 0..gaps.size {
+    if dip.has(at) { gaps[at] > tolerance }
+  }
+
+  claim every at in 0..gaps.size {
+    if gaps[at] > tolerance and gaps[at] >= min_depth {
+      any dip in result { dip.has(at) }
+    }
+  }
+
+  var dips = List<Span>(), first = 0
+  while first < gaps.size {
+    invariant 0 <= first and are_laid_out(dips, min(first, gaps.size))
+    invariant every dip in dips { is_deep(gaps, dip, min_depth) }
+    invariant every dip in dips, at in 0..gaps.size {
+      if dip.has(at) { gaps[at] > tolerance }
+    }
+
+    invariant every at in 0..min(first, gaps.size) {
+      if gaps[at] > tolerance and gaps[at] >= min_depth {
+        any dip in dips { dip.has(at) }
+      }
+    }
+
+    var end = first
+    while end < gaps.size and gaps[end] > tolerance { end += 1 }
+    if gaps[first..end].any(gap => gap >= min_depth) { dips.push(Span { first, last: end - 1 }) }
+    first = end + 1
+  }
+
+  dips
+}
+
+// Joins each dip to the one before it, if it begins at most `within` steps after that one's last
+// station, and there's no mark between them.
+pub fn merge(dips: [Span], is_marked: [Bool], within: Int) -> List<Span> {
+  proved require are_laid_out(dips, is_marked.size)
+  proved require every dip in dips { is_unmarked(is_marked, dip) }
+
+  claim are_laid_out(result, is_marked.size)
+  claim every span in result { is_unmarked(is_marked, span) }
+  claim every span in result {
+    any dip in dips { span.contains(dip) }
+  }
+
+  claim every dip in dips {
+    any span in result { span.contains(dip) }
+  }
+
+  var merged = List<Span>()
+  for done, dip in dips {
+    invariant are_laid_out(merged, is_marked.size)
+    invariant every span in merged, later in done..dips.size { span.last < dips[later].first }
+    invariant every span in merged { is_unmarked(is_marked, span) }
+    invariant every span in merged {
+      any inner in dips { span.contains(inner) }
+    }
+
+    invariant every i in 0..done {
+      any span in merged { span.contains(dips[i]) }
+    }
+
+    if merged.last() is some(before) and can_join(before, dip, is_marked, within) {
+      merged[merged.size - 1].last = dip.last
+    } else {
+      merged.push(dip)
+    }
+  }
+
+  merged
+}
+
+pub spec fn Span.contains(self, inner: Span) -> Bool {
+  @first <= inner.first and inner.last <= @last
+}
+
+fn can_join(before: Span, after: Span, is_marked: [Bool], within: Int) -> Bool {
+  proved require before.last < after.first < is_marked.size
+
+  after.first - before.last <= within and not is_marked[before.last..after.first].has(true)
+}
