@@ -1,0 +1,106 @@
+// Estimates what a patch takes, and what it's worth.
+
+must not panic
+
+import ./knapsack { Amount }
+import ./problem { Problem }
+import ./spans { Span }
+import ./survey { Side }
+
+// What counts as a dip, and how it's patched.
+pub data Rules {
+  straightedge_mm: i32,
+  // A gap up to this size is the road's own texture. A dip is a run of wider gaps.
+  tolerance_mm: i32,
+  // A dip is ignored unless one of its gaps is at least this wide.
+  min_depth_mm: i32,
+  // Two dips in a track share a patch if their nearest stations are at most this far apart, and
+  // there's no mark between them.
+  merge_within_mm: i32,
+  // How wide a strip is laid along the wheel track.
+  patch_width_mm: i32,
+}
+
+// The material on the truck. `bag_ml` is the volume that one bag fills once it's compacted.
+pub data Load { bags: i32, bag_ml: i32 }
+
+// A stretch of one track to fill up to the straightedge, from station `first` to station `last`,
+// including both.
+pub data Patch {
+  side: Side,
+  first: Size,
+  last: Size,
+  // The widest gap.
+  depth_mm: u32,
+  // The sum of the gaps, times the spacing and the patch width, rounded up.
+  volume_ml: Amount,
+  // The whole bags that hold that volume.
+  bags: Amount,
+  // The sum of the squares of the gaps, in square millimeters.
+  usefulness: Amount,
+  is_chosen: Bool = false,
+}
+
+const cubic_mm_per_ml = 1000
+
+pub spec fn Rules.is_valid(self) -> Bool {
+  0 <= @tolerance_mm < @min_depth_mm and @merge_within_mm >= 0 and @patch_width_mm > 0
+}
+
+pub fn Rules.validate(self) fails Problem {
+  claim succeeds == @is_valid()
+
+  if not 0 <= @tolerance_mm < @min_depth_mm { fail :bad_depths }
+  if @merge_within_mm < 0 { fail :bad_merge_distance }
+  if @patch_width_mm <= 0 { fail :bad_patch_width }
+}
+
+pub spec fn Load.is_valid(self) -> Bool { @bags >= 0 and @bag_ml > 0 }
+
+pub fn Load.validate(self) fails Problem {
+  claim succeeds == @is_valid()
+
+  if @bags < 0 or @bag_ml <= 0 { fail :bad_load }
+}
+
+pub fn Patch.span(self) -> Span { Span { first: @first, last: @last } }
+
+// Whether a patch has the fewest whole bags that fill its gaps. Each station stands for a piece of
+// road whose area is `station_mm2`.
+pub spec fn Patch.has_right_bags(self, gaps: [u32], station_mm2: Int, bag_ml: Int) -> Bool {
+  @first <= @last < gaps.size
+    and (@bags - 1) * bag_ml * 1000
+      < gaps[@first..@last + 1].sum() * station_mm2
+      <= @bags * bag_ml * 1000
+}
+
+// Returns the patch that fills `span`. Each station stands for a piece of road whose area is
+// `station_mm2`.
+pub fn estimate(side: Side, span: Span, gaps: [u32], station_mm2: Amount, bag_ml: i32) -> Patch
+    fails Problem {
+  proved require span.first <= span.last < gaps.size, bag_ml > 0
+
+  claim if succeeds {
+    result.side == side and result.span() == span and not result.is_chosen
+  }
+
+  claim if succeeds { result.has_right_bags(gaps, station_mm2, bag_ml) }
+
+  under = gaps[span.first..span.last + 1]
+  var depth_mm: u32 = 0, total_mm: Amount = 0, usefulness: Amount = 0
+  for at, gap in under {
+    invariant total_mm == under[..at].sum()
+
+    depth_mm = max(depth_mm, gap)
+    total_mm = sum(total_mm, gap)
+    usefulness = sum(usefulness, product(gap, gap))
+  }
+
+  volume_ml = product(total_mm, station_mm2).ceil_div(cubic_mm_per_ml)
+  bags = volume_ml.ceil_div(bag_ml)
+  Patch { side, first: span.first, last: span.last, depth_mm, volume_ml, bags, usefulness }
+}
+
+fn sum(a: Amount, b: Amount) -> Amount fails Problem { a.checked_add(b) else fail :too_large }
+
+fn product(a: Amount, b: Amount) -> Amount fails Problem { a.checked_mul(b) else fail :too_large }
