@@ -3,7 +3,6 @@
 must not panic
 
 import ./problem { Problem }
-import ./straightedge
 import ./survey { Side, Survey }
 
 // Writes the widest gap that the straightedge shows over each station of one track, in millimeters
@@ -16,31 +15,10 @@ export fn write_gaps(survey: Survey, side: Side, straightedge_mm: i32, edit gaps
       and gaps_mm.size == survey.left.size)
   claim if fails { gaps_mm == old gaps_mm }
   claim if succeeds {
-    every at in 0..gaps_mm.size {
-      (gaps_mm[at] == 0 or has_gap(survey, side, straightedge_mm, at, gaps_mm[at]))
-        and not has_gap(survey, side, straightedge_mm, at, gaps_mm[at] + 1)
-    }
+    every at in 0..gaps_mm.size { survey.is_widest_gap(side, straightedge_mm, at, gaps_mm[at]) }
   }
 
   survey.validate()
-  reach = survey.reach(straightedge_mm)
-  heights = survey.heights(side)
-  if gaps_mm.size != heights.size { fail :wrong_buffer_size }
-
-  levels = straightedge.levels(heights, survey.marked_stations(side), reach)
-  for at in 0..heights.size { gaps_mm[at] = u32(Int(levels[at]) - heights[at]) }
-}
-
-// Whether some position of the straightedge passes at least `gap_mm` above a station.
-spec fn has_gap(survey: Survey, side: Side, straightedge_mm: Int, at: Int, gap_mm: Int) -> Bool {
-  heights = survey.heights(side)
-  survey.is_valid()
-    and 0 <= at < heights.size
-    and straightedge.passes_over(
-      heights,
-      survey.mark_flags(side),
-      straightedge_mm / survey.spacing_mm,
-      at,
-      heights[at] + gap_mm,
-    )
+  if gaps_mm.size != survey.left.size { fail :wrong_buffer_size }
+  gaps_mm.copy_from(survey.gaps(side, straightedge_mm))
 }

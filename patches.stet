@@ -1,11 +1,11 @@
-// Estimates what a patch takes, and what it's worth.
+// Turns one track's gaps into patches, and estimates what each takes and what it's worth.
 
 must not panic
 
 import ./knapsack { Amount }
 import ./problem { Problem }
 import ./spans { Span }
-import ./survey { Side }
+import ./survey { Side, Survey }
 
 // What counts as a dip, and how it's patched.
 pub data Rules {
@@ -74,9 +74,60 @@ pub spec fn Patch.has_right_bags(self, gaps: [u32], station_mm2: Int, bag_ml: In
       <= @bags * bag_ml * 1000
 }
 
+// Returns the patches that one track needs, in order along the road.
+pub fn find(survey: Survey, side: Side, gaps: [u32], rules: Rules, load: Load) -> List<Patch>
+    fails Problem {
+  proved require survey.is_valid(), rules.is_valid(), load.is_valid(), gaps.size == survey.left.size
+  proved require every at in 0..gaps.size {
+    if survey.is_marked(side, at) { gaps[at] == 0 }
+  }
+
+  claim if succeeds {
+    every patch in result {
+      patch.side == side
+        and not patch.is_chosen
+        and patch.has_right_bags(gaps, survey.spacing_mm * rules.patch_width_mm, load.bag_ml)
+        and spans.is_deep(gaps, patch.span(), rules.min_depth_mm)
+        and spans.is_unmarked(survey.mark_flags(side), patch.span())
+    }
+  }
+
+  claim if succeeds {
+    every i in 0..result.size, j in i + 1..result.size { result[i].last < result[j].first }
+  }
+
+  claim if succeeds {
+    every at in 0..gaps.size {
+      if gaps[at] >= rules.min_depth_mm {
+        any patch in result { patch.span().has(at) }
+      }
+    }
+  }
+
+  dips = spans.find_dips(gaps, rules.tolerance_mm, rules.min_depth_mm)
+  merged =
+    spans.merge(dips, survey.marked_stations(side), rules.merge_within_mm / survey.spacing_mm)
+  station_mm2 = Int(survey.spacing_mm) * rules.patch_width_mm
+
+  var patches = List<Patch>()
+  for done, span in merged {
+    invariant patches.size == done
+    invariant every i in 0..done {
+      patches[i].side == side
+        and patches[i].span() == merged[i]
+        and not patches[i].is_chosen
+        and patches[i].has_right_bags(gaps, station_mm2, load.bag_ml)
+    }
+
+    patches.push(estimate(side, span, gaps, station_mm2, load.bag_ml))
+  }
+
+  patches
+}
+
 // Returns the patch that fills `span`. Each station stands for a piece of road whose area is
 // `station_mm2`.
-pub fn estimate(side: Side, span: Span, gaps: [u32], station_mm2: Amount, bag_ml: i32) -> Patch
+fn estimate(side: Side, span: Span, gaps: [u32], station_mm2: Amount, bag_ml: i32) -> Patch
     fails Problem {
   proved require span.first <= span.last < gaps.size, bag_ml > 0
 

@@ -1,3 +1,5 @@
+import ./survey { Mark }
+
 fn patch_over(gaps: [u32], station_mm2: Amount, bag_ml: i32) -> Patch {
   estimate(:left, Span { first: 0, last: gaps.size - 1 }, gaps, station_mm2, bag_ml)
 }
@@ -50,4 +52,26 @@ test "rules and loads that make no sense are refused" {
   expect Load { bags: 0, bag_ml: 1 }.validate() succeeds
   expect Load { bags: -1, bag_ml: 1 }.validate() fails :bad_load
   expect Load { bags: 0, bag_ml: 0 }.validate() fails :bad_load
+}
+
+// Returns the ends of the patches over two holes that are 300 mm apart.
+fn patches_within(merge_within_mm: i32, marks: [Mark]) -> List<(Int, Int)> {
+  road = Survey { spacing_mm: 100, left: [0; 6], right: [0, -20, 0, 0, -20, 0], marks }
+  rules = Rules {
+    straightedge_mm: 500,
+    tolerance_mm: 2,
+    min_depth_mm: 10,
+    merge_within_mm,
+    patch_width_mm: 400,
+  }
+
+  found = find(road, :right, [0, 20, 0, 0, 20, 0], rules, Load { bags: 9, bag_ml: 1000 })
+  found.map(patch => (Int(patch.first), Int(patch.last)))
+}
+
+test patches_within {
+  299, []                           => [(1, 1), (4, 4)]
+  300, []                           => [(1, 4)]
+  300, [Mark { first: 3, last: 3 }] => [(1, 1), (4, 4)]
+  300, [Mark { first: 3, last: 3, only_in: :left }] => [(1, 4)]
 }

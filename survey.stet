@@ -3,7 +3,7 @@
 must not panic
 
 import ./problem { Problem }
-import ./straightedge { Reach }
+import ./straightedge
 
 // A wheel track.
 pub type Side = left | right
@@ -40,18 +40,6 @@ pub fn Survey.validate(self) fails Problem {
   }
 }
 
-// Returns how many whole steps between stations a straightedge of this length covers.
-pub fn Survey.reach(self, straightedge_mm: i32) -> Reach fails Problem {
-  proved require @is_valid()
-
-  claim fails == (straightedge_mm < 2 * @spacing_mm)
-  claim if succeeds { result == straightedge_mm / @spacing_mm }
-
-  reach = straightedge_mm / @spacing_mm
-  if reach < 2 { fail :straightedge_too_short }
-  reach
-}
-
 pub spec fn Mark.covers(self, side: Side, station: Int) -> Bool {
   @first <= station <= @last and (@only_in is none or @only_in == side)
 }
@@ -82,4 +70,45 @@ pub fn Survey.marked_stations(self, side: Side) -> List<Bool> {
   }
 
   is_marked
+}
+
+// Whether some position of the straightedge passes at least `gap_mm` above a station.
+pub spec fn Survey.has_gap(self, side: Side, straightedge_mm: Int, at: Int, gap_mm: Int) -> Bool {
+  heights = @heights(side)
+  if not (@is_valid() and 0 <= at < heights.size) { return false }
+  reach = straightedge_mm / @spacing_mm
+  straightedge.passes_over(heights, @mark_flags(side), reach, at, heights[at] + gap_mm)
+}
+
+// Whether `gap_mm` is the widest gap over a station, in whole millimeters.
+pub spec fn Survey.is_widest_gap(
+  self,
+  side: Side,
+  straightedge_mm: Int,
+  at: Int,
+  gap_mm: Int,
+) -> Bool {
+  (gap_mm == 0 or @has_gap(side, straightedge_mm, at, gap_mm))
+    and not @has_gap(side, straightedge_mm, at, gap_mm + 1)
+}
+
+// Returns the widest gap over each station of a track.
+pub fn Survey.gaps(self, side: Side, straightedge_mm: i32) -> List<u32> fails Problem {
+  proved require @is_valid()
+
+  claim fails == (straightedge_mm < 2 * @spacing_mm)
+  claim if succeeds {
+    result.size == @left.size and every at in 0..result.size {
+      @is_widest_gap(side, straightedge_mm, at, result[at])
+        and (if @is_marked(side, at) { result[at] == 0 })
+        and @heights(side)[at] + result[at] <= i32.max_value()
+    }
+  }
+
+  reach = straightedge_mm / @spacing_mm
+  if reach < 2 { fail :straightedge_too_short }
+
+  heights = @heights(side)
+  levels = straightedge.levels(heights, @marked_stations(side), reach)
+  List.filled_by(heights.size, at => u32(Int(levels[at]) - heights[at]))
 }
