@@ -1,0 +1,120 @@
+// Chooses which patches to fill, and works out the profile that they leave.
+
+must not panic
+
+import ./knapsack { Item }
+import ./patches { Patch }
+import ./problem { Problem }
+import ./survey { Side }
+
+pub spec fn chosen_bags(patches: [Patch]) -> Int {
+  patches.sum(patch => if patch.is_chosen { patch.bags } else { 0 })
+}
+
+pub spec fn chosen_usefulness(patches: [Patch]) -> Int {
+  patches.sum(patch => if patch.is_chosen { patch.usefulness } else { 0 })
+}
+
+// Whether two lists differ at most in which patches are chosen.
+pub spec fn are_same_patches(a: [Patch], b: [Patch]) -> Bool {
+  a.size == b.size and every i in 0..a.size { b[i] == Patch { ..a[i], is_chosen: b[i].is_chosen } }
+}
+
+// Whether no other choice from these patches fits in `bags` and is more useful.
+pub spec fn is_best_choice(patches: [Patch], bags: Int) -> Bool {
+  every other: [Patch] {
+    if are_same_patches(patches, other) and chosen_bags(other) <= bags {
+      chosen_usefulness(other) <= chosen_usefulness(patches)
+    }
+  }
+}
+
+// Marks the most useful set of patches that fits in `bags` as chosen, and returns the bags it uses.
+pub fn choose(edit patches: [Patch], bags: i32) -> i32 fails Problem {
+  proved require bags >= 0
+
+  claim are_same_patches(old patches, patches)
+  claim if succeeds { result == chosen_bags(patches) and result <= bags }
+  claim if succeeds { is_best_choice(patches, bags) }
+
+  items = patches.map(patch => Item { cost: patch.bags, value: patch.usefulness })
+  picks = knapsack.choose(items, bags) catch _ { fail Problem.too_large }
+  for at in 0..patches.size {
+    invariant are_same_patches(old patches, patches)
+    invariant every i in 0..at { patches[i].is_chosen == picks[i] }
+
+    patches[at].is_chosen = picks[at]
+  }
+
+  proof totals_agree(patches, items, picks)
+  prove every other: [Patch] {
+    if are_same_patches(patches, other) and chosen_bags(other) <= bags {
+      chosen_usefulness(other) <= chosen_usefulness(patches)
+    }
+  } by {
+    totals_agree(other, items, other.map(patch => patch.is_chosen))
+  }
+
+  var used: i32 = 0
+  for at, patch in patches {
+    invariant used == chosen_bags(patches[..at])
+
+    prove chosen_bags(patches[..at + 1]) <= chosen_bags(patches)
+    if patch.is_chosen { used += i32(patch.bags) }
+  }
+
+  used
+}
+
+proof fn totals_agree(patches: [Patch], items: [Item], picks: [Bool]) {
+  require items.size == patches.size, picks.size == patches.size
+  require every i in 0..patches.size {
+    items[i].cost == patches[i].bags
+      and items[i].value == patches[i].usefulness
+      and picks[i] == patches[i].is_chosen
+  }
+
+  claim chosen_bags(patches) == knapsack.cost_of(items, picks)
+  claim chosen_usefulness(patches) == knapsack.value_of(items, picks)
+}
+
+// Whether a chosen patch covers this station.
+pub spec fn is_filled(patches: [Patch], side: Side, at: Int) -> Bool {
+  any patch in patches {
+    patch.is_chosen and patch.side == side and patch.first <= at <= patch.last
+  }
+}
+
+// Returns one track's heights once its chosen patches are filled.
+pub fn profile(patches: [Patch], side: Side, heights: [i32], gaps: [u32]) -> List<i32> {
+  proved require gaps.size == heights.size
+  proved require every at in 0..gaps.size { heights[at] + gaps[at] <= i32.max_value() }
+  proved require every patch in patches { patch.last < heights.size }
+
+  claim result.size == heights.size
+  claim every at in 0..heights.size {
+    result[at] == heights[at] + if is_filled(patches, side, at) { gaps[at] } else { 0 }
+  }
+
+  var proposed = copy heights
+  for done, patch in patches {
+    invariant proposed.size == heights.size
+    invariant every i in 0..heights.size {
+      proposed[i] == heights[i] + if is_filled(patches[..done], side, i) { gaps[i] } else { 0 }
+    }
+
+    if not patch.is_chosen or patch.side != side { continue }
+    for at in patch.first..patch.last + 1 {
+      invariant proposed.size == heights.size
+      invariant every i in 0..heights.size {
+        proposed[i]
+          == heights[i]
+            + if is_filled(patches[..done], side, i) or patch.first <= i < at { gaps[i] } else { 0 }
+      }
+
+      proposed[at] = i32(Int(heights[at]) + gaps[at])
+    }
+  }
+
+  proposed
+}
