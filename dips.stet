@@ -2,7 +2,11 @@
 
 must not panic
 
+part promises, proofs/dips
+
+import ./patches { Load, Patch, Rules }
 import ./problem { Problem }
+import ./selection
 import ./survey { Side, Survey }
 
 // Writes the widest gap that the straightedge shows over each station of one track, in millimeters
@@ -21,4 +25,62 @@ export fn write_gaps(survey: Survey, side: Side, straightedge_mm: i32, edit gaps
   survey.validate()
   if gaps_mm.size != survey.left.size { fail :wrong_buffer_size }
   gaps_mm.copy_from(survey.gaps(side, straightedge_mm))
+}
+
+// What to patch this year.
+pub data Plan {
+  // Every patch that the road needs, chosen or not. The left track's come first, and each track's
+  // are in order along the road.
+  patches: List<Patch>,
+  bags_used: i32,
+  // The proposed profile, which is each track's heights once the chosen patches are filled.
+  left: List<i32>,
+  right: List<i32>,
+}
+
+// Finds the patches that the road needs, and chooses the most useful set of them that the load can
+// fill. Free the result with dips_drop_Plan.
+export fn plan(survey: Survey, rules: Rules, load: Load) -> Plan fails Problem {
+  // A sound request is only refused if its numbers are too large to count.
+  claim if survey.is_valid()
+      and rules.is_valid()
+      and load.is_valid()
+      and rules.straightedge_mm >= 2 * survey.spacing_mm {
+    succeeds or fails Problem.too_large
+  }
+
+  claim if succeeds { result.is_never_lower(survey) }
+  claim if succeeds { result.leaves_marks_alone(survey) }
+  claim if succeeds { result.has_no_overlaps() }
+  claim if succeeds {
+    result.bags_used == selection.chosen_bags(result.patches) and result.bags_used <= load.bags
+  }
+
+  claim if succeeds { result.has_enough_bags(survey, rules, load) }
+  claim if succeeds { result.fills_to_straightedge(survey, rules) }
+  claim if succeeds { result.patches_only_dips(survey, rules) }
+  claim if succeeds { result.misses_no_dip(survey, rules) }
+  claim if succeeds { selection.is_best_choice(result.patches, load.bags) }
+
+  survey.validate()
+  rules.validate()
+  load.validate()
+
+  left_gaps = survey.gaps(:left, rules.straightedge_mm)
+  right_gaps = survey.gaps(:right, rules.straightedge_mm)
+  var found = patches.find(survey, :left, left_gaps, rules, load)
+  found.append(patches.find(survey, :right, right_gaps, rules, load))
+  prove every side in Side.all, at in 0..survey.left.size {
+    if survey.has_gap(side, rules.straightedge_mm, at, rules.min_depth_mm) {
+      any patch in found { patch.covers(side, at) }
+    }
+  }
+
+  bags_used = selection.choose(edit found, load.bags)
+  left = selection.profile(found, :left, survey.left, left_gaps)
+  right = selection.profile(found, :right, survey.right, right_gaps)
+  made = Plan { patches: found, bags_used, left, right }
+  proof bags_are_enough(made, survey, rules, load, :left, left_gaps)
+  proof bags_are_enough(made, survey, rules, load, :right, right_gaps)
+  made
 }

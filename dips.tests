@@ -45,3 +45,67 @@ test "a survey that can't be measured is refused" {
   var short = List.filled(5, u32(0))
   expect write_gaps(road, :left, 500, edit short) fails :wrong_buffer_size
 }
+
+const usual_rules = Rules {
+  straightedge_mm: 2000,
+  tolerance_mm: 2,
+  min_depth_mm: 10,
+  merge_within_mm: 500,
+  patch_width_mm: 400,
+}
+
+// A millimeter at one station takes 100 ml. The left track has two holes that share a patch and a
+// drain, and the right one has a deep hole and a shallow sag.
+const worn_left: [i32] = [0, -30, 0, -20, 0, 0, 0, -60, 0, 0, 0, 0]
+const worn_right: [i32] = [0, 0, -50, 0, 0, 0, -10, -10, -10, 0, -9, 0]
+const drain = [Mark { first: 7, last: 7, only_in: :left }]
+
+fn plan_with(bags: i32) -> Plan {
+  road = Survey { spacing_mm: 250, left: worn_left, right: worn_right, marks: drain }
+  plan(road, usual_rules, Load { bags, bag_ml: 2000 })
+}
+
+test "a plan lists every patch, and fills the most useful that fit" {
+  made = plan_with(5)
+  listed = made.patches.map(patch => "{patch.side} {patch.first}-{patch.last}: {patch.bags} bags")
+  expect listed == ["left 1-3: 3 bags", "right 2-2: 3 bags", "right 6-8: 2 bags"]
+  expect made.patches.map(patch => patch.is_chosen) == [false, true, true]
+  expect made.bags_used == 5
+  expect made.left == worn_left
+  expect made.right == [0, 0, 0, 0, 0, 0, 0, 0, 0, 0, -9, 0]
+}
+
+test "one more bag changes the choice" {
+  expect plan_with(6).patches.map(patch => patch.is_chosen) == [true, true, false]
+}
+
+test "with no bags nothing is filled, and with plenty the drain still isn't" {
+  expect plan_with(0).left == worn_left and plan_with(0).right == worn_right
+
+  plenty = plan_with(i32.max_value())
+  expect plenty.bags_used == 8 and plenty.left == [0, 0, 0, 0, 0, 0, 0, -60, 0, 0, 0, 0]
+}
+
+test "a road with no stations needs nothing" {
+  road = Survey { spacing_mm: 250, left: [], right: [], marks: [] }
+  made = plan(road, usual_rules, Load { bags: 5, bag_ml: 2000 })
+  expect made == Plan { patches: [], bags_used: 0, left: [], right: [] }
+}
+
+test "a plan is refused for a bad survey, bad rules or a bad load" {
+  (road, load) = (holed_road([]), Load { bags: 5, bag_ml: 2000 })
+  expect plan(Survey { ..road, left: [] }, usual_rules, load) fails :uneven_tracks
+  expect plan(road, Rules { ..usual_rules, min_depth_mm: 2 }, load) fails :bad_depths
+  expect plan(
+    road,
+    Rules { ..usual_rules, straightedge_mm: 199 },
+    load,
+  ) fails :straightedge_too_short
+  expect plan(road, usual_rules, Load { ..load, bags: -1 }) fails :bad_load
+}
+
+test "patches whose usefulness can't be added up are refused" {
+  abyss = [i32.max_value(), -500_000_000, i32.max_value()]
+  road = Survey { spacing_mm: 1, left: abyss, right: abyss, marks: [] }
+  expect plan(road, usual_rules, Load { bags: 5, bag_ml: i32.max_value() }) fails :too_large
+}

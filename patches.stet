@@ -65,6 +65,16 @@ pub fn Load.validate(self) fails Problem {
 
 pub fn Patch.span(self) -> Span { Span { first: @first, last: @last } }
 
+pub spec fn Patch.covers(self, side: Side, at: Int) -> Bool {
+  @side == side and @first <= at <= @last
+}
+
+pub spec fn Patch.is_over_dip(self, survey: Survey, rules: Rules) -> Bool {
+  any at in @first..=@last {
+    survey.has_gap(@side, rules.straightedge_mm, at, rules.min_depth_mm)
+  }
+}
+
 // Whether a patch has the fewest whole bags that fill its gaps. Each station stands for a piece of
 // road whose area is `station_mm2`.
 pub spec fn Patch.has_right_bags(self, gaps: [u32], station_mm2: Int, bag_ml: Int) -> Bool {
@@ -79,7 +89,8 @@ pub fn find(survey: Survey, side: Side, gaps: [u32], rules: Rules, load: Load) -
     fails Problem {
   proved require survey.is_valid(), rules.is_valid(), load.is_valid(), gaps.size == survey.left.size
   proved require every at in 0..gaps.size {
-    if survey.is_marked(side, at) { gaps[at] == 0 }
+    survey.is_widest_gap(side, rules.straightedge_mm, at, gaps[at])
+      and if survey.is_marked(side, at) { gaps[at] == 0 }
   }
 
   claim if succeeds {
@@ -87,7 +98,7 @@ pub fn find(survey: Survey, side: Side, gaps: [u32], rules: Rules, load: Load) -
       patch.side == side
         and not patch.is_chosen
         and patch.has_right_bags(gaps, survey.spacing_mm * rules.patch_width_mm, load.bag_ml)
-        and spans.is_deep(gaps, patch.span(), rules.min_depth_mm)
+        and patch.is_over_dip(survey, rules)
         and spans.is_unmarked(survey.mark_flags(side), patch.span())
     }
   }
@@ -98,10 +109,15 @@ pub fn find(survey: Survey, side: Side, gaps: [u32], rules: Rules, load: Load) -
 
   claim if succeeds {
     every at in 0..gaps.size {
-      if gaps[at] >= rules.min_depth_mm {
-        any patch in result { patch.span().has(at) }
+      if survey.has_gap(side, rules.straightedge_mm, at, rules.min_depth_mm) {
+        any patch in result { patch.covers(side, at) }
       }
     }
+  }
+
+  prove every at in 0..gaps.size {
+    survey.has_gap(side, rules.straightedge_mm, at, rules.min_depth_mm)
+      == (gaps[at] >= rules.min_depth_mm)
   }
 
   dips = spans.find_dips(gaps, rules.tolerance_mm, rules.min_depth_mm)

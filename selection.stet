@@ -34,6 +34,7 @@ pub fn choose(edit patches: [Patch], bags: i32) -> i32 fails Problem {
   proved require bags >= 0
 
   claim are_same_patches(old patches, patches)
+  claim succeeds or fails Problem.too_large
   claim if succeeds { result == chosen_bags(patches) and result <= bags }
   claim if succeeds { is_best_choice(patches, bags) }
 
@@ -80,9 +81,7 @@ proof fn totals_agree(patches: [Patch], items: [Item], picks: [Bool]) {
 
 // Whether a chosen patch covers this station.
 pub spec fn is_filled(patches: [Patch], side: Side, at: Int) -> Bool {
-  any patch in patches {
-    patch.is_chosen and patch.side == side and patch.first <= at <= patch.last
-  }
+  any patch in patches { patch.is_chosen and patch.covers(side, at) }
 }
 
 // Returns one track's heights once its chosen patches are filled.
