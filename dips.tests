@@ -109,3 +109,17 @@ test "patches whose usefulness can't be added up are refused" {
   road = Survey { spacing_mm: 1, left: abyss, right: abyss, marks: [] }
   expect plan(road, usual_rules, Load { bags: 5, bag_ml: i32.max_value() }) fails :too_large
 }
+
+test "a constant slope that's rounded to millimeters has no dips" (start: i16, rise: i16) {
+  heights = List.filled_by(
+    40,
+    at => i32(
+      (F64(start) / 7.0 + F64(rise) / 97.0 * F64(at)).round().to_int() else panic("it's finite")
+    ),
+  )
+  road = Survey { spacing_mm: 100, left: heights, right: heights.reversed(), marks: [] }
+  expect gaps_of(road, :left, 3000).all(gap => gap == 0)
+
+  strictest = Rules { ..usual_rules, tolerance_mm: 0, min_depth_mm: 1 }
+  expect plan(road, strictest, Load { bags: 99, bag_ml: 2000 }).patches.is_empty()
+}
