@@ -54,9 +54,9 @@ test "rules and loads that make no sense are refused" {
   expect Load { bags: 0, bag_ml: 0 }.validate() fails :bad_load
 }
 
-// Returns the ends of the patches over two holes that are 300 mm apart.
+// Returns the ends of the patches over two holes that are 400 mm apart.
 fn patches_within(merge_within_mm: i32, marks: [Mark]) -> List<(Int, Int)> {
-  road = Survey { spacing_mm: 100, left: [0; 6], right: [0, -20, 0, 0, -20, 0], marks }
+  road = Survey { spacing_mm: 100, left: [0; 7], right: [0, -20, 0, 0, 0, -20, 0], marks }
   rules = Rules {
     straightedge_mm: 500,
     tolerance_mm: 2,
@@ -65,13 +65,14 @@ fn patches_within(merge_within_mm: i32, marks: [Mark]) -> List<(Int, Int)> {
     patch_width_mm: 400,
   }
 
-  found = find(road, :right, [0, 20, 0, 0, 20, 0], rules, Load { bags: 9, bag_ml: 1000 })
+  gaps = road.gaps(:right, rules.straightedge_mm)
+  found = find(road, :right, gaps, rules, Load { bags: 9, bag_ml: 1000 })
   found.map(patch => (Int(patch.first), Int(patch.last)))
 }
 
 test patches_within {
-  299, []                           => [(1, 1), (4, 4)]
-  300, []                           => [(1, 4)]
-  300, [Mark { first: 3, last: 3 }] => [(1, 1), (4, 4)]
-  300, [Mark { first: 3, last: 3, only_in: :left }] => [(1, 4)]
+  399, []                           => [(1, 1), (5, 5)]
+  400, []                           => [(1, 5)]
+  400, [Mark { first: 3, last: 3 }] => [(1, 1), (5, 5)]
+  400, [Mark { first: 3, last: 3, only_in: :left }] => [(1, 5)]
 }
