@@ -1,22 +1,29 @@
 // Why a call is refused. A call that's refused has changed nothing.
 pub type Problem =
-  // The two tracks have different numbers of stations.
   | uneven_tracks
-  // The spacing isn't positive.
   | bad_spacing
-  // The mark at this index is backward, or isn't wholly on the road.
+  // This has the mark's index.
   | bad_mark(Size)
-  // The straightedge covers fewer than three stations, so it could never show a gap.
   | straightedge_too_short
-  // The buffer doesn't have exactly one item for each station.
   | wrong_buffer_size
-  // The tolerance is negative, or the least depth isn't above it.
   | bad_depths
-  // The merging distance is negative.
   | bad_merge_distance
-  // The patch width isn't positive.
   | bad_patch_width
-  // The number of bags is negative, or a bag's volume isn't positive.
   | bad_load
-  // A volume or a usefulness doesn't fit in 64 bits, which takes dips far deeper than any road's.
   | too_large
+
+// Says what's wrong, in words for the user. The text is a constant, with no zero byte after it.
+export fn Problem.message(self) -> Str {
+  match self {
+    :uneven_tracks => "the two tracks have different numbers of stations"
+    :bad_spacing => "the spacing must be positive"
+    :bad_mark(_) => "a mark is backward, or isn't wholly on the road"
+    :straightedge_too_short => "the straightedge must be at least twice as long as the spacing"
+    :wrong_buffer_size => "the buffer must have exactly one item for each station"
+    :bad_depths => "the tolerance must be at least 0, and below the least depth"
+    :bad_merge_distance => "the merging distance can't be negative"
+    :bad_patch_width => "the patch width must be positive"
+    :bad_load => "the number of bags can't be negative, and a bag's volume must be positive"
+    :too_large => "a volume or a usefulness doesn't fit in 64 bits, so check the heights and units"
+  }
+}

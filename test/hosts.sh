@@ -10,3 +10,28 @@ compile() {
 
 compile tests
 dist/tests
+
+compile plan_road
+dist/plan_road 6 < hosts/c/lane.txt > dist/lane_plan.txt
+diff - dist/lane_plan.txt <<'END'
+track   from m     to m  depth mm   liters  bags
+left      1.00     2.25        46     19.8     2  fill
+left     12.50    13.25        62     25.2     3  fill
+right     1.25     1.50        34      8.0     1  fill
+right     3.75     5.25        20     14.2     2  leave
+right    14.25    14.25        25      3.8     1  leave
+6 of 6 bags used
+END
+
+# Takes the bags, the survey, and the exit status and message that are expected.
+expect_refusal() {
+  status=0
+  message=$(echo "$2" | dist/plan_road "$1" 2>&1) || status=$?
+  [ "$status $message" = "$3" ] || { echo "expected '$3', but got '$status $message'"; exit 1; }
+}
+
+for line in '5' '5 five' '5 5 drian' '5 5 drain 5' '5 2147483648'; do
+  expect_refusal 6 "$line" '1 line 1: expected LEFT RIGHT [bump|drain]'
+done
+expect_refusal six '5 5' '2 usage: plan_road BAGS < SURVEY'
+expect_refusal -1 '5 5' "1 the number of bags can't be negative, and a bag's volume must be positive"
