@@ -25,6 +25,14 @@ static const dips_Survey road = {
     .marks = {drain, COUNT(drain)},
 };
 
+static const dips_Rules rules = {
+    .straightedge_mm = 3000,
+    .tolerance_mm = 2,
+    .min_depth_mm = 10,
+    .merge_within_mm = 500,
+    .patch_width_mm = 400,
+};
+
 static void test_gaps_are_written_to_our_buffer(void) {
   uint32_t gaps[COUNT(left)];
   dips_MutableU32Slice buffer = {gaps, COUNT(gaps)};
@@ -47,7 +55,70 @@ static void test_a_refusal_leaves_our_buffer_alone(void) {
   EXPECT(gaps[0] == 99);
 }
 
+static void test_the_deeper_pothole_gets_the_bags(void) {
+  dips_Load load = {.bags = 2, .bag_ml = 5000};
+  dips_PlanOrProblem result = dips_plan(&road, &rules, &load);
+  EXPECT(result.kind == dips_PlanOrProblem_ok);
+  EXPECT(result.ok.patches.size == 2 && result.ok.bags_used == 2);
+
+  dips_Patch deep = result.ok.patches.data[0], shallow = result.ok.patches.data[1];
+  EXPECT(deep.side == dips_Side_left && deep.first == 2 && deep.last == 3 && deep.is_chosen);
+  EXPECT(deep.depth_mm == 40 && deep.volume_ml == 7000 && deep.bags == 2 && deep.usefulness == 2500);
+  EXPECT(shallow.side == dips_Side_right && !shallow.is_chosen);
+
+  const int32_t filled[] = {0, 0, 0, 0, 0, 0, 0, -60, 0, 0};
+  EXPECT(result.ok.left.size == COUNT(left) && result.ok.right.size == COUNT(right));
+  EXPECT(memcmp(result.ok.left.data, filled, sizeof filled) == 0);
+  EXPECT(memcmp(result.ok.right.data, right, sizeof right) == 0);
+  dips_drop_Plan(&result.ok);
+}
+
+// 50 km with a station every 50 mm, a pothole every 2 m, and a drain every 100 m.
+enum { LONG_ROAD = 1000000, HOLE_EVERY = 40, DRAIN_EVERY = 2000 };
+
+static void test_a_long_road(int32_t bags) {
+  static int32_t heights[LONG_ROAD];
+  static dips_Mark drains[LONG_ROAD / DRAIN_EVERY];
+  for (int at = 0; at < LONG_ROAD; at++) {
+    bool is_in_hole = at % HOLE_EVERY >= 20 && at % HOLE_EVERY < 28;
+    heights[at] = 2 * at - (is_in_hole ? 15 + at / HOLE_EVERY % 61 : 0);
+    if (at % DRAIN_EVERY == 0) {
+      heights[at] -= 90;
+      drains[at / DRAIN_EVERY] = (dips_Mark){.first = at, .last = at};
+    }
+  }
+
+  dips_Survey survey = {
+      .spacing_mm = 50,
+      .left = {heights, LONG_ROAD},
+      .right = {heights, LONG_ROAD},
+      .marks = {drains, COUNT(drains)},
+  };
+  dips_Load load = {.bags = bags, .bag_ml = 5000};
+  dips_PlanOrProblem result = dips_plan(&survey, &rules, &load);
+  EXPECT(result.kind == dips_PlanOrProblem_ok);
+  EXPECT(result.ok.patches.size == 2 * LONG_ROAD / HOLE_EVERY);
+
+  // Many of the holes take one bag, so no bag is spare unless every hole is filled.
+  int64_t needed = 0;
+  for (size_t i = 0; i < result.ok.patches.size; i++) needed += result.ok.patches.data[i].bags;
+  EXPECT(result.ok.bags_used == (needed < bags ? needed : bags));
+
+  int64_t raised_mm = 0;
+  for (int at = 0; at < LONG_ROAD; at++) {
+    int32_t by_left = result.ok.left.data[at] - heights[at];
+    int32_t by_right = result.ok.right.data[at] - heights[at];
+    EXPECT(by_left >= 0 && by_right >= 0);
+    if (at % DRAIN_EVERY == 0) EXPECT(by_left == 0 && by_right == 0);
+    raised_mm += by_left + by_right;
+  }
+  EXPECT(raised_mm * survey.spacing_mm * rules.patch_width_mm <= (int64_t)bags * load.bag_ml * 1000);
+  dips_drop_Plan(&result.ok);
+}
+
 int main(void) {
   test_gaps_are_written_to_our_buffer();
   test_a_refusal_leaves_our_buffer_alone();
+  test_the_deeper_pothole_gets_the_bags();
+  test_a_long_road(2000);
 }
