@@ -105,9 +105,11 @@ test "a plan is refused for a bad survey, bad rules or a bad load" {
 }
 
 test "patches whose usefulness can't be added up are refused" {
-  abyss = [i32.max_value(), -500_000_000, i32.max_value()]
+  abyss = List.filled_by(5, at => if at % 2 == 0 { i32.max_value() } else { -500_000_000 })
   road = Survey { spacing_mm: 1, left: abyss, right: abyss, marks: [] }
-  expect plan(road, usual_rules, Load { bags: 5, bag_ml: i32.max_value() }) fails :too_large
+  rules = Rules { ..usual_rules, merge_within_mm: 0 }
+  expect plan(road, rules, Load { bags: 1, bag_ml: i32.max_value() }).bags_used == 1
+  expect plan(road, rules, Load { bags: 2, bag_ml: i32.max_value() }) fails :too_large
 }
 
 test "a constant slope that's rounded to millimeters has no dips" (start: i16, rise: i16) {

@@ -1,5 +1,5 @@
-// Chooses the most valuable items that fit a budget. The choice is exact, and takes time and memory
-// in proportion to the number of items times the budget.
+// Chooses the most valuable items that fit a budget. The choice is exact. Unless they all fit, it
+// takes time and memory in proportion to the number of items times the budget.
 
 must not panic
 
@@ -8,7 +8,7 @@ part proofs/knapsack
 pub type Amount = Int where it >= 0
 pub data Item { cost: Amount, value: Amount }
 
-// The values add up to more than an Int holds.
+// The values that have to be compared add up to more than an Int holds.
 pub type Overflow {}
 
 pub spec fn cost_of(items: [Item], picks: [Bool]) -> Int {
@@ -36,27 +36,24 @@ pub fn choose(items: [Item], budget: i32) -> List<Bool> fails Overflow {
     }
   }
 
-  // The tables needn't be wider than all the items could use.
-  var usable = 0
-  for at, item in items {
-    invariant usable == min(budget, items[..at].sum(each_item => each_item.cost))
-    invariant usable >= 0
-
-    usable += min(item.cost, budget - usable)
+  if does_all_fit(items, budget) {
+    all = items.map(item => item.value > 0)
+    proof taking_all_is_best(items, all)
+    return all
   }
 
-  var best = List.filled(usable + 1, Amount(0)), helps = List<List<Bool>>()
+  var best = List.filled(Int(budget) + 1, Amount(0)), helps = List<List<Bool>>()
   for at, item in items {
-    invariant best.size == usable + 1 and helps.size == at
-    invariant every spend in 0..=usable { best[spend] == most(items, at, spend) }
-    invariant every done in 0..at { says_when_it_helps(items, done, helps[done], usable) }
+    invariant best.size == budget + 1 and helps.size == at
+    invariant every spend in 0..=budget { best[spend] == most(items, at, spend) }
+    invariant every done in 0..at { says_when_it_helps(items, done, helps[done], budget) }
 
     helps.push(offer(item, edit best))
   }
 
-  var spend = usable
+  var spend = Int(budget)
   while spend > 0 and best[spend - 1] == best[spend] {
-    invariant 0 <= spend <= usable and best[spend] == best[usable]
+    invariant 0 <= spend <= budget and best[spend] == best[budget]
 
     spend -= 1
   }
@@ -66,10 +63,26 @@ pub fn choose(items: [Item], budget: i32) -> List<Bool> fails Overflow {
       value_of(items, other) <= most(items, items.size, spend)
     }
   } by {
-    nothing_beats_most(items, other, items.size, usable)
+    nothing_beats_most(items, other, items.size, budget)
   }
 
-  read_back(items, helps, usable, spend)
+  read_back(items, helps, budget, spend)
+}
+
+fn does_all_fit(items: [Item], budget: i32) -> Bool {
+  require budget >= 0
+
+  claim if result { items.sum(item => item.cost) <= budget }
+
+  var spare = Int(budget)
+  for at, item in items {
+    invariant 0 <= spare == budget - items[..at].sum(done => done.cost)
+
+    if item.cost > spare { return false }
+    spare -= item.cost
+  }
+
+  true
 }
 
 // `best` has the most that each budget can buy. This adds one more item to the choice, and returns
@@ -95,9 +108,9 @@ fn offer(item: Item, edit best: [Amount]) -> List<Bool> fails Overflow {
 }
 
 // Returns the items that the best use of `spend` takes, working back from the last one offered.
-fn read_back(items: [Item], helps: [List<Bool>], usable: Int, spend: Int) -> List<Bool> {
-  proved require helps.size == items.size, 0 <= spend <= usable
-  proved require every at in 0..items.size { says_when_it_helps(items, at, helps[at], usable) }
+fn read_back(items: [Item], helps: [List<Bool>], budget: Int, spend: Int) -> List<Bool> {
+  proved require helps.size == items.size, 0 <= spend <= budget
+  proved require every at in 0..items.size { says_when_it_helps(items, at, helps[at], budget) }
 
   claim result.size == items.size and cost_of(items, result) <= spend
   claim value_of(items, result) == most(items, items.size, spend)

@@ -21,7 +21,11 @@ test "a tie goes to the cheaper item, and then to the earlier one" {
 }
 
 test "values that can't be added up are refused" {
-  expect picked([(1, Int.max_value()), (1, 1)], 2) fails Overflow {}
+  expect picked([(1, Int.max_value()), (1, 1), (1, 1)], 2) fails Overflow {}
+}
+
+test "nothing has to be added up if everything fits" {
+  expect picked([(1, Int.max_value()), (1, 1)], 2) == [true, true]
 }
 
 type Small = Int where 0 <= it <= 9

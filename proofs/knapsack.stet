@@ -11,8 +11,8 @@ spec fn most(items: [Item], count: Int, spend: Int) -> Int {
   max(without, most(items, count - 1, spend - item.cost) + item.value)
 }
 
-spec fn says_when_it_helps(items: [Item], at: Int, helps: [Bool], usable: Int) -> Bool {
-  helps.size == usable + 1 and every spend in 0..helps.size {
+spec fn says_when_it_helps(items: [Item], at: Int, helps: [Bool], budget: Int) -> Bool {
+  helps.size == budget + 1 and every spend in 0..helps.size {
     helps[spend] == (most(items, at + 1, spend) > most(items, at, spend))
   }
 }
@@ -46,5 +46,13 @@ proof fn nothing_beats_most(items: [Item], picks: [Bool], count: Int, spend: Int
   if count > 0 {
     nothing_beats_most(items, picks, count - 1, spend)
     nothing_beats_most(items, picks, count - 1, spend - items[count - 1].cost)
+  }
+}
+
+proof fn taking_all_is_best(items: [Item], all: [Bool]) {
+  require all.size == items.size, every at in 0..items.size { all[at] == (items[at].value > 0) }
+  claim cost_of(items, all) <= items.sum(item => item.cost)
+  claim every other: [Bool] {
+    if other.size == items.size { value_of(items, other) <= value_of(items, all) }
   }
 }

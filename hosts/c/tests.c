@@ -121,4 +121,5 @@ int main(void) {
   test_a_refusal_leaves_our_buffer_alone();
   test_the_deeper_pothole_gets_the_bags();
   test_a_long_road(2000);
+  test_a_long_road(INT32_MAX);
 }
