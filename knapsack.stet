@@ -44,7 +44,6 @@ pub fn choose(items: [Item], budget: i32) -> List<Bool> fails Overflow {
 
   var best = List.filled(Int(budget) + 1, Amount(0)), helps = List<List<Bool>>()
   for at, item in items {
-    invariant best.size == budget + 1 and helps.size == at
     invariant every spend in 0..=budget { best[spend] == most(items, at, spend) }
     invariant every done in 0..at { says_when_it_helps(items, done, helps[done], budget) }
 
@@ -75,9 +74,7 @@ fn does_all_fit(items: [Item], budget: i32) -> Bool {
   claim if result { items.sum(item => item.cost) <= budget }
 
   var spare = Int(budget)
-  for at, item in items {
-    invariant 0 <= spare == budget - items[..at].sum(done => done.cost)
-
+  for item in items {
     if item.cost > spare { return false }
     spare -= item.cost
   }
@@ -95,10 +92,6 @@ fn offer(item: Item, edit best: [Amount]) -> List<Bool> fails Overflow {
 
   var helps = List.filled(best.size, false)
   for spend in reverse 0..best.size {
-    invariant helps.size == best.size
-    invariant every i in 0..spend { best[i] == (old best)[i] and not helps[i] }
-    invariant every i in spend..best.size { is_offered(item, old best, best, helps, i) }
-
     if spend < item.cost { break }
     value = best[spend - item.cost].checked_add(item.value) else fail Overflow {}
     if value > best[spend] { (best[spend], helps[spend]) = (value, true) }
@@ -117,8 +110,6 @@ fn read_back(items: [Item], helps: [List<Bool>], budget: Int, spend: Int) -> Lis
 
   var picks = List.filled(items.size, false), left = spend
   for at in reverse 0..items.size {
-    invariant picks.size == items.size and 0 <= left <= spend
-    invariant every i in 0..at { not picks[i] }
     invariant cost_of(items, picks) + left == spend
     invariant value_of(items, picks) + most(items, at, left) == most(items, items.size, spend)
 

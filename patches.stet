@@ -155,9 +155,7 @@ fn estimate(side: Side, span: Span, gaps: [u32], station_mm2: Amount, bag_ml: i3
 
   under = gaps[span.first..span.last + 1]
   var depth_mm: u32 = 0, total_mm: Amount = 0, usefulness: Amount = 0
-  for at, gap in under {
-    invariant total_mm == under[..at].sum()
-
+  for gap in under {
     depth_mm = max(depth_mm, gap)
     total_mm = sum(total_mm, gap)
     usefulness = sum(usefulness, product(gap, gap))

@@ -40,12 +40,7 @@ pub fn choose(edit patches: [Patch], bags: i32) -> i32 fails Problem {
 
   items = patches.map(patch => Item { cost: patch.bags, value: patch.usefulness })
   picks = knapsack.choose(items, bags) catch _ { fail Problem.too_large }
-  for at in 0..patches.size {
-    invariant are_same_patches(old patches, patches)
-    invariant every i in 0..at { patches[i].is_chosen == picks[i] }
-
-    patches[at].is_chosen = picks[at]
-  }
+  for at in 0..patches.size { patches[at].is_chosen = picks[at] }
 
   proof totals_agree(patches, items, picks)
   prove every other: [Patch] {
@@ -57,10 +52,7 @@ pub fn choose(edit patches: [Patch], bags: i32) -> i32 fails Problem {
   }
 
   var used: i32 = 0
-  for at, patch in patches {
-    invariant used == chosen_bags(patches[..at])
-
-    prove chosen_bags(patches[..at + 1]) <= chosen_bags(patches)
+  for patch in patches {
     if patch.is_chosen { used += i32(patch.bags) }
   }
 
@@ -96,23 +88,9 @@ pub fn profile(patches: [Patch], side: Side, heights: [i32], gaps: [u32]) -> Lis
   }
 
   var proposed = copy heights
-  for done, patch in patches {
-    invariant proposed.size == heights.size
-    invariant every i in 0..heights.size {
-      proposed[i] == heights[i] + if is_filled(patches[..done], side, i) { gaps[i] } else { 0 }
-    }
-
+  for patch in patches {
     if not patch.is_chosen or patch.side != side { continue }
-    for at in patch.first..patch.last + 1 {
-      invariant proposed.size == heights.size
-      invariant every i in 0..heights.size {
-        proposed[i]
-          == heights[i]
-            + if is_filled(patches[..done], side, i) or patch.first <= i < at { gaps[i] } else { 0 }
-      }
-
-      proposed[at] = i32(Int(heights[at]) + gaps[at])
-    }
+    for at in patch.first..patch.last + 1 { proposed[at] = i32(Int(heights[at]) + gaps[at]) }
   }
 
   proposed

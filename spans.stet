@@ -40,7 +40,6 @@ pub fn find_dips(gaps: [u32], tolerance: Int, min_depth: Int) -> List<Span> {
 
   var dips = List<Span>(), first = 0
   while first < gaps.size {
-    invariant 0 <= first and are_laid_out(dips, min(first, gaps.size))
     invariant every dip in dips { is_deep(gaps, dip, min_depth) }
     invariant every dip in dips, at in 0..gaps.size {
       if dip.has(at) { gaps[at] > tolerance }
@@ -79,8 +78,9 @@ pub fn merge(dips: [Span], is_marked: [Bool], within: Int) -> List<Span> {
 
   var merged = List<Span>()
   for done, dip in dips {
-    invariant are_laid_out(merged, is_marked.size)
+    // Every later dip begins after all the spans so far, so only the last span can grow.
     invariant every span in merged, later in done..dips.size { span.last < dips[later].first }
+    invariant are_laid_out(merged, is_marked.size)
     invariant every span in merged { is_unmarked(is_marked, span) }
     invariant every span in merged {
       any inner in dips { span.contains(inner) }

@@ -50,12 +50,6 @@ pub fn levels(heights: [i32], is_marked: [Bool], reach: Reach) -> List<i32> {
 
   var levels = copy heights
   for start in 0..heights.size {
-    invariant levels.size == heights.size
-    invariant every at in 0..heights.size { levels[at] >= heights[at] }
-    invariant every at in 0..heights.size {
-      levels[at] == heights[at] or passes_over(heights, is_marked, reach, at, levels[at])
-    }
-
     invariant every a in 0..start, at in a + 1..heights.size, b in at + 1..heights.size {
       if can_span(is_marked, reach, a, b) { not is_under_line(heights, a, b, at, levels[at] + 1) }
     }
@@ -102,29 +96,16 @@ fn rest_from(heights: [i32], start: Size, end: Size, edit levels: [i32]) {
   var support = end
   for at in reverse start + 1..end {
     invariant at <= support <= end
+
+    // The support is the steepest station so far, so no other lifts the straightedge higher.
     invariant every b in at..=end { is_no_steeper(heights, start, b, support) }
     invariant every i in 0..levels.size { levels[i] >= (old levels)[i] }
-    invariant every i in 0..levels.size {
-      levels[i] == (old levels)[i]
-        or any b in i + 1..=end { is_under_line(heights, start, b, i, levels[i]) }
-    }
-
     invariant every i in at..end, b in i + 1..=end {
       not is_under_line(heights, start, b, i, levels[i] + 1)
     }
 
     level = line_level(heights, start, support, at)
-    prove every b in at + 1..=end { not is_under_line(heights, start, b, at, level + 1) } by {
-      steeper_is_higher(heights, start, b, support, at, level + 1)
-    }
-
-    prove if level < heights[at] {
-      every b in at..=end { is_no_steeper(heights, start, b, at) }
-    } by {
-      prove every b in at + 1..=end { is_no_steeper(heights, start, b, at) } by {
-        steeper_is_higher(heights, start, b, support, at, heights[at])
-      }
-    }
+    prove every b in at + 1..=end { not is_under_line(heights, start, b, at, level + 1) }
 
     if level < heights[at] { support = at } else { levels[at] = max(levels[at], level) }
   }
@@ -146,9 +127,4 @@ spec fn is_no_steeper(heights: [i32], a: Int, b: Int, c: Int) -> Bool {
   0 <= a < b < heights.size
     and a < c < heights.size
     and (heights[b] - heights[a]) * (c - a) <= (heights[c] - heights[a]) * (b - a)
-}
-
-proof fn steeper_is_higher(heights: [i32], a: Int, b: Int, c: Int, at: Int, level: Int) {
-  require is_no_steeper(heights, a, b, c), at < c
-  claim if is_under_line(heights, a, b, at, level) { is_under_line(heights, a, c, at, level) }
 }

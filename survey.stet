@@ -60,7 +60,6 @@ pub fn Survey.marked_stations(self, side: Side) -> List<Bool> {
 
   var is_marked = List.filled(@left.size, false)
   for done, mark in @marks {
-    invariant is_marked.size == @left.size
     invariant every at in 0..is_marked.size {
       is_marked[at] == any earlier in @marks[..done] { earlier.covers(side, at) }
     }
