@@ -1,2 +1,96 @@
 # dips
-Finds the dips in a road that are worth patching, as a library for a C program. SPEC.md describes it.
+A library for C programs that finds the dips in a road that are worth patching. You pass heights
+measured along both wheel tracks. It slides a straightedge along them, merges the dips into patches,
+and chooses the most useful set that one truckload can fill.
+
+## Try it
+    stet release dips.stet --lib c -o dist/c
+    cc -O2 -iquote dist/c hosts/c/plan_road.c dist/c/libdips.a -pthread -o dist/plan_road
+    dist/plan_road 6 < hosts/c/lane.txt
+
+That plans a short lane, with a speed bump and a drain, for 6 bags:
+
+    track   from m     to m  depth mm   liters  bags
+    left      1.00     2.25        46     19.8     2  fill
+    left     12.50    13.25        62     25.2     3  fill
+    right     1.25     1.50        34      8.0     1  fill
+    right     3.75     5.25        20     14.2     2  leave
+    right    14.25    14.25        25      3.8     1  leave
+    6 of 6 bags used
+
+## Call it
+Build this the same way as plan_road.c. The generated dist/c/dips.h describes each field.
+
+```c
+#include <stdio.h>
+#include "dips.h"
+
+int main(void) {
+  int32_t left[] = {0, 0, -30, -40, 0, 0, 0, -60, 0, 0};
+  int32_t right[] = {0, -20, 0, 0, 0, 0, 0, -60, 0, 0};
+  dips_Mark drain = {.first = 7, .last = 7};  // Set .only_in if it's in just one track.
+  dips_Survey survey = {
+      .spacing_mm = 250, .left = {left, 10}, .right = {right, 10}, .marks = {&drain, 1}};
+  dips_Rules rules = {.straightedge_mm = 3000, .tolerance_mm = 2, .min_depth_mm = 10,
+                      .merge_within_mm = 500, .patch_width_mm = 400};
+  dips_Load load = {.bags = 2, .bag_ml = 5000};
+
+  dips_PlanOrProblem result = dips_plan(&survey, &rules, &load);
+  if (result.kind == dips_PlanOrProblem_failed) {
+    dips_Str why = dips_Problem_message(&result.failed);
+    fprintf(stderr, "%.*s\n", (int)why.size, why.data);
+    return 1;
+  }
+
+  for (size_t i = 0; i < result.ok.patches.size; i++) {
+    dips_Patch patch = result.ok.patches.data[i];
+    if (patch.is_chosen) printf("Fill stations %d to %d\n", (int)patch.first, (int)patch.last);
+  }
+  dips_drop_Plan(&result.ok);
+}
+```
+
+It prints `Fill stations 2 to 3`. The plan's `left` and `right` are the proposed profile. To draw the
+gaps on a map, `dips_write_gaps` writes one track's into an array of yours.
+
+## How it decides
+Heights are whole millimeters, at evenly spaced stations that are counted from 0.
+
+1. **Gaps.** The straightedge rests on any two stations that it can reach with no mark under it. A
+   station's gap is the most by which it passes above, rounded down. Mark any speed bump or stone,
+   or the road beside it reads as a dip.
+2. **Dips.** A dip is a run of gaps above `tolerance_mm`, of which one is at least `min_depth_mm`.
+3. **Patches.** Dips in one track share a patch if they're at most `merge_within_mm` apart, with no
+   mark between. A patch is filled up to the straightedge. Its volume is the sum of its gaps, times
+   the spacing and `patch_width_mm`, and is rounded up to whole bags.
+4. **The choice.** A patch's usefulness is the sum of the squares of its gaps. The chosen set has the
+   most usefulness that fits the load.
+
+A 50 km road with a station every 50 mm, 50,000 patches and 2,000 bags takes under a second and about
+110 MB. Unless every patch fits, choosing takes a byte for each patch times each bag, and eight more
+for each bag.
+
+## What's proved
+For every input:
+- A track of constant slope has no gaps and no patches, even with its heights rounded.
+- A marked station is never raised, and no patch lies across one.
+- No two patches in a track overlap.
+- The chosen patches' bags add up to no more than the load. What the proposed profile adds under each
+  one fits in its bags, and wouldn't in one fewer.
+- The proposed profile is never lower than the measured one. It rises by exactly the gap under a
+  chosen patch, and nowhere else.
+- The gaps are exactly as step 1 says. Every gap of at least `min_depth_mm` is under a listed patch,
+  and every patch has such a gap.
+- Going by each patch's listed bags and usefulness, no other set of them fits the load and is more
+  useful.
+- No index or arithmetic goes out of range, and a valid request is only refused as `too_large`.
+
+## What's only tested
+- Exactly where a patch begins and ends, and its depth, `volume_ml` and usefulness. These are compared
+  with a slow model, on random roads.
+- That `too_large` is only for numbers beyond 64 bits, and how ties are broken.
+- The C programs: hosts/c/plan_road.c, and hosts/c/tests.c, which tests the library from C.
+
+As with any C library, your pointers and sizes have to be true. A `dips_Side` that's neither left nor
+right, or a buffer that overlaps the survey, is caught at run time and aborts the process, as does
+running out of memory. To carry on instead, use `dips_TRY`, from dist/c/dips_rt.h.
