@@ -16,6 +16,9 @@ pub data Mark { first: Int, last: Int, only_in: Side? = none }
 pub data Survey { spacing_mm: i32, left: [i32], right: [i32], marks: [Mark] }
 
 pub fn Survey.heights(self, side: Side) -> [i32] {
+  // The other claims go through this function, so a mix-up here would pass them all.
+  claim result == if side is :left { @left } else { @right }
+
   match side {
     :left => @left
     :right => @right
