@@ -89,6 +89,7 @@ For every input:
 - Exactly where a patch begins and ends, and its depth, `volume_ml` and usefulness. These are compared
   with a slow model, on random roads.
 - That `too_large` is only for numbers beyond 64 bits, and how ties are broken.
+- The words of each refusal's message.
 - The C programs: hosts/c/plan_road.c, and hosts/c/tests.c, which tests the library from C.
 
 As with any C library, your pointers and sizes have to be true. A `dips_Side` that's neither left nor

@@ -55,6 +55,50 @@ static void test_a_refusal_leaves_our_buffer_alone(void) {
   EXPECT(gaps[0] == 99);
 }
 
+static bool is_problem(dips_Problem problem, int kind, const char *words) {
+  dips_Str why = dips_Problem_message(&problem);
+  char message[200];
+  snprintf(message, sizeof message, "%.*s", (int)why.size, why.data);
+  return problem.kind == kind && strstr(message, words);
+}
+
+typedef struct {
+  dips_Survey road;
+  dips_Rules rules;
+  dips_Load load;
+} Request;
+
+// Spoils a sound request by one change, and expects this kind of problem, with these words.
+#define EXPECT_REFUSAL(change, kind_name, words)                             \
+  do {                                                                       \
+    Request bad = {road, rules, {.bags = 2, .bag_ml = 5000}};                \
+    change;                                                                  \
+    dips_PlanOrProblem result = dips_plan(&bad.road, &bad.rules, &bad.load); \
+    EXPECT(result.kind == dips_PlanOrProblem_failed);                        \
+    EXPECT(is_problem(result.failed, dips_Problem_##kind_name, words));      \
+  } while (0)
+
+static void test_each_refusal_says_what_is_wrong(void) {
+  const dips_Mark backward = {.first = 3, .last = 2};
+  const int32_t abyss[COUNT(left)] = {INT32_MAX, INT32_MIN, INT32_MAX};
+  EXPECT_REFUSAL(bad.road.right.size--, uneven_tracks, "numbers of stations");
+  EXPECT_REFUSAL(bad.road.spacing_mm = 0, bad_spacing, "the spacing must");
+  EXPECT_REFUSAL(bad.road.marks.data = &backward, bad_mark, "a mark");
+  EXPECT_REFUSAL(bad.rules.straightedge_mm = 499, straightedge_too_short, "the straightedge");
+  EXPECT_REFUSAL(bad.rules.tolerance_mm = 10, bad_depths, "the tolerance");
+  EXPECT_REFUSAL(bad.rules.merge_within_mm = -1, bad_merge_distance, "the merging distance");
+  EXPECT_REFUSAL(bad.rules.patch_width_mm = 0, bad_patch_width, "the patch width");
+  EXPECT_REFUSAL(bad.load.bags = -1, bad_load, "the number of bags");
+  EXPECT_REFUSAL(bad.load.bag_ml = 0, bad_load, "a bag's volume");
+  EXPECT_REFUSAL(bad.road.left.data = abyss, too_large, "64 bits");
+
+  uint32_t gaps[COUNT(left) + 1];
+  dips_MutableU32Slice too_long = {gaps, COUNT(gaps)};
+  dips_NothingOrProblem written = dips_write_gaps(&road, dips_Side_left, 2000, too_long);
+  EXPECT(written.kind == dips_NothingOrProblem_failed);
+  EXPECT(is_problem(written.failed, dips_Problem_wrong_buffer_size, "the buffer"));
+}
+
 static void test_the_deeper_pothole_gets_the_bags(void) {
   dips_Load load = {.bags = 2, .bag_ml = 5000};
   dips_PlanOrProblem result = dips_plan(&road, &rules, &load);
@@ -119,6 +163,7 @@ static void test_a_long_road(int32_t bags) {
 int main(void) {
   test_gaps_are_written_to_our_buffer();
   test_a_refusal_leaves_our_buffer_alone();
+  test_each_refusal_says_what_is_wrong();
   test_the_deeper_pothole_gets_the_bags();
   test_a_long_road(2000);
   test_a_long_road(INT32_MAX);

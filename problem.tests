@@ -1,0 +1,14 @@
+fn message_of(problem: Problem) -> Text { problem.message() }
+
+test message_of {
+  :uneven_tracks          => "the two tracks have different numbers of stations"
+  :bad_spacing            => "the spacing must be positive"
+  :bad_mark(3)            => "a mark is backward, or isn't wholly on the road"
+  :straightedge_too_short => "the straightedge must be at least twice as long as the spacing"
+  :wrong_buffer_size      => "the buffer must have exactly one item for each station"
+  :bad_depths             => "the tolerance must be at least 0, and below the least depth"
+  :bad_merge_distance     => "the merging distance can't be negative"
+  :bad_patch_width        => "the patch width must be positive"
+  :bad_load               => "the number of bags can't be negative, and a bag's volume must be positive"
+  :too_large              => "a volume or a usefulness doesn't fit in 64 bits, so check the heights and units"
+}
