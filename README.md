@@ -83,7 +83,9 @@ For every input:
   and every patch has such a gap.
 - Going by each patch's listed bags and usefulness, no other set of them fits the load and is more
   useful.
-- No index or arithmetic goes out of range, and a valid request is only refused as `too_large`.
+- A bad survey, rule, load or buffer size is always refused, and the problem that's named is one that
+  the request really has. A valid request is only refused as `too_large`.
+- No index or arithmetic goes out of range.
 
 ## What's only tested
 - Exactly where a patch begins and ends, and its depth, `volume_ml` and usefulness. These are compared

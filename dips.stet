@@ -2,7 +2,7 @@
 
 must not panic
 
-part promises, proofs/dips
+part promises, refusals, proofs/dips
 
 import ./patches { Load, Patch, Rules }
 import ./problem { Problem }
@@ -17,6 +17,11 @@ export fn write_gaps(survey: Survey, side: Side, straightedge_mm: i32, edit gaps
     == (survey.is_valid()
       and straightedge_mm >= 2 * survey.spacing_mm
       and gaps_mm.size == survey.left.size)
+  claim if fails problem {
+    is_problem_with_survey(problem, survey, straightedge_mm)
+      or (problem is :wrong_buffer_size and gaps_mm.size != survey.left.size)
+  }
+
   claim if fails { gaps_mm == old gaps_mm }
   claim if succeeds {
     every at in 0..gaps_mm.size { survey.is_widest_gap(side, straightedge_mm, at, gaps_mm[at]) }
@@ -41,13 +46,14 @@ pub data Plan {
 // Finds the patches that the road needs, and chooses the most useful set of them that the load can
 // fill. Free the result with dips_drop_Plan.
 export fn plan(survey: Survey, rules: Rules, load: Load) -> Plan fails Problem {
-  // A sound request is only refused if its numbers are too large to count.
-  claim if survey.is_valid()
-      and rules.is_valid()
-      and load.is_valid()
-      and rules.straightedge_mm >= 2 * survey.spacing_mm {
+  // A sound request is only refused if its numbers are too large to count, and any other always is.
+  claim if is_sound_request(survey, rules, load) {
     succeeds or fails Problem.too_large
+  } else {
+    fails
   }
+
+  claim if fails problem { is_problem_with_plan(problem, survey, rules, load) }
 
   claim if succeeds { result.is_never_lower(survey) }
   claim if succeeds { result.leaves_marks_alone(survey) }
