@@ -84,6 +84,19 @@ pub spec fn Patch.has_right_bags(self, gaps: [u32], station_mm2: Int, bag_ml: In
       <= @bags * bag_ml * 1000
 }
 
+pub spec fn sum_of_squares(gaps: [u32]) -> Int { gaps.sum(gap => gap * gap) }
+
+// Whether a patch's depth, volume, bags and usefulness are those of the gaps under it.
+pub spec fn Patch.has_right_figures(self, gaps: [u32], station_mm2: Int, bag_ml: Int) -> Bool {
+  if not @first <= @last < gaps.size { return false }
+  under = gaps[@first..@last + 1]
+  under.has(@depth_mm)
+    and (every gap in under { gap <= @depth_mm })
+    and (@volume_ml - 1) * 1000 < under.sum() * station_mm2 <= @volume_ml * 1000
+    and @has_right_bags(gaps, station_mm2, bag_ml)
+    and @usefulness == sum_of_squares(under)
+}
+
 // Returns the patches that one track needs, in order along the road.
 pub fn find(survey: Survey, side: Side, gaps: [u32], rules: Rules, load: Load) -> List<Patch>
     fails Problem {
@@ -97,7 +110,7 @@ pub fn find(survey: Survey, side: Side, gaps: [u32], rules: Rules, load: Load) -
     every patch in result {
       patch.side == side
         and not patch.is_chosen
-        and patch.has_right_bags(gaps, survey.spacing_mm * rules.patch_width_mm, load.bag_ml)
+        and patch.has_right_figures(gaps, survey.spacing_mm * rules.patch_width_mm, load.bag_ml)
         and patch.is_over_dip(survey, rules)
         and spans.is_unmarked(survey.mark_flags(side), patch.span())
     }
@@ -132,7 +145,7 @@ pub fn find(survey: Survey, side: Side, gaps: [u32], rules: Rules, load: Load) -
       patches[i].side == side
         and patches[i].span() == merged[i]
         and not patches[i].is_chosen
-        and patches[i].has_right_bags(gaps, station_mm2, load.bag_ml)
+        and patches[i].has_right_figures(gaps, station_mm2, load.bag_ml)
     }
 
     patches.push(estimate(side, span, gaps, station_mm2, load.bag_ml))
@@ -151,11 +164,13 @@ fn estimate(side: Side, span: Span, gaps: [u32], station_mm2: Amount, bag_ml: i3
     result.side == side and result.span() == span and not result.is_chosen
   }
 
-  claim if succeeds { result.has_right_bags(gaps, station_mm2, bag_ml) }
+  claim if succeeds { result.has_right_figures(gaps, station_mm2, bag_ml) }
 
   under = gaps[span.first..span.last + 1]
   var depth_mm: u32 = 0, total_mm: Amount = 0, usefulness: Amount = 0
-  for gap in under {
+  for done, gap in under {
+    invariant if done == 0 { depth_mm == 0 } else { under[..done].has(depth_mm) }
+
     depth_mm = max(depth_mm, gap)
     total_mm = sum(total_mm, gap)
     usefulness = sum(usefulness, product(gap, gap))

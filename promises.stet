@@ -36,6 +36,14 @@ spec fn Plan.has_no_overlaps(self) -> Bool {
   }
 }
 
+// Each patch's depth, volume, bags and usefulness come from the road's gaps, chosen or not.
+spec fn Plan.has_right_figures(self, survey: Survey, rules: Rules, load: Load) -> Bool {
+  every patch in @patches {
+    gaps = survey.widest_gaps(patch.side, rules.straightedge_mm)
+    patch.has_right_figures(gaps, survey.spacing_mm * rules.patch_width_mm, load.bag_ml)
+  }
+}
+
 spec fn Plan.has_enough_bags(self, survey: Survey, rules: Rules, load: Load) -> Bool {
   every patch in @patches {
     if patch.is_chosen { @bags_hold_fill(survey, rules, load, patch) }

@@ -94,11 +94,39 @@ pub spec fn Survey.is_widest_gap(
     and not @has_gap(side, straightedge_mm, at, gap_mm + 1)
 }
 
+// The widest gap over each station of a track, found by trying every width.
+pub spec fn Survey.widest_gaps(self, side: Side, straightedge_mm: Int) -> [u32] {
+  opaque
+
+  claim result.size == @left.size
+  claim every at in 0..result.size { @is_widest_gap(side, straightedge_mm, at, result[at]) }
+
+  range_list(0, @left.size).map(at => @widest_gap_up_to(side, straightedge_mm, at, u32.max_value()))
+}
+
+spec fn Survey.widest_gap_up_to(
+  self,
+  side: Side,
+  straightedge_mm: Int,
+  at: Int,
+  limit: u32,
+) -> u32 {
+  decreases limit
+
+  claim if not @has_gap(side, straightedge_mm, at, limit + 1) {
+    @is_widest_gap(side, straightedge_mm, at, result)
+  }
+
+  if limit == 0 or @has_gap(side, straightedge_mm, at, limit) { return limit }
+  @widest_gap_up_to(side, straightedge_mm, at, limit - 1)
+}
+
 // Returns the widest gap over each station of a track.
 pub fn Survey.gaps(self, side: Side, straightedge_mm: i32) -> List<u32> fails Problem {
   proved require @is_valid()
 
   claim fails == (straightedge_mm < 2 * @spacing_mm)
+  claim if succeeds { result == @widest_gaps(side, straightedge_mm) }
   claim if succeeds {
     result.size == @left.size and every at in 0..result.size {
       @is_widest_gap(side, straightedge_mm, at, result[at])
