@@ -81,6 +81,9 @@ For every input:
   chosen patch, and nowhere else.
 - The gaps are exactly as step 1 says. Every gap of at least `min_depth_mm` is under a listed patch,
   and every patch has such a gap.
+- Each patch begins and ends exactly where steps 2 and 3 say. It covers its dips to their shallow
+  edges, and other road only between dips that are near enough. The left track's are listed first,
+  and each track's are in order.
 - Every listed patch, chosen or not, has the depth, volume, bags and usefulness of the gaps under it.
 - No other set of the listed patches fits the load and is more useful.
 - A bad survey, rule, load or buffer size is always refused, and the problem that's named is one that
@@ -88,7 +91,6 @@ For every input:
 - No index or arithmetic goes out of range.
 
 ## What's only tested
-- Exactly where a patch begins and ends. That's compared with a slow model, on random roads.
 - That `too_large` is only for numbers beyond 64 bits, and how ties are broken.
 - The words of each refusal's message.
 - The C programs: hosts/c/plan_road.c, and hosts/c/tests.c, which tests the library from C.

@@ -62,6 +62,10 @@ export fn plan(survey: Survey, rules: Rules, load: Load) -> Plan fails Problem {
     result.bags_used == selection.chosen_bags(result.patches) and result.bags_used <= load.bags
   }
 
+  claim if succeeds {
+    result.is_in_order() and result.covers_what_is_needed(survey, rules)
+  }
+
   claim if succeeds { result.has_right_figures(survey, rules, load) }
   claim if succeeds { result.has_enough_bags(survey, rules, load) }
   claim if succeeds { result.fills_to_straightedge(survey, rules) }

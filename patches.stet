@@ -2,6 +2,8 @@
 
 must not panic
 
+part proofs/patches
+
 import ./knapsack { Amount }
 import ./problem { Problem }
 import ./spans { Span }
@@ -75,6 +77,25 @@ pub spec fn Patch.is_over_dip(self, survey: Survey, rules: Rules) -> Bool {
   }
 }
 
+// Whether a station is in a dip, or between two dips that are near enough and have no mark between.
+pub spec fn needs_patch(survey: Survey, rules: Rules, side: Side, at: Int) -> Bool {
+  gaps = survey.widest_gaps(side, rules.straightedge_mm)
+  any a in 0..=at, b in at..gaps.size {
+    spans.is_in_dip(gaps, rules.tolerance_mm, rules.min_depth_mm, a)
+      and spans.is_in_dip(gaps, rules.tolerance_mm, rules.min_depth_mm, b)
+      and may_share_patch(survey, rules, side, a, b)
+  }
+}
+
+pub spec fn may_share_patch(survey: Survey, rules: Rules, side: Side, a: Int, b: Int) -> Bool {
+  (b - a) * survey.spacing_mm <= rules.merge_within_mm
+    and every at in a..=b { not survey.is_marked(side, at) }
+}
+
+pub spec fn is_listed(patches: [Patch], side: Side, at: Int) -> Bool {
+  any patch in patches { patch.covers(side, at) }
+}
+
 // Whether a patch has the fewest whole bags that fill its gaps. Each station stands for a piece of
 // road whose area is `station_mm2`.
 pub spec fn Patch.has_right_bags(self, gaps: [u32], station_mm2: Int, bag_ml: Int) -> Bool {
@@ -100,7 +121,8 @@ pub spec fn Patch.has_right_figures(self, gaps: [u32], station_mm2: Int, bag_ml:
 // Returns the patches that one track needs, in order along the road.
 pub fn find(survey: Survey, side: Side, gaps: [u32], rules: Rules, load: Load) -> List<Patch>
     fails Problem {
-  proved require survey.is_valid(), rules.is_valid(), load.is_valid(), gaps.size == survey.left.size
+  proved require survey.is_valid(), rules.is_valid(), load.is_valid()
+  proved require gaps == survey.widest_gaps(side, rules.straightedge_mm)
   proved require every at in 0..gaps.size {
     survey.is_widest_gap(side, rules.straightedge_mm, at, gaps[at])
       and if survey.is_marked(side, at) { gaps[at] == 0 }
@@ -117,7 +139,13 @@ pub fn find(survey: Survey, side: Side, gaps: [u32], rules: Rules, load: Load) -
   }
 
   claim if succeeds {
-    every i in 0..result.size, j in i + 1..result.size { result[i].last < result[j].first }
+    every i in 0..result.size, j in i + 1..result.size { result[i].last + 1 < result[j].first }
+  }
+
+  claim if succeeds {
+    every at in 0..gaps.size {
+      is_listed(result, side, at) == needs_patch(survey, rules, side, at)
+    }
   }
 
   claim if succeeds {
@@ -136,6 +164,8 @@ pub fn find(survey: Survey, side: Side, gaps: [u32], rules: Rules, load: Load) -
   dips = spans.find_dips(gaps, rules.tolerance_mm, rules.min_depth_mm)
   merged =
     spans.merge(dips, survey.marked_stations(side), rules.merge_within_mm / survey.spacing_mm)
+  proof merged_dips_are_what_is_needed(survey, rules, side, dips)
+
   station_mm2 = Int(survey.spacing_mm) * rules.patch_width_mm
 
   var patches = List<Patch>()

@@ -30,6 +30,25 @@ spec fn Plan.leaves_marks_alone(self, survey: Survey) -> Bool {
   }
 }
 
+// The left track's patches come first. Each track's are in order, and no two of them touch.
+spec fn Plan.is_in_order(self) -> Bool {
+  every i in 0..@patches.size, j in i + 1..@patches.size {
+    if @patches[i].side == @patches[j].side {
+      @patches[i].last + 1 < @patches[j].first
+    } else {
+      @patches[i].side is :left
+    }
+  }
+}
+
+// The patches cover the stations that need one, and no others. Since no two touch, that settles
+// where each begins and ends.
+spec fn Plan.covers_what_is_needed(self, survey: Survey, rules: Rules) -> Bool {
+  every side in Side.all, at in 0..survey.left.size {
+    patches.is_listed(@patches, side, at) == patches.needs_patch(survey, rules, side, at)
+  }
+}
+
 spec fn Plan.has_no_overlaps(self) -> Bool {
   every i in 0..@patches.size, j in i + 1..@patches.size {
     @patches[i].side != @patches[j].side or @patches[i].last < @patches[j].first

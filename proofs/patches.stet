@@ -1,0 +1,26 @@
+// Why merging by whole steps gives the patches that the rules ask for in millimeters.
+
+part of patches
+
+proof fn merged_dips_are_what_is_needed(survey: Survey, rules: Rules, side: Side, dips: [Span]) {
+  require survey.is_valid(), rules.is_valid()
+
+  spec gaps = survey.widest_gaps(side, rules.straightedge_mm)
+  spec within = rules.merge_within_mm / survey.spacing_mm
+
+  require every at in 0..gaps.size {
+    spans.is_covered(dips, at) == spans.is_in_dip(gaps, rules.tolerance_mm, rules.min_depth_mm, at)
+  }
+
+  claim every at in 0..gaps.size {
+    spans.is_in_or_between(dips, survey.mark_flags(side), within, at)
+      == needs_patch(survey, rules, side, at)
+  }
+
+  prove every a in 0..gaps.size, b in a..gaps.size {
+    spans.is_short_and_clear(survey.mark_flags(side), within, a, b)
+      == may_share_patch(survey, rules, side, a, b)
+  } by {
+    prove (b - a <= within) == ((b - a) * survey.spacing_mm <= rules.merge_within_mm)
+  }
+}
