@@ -87,11 +87,14 @@ For every input:
 - Every listed patch, chosen or not, has the depth, volume, bags and usefulness of the gaps under it.
 - No other set of the listed patches fits the load and is more useful.
 - A bad survey, rule, load or buffer size is always refused, and the problem that's named is one that
-  the request really has. A valid request is only refused as `too_large`.
+  the request really has.
+- A valid request is only refused as `too_large`, and only if the squares of all the road's gaps add
+  up to 2^63 or more, or filling all of one track's would take that many cubic millimeters. So it's
+  never refused for a road of up to 1,000 km with no gap over 10 m, and patches up to 10 m wide.
 - No index or arithmetic goes out of range.
 
 ## What's only tested
-- That `too_large` is only for numbers beyond 64 bits, and how ties are broken.
+- How ties are broken.
 - The words of each refusal's message.
 - The C programs: hosts/c/plan_road.c, and hosts/c/tests.c, which tests the library from C.
 

@@ -24,6 +24,7 @@ pub spec fn value_of(items: [Item], picks: [Bool]) -> Int {
 pub fn choose(items: [Item], budget: i32) -> List<Bool> fails Overflow {
   require budget >= 0
 
+  claim if fails { items.sum(item => item.value) > Int.max_value() }
   claim if succeeds {
     result.size == items.size and cost_of(items, result) <= budget
   }
@@ -47,6 +48,7 @@ pub fn choose(items: [Item], budget: i32) -> List<Bool> fails Overflow {
     invariant every spend in 0..=budget { best[spend] == most(items, at, spend) }
     invariant every done in 0..at { says_when_it_helps(items, done, helps[done], budget) }
 
+    proof most_is_within_total(items, at, budget)
     helps.push(offer(item, edit best))
   }
 
@@ -85,6 +87,10 @@ fn does_all_fit(items: [Item], budget: i32) -> Bool {
 // `best` has the most that each budget can buy. This adds one more item to the choice, and returns
 // which budgets it helps.
 fn offer(item: Item, edit best: [Amount]) -> List<Bool> fails Overflow {
+  claim if fails {
+    any value in old best { value + item.value > Int.max_value() }
+  }
+
   claim if succeeds {
     result.size == best.size
       and every spend in 0..best.size { is_offered(item, old best, best, result, spend) }

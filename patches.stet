@@ -107,6 +107,14 @@ pub spec fn Patch.has_right_bags(self, gaps: [u32], station_mm2: Int, bag_ml: In
 
 pub spec fn sum_of_squares(gaps: [u32]) -> Int { gaps.sum(gap => gap * gap) }
 
+pub spec fn total_usefulness(patches: [Patch]) -> Int { patches.sum(patch => patch.usefulness) }
+
+// Whether the usefulness of filling these gaps, or the cubic millimeters that it takes, is more
+// than an Int holds.
+pub spec fn are_too_large(gaps: [u32], station_mm2: Int) -> Bool {
+  sum_of_squares(gaps) > Int.max_value() or gaps.sum() * station_mm2 > Int.max_value()
+}
+
 // Whether a patch's depth, volume, bags and usefulness are those of the gaps under it.
 pub spec fn Patch.has_right_figures(self, gaps: [u32], station_mm2: Int, bag_ml: Int) -> Bool {
   if not @first <= @last < gaps.size { return false }
@@ -128,6 +136,11 @@ pub fn find(survey: Survey, side: Side, gaps: [u32], rules: Rules, load: Load) -
       and if survey.is_marked(side, at) { gaps[at] == 0 }
   }
 
+  claim if fails {
+    are_too_large(gaps, survey.spacing_mm * rules.patch_width_mm)
+  }
+
+  claim if succeeds { total_usefulness(result) <= sum_of_squares(gaps) }
   claim if succeeds {
     every patch in result {
       patch.side == side
@@ -171,6 +184,8 @@ pub fn find(survey: Survey, side: Side, gaps: [u32], rules: Rules, load: Load) -
   var patches = List<Patch>()
   for done, span in merged {
     invariant patches.size == done
+    invariant total_usefulness(patches)
+      <= if done == 0 { 0 } else { sum_of_squares(gaps[..merged[done - 1].last + 1]) }
     invariant every i in 0..done {
       patches[i].side == side
         and patches[i].span() == merged[i]
@@ -178,6 +193,14 @@ pub fn find(survey: Survey, side: Side, gaps: [u32], rules: Rules, load: Load) -
         and patches[i].has_right_figures(gaps, station_mm2, load.bag_ml)
     }
 
+    proof part_is_no_larger(gaps, span.first, span.last + 1, station_mm2)
+    proof part_is_no_larger(gaps, 0, span.last + 1, station_mm2)
+    proof squares_add_up(
+      gaps,
+      if done == 0 { 0 } else { merged[done - 1].last + 1 },
+      span.first,
+      span.last + 1,
+    )
     patches.push(estimate(side, span, gaps, station_mm2, load.bag_ml))
   }
 
@@ -188,8 +211,9 @@ pub fn find(survey: Survey, side: Side, gaps: [u32], rules: Rules, load: Load) -
 // `station_mm2`.
 fn estimate(side: Side, span: Span, gaps: [u32], station_mm2: Amount, bag_ml: i32) -> Patch
     fails Problem {
-  proved require span.first <= span.last < gaps.size, bag_ml > 0
+  proved require span.first <= span.last < gaps.size, station_mm2 > 0, bag_ml > 0
 
+  claim fails == are_too_large(gaps[span.first..span.last + 1], station_mm2)
   claim if succeeds {
     result.side == side and result.span() == span and not result.is_chosen
   }
@@ -200,7 +224,9 @@ fn estimate(side: Side, span: Span, gaps: [u32], station_mm2: Amount, bag_ml: i3
   var depth_mm: u32 = 0, total_mm: Amount = 0, usefulness: Amount = 0
   for done, gap in under {
     invariant if done == 0 { depth_mm == 0 } else { under[..done].has(depth_mm) }
+    invariant total_mm == under[..done].sum() and usefulness == sum_of_squares(under[..done])
 
+    proof part_is_no_larger(under, 0, done + 1, station_mm2)
     depth_mm = max(depth_mm, gap)
     total_mm = sum(total_mm, gap)
     usefulness = sum(usefulness, product(gap, gap))

@@ -1,9 +1,42 @@
-// A road of constant slope has no dips, even once its heights are rounded to whole millimeters.
+// What's proved about whole kinds of road.
 
 import ./dips
 import ./patches { Load, Rules }
 import ./straightedge
 import ./survey { Side, Survey }
+
+// A sound request is never refused, for a road of up to 1,000 km with no gap over 10 m, and
+// patches up to 10 m wide.
+pub proof fn real_road_is_never_refused(survey: Survey, rules: Rules, load: Load) {
+  require dips.is_sound_request(survey, rules, load)
+  require survey.left.size * survey.spacing_mm <= 1_000_000_000, rules.patch_width_mm <= 10_000
+  require every side in Side.all, at in 0..survey.left.size {
+    not survey.has_gap(side, rules.straightedge_mm, at, 10_001)
+  }
+
+  claim dips.plan(survey, rules, load) never fails
+
+  real_track_is_small(survey, rules, :left)
+  real_track_is_small(survey, rules, :right)
+}
+
+proof fn real_track_is_small(survey: Survey, rules: Rules, side: Side) {
+  require survey.is_valid(), survey.left.size * survey.spacing_mm <= 1_000_000_000
+  require 0 < rules.patch_width_mm <= 10_000
+  require every at in 0..survey.left.size {
+    not survey.has_gap(side, rules.straightedge_mm, at, 10_001)
+  }
+
+  spec gaps = survey.widest_gaps(side, rules.straightedge_mm)
+
+  claim patches.sum_of_squares(gaps) <= 100_000_000_000_000_000
+  claim gaps.sum() * (survey.spacing_mm * rules.patch_width_mm) <= 100_000_000_000_000_000
+
+  prove every gap in gaps { gap <= 10_000 }
+  sum_bounds(gaps, gap => gap * gap, 0, 100_000_000)
+  prove gaps.sum() <= 10_000 * gaps.size
+  prove gaps.sum() * survey.spacing_mm <= 10_000 * 1_000_000_000
+}
 
 // A straight line whose height at a station is (start + rise * station) / run.
 pub data Slope { start: Int, rise: Int, run: Int }

@@ -2,7 +2,7 @@
 
 part of dips
 
-spec fn is_sound_request(survey: Survey, rules: Rules, load: Load) -> Bool {
+pub spec fn is_sound_request(survey: Survey, rules: Rules, load: Load) -> Bool {
   survey.is_valid()
     and rules.is_valid()
     and load.is_valid()
@@ -18,7 +18,7 @@ spec fn is_problem_with_plan(problem: Problem, survey: Survey, rules: Rules, loa
     :bad_merge_distance => rules.merge_within_mm < 0
     :bad_patch_width => rules.patch_width_mm <= 0
     :bad_load => load.bags < 0 or load.bag_ml <= 0
-    :too_large => is_sound_request(survey, rules, load)
+    :too_large => is_sound_request(survey, rules, load) and is_too_large(survey, rules)
     :wrong_buffer_size => false
   }
 }
@@ -33,4 +33,15 @@ spec fn is_problem_with_survey(problem: Problem, survey: Survey, straightedge_mm
     :straightedge_too_short => straightedge_mm < 2 * survey.spacing_mm
     else => false
   }
+}
+
+// Whether the whole road's usefulness, or one whole track's volume in cubic millimeters, is more
+// than an Int holds.
+spec fn is_too_large(survey: Survey, rules: Rules) -> Bool {
+  left = survey.widest_gaps(:left, rules.straightedge_mm)
+  right = survey.widest_gaps(:right, rules.straightedge_mm)
+  station_mm2 = survey.spacing_mm * rules.patch_width_mm
+  patches.sum_of_squares(left) + patches.sum_of_squares(right) > Int.max_value()
+    or left.sum() * station_mm2 > Int.max_value()
+    or right.sum() * station_mm2 > Int.max_value()
 }

@@ -3,7 +3,7 @@
 must not panic
 
 import ./knapsack { Item }
-import ./patches { Patch }
+import ./patches { Patch, total_usefulness }
 import ./problem { Problem }
 import ./survey { Side }
 
@@ -35,6 +35,7 @@ pub fn choose(edit patches: [Patch], bags: i32) -> i32 fails Problem {
 
   claim are_same_patches(old patches, patches)
   claim succeeds or fails Problem.too_large
+  claim if fails { total_usefulness(old patches) > Int.max_value() }
   claim if succeeds { result == chosen_bags(patches) and result <= bags }
   claim if succeeds { is_best_choice(patches, bags) }
 

@@ -56,3 +56,15 @@ proof fn taking_all_is_best(items: [Item], all: [Bool]) {
     if other.size == items.size { value_of(items, other) <= value_of(items, all) }
   }
 }
+
+proof fn most_is_within_total(items: [Item], count: Int, budget: Int) {
+  require 0 <= count < items.size
+  decreases count
+  claim every spend in 0..=budget {
+    most(items, count, spend) <= items[..count].sum(item => item.value)
+  }
+
+  claim items[..count].sum(item => item.value) + items[count].value <= items.sum(item => item.value)
+
+  if count > 0 { most_is_within_total(items, count - 1, budget) }
+}

@@ -1,4 +1,5 @@
-// Why merging by whole steps gives the patches that the rules ask for in millimeters.
+// Why merging by whole steps gives the patches that the rules ask for in millimeters, and why
+// the patches' figures add up to no more than the track's.
 
 part of patches
 
@@ -23,4 +24,19 @@ proof fn merged_dips_are_what_is_needed(survey: Survey, rules: Rules, side: Side
   } by {
     prove (b - a <= within) == ((b - a) * survey.spacing_mm <= rules.merge_within_mm)
   }
+}
+
+proof fn part_is_no_larger(gaps: [u32], from: Int, to: Int, station_mm2: Int) {
+  require 0 <= from <= to <= gaps.size, station_mm2 > 0
+
+  claim sum_of_squares(gaps[from..to]) <= sum_of_squares(gaps)
+  claim gaps[from..to].sum() <= gaps.sum()
+  claim gaps[from..to].sum() <= gaps[from..to].sum() * station_mm2 <= gaps.sum() * station_mm2
+}
+
+proof fn squares_add_up(gaps: [u32], before: Int, from: Int, to: Int) {
+  require 0 <= before <= from <= to <= gaps.size
+
+  claim sum_of_squares(gaps[..before]) + sum_of_squares(gaps[from..to])
+    <= sum_of_squares(gaps[..to])
 }
