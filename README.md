@@ -74,6 +74,8 @@ for each bag.
 For every input:
 - A track of constant slope has no gaps and no patches, even with its heights rounded.
 - A marked station is never raised, and no patch lies across one.
+- A marked station's height is ignored. Changing it changes no gap, patch or choice, and can't get a
+  request refused.
 - No two patches in a track overlap.
 - The chosen patches' bags add up to no more than the load. What the proposed profile adds under each
   one fits in its bags, and wouldn't in one fewer.

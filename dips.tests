@@ -86,6 +86,14 @@ test "with no bags nothing is filled, and with plenty the drain still isn't" {
   expect plenty.bags_used == 8 and plenty.left == [0, 0, 0, 0, 0, 0, 0, -60, 0, 0, 0, 0]
 }
 
+test "whatever height a marked station is given, the plan is the same" {
+  var left = copy worn_left
+  left[7] = each(i32.min_value(), 0, 500, i32.max_value())
+  road = Survey { spacing_mm: 250, left, right: worn_right, marks: drain }
+  made = plan(road, usual_rules, Load { bags: 6, bag_ml: 2000 })
+  expect made.patches == plan_with(6).patches and made.left[7] == left[7]
+}
+
 test "a road with no stations needs nothing" {
   road = Survey { spacing_mm: 250, left: [], right: [], marks: [] }
   made = plan(road, usual_rules, Load { bags: 5, bag_ml: 2000 })

@@ -179,29 +179,48 @@ pub fn find(survey: Survey, side: Side, gaps: [u32], rules: Rules, load: Load) -
     spans.merge(dips, survey.marked_stations(side), rules.merge_within_mm / survey.spacing_mm)
   proof merged_dips_are_what_is_needed(survey, rules, side, dips)
 
-  station_mm2 = Int(survey.spacing_mm) * rules.patch_width_mm
+  estimate_each(side, merged, gaps, Int(survey.spacing_mm) * rules.patch_width_mm, load.bag_ml)
+}
+
+// Returns the patch that fills each span.
+fn estimate_each(
+  side: Side,
+  to_fill: [Span],
+  gaps: [u32],
+  station_mm2: Amount,
+  bag_ml: i32,
+) -> List<Patch> fails Problem {
+  proved require spans.are_laid_out(to_fill, gaps.size), station_mm2 > 0, bag_ml > 0
+
+  claim if fails { fails Problem.too_large and are_too_large(gaps, station_mm2) }
+  claim if succeeds { total_usefulness(result) <= sum_of_squares(gaps) }
+  claim if succeeds {
+    result.size == to_fill.size and every i in 0..result.size {
+      result[i].side == side
+        and result[i].span() == to_fill[i]
+        and not result[i].is_chosen
+        and result[i].has_right_figures(gaps, station_mm2, bag_ml)
+    }
+  }
 
   var patches = List<Patch>()
-  for done, span in merged {
+  spec var end = 0
+  for done, span in to_fill {
     invariant patches.size == done
-    invariant total_usefulness(patches)
-      <= if done == 0 { 0 } else { sum_of_squares(gaps[..merged[done - 1].last + 1]) }
+    invariant end == if done == 0 { 0 } else { to_fill[done - 1].last + 1 }
+    invariant total_usefulness(patches) <= sum_of_squares(gaps[..end])
     invariant every i in 0..done {
       patches[i].side == side
-        and patches[i].span() == merged[i]
+        and patches[i].span() == to_fill[i]
         and not patches[i].is_chosen
-        and patches[i].has_right_figures(gaps, station_mm2, load.bag_ml)
+        and patches[i].has_right_figures(gaps, station_mm2, bag_ml)
     }
 
     proof part_is_no_larger(gaps, span.first, span.last + 1, station_mm2)
     proof part_is_no_larger(gaps, 0, span.last + 1, station_mm2)
-    proof squares_add_up(
-      gaps,
-      if done == 0 { 0 } else { merged[done - 1].last + 1 },
-      span.first,
-      span.last + 1,
-    )
-    patches.push(estimate(side, span, gaps, station_mm2, load.bag_ml))
+    proof squares_add_up(gaps, end, span.first, span.last + 1)
+    patches.push(estimate(side, span, gaps, station_mm2, bag_ml))
+    spec end = span.last + 1
   }
 
   patches

@@ -95,3 +95,39 @@ proof fn line_stays_close(heights: [i32], slope: Slope, a: Int, b: Int, at: Int)
   prove heights[b] * slope.run * (at - a) <= (slope.start + slope.rise * b) * (at - a)
   prove (slope.start + slope.rise * at) * (b - a) < (heights[at] + 1) * slope.run * (b - a)
 }
+
+// Whether two surveys are the same, apart from the heights of marked stations.
+pub spec fn differ_only_at_marks(a: Survey, b: Survey) -> Bool {
+  a.spacing_mm == b.spacing_mm
+    and a.marks == b.marks
+    and a.left.size == b.left.size
+    and a.right.size == b.right.size
+    and every side in Side.all, at in 0..a.heights(side).size {
+      a.is_marked(side, at) or a.heights(side)[at] == b.heights(side)[at]
+    }
+}
+
+pub proof fn marked_heights_change_no_gap(a: Survey, b: Survey, side: Side, straightedge_mm: i32) {
+  require differ_only_at_marks(a, b)
+
+  claim a.widest_gaps(side, straightedge_mm) == b.widest_gaps(side, straightedge_mm)
+
+  prove a.mark_flags(side) == b.mark_flags(side)
+  prove every at in 0..a.left.size, gap_mm: Int {
+    a.has_gap(side, straightedge_mm, at, gap_mm) == b.has_gap(side, straightedge_mm, at, gap_mm)
+  }
+}
+
+pub proof fn marked_heights_change_no_plan(a: Survey, b: Survey, rules: Rules, load: Load) {
+  require differ_only_at_marks(a, b)
+
+  claim if dips.plan(a, rules, load) returns first and dips.plan(b, rules, load) returns second {
+    first.patches == second.patches and first.bags_used == second.bags_used
+  }
+
+  claim if dips.plan(a, rules, load) returns _ { dips.plan(b, rules, load) never fails }
+
+  marked_heights_change_no_gap(a, b, :left, rules.straightedge_mm)
+  marked_heights_change_no_gap(a, b, :right, rules.straightedge_mm)
+  prove a.mark_flags(:left) == b.mark_flags(:left) and a.mark_flags(:right) == b.mark_flags(:right)
+}
