@@ -72,7 +72,8 @@ for each bag.
 
 ## What's proved
 For every input:
-- A track of constant slope has no gaps and no patches, even with its heights rounded.
+- A track of constant slope has no gaps and no patches, even with its heights rounded, and whatever
+  marked speed bumps and drains it has.
 - A marked station is never raised, and no patch lies across one.
 - A marked station's height is ignored. Changing it changes no gap, patch or choice, and can't get a
   request refused.

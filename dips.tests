@@ -133,3 +133,13 @@ test "a constant slope that's rounded to millimeters has no dips" (start: i16, r
   strictest = Rules { ..usual_rules, tolerance_mm: 0, min_depth_mm: 1 }
   expect plan(road, strictest, Load { bags: 99, bag_ml: 2000 }).patches.is_empty()
 }
+
+test "an even road has no dips beside its speed bump or its drain, unless they aren't marked" {
+  heights: [i32] = [0, 7, 14, 101, 108, 35, 42, 49, -4, 63, 70]
+  marks = [Mark { first: 8, last: 8 }, Mark { first: 3, last: 4 }]
+  road = Survey { spacing_mm: 250, left: heights, right: heights, marks }
+  load = Load { bags: 99, bag_ml: 2000 }
+  made = plan(road, usual_rules, load)
+  expect made == Plan { patches: [], bags_used: 0, left: heights, right: heights }
+  expect plan(Survey { ..road, marks: [marks[each(0, 1)]] }, usual_rules, load).bags_used > 0
+}

@@ -41,11 +41,18 @@ proof fn real_track_is_small(survey: Survey, rules: Rules, side: Side) {
 // A straight line whose height at a station is (start + rise * station) / run.
 pub data Slope { start: Int, rise: Int, run: Int }
 
-// Whether the heights are the line's, rounded down. Rounding to the nearest millimeter is the same
-// as rounding down a line that's half a millimeter higher, so that's covered too.
-pub spec fn follows(heights: [i32], slope: Slope) -> Bool {
-  slope.run > 0 and every at in 0..heights.size {
-    heights[at] * slope.run <= slope.start + slope.rise * at < (heights[at] + 1) * slope.run
+// Whether a station's height is the line's, rounded down. Rounding to the nearest millimeter is the
+// same as rounding down a line that's half a millimeter higher, so that's covered too.
+pub spec fn is_on_slope(heights: [i32], slope: Slope, at: Int) -> Bool {
+  slope.run > 0
+    and 0 <= at < heights.size
+    and heights[at] * slope.run <= slope.start + slope.rise * at < (heights[at] + 1) * slope.run
+}
+
+// Whether a track has a constant slope, apart from its speed bumps and drains.
+pub spec fn follows(survey: Survey, side: Side, slope: Slope) -> Bool {
+  every at in 0..survey.heights(side).size {
+    survey.is_marked(side, at) or is_on_slope(survey.heights(side), slope, at)
   }
 }
 
@@ -55,7 +62,7 @@ pub proof fn constant_slope_has_no_gaps(
   straightedge_mm: i32,
   slope: Slope,
 ) {
-  require follows(survey.heights(side), slope)
+  require follows(survey, side, slope)
 
   claim every at in 0..survey.left.size, gap_mm in 1..=u32.max_value() {
     not survey.has_gap(side, straightedge_mm, at, gap_mm)
@@ -63,7 +70,11 @@ pub proof fn constant_slope_has_no_gaps(
 
   heights = survey.heights(side)
   prove every at in 0..heights.size, a in 0..at, b in at + 1..heights.size {
-    not straightedge.is_under_line(heights, a, b, at, heights[at] + 1)
+    if not survey.is_marked(side, a)
+        and not survey.is_marked(side, at)
+        and not survey.is_marked(side, b) {
+      not straightedge.is_under_line(heights, a, b, at, heights[at] + 1)
+    }
   } by {
     line_stays_close(heights, slope, a, b, at)
   }
@@ -76,7 +87,7 @@ pub proof fn constant_slope_has_no_patches(
   side: Side,
   slope: Slope,
 ) {
-  require follows(survey.heights(side), slope)
+  require follows(survey, side, slope)
 
   claim if dips.plan(survey, rules, load) returns made {
     every patch in made.patches { patch.side != side }
@@ -87,7 +98,10 @@ pub proof fn constant_slope_has_no_patches(
 
 // Both supports are on or below the true line, which is less than a millimeter above any station.
 proof fn line_stays_close(heights: [i32], slope: Slope, a: Int, b: Int, at: Int) {
-  require follows(heights, slope), 0 <= a < at < b < heights.size
+  require a < at < b
+  require is_on_slope(heights, slope, a),
+    is_on_slope(heights, slope, at),
+    is_on_slope(heights, slope, b)
 
   claim not straightedge.is_under_line(heights, a, b, at, heights[at] + 1)
 
