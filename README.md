@@ -88,7 +88,8 @@ For every input:
   edges, and other road only between dips that are near enough. The left track's are listed first,
   and each track's are in order.
 - Every listed patch, chosen or not, has the depth, volume, bags and usefulness of the gaps under it.
-- No other set of the listed patches fits the load and is more useful.
+- No other set of the listed patches fits the load and is more useful, or is as useful with fewer
+  bags. Of two patches with the same bags and usefulness, the later is never chosen alone.
 - A bad survey, rule, load or buffer size is always refused, and the problem that's named is one that
   the request really has.
 - A valid request is only refused as `too_large`, and only if the squares of all the road's gaps add
@@ -97,7 +98,6 @@ For every input:
 - No index or arithmetic goes out of range.
 
 ## What's only tested
-- How ties are broken.
 - The words of each refusal's message.
 - The C programs: hosts/c/plan_road.c, and hosts/c/tests.c, which tests the library from C.
 

@@ -72,6 +72,7 @@ export fn plan(survey: Survey, rules: Rules, load: Load) -> Plan fails Problem {
   claim if succeeds { result.patches_only_dips(survey, rules) }
   claim if succeeds { result.misses_no_dip(survey, rules) }
   claim if succeeds { selection.is_best_choice(result.patches, load.bags) }
+  claim if succeeds { selection.breaks_ties_right(result.patches) }
 
   survey.validate()
   rules.validate()

@@ -19,6 +19,22 @@ pub spec fn value_of(items: [Item], picks: [Bool]) -> Int {
   range_list(0, min(items.size, picks.size)).sum(at => if picks[at] { items[at].value } else { 0 })
 }
 
+// Whether no other set is worth as much for less.
+pub spec fn is_cheapest(items: [Item], picks: [Bool]) -> Bool {
+  every other: [Bool] {
+    if other.size == items.size and cost_of(items, other) < cost_of(items, picks) {
+      value_of(items, other) < value_of(items, picks)
+    }
+  }
+}
+
+// Whether no item is taken while an earlier one that's just like it is left.
+pub spec fn prefers_earlier(items: [Item], picks: [Bool]) -> Bool {
+  picks.size == items.size and every i in 0..items.size, j in i + 1..items.size {
+    if items[i] == items[j] and picks[j] { picks[i] }
+  }
+}
+
 // Returns whether to take each item. Of several sets that are worth the same, it takes the
 // cheapest, and of items that are alike, the earliest.
 pub fn choose(items: [Item], budget: i32) -> List<Bool> fails Overflow {
@@ -35,6 +51,10 @@ pub fn choose(items: [Item], budget: i32) -> List<Bool> fails Overflow {
         value_of(items, other) <= value_of(items, result)
       }
     }
+  }
+
+  claim if succeeds {
+    is_cheapest(items, result) and prefers_earlier(items, result)
   }
 
   if does_all_fit(items, budget) {
@@ -65,6 +85,15 @@ pub fn choose(items: [Item], budget: i32) -> List<Bool> fails Overflow {
     }
   } by {
     nothing_beats_most(items, other, items.size, budget)
+  }
+
+  prove every other: [Bool] {
+    if other.size == items.size and cost_of(items, other) < spend {
+      value_of(items, other) < most(items, items.size, spend)
+    }
+  } by {
+    nothing_beats_most(items, other, items.size, spend - 1)
+    more_buys_no_less(items, items.size, spend)
   }
 
   read_back(items, helps, budget, spend)
@@ -113,11 +142,23 @@ fn read_back(items: [Item], helps: [List<Bool>], budget: Int, spend: Int) -> Lis
 
   claim result.size == items.size and cost_of(items, result) <= spend
   claim value_of(items, result) == most(items, items.size, spend)
+  claim prefers_earlier(items, result)
 
   var picks = List.filled(items.size, false), left = spend
   for at in reverse 0..items.size {
     invariant cost_of(items, picks) + left == spend
     invariant value_of(items, picks) + most(items, at, left) == most(items, items.size, spend)
+    invariant every i in 0..at { not picks[i] }
+    invariant every i in at..items.size, j in i + 1..items.size {
+      if items[i] == items[j] and picks[j] { picks[i] }
+    }
+
+    // Each item that's been taken was worth more than the earlier ones could buy in its place.
+    invariant every j in at..items.size {
+      if picks[j] {
+        most(items, at, left) + items[j].value > most(items, at, left + items[j].cost)
+      }
+    }
 
     if helps[at][left] {
       proof picking_adds(items, picks, at)

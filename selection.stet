@@ -29,6 +29,23 @@ pub spec fn is_best_choice(patches: [Patch], bags: Int) -> Bool {
   }
 }
 
+// Whether no other choice is as useful with fewer bags, and no patch is chosen while an earlier one
+// with the same bags and usefulness is left.
+pub spec fn breaks_ties_right(patches: [Patch]) -> Bool {
+  (every other: [Patch] {
+    if are_same_patches(patches, other) and chosen_bags(other) < chosen_bags(patches) {
+      chosen_usefulness(other) < chosen_usefulness(patches)
+    }
+  })
+    and every i in 0..patches.size, j in i + 1..patches.size {
+      if patches[i].bags == patches[j].bags
+          and patches[i].usefulness == patches[j].usefulness
+          and patches[j].is_chosen {
+        patches[i].is_chosen
+      }
+    }
+}
+
 // Marks the most useful set of patches that fits in `bags` as chosen, and returns the bags it uses.
 pub fn choose(edit patches: [Patch], bags: i32) -> i32 fails Problem {
   proved require bags >= 0
@@ -37,7 +54,7 @@ pub fn choose(edit patches: [Patch], bags: i32) -> i32 fails Problem {
   claim succeeds or fails Problem.too_large
   claim if fails { total_usefulness(old patches) > Int.max_value() }
   claim if succeeds { result == chosen_bags(patches) and result <= bags }
-  claim if succeeds { is_best_choice(patches, bags) }
+  claim if succeeds { is_best_choice(patches, bags) and breaks_ties_right(patches) }
 
   items = patches.map(patch => Item { cost: patch.bags, value: patch.usefulness })
   picks = knapsack.choose(items, bags) catch _ { fail Problem.too_large }
@@ -47,6 +64,9 @@ pub fn choose(edit patches: [Patch], bags: i32) -> i32 fails Problem {
   prove every other: [Patch] {
     if are_same_patches(patches, other) and chosen_bags(other) <= bags {
       chosen_usefulness(other) <= chosen_usefulness(patches)
+        and if chosen_bags(other) < chosen_bags(patches) {
+          chosen_usefulness(other) < chosen_usefulness(patches)
+        }
     }
   } by {
     totals_agree(other, items, other.map(patch => patch.is_chosen))
