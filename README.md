@@ -95,7 +95,7 @@ For every input:
 - A valid request is only refused as `too_large`, and only if the squares of all the road's gaps add
   up to 2^63 or more, or filling all of one track's would take that many cubic millimeters. So it's
   never refused for a road of up to 1,000 km with no gap over 10 m, and patches up to 10 m wide.
-- No index or arithmetic goes out of range.
+- Every call ends, and no index or arithmetic goes out of range.
 
 ## What's only tested
 - The words of each refusal's message.

@@ -13,6 +13,7 @@ import ./survey { Side, Survey }
 // and rounded down. A marked station gets 0.
 export fn write_gaps(survey: Survey, side: Side, straightedge_mm: i32, edit gaps_mm: [u32])
     fails Problem {
+  claim terminates
   claim succeeds
     == (survey.is_valid()
       and straightedge_mm >= 2 * survey.spacing_mm
@@ -46,6 +47,8 @@ pub data Plan {
 // Finds the patches that the road needs, and chooses the most useful set of them that the load can
 // fill. Free the result with dips_drop_Plan.
 export fn plan(survey: Survey, rules: Rules, load: Load) -> Plan fails Problem {
+  claim terminates
+
   // A sound request is only refused if its numbers are too large to count, and any other always is.
   claim if is_sound_request(survey, rules, load) {
     succeeds or fails Problem.too_large
