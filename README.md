@@ -99,8 +99,11 @@ For every input:
 
 ## What's only tested
 - The words of each refusal's message.
-- The C programs: hosts/c/plan_road.c, and hosts/c/tests.c, which tests the library from C.
+- Calling from C: hosts/c/tests.c tests the library from there, up to a road of 50 km. The example
+  above and hosts/c/plan_road.c are built and run too.
 
-As with any C library, your pointers and sizes have to be true. A `dips_Side` that's neither left nor
-right, or a buffer that overlaps the survey, is caught at run time and aborts the process, as does
-running out of memory. To carry on instead, use `dips_TRY`, from dist/c/dips_rt.h.
+## What's checked at run time
+As with any C library, your pointers and sizes have to be true, and nothing checks that. A `dips_Side`
+that's neither left nor right, or a buffer that overlaps the survey, is caught at run time and aborts
+the process, as does running out of memory. To carry on instead, use `dips_TRY`, from
+dist/c/dips_rt.h.

@@ -5,13 +5,20 @@ set -eu
 stet build --lib c dips.stet -o dist/c
 
 compile() {
-  cc -O2 -Wall -Wextra -Werror -iquote dist/c "hosts/c/$1.c" dist/c/libdips.a -pthread -o "dist/$1"
+  cc -O2 -Wall -Wextra -Werror -iquote dist/c "$1" dist/c/libdips.a -pthread \
+    -o "dist/$(basename "$1" .c)"
 }
 
-compile tests
+compile hosts/c/tests.c
 dist/tests
 
-compile plan_road
+# Callers copy the example in README.md, so it has to work.
+sed -n '/^```c$/,/^```$/p' README.md | grep -v '^```' > dist/example.c
+compile dist/example.c
+dist/example > dist/example.txt
+echo 'Fill stations 2 to 3' | diff - dist/example.txt
+
+compile hosts/c/plan_road.c
 dist/plan_road 6 < hosts/c/lane.txt > dist/lane_plan.txt
 diff - dist/lane_plan.txt <<'END'
 track   from m     to m  depth mm   liters  bags

@@ -42,6 +42,38 @@ static void test_gaps_are_written_to_our_buffer(void) {
   EXPECT(memcmp(gaps, expected, sizeof gaps) == 0);
 }
 
+static void test_a_mark_can_be_in_one_track(void) {
+  dips_Mark right_drain = {.first = 7, .last = 7, .only_in = {true, dips_Side_right}};
+  dips_Survey survey = road;
+  survey.marks.data = &right_drain;
+
+  uint32_t gaps[COUNT(left)];
+  dips_MutableU32Slice buffer = {gaps, COUNT(gaps)};
+  EXPECT(dips_write_gaps(&survey, dips_Side_left, 2000, buffer).kind == dips_NothingOrProblem_ok);
+  EXPECT(gaps[7] == 60);
+  EXPECT(dips_write_gaps(&survey, dips_Side_right, 2000, buffer).kind == dips_NothingOrProblem_ok);
+  EXPECT(gaps[1] == 20 && gaps[7] == 0);
+}
+
+// The proofs take these for granted, so they have to be caught as the call is made.
+static void test_a_misuse_is_caught(void) {
+  uint32_t gaps[COUNT(left)] = {99};
+  dips_MutableU32Slice buffer = {gaps, COUNT(gaps)};
+  EXPECT(dips_TRY(NULL, dips_write_gaps(&road, 2, 2000, buffer)) == dips_PANICKED);
+
+  // If this mark were taken to be in neither track, its drain would be filled.
+  dips_Mark in_no_track = {.first = 7, .last = 7, .only_in = {true, 2}};
+  dips_Survey survey = road;
+  survey.marks.data = &in_no_track;
+  dips_Load load = {.bags = 2, .bag_ml = 5000};
+  EXPECT(dips_TRY(NULL, dips_plan(&survey, &rules, &load)) == dips_PANICKED);
+
+  survey = road;
+  survey.left.data = (const int32_t *)gaps;
+  EXPECT(dips_TRY(NULL, dips_write_gaps(&survey, dips_Side_left, 2000, buffer)) == dips_PANICKED);
+  EXPECT(gaps[0] == 99);
+}
+
 static void test_a_refusal_leaves_our_buffer_alone(void) {
   dips_Mark marks[] = {drain[0], {.first = 9, .last = 10}};
   dips_Survey mistyped = road;
@@ -160,11 +192,23 @@ static void test_a_long_road(int32_t bags) {
   dips_drop_Plan(&result.ok);
 }
 
+// The holes take nearly two billion bags of a milliliter, so choosing would take gigabytes.
+static void test_running_out_of_memory_can_be_survived(void) {
+  dips_Rules wide = rules;
+  wide.patch_width_mm = 80000000;
+  dips_Load load = {.bags = 1500000000, .bag_ml = 1};
+  dips_Heap heap = {.limit = 1 << 20};
+  EXPECT(dips_TRY(&heap, dips_plan(&road, &wide, &load)) == dips_OUT_OF_MEMORY);
+}
+
 int main(void) {
   test_gaps_are_written_to_our_buffer();
+  test_a_mark_can_be_in_one_track();
+  test_a_misuse_is_caught();
   test_a_refusal_leaves_our_buffer_alone();
   test_each_refusal_says_what_is_wrong();
   test_the_deeper_pothole_gets_the_bags();
+  test_running_out_of_memory_can_be_survived();
   test_a_long_road(2000);
   test_a_long_road(INT32_MAX);
 }
