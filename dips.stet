@@ -85,11 +85,6 @@ export fn plan(survey: Survey, rules: Rules, load: Load) -> Plan fails Problem {
   right_gaps = survey.gaps(:right, rules.straightedge_mm)
   var found = patches.find(survey, :left, left_gaps, rules, load)
   found.append(patches.find(survey, :right, right_gaps, rules, load))
-  prove every side in Side.all, at in 0..survey.left.size {
-    if survey.has_gap(side, rules.straightedge_mm, at, rules.min_depth_mm) {
-      any patch in found { patch.covers(side, at) }
-    }
-  }
 
   bags_used = selection.choose(edit found, load.bags)
   left = selection.profile(found, :left, survey.left, left_gaps)

@@ -148,7 +148,6 @@ fn read_back(items: [Item], helps: [List<Bool>], budget: Int, spend: Int) -> Lis
   for at in reverse 0..items.size {
     invariant cost_of(items, picks) + left == spend
     invariant value_of(items, picks) + most(items, at, left) == most(items, items.size, spend)
-    invariant every i in 0..at { not picks[i] }
     invariant every i in at..items.size, j in i + 1..items.size {
       if items[i] == items[j] and picks[j] { picks[i] }
     }

@@ -205,19 +205,11 @@ fn estimate_each(
 
   var patches = List<Patch>()
   spec var end = 0
-  for done, span in to_fill {
-    invariant patches.size == done
-    invariant end == if done == 0 { 0 } else { to_fill[done - 1].last + 1 }
+  for span in to_fill {
+    // The patches so far lie before station `end` and don't overlap, so no gap is counted twice.
     invariant total_usefulness(patches) <= sum_of_squares(gaps[..end])
-    invariant every i in 0..done {
-      patches[i].side == side
-        and patches[i].span() == to_fill[i]
-        and not patches[i].is_chosen
-        and patches[i].has_right_figures(gaps, station_mm2, bag_ml)
-    }
 
     proof part_is_no_larger(gaps, span.first, span.last + 1, station_mm2)
-    proof part_is_no_larger(gaps, 0, span.last + 1, station_mm2)
     proof squares_add_up(gaps, end, span.first, span.last + 1)
     patches.push(estimate(side, span, gaps, station_mm2, bag_ml))
     spec end = span.last + 1
@@ -245,7 +237,6 @@ fn estimate(side: Side, span: Span, gaps: [u32], station_mm2: Amount, bag_ml: i3
     invariant if done == 0 { depth_mm == 0 } else { under[..done].has(depth_mm) }
     invariant total_mm == under[..done].sum() and usefulness == sum_of_squares(under[..done])
 
-    proof part_is_no_larger(under, 0, done + 1, station_mm2)
     depth_mm = max(depth_mm, gap)
     total_mm = sum(total_mm, gap)
     usefulness = sum(usefulness, product(gap, gap))

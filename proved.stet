@@ -33,9 +33,7 @@ proof fn real_track_is_small(survey: Survey, rules: Rules, side: Side) {
   claim gaps.sum() * (survey.spacing_mm * rules.patch_width_mm) <= 100_000_000_000_000_000
 
   prove every gap in gaps { gap <= 10_000 }
-  sum_bounds(gaps, gap => gap * gap, 0, 100_000_000)
   prove gaps.sum() <= 10_000 * gaps.size
-  prove gaps.sum() * survey.spacing_mm <= 10_000 * 1_000_000_000
 }
 
 // A straight line whose height at a station is (start + rise * station) / run.

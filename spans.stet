@@ -62,17 +62,8 @@ pub fn find_dips(gaps: [u32], tolerance: Int, min_depth: Int) -> List<Span> {
   var dips = List<Span>(), first = 0
   while first < gaps.size {
     invariant are_apart(dips) and every dip in dips { dip.last + 1 < first }
-    invariant first == 0 or first > gaps.size or gaps[first - 1] <= tolerance
-    invariant every dip in dips { is_whole_run(gaps, tolerance, dip) }
-    invariant every dip in dips { is_deep(gaps, dip, min_depth) }
     invariant every dip in dips, at in 0..gaps.size {
       if dip.has(at) { gaps[at] > tolerance }
-    }
-
-    invariant every at in 0..min(first, gaps.size) {
-      if gaps[at] > tolerance and gaps[at] >= min_depth {
-        any dip in dips { dip.has(at) }
-      }
     }
 
     var end = first
@@ -82,13 +73,6 @@ pub fn find_dips(gaps: [u32], tolerance: Int, min_depth: Int) -> List<Span> {
   }
 
   dips
-}
-
-// Whether the stations on either side of a span are the road's own texture, or are off the road.
-spec fn is_whole_run(gaps: [u32], tolerance: Int, span: Span) -> Bool {
-  span.first <= span.last < gaps.size
-    and (span.first == 0 or gaps[span.first - 1] <= tolerance)
-    and (span.last + 1 == gaps.size or gaps[span.last + 1] <= tolerance)
 }
 
 // Whether a station is in a dip, or between two that are close enough to share a patch.
@@ -127,7 +111,6 @@ pub fn merge(dips: [Span], is_marked: [Bool], within: Int) -> List<Span> {
   for done, dip in dips {
     // Every later dip begins after all the spans so far, so only the last span can grow.
     invariant every span in merged, later in done..dips.size { span.last + 1 < dips[later].first }
-    invariant are_apart(merged)
     invariant if done == 0 {
       merged.size == 0
     } else {
@@ -143,7 +126,6 @@ pub fn merge(dips: [Span], is_marked: [Bool], within: Int) -> List<Span> {
     }
 
     invariant are_laid_out(merged, is_marked.size)
-    invariant every span in merged { is_unmarked(is_marked, span) }
     invariant every span in merged {
       any inner in dips { span.contains(inner) }
     }

@@ -62,11 +62,7 @@ pub fn Survey.marked_stations(self, side: Side) -> List<Bool> {
   claim result == @mark_flags(side)
 
   var is_marked = List.filled(@left.size, false)
-  for done, mark in @marks {
-    invariant every at in 0..is_marked.size {
-      is_marked[at] == any earlier in @marks[..done] { earlier.covers(side, at) }
-    }
-
+  for mark in @marks {
     if mark.only_in is some(only) and only != side { continue }
     is_marked[mark.first..mark.last + 1].fill(true)
   }

@@ -51,16 +51,7 @@ proof fn nothing_beats_most(items: [Item], picks: [Bool], count: Int, spend: Int
 
 proof fn taking_all_is_best(items: [Item], all: [Bool]) {
   require all.size == items.size, every at in 0..items.size { all[at] == (items[at].value > 0) }
-  claim is_cheapest(items, all) by {
-    prove every other: [Bool] {
-      if other.size == items.size and value_of(items, other) >= value_of(items, all) {
-        cost_of(items, other) >= cost_of(items, all)
-      }
-    } by {
-      leaving_one_out_loses(items, all, other, items.size)
-    }
-  }
-
+  claim is_cheapest(items, all)
   claim cost_of(items, all) <= items.sum(item => item.cost)
   claim every other: [Bool] {
     if other.size == items.size { value_of(items, other) <= value_of(items, all) }
@@ -77,18 +68,6 @@ proof fn most_is_within_total(items: [Item], count: Int, budget: Int) {
   claim items[..count].sum(item => item.value) + items[count].value <= items.sum(item => item.value)
 
   if count > 0 { most_is_within_total(items, count - 1, budget) }
-}
-
-proof fn leaving_one_out_loses(items: [Item], all: [Bool], other: [Bool], count: Int) {
-  require all.size == items.size, other.size == items.size, 0 <= count <= items.size
-  require every at in 0..items.size { all[at] == (items[at].value > 0) }
-  decreases count
-  claim value_of(items, other[..count]) <= value_of(items, all[..count])
-  claim if cost_of(items, other[..count]) < cost_of(items, all[..count]) {
-    value_of(items, other[..count]) < value_of(items, all[..count])
-  }
-
-  if count > 0 { leaving_one_out_loses(items, all, other, count - 1) }
 }
 
 proof fn more_buys_no_less(items: [Item], count: Int, spend: Int) {

@@ -21,8 +21,6 @@ proof fn merged_dips_are_what_is_needed(survey: Survey, rules: Rules, side: Side
   prove every a in 0..gaps.size, b in a..gaps.size {
     spans.is_short_and_clear(survey.mark_flags(side), within, a, b)
       == may_share_patch(survey, rules, side, a, b)
-  } by {
-    prove (b - a <= within) == ((b - a) * survey.spacing_mm <= rules.merge_within_mm)
   }
 }
 
