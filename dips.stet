@@ -24,6 +24,7 @@ export fn write_gaps(survey: Survey, side: Side, straightedge_mm: i32, edit gaps
   }
 
   claim if fails { gaps_mm == old gaps_mm }
+  claim if succeeds { gaps_mm == survey.widest_gaps(side, straightedge_mm) }
   claim if succeeds {
     every at in 0..gaps_mm.size { survey.is_widest_gap(side, straightedge_mm, at, gaps_mm[at]) }
   }

@@ -9,7 +9,8 @@ import ./survey { Side, Survey }
 // patches up to 10 m wide.
 pub proof fn real_road_is_never_refused(survey: Survey, rules: Rules, load: Load) {
   require dips.is_sound_request(survey, rules, load)
-  require survey.left.size * survey.spacing_mm <= 1_000_000_000, rules.patch_width_mm <= 10_000
+  require (survey.left.size - 1) * survey.spacing_mm <= 1_000_000_000,
+    rules.patch_width_mm <= 10_000
   require every side in Side.all, at in 0..survey.left.size {
     not survey.has_gap(side, rules.straightedge_mm, at, 10_001)
   }
@@ -21,7 +22,7 @@ pub proof fn real_road_is_never_refused(survey: Survey, rules: Rules, load: Load
 }
 
 proof fn real_track_is_small(survey: Survey, rules: Rules, side: Side) {
-  require survey.is_valid(), survey.left.size * survey.spacing_mm <= 1_000_000_000
+  require survey.is_valid(), (survey.left.size - 1) * survey.spacing_mm <= 1_000_000_000
   require 0 < rules.patch_width_mm <= 10_000
   require every at in 0..survey.left.size {
     not survey.has_gap(side, rules.straightedge_mm, at, 10_001)
@@ -29,8 +30,8 @@ proof fn real_track_is_small(survey: Survey, rules: Rules, side: Side) {
 
   spec gaps = survey.widest_gaps(side, rules.straightedge_mm)
 
-  claim patches.sum_of_squares(gaps) <= 100_000_000_000_000_000
-  claim gaps.sum() * (survey.spacing_mm * rules.patch_width_mm) <= 100_000_000_000_000_000
+  claim patches.sum_of_squares(gaps) <= Int.max_value() / 2
+  claim gaps.sum() * (survey.spacing_mm * rules.patch_width_mm) <= Int.max_value() / 2
 
   prove every gap in gaps { gap <= 10_000 }
   prove gaps.sum() <= 10_000 * gaps.size
