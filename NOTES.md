@@ -19,9 +19,10 @@ SPEC.md leaves these open. Each says what the library does until the owner decid
 7. A patch never stands above the straightedge, and the road outside the chosen patches is left alone.
 
 ## Other rules
-- Of sets that are equally useful, the one with the fewest bags is chosen. Of patches that are alike, the earlier in the plan's list is.
+- Of sets that are equally useful, the one with the fewest bags is chosen. Of patches with the same bags and usefulness, the earlier in the plan's list is.
 - Both tracks have the same stations, and every station has a height. Mark one that couldn't be measured, and its height is ignored.
 - A mark that's backward or partly off the road is refused, and not trimmed, since the real drain may be elsewhere.
 - A straightedge that's shorter than two spacings is refused, since it could never show a gap.
+- A request with several things wrong is refused for just one of them.
 - A stretch between marks that's shorter than the straightedge is still measured.
 - The caller keeps `patch_width_mm` below the distance between the tracks, which the library doesn't know.

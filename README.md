@@ -71,39 +71,52 @@ A 50 km road with a station every 50 mm, 50,000 patches and 2,000 bags takes und
 for each bag.
 
 ## What's proved
-For every input:
+These hold for every input. Most are claims on `plan` and `write_gaps` in dips.stet, and those about
+slopes, marked heights and real roads are in proved.stet.
+
+**The gaps**
+- The gaps are exactly as step 1 says.
 - A track of constant slope has no gaps and no patches, even with its heights rounded, and whatever
   marked speed bumps and drains it has.
-- A marked station is never raised, and no patch lies across one.
 - A marked station's height is ignored. Changing it changes no gap, patch or choice, and can't get a
   request refused.
-- No two patches in a track overlap.
-- The chosen patches' bags add up to no more than the load. What the proposed profile adds under each
-  one fits in its bags, and wouldn't in one fewer.
-- The proposed profile is never lower than the measured one. It rises by exactly the gap under a
-  chosen patch, and nowhere else.
-- The gaps are exactly as step 1 says. Every gap of at least `min_depth_mm` is under a listed patch,
-  and every patch has such a gap.
+
+**The patches**
 - Each patch begins and ends exactly where steps 2 and 3 say. It covers its dips to their shallow
-  edges, and other road only between dips that are near enough. The left track's are listed first,
-  and each track's are in order.
-- Every listed patch, chosen or not, has the depth, volume, bags and usefulness of the gaps under it.
+  edges, and other road only between dips that are near enough.
+- Every gap of at least `min_depth_mm` is under a listed patch, and every patch has such a gap.
+- No two patches in a track overlap. The left track's are listed first, and each track's in order.
+- Every listed patch, chosen or not, has the depth, volume, bags and usefulness of its gaps.
+
+**The choice and the profile**
+- The chosen patches' bags add up to no more than the load. What the proposed profile adds under
+  each one fits in its bags, and wouldn't in one fewer.
 - No other set of the listed patches fits the load and is more useful, or is as useful with fewer
   bags. Of two patches with the same bags and usefulness, the later is never chosen alone.
-- A bad survey, rule, load or buffer size is always refused, and the problem that's named is one that
-  the request really has.
+- A marked station is never raised, and no patch lies across one.
+- The proposed profile is never lower than the measured one. It rises by exactly the gap under a
+  chosen patch, and nowhere else.
+
+**Refusals**
+- A bad survey, rule, load or buffer size is always refused, and the problem that's named is one
+  that the request really has. A refusal leaves your buffer as it was.
 - A valid request is only refused as `too_large`, and only if the squares of all the road's gaps add
   up to 2^63 or more, or filling all of one track's would take that many cubic millimeters. So it's
   never refused for a road of up to 1,000 km with no gap over 10 m, and patches up to 10 m wide.
 - Every call ends, and no index or arithmetic goes out of range.
 
+**Where the proofs stop.** They suppose that there's enough memory, and set no limit on time. They
+end at the library's functions, and cover no C. The choice is the best of the patches as listed, and
+a patch that's cut some other way might do more good.
+
 ## What's only tested
 - The words of each refusal's message.
-- Calling from C: hosts/c/tests.c tests the library from there, up to a road of 50 km. The example
-  above and hosts/c/plan_road.c are built and run too.
+- Calling from C. hosts/c/tests.c does that, up to a road of 50 km, and test/hosts.sh also runs
+  hosts/c/plan_road.c and the example above.
+
+A claim can be wrong too, so whole plans are also compared with a slow model, on random roads.
 
 ## What's checked at run time
-As with any C library, your pointers and sizes have to be true, and nothing checks that. A `dips_Side`
-that's neither left nor right, or a buffer that overlaps the survey, is caught at run time and aborts
-the process, as does running out of memory. To carry on instead, use `dips_TRY`, from
-dist/c/dips_rt.h.
+A `dips_Side` that's neither left nor right, or a buffer that overlaps the survey, is caught at run
+time and aborts the process, as does running out of memory. To carry on instead, use `dips_TRY`,
+from dist/c/dips_rt.h. As with any C library, your pointers and sizes have to be true.
