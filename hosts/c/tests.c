@@ -192,6 +192,41 @@ static void test_a_long_road(int32_t bags) {
   dips_drop_Plan(&result.ok);
 }
 
+// Returns the bags that a plan uses, if it can be made in `limit` bytes.
+static int32_t bags_used_within(size_t limit, dips_Survey survey, dips_Rules how, dips_Load load) {
+  dips_Heap heap = {.limit = limit};
+  static dips_PlanOrProblem result;
+  EXPECT(dips_TRY(&heap, result = dips_plan(&survey, &how, &load)) == dips_RETURNED);
+  EXPECT(result.kind == dips_PlanOrProblem_ok);
+  EXPECT(dips_TRY(&heap, dips_drop_Plan(&result.ok)) == dips_RETURNED);
+  return result.ok.bags_used;
+}
+
+// Loose material is passed as bags of a milliliter. Here it's 5 cubic meters, for 2 km of road with
+// 2,000 uneven potholes.
+static void test_a_loose_load_takes_little_memory(void) {
+  enum { STATIONS = 40000 };
+  static int32_t heights[STATIONS];
+  for (int at = 0; at < STATIONS; at++) {
+    int hole = at / HOLE_EVERY;
+    if (at % HOLE_EVERY >= 20 && at % HOLE_EVERY < 24 + hole % 9) {
+      heights[at] = -(15 + hole % 61 + at % 7);
+    }
+  }
+
+  dips_Survey survey = {.spacing_mm = 50, .left = {heights, STATIONS}, .right = {heights, STATIONS}};
+  dips_Load load = {.bags = 5000000, .bag_ml = 1};
+  EXPECT(bags_used_within(64 << 20, survey, rules, load) == load.bags);
+}
+
+// The two holes take 1.4 and 0.4 billion bags, and only the deeper one is filled.
+static void test_two_patches_take_little_memory_whatever_the_load(void) {
+  dips_Rules wide = rules;
+  wide.patch_width_mm = 80000000;
+  dips_Load load = {.bags = 1500000000, .bag_ml = 1};
+  EXPECT(bags_used_within(1 << 20, road, wide, load) == 1400000000);
+}
+
 // The holes take nearly two billion bags of a milliliter, so choosing would take gigabytes.
 static void test_running_out_of_memory_can_be_survived(void) {
   dips_Rules wide = rules;
@@ -208,6 +243,8 @@ int main(void) {
   test_a_refusal_leaves_our_buffer_alone();
   test_each_refusal_says_what_is_wrong();
   test_the_deeper_pothole_gets_the_bags();
+  test_a_loose_load_takes_little_memory();
+  test_two_patches_take_little_memory_whatever_the_load();
   test_running_out_of_memory_can_be_survived();
   test_a_long_road(2000);
   test_a_long_road(INT32_MAX);
