@@ -1,5 +1,7 @@
-// Chooses the most valuable items that fit a budget. The choice is exact. Unless they all fit, it
-// takes time and memory in proportion to the number of items times the budget.
+// Chooses the most valuable items that fit a budget. The choice is exact.
+//
+// It works out the most that every budget can buy, adding one item at a time. A budget can be in
+// the billions, so only those at which the answer changes are visited or stored.
 
 must not panic
 
@@ -10,6 +12,12 @@ pub data Item { cost: Amount, value: Amount }
 
 // The values that have to be compared add up to more than an Int holds.
 pub type Overflow {}
+
+// The most that can be bought with `spend`, or with any larger budget before the next step.
+data Step { spend: Size, value: Amount }
+
+// The budgets from `first` to `last`, including both.
+data Budgets { first: Size, last: Size }
 
 pub spec fn cost_of(items: [Item], picks: [Bool]) -> Int {
   range_list(0, min(items.size, picks.size)).sum(at => if picks[at] { items[at].cost } else { 0 })
@@ -63,21 +71,19 @@ pub fn choose(items: [Item], budget: i32) -> List<Bool> fails Overflow {
     return all
   }
 
-  var best = List.filled(Int(budget) + 1, Amount(0)), helps = List<List<Bool>>()
+  var best: List<Step> = [Step { spend: 0, value: 0 }], helps = List<List<Budgets>>()
   for at, item in items {
-    invariant every spend in 0..=budget { best[spend] == most(items, at, spend) }
+    invariant are_steps(best, budget)
+    invariant every spend in 0..=budget { value_at(best, spend) == most(items, at, spend) }
     invariant every done in 0..at { says_when_it_helps(items, done, helps[done], budget) }
 
     proof most_is_within_total(items, at, budget)
-    helps.push(offer(item, edit best))
+    helps.push(offer(item, budget, edit best))
   }
 
-  var spend = Int(budget)
-  while spend > 0 and best[spend - 1] == best[spend] {
-    invariant 0 <= spend <= budget and best[spend] == best[budget]
-
-    spend -= 1
-  }
+  // The last step is the least that buys the most.
+  spend = best[best.size - 1].spend
+  proof last_step_is_a_change(best, budget)
 
   prove every other: [Bool] {
     if other.size == items.size and cost_of(items, other) <= budget {
@@ -115,28 +121,82 @@ fn does_all_fit(items: [Item], budget: i32) -> Bool {
 
 // `best` has the most that each budget can buy. This adds one more item to the choice, and returns
 // which budgets it helps.
-fn offer(item: Item, edit best: [Amount]) -> List<Bool> fails Overflow {
+fn offer(item: Item, budget: i32, edit best: List<Step>) -> List<Budgets> fails Overflow {
+  proved require are_steps(best, budget)
+
   claim if fails {
-    any value in old best { value + item.value > Int.max_value() }
+    any spend in 0..=budget { value_at(old best, spend) + item.value > Int.max_value() }
   }
 
   claim if succeeds {
-    result.size == best.size
-      and every spend in 0..best.size { is_offered(item, old best, best, result, spend) }
+    are_steps(best, budget)
+      and every spend in 0..=budget { is_offered(item, old best, best, result, spend) }
   }
 
-  var helps = List.filled(best.size, false)
-  for spend in reverse 0..best.size {
-    if spend < item.cost { break }
-    value = best[spend - item.cost].checked_add(item.value) else fail Overflow {}
-    if value > best[spend] { (best[spend], helps[spend]) = (value, true) }
+  // `best[whole]` is what `spend` buys without the item, and `best[rest]` is what's bought beside
+  // it. Each pass covers all the budgets up to where one of the two changes.
+  var steps = List<Step>(), helps = List<Budgets>()
+  var spend: Size = 0, whole: Size = 0, rest: Size = 0
+  while spend <= budget {
+    decreases budget + 1 - spend
+    invariant spend <= budget + 1
+    invariant if spend <= budget {
+      is_step_for(best, whole, spend) and is_step_for(best, rest, max(spend - item.cost, 0))
+    }
+
+    invariant if spend == 0 { steps.size == 0 } else { are_steps(steps, spend - 1) }
+    invariant every budgets in helps { budgets.first <= budgets.last < spend }
+    invariant every done in 0..spend { is_offered(item, best, steps, helps, done) }
+
+    proof step_has_its_value(best, budget, whole)
+    proof step_has_its_value(best, budget, rest)
+
+    without = best[whole].value
+    whole_end = end_of(best, budget, whole)
+    var with_item: Amount = 0, end = whole_end
+    if spend < item.cost {
+      end = min(end, item.cost)
+    } else {
+      with_item = best[rest].value.checked_add(item.value) else fail Overflow {}
+      rest_end = end_of(best, budget, rest) + item.cost
+      if rest_end <= end { (end, rest) = (rest_end, rest + 1) }
+    }
+
+    if end == whole_end { whole += 1 }
+
+    add_step(edit steps, Step { spend, value: max(without, with_item) })
+    if with_item > without {
+      add_budgets(edit helps, Budgets { first: spend, last: end - 1 })
+    }
+
+    spend = end
   }
 
+  best = steps
   helps
 }
 
+// Returns the first budget that's beyond a step.
+fn end_of(steps: [Step], budget: i32, at: Size) -> Int {
+  if at + 1 < steps.size { steps[at + 1].spend } else { Int(budget) + 1 }
+}
+
+// Adds a step, unless it changes nothing.
+fn add_step(edit steps: List<Step>, step: Step) {
+  if steps.last()?.value != step.value { steps.push(step) }
+}
+
+// Adds some budgets, and joins them to the last ones if they follow on.
+fn add_budgets(edit list: List<Budgets>, budgets: Budgets) {
+  if list.last() is some(before) and before.last + 1 == budgets.first {
+    list[list.size - 1].last = budgets.last
+  } else {
+    list.push(budgets)
+  }
+}
+
 // Returns the items that the best use of `spend` takes, working back from the last one offered.
-fn read_back(items: [Item], helps: [List<Bool>], budget: Int, spend: Int) -> List<Bool> {
+fn read_back(items: [Item], helps: [List<Budgets>], budget: Int, spend: Int) -> List<Bool> {
   proved require helps.size == items.size, 0 <= spend <= budget
   proved require every at in 0..items.size { says_when_it_helps(items, at, helps[at], budget) }
 
@@ -159,7 +219,11 @@ fn read_back(items: [Item], helps: [List<Bool>], budget: Int, spend: Int) -> Lis
       }
     }
 
-    if helps[at][left] {
+    does_help = helps[at].any(budgets => budgets.first <= left <= budgets.last)
+    prove does_help == is_among(helps[at], left)
+    prove does_help == (most(items, at + 1, left) > most(items, at, left))
+
+    if does_help {
       proof picking_adds(items, picks, at)
       picks[at] = true
       left -= items[at].cost

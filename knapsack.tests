@@ -15,6 +15,11 @@ test "two lesser items beat the best bargain when they fill the budget" {
   expect picked([(6, 66), (5, 50), (5, 50)], 10) == [false, true, true]
 }
 
+test "the last unit of the largest budget is counted" {
+  (half, budget) = (1 << 30, i32.max_value())
+  expect picked([(half, 5), (half, 4), (half - 1, 1)], budget) == [true, false, true]
+}
+
 test "a tie goes to the cheaper item, and then to the earlier one" {
   expect picked([(4, 7), (3, 7)], 4) == [false, true]
   expect picked([(3, 7), (3, 7), (3, 7)], 7) == [true, true, false]

@@ -11,22 +11,69 @@ spec fn most(items: [Item], count: Int, spend: Int) -> Int {
   max(without, most(items, count - 1, spend - item.cost) + item.value)
 }
 
-spec fn says_when_it_helps(items: [Item], at: Int, helps: [Bool], budget: Int) -> Bool {
-  helps.size == budget + 1 and every spend in 0..helps.size {
-    helps[spend] == (most(items, at + 1, spend) > most(items, at, spend))
+// Whether the steps are in order from 0, are within `budget`, and each change the value.
+spec fn are_steps(steps: [Step], budget: Int) -> Bool {
+  steps.size > 0
+    and steps[0].spend == 0
+    and (every step in steps { step.spend <= budget })
+    and (every i in 0..steps.size, j in i + 1..steps.size { steps[i].spend < steps[j].spend })
+    and every i in 1..steps.size { steps[i - 1].value != steps[i].value }
+}
+
+// The value of the last step that `spend` reaches.
+spec fn value_at(steps: [Step], spend: Int) -> Int {
+  last = steps.last() else return 0
+  if last.spend <= spend { last.value } else { value_at(steps[..steps.size - 1], spend) }
+}
+
+spec fn is_step_for(steps: [Step], at: Int, spend: Int) -> Bool {
+  0 <= at < steps.size
+    and steps[at].spend <= spend
+    and (at + 1 == steps.size or spend < steps[at + 1].spend)
+}
+
+spec fn is_among(list: [Budgets], spend: Int) -> Bool {
+  any budgets in list { budgets.first <= spend <= budgets.last }
+}
+
+spec fn says_when_it_helps(items: [Item], at: Int, helps: [Budgets], budget: Int) -> Bool {
+  every spend in 0..=budget {
+    is_among(helps, spend) == (most(items, at + 1, spend) > most(items, at, spend))
   }
 }
 
 spec fn is_offered(
   item: Item,
-  before: [Amount],
-  after: [Amount],
-  helps: [Bool],
+  before: [Step],
+  after: [Step],
+  helps: [Budgets],
   spend: Int,
 ) -> Bool {
-  if not 0 <= spend < min(before.size, min(after.size, helps.size)) { return false }
-  with_item = if item.cost > spend { 0 } else { before[spend - item.cost] + item.value }
-  after[spend] == max(before[spend], with_item) and helps[spend] == (after[spend] > before[spend])
+  without = value_at(before, spend)
+  with_item = if item.cost > spend { 0 } else { value_at(before, spend - item.cost) + item.value }
+  value_at(after, spend) == max(without, with_item)
+    and is_among(helps, spend) == (with_item > without)
+}
+
+proof fn step_has_its_value(steps: [Step], budget: Int, at: Int) {
+  require are_steps(steps, budget), 0 <= at < steps.size
+  decreases steps.size
+  claim every spend in 0..=budget {
+    if is_step_for(steps, at, spend) { value_at(steps, spend) == steps[at].value }
+  }
+
+  if at + 1 < steps.size { step_has_its_value(steps[..steps.size - 1], budget, at) }
+}
+
+proof fn last_step_is_a_change(steps: [Step], budget: Int) {
+  require are_steps(steps, budget)
+
+  spec spend = steps[steps.size - 1].spend
+
+  claim value_at(steps, spend) == value_at(steps, budget)
+  claim spend == 0 or value_at(steps, spend - 1) != value_at(steps, spend)
+
+  if steps.size > 1 { step_has_its_value(steps, budget, steps.size - 2) }
 }
 
 proof fn picking_adds(items: [Item], picks: [Bool], at: Int) {

@@ -227,13 +227,13 @@ static void test_two_patches_take_little_memory_whatever_the_load(void) {
   EXPECT(bags_used_within(1 << 20, road, wide, load) == 1400000000);
 }
 
-// The holes take nearly two billion bags of a milliliter, so choosing would take gigabytes.
+// The proposed profile alone would take 8 MB.
 static void test_running_out_of_memory_can_be_survived(void) {
-  dips_Rules wide = rules;
-  wide.patch_width_mm = 80000000;
-  dips_Load load = {.bags = 1500000000, .bag_ml = 1};
+  static int32_t flat[LONG_ROAD];
+  dips_Survey survey = {.spacing_mm = 50, .left = {flat, LONG_ROAD}, .right = {flat, LONG_ROAD}};
+  dips_Load load = {.bags = 2, .bag_ml = 5000};
   dips_Heap heap = {.limit = 1 << 20};
-  EXPECT(dips_TRY(&heap, dips_plan(&road, &wide, &load)) == dips_OUT_OF_MEMORY);
+  EXPECT(dips_TRY(&heap, dips_plan(&survey, &rules, &load)) == dips_OUT_OF_MEMORY);
 }
 
 int main(void) {
