@@ -42,3 +42,13 @@ for line in '5' '5 five' '5 5 drian' '5 5 drain 5' '5 2147483648'; do
 done
 expect_refusal six '5 5' '2 usage: plan_road BAGS < SURVEY'
 expect_refusal -1 '5 5' "1 the number of bags can't be negative, and a bag's volume must be positive"
+
+# A plan that can't be written is an error, wherever in the plan the output's buffer fills up.
+: > dist/holes.txt
+for holes in $(seq 300); do
+  printf '0 0\n0 0\n-40 0\n0 0\n0 0\n' >> dist/holes.txt
+  status=0
+  message=$(dist/plan_road 6 < dist/holes.txt 2>&1 >&-) || status=$?
+  [ "$status $message" = "1 can't write the plan" ] ||
+    { echo "with $holes holes and no output, got '$status $message'"; exit 1; }
+done
