@@ -113,6 +113,12 @@ static bool print_plan(const Road *road, int32_t bags) {
   printf("%" PRId32 " of %" PRId32 " bags used\n", result.ok.bags_used, bags);
 
   dips_drop_Plan(&result.ok);
+
+  // The flush can succeed after an earlier write has failed.
+  if (fflush(stdout) != 0 || ferror(stdout)) {
+    fputs("can't write the plan\n", stderr);
+    return false;
+  }
   return true;
 }
 
@@ -128,5 +134,5 @@ int main(int argc, char **argv) {
   free(road.left);
   free(road.right);
   free(road.marks);
-  return is_done && fflush(stdout) == 0 ? 0 : 1;
+  return is_done ? 0 : 1;
 }
