@@ -33,7 +33,7 @@ END
 # Takes the bags, the survey, and the exit status and message that are expected.
 expect_refusal() {
   status=0
-  message=$(echo "$2" | dist/plan_road "$1" 2>&1) || status=$?
+  message=$(printf '%b\n' "$2" | dist/plan_road "$1" 2>&1) || status=$?
   [ "$status $message" = "$3" ] || { echo "expected '$3', but got '$status $message'"; exit 1; }
 }
 
@@ -52,3 +52,6 @@ for holes in $(seq 300); do
   [ "$status $message" = "1 can't write the plan" ] ||
     { echo "with $holes holes and no output, got '$status $message'"; exit 1; }
 done
+
+# A damaged file can have zero bytes in place of its text, and here they hide a drain's mark.
+expect_refusal 6 '0 0\n-60 -60\0000drain\n0 0' '1 line 2: expected LEFT RIGHT [bump|drain]'
