@@ -55,3 +55,14 @@ done
 
 # A damaged file can have zero bytes in place of its text, and here they hide a drain's mark.
 expect_refusal 6 '0 0\n-60 -60\0000drain\n0 0' '1 line 2: expected LEFT RIGHT [bump|drain]'
+
+# That goes for every place in every kind of line, since no line may be read only in part.
+for line in '5 5' '5 5 drain' '# a comment' ' '; do
+  before='' after=$line
+  while :; do
+    expect_refusal 6 "$before\\0000$after" '1 line 1: expected LEFT RIGHT [bump|drain]'
+    [ -n "$after" ] || break
+    after=${after#?}
+    before=${line%"$after"}
+  done
+done
