@@ -46,7 +46,10 @@ static bool parse_number(const char *word, int32_t *number) {
 }
 
 // Returns false if the line is neither a station nor one to skip.
-static bool read_line(Road *road, char *line) {
+static bool read_line(Road *road, char *line, size_t size) {
+  // A zero byte would hide the rest of the line, which may mark a drain.
+  if (memchr(line, 0, size)) return false;
+
   const char *blanks = " \t\r\n";
   const char *first_word = strtok(line, blanks);
   if (!first_word || first_word[0] == '#') return true;
@@ -73,9 +76,10 @@ static bool read_line(Road *road, char *line) {
 static bool read_road(Road *road) {
   char *line = NULL;
   size_t capacity = 0;
+  ssize_t size;
   bool is_good = true;
-  for (long number = 1; is_good && getline(&line, &capacity, stdin) >= 0; number++) {
-    is_good = read_line(road, line);
+  for (long number = 1; is_good && (size = getline(&line, &capacity, stdin)) >= 0; number++) {
+    is_good = read_line(road, line, (size_t)size);
     if (!is_good) fprintf(stderr, "line %ld: expected LEFT RIGHT [bump|drain]\n", number);
   }
   free(line);
