@@ -76,8 +76,11 @@ slopes, marked heights and real roads are in proved.stet.
 
 **The gaps**
 - The gaps are exactly as step 1 says.
-- A track of constant slope has no gaps and no patches, even with its heights rounded, and whatever
-  marked speed bumps and drains it has.
+- A track of constant slope has no gaps and no patches, whatever marked speed bumps and drains it
+  has. That holds if its heights are rounded by `floor(mm + 0.5)`, `floor` or `ceil`. Other rounding,
+  such as a cast or `lrint`, can leave gaps of 1 mm, but no wider.
+- A rough track has no patches if its highest and lowest stations, measured from a constant slope,
+  differ by less than `min_depth_mm`.
 - A marked station's height is ignored. Changing it changes no gap, patch or choice, and can't get a
   request refused.
 

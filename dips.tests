@@ -134,6 +134,16 @@ test "a constant slope that's rounded to millimeters has no dips" (start: i16, r
   expect plan(road, strictest, Load { bags: 99, bag_ml: 2000 }).patches.is_empty()
 }
 
+test "a slope that C rounds can show a gap of 1 mm, which a least depth of 2 mm ignores" {
+  // These are lrint(0.5 + at), which takes halves to even, and (int32_t)(1.2 * at - 2.0).
+  road = Survey { spacing_mm: 100, left: [0, 2, 2, 4, 4, 6], right: [-2, 0, 0, 1, 2, 4], marks: [] }
+  expect gaps_of(road, :left, 3000) == [0, 0, 1, 0, 1, 0]
+  expect gaps_of(road, :right, 3000) == [0, 0, 1, 1, 1, 0]
+
+  rules = Rules { ..usual_rules, tolerance_mm: 0, min_depth_mm: 2 }
+  expect plan(road, rules, Load { bags: 99, bag_ml: 2000 }).patches.is_empty()
+}
+
 test "an even road has no dips beside its speed bump or its drain, unless they aren't marked" {
   heights: [i32] = [0, 7, 14, 101, 108, 35, 42, 49, -4, 63, 70]
   marks = [Mark { first: 8, last: 8 }, Mark { first: 3, last: 4 }]

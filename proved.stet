@@ -40,30 +40,36 @@ proof fn real_track_is_small(survey: Survey, rules: Rules, side: Side) {
 // A straight line whose height at a station is (start + rise * station) / run.
 pub data Slope { start: Int, rise: Int, run: Int }
 
-// Whether a station's height is the line's, rounded down. Rounding to the nearest millimeter is the
-// same as rounding down a line that's half a millimeter higher, so that's covered too.
-pub spec fn is_on_slope(heights: [i32], slope: Slope, at: Int) -> Bool {
+// Whether a station is on the line, or less than `band_mm` below it.
+pub spec fn is_near_slope(heights: [i32], slope: Slope, band_mm: Int, at: Int) -> Bool {
   slope.run > 0
     and 0 <= at < heights.size
-    and heights[at] * slope.run <= slope.start + slope.rise * at < (heights[at] + 1) * slope.run
+    and heights[at] * slope.run
+      <= slope.start + slope.rise * at
+      < (heights[at] + band_mm) * slope.run
 }
 
-// Whether a track has a constant slope, apart from its speed bumps and drains.
-pub spec fn follows(survey: Survey, side: Side, slope: Slope) -> Bool {
+// Whether a track keeps within a straight band, apart from its speed bumps and drains.
+//
+// A constant slope keeps within a band of 1 mm if it's rounded down, up, or to the nearest
+// millimeter with all halves going the same way. It keeps within 2 mm however it's rounded.
+pub spec fn follows(survey: Survey, side: Side, slope: Slope, band_mm: Int) -> Bool {
   every at in 0..survey.heights(side).size {
-    survey.is_marked(side, at) or is_on_slope(survey.heights(side), slope, at)
+    survey.is_marked(side, at) or is_near_slope(survey.heights(side), slope, band_mm, at)
   }
 }
 
+// No gap is as wide as the band, so with a band of 1 mm there are none.
 pub proof fn constant_slope_has_no_gaps(
   survey: Survey,
   side: Side,
   straightedge_mm: i32,
   slope: Slope,
+  band_mm: Int,
 ) {
-  require follows(survey, side, slope)
+  require follows(survey, side, slope, band_mm)
 
-  claim every at in 0..survey.left.size, gap_mm in 1..=u32.max_value() {
+  claim every at in 0..survey.left.size, gap_mm in band_mm..=u32.max_value() {
     not survey.has_gap(side, straightedge_mm, at, gap_mm)
   }
 
@@ -72,13 +78,14 @@ pub proof fn constant_slope_has_no_gaps(
     if not survey.is_marked(side, a)
         and not survey.is_marked(side, at)
         and not survey.is_marked(side, b) {
-      not straightedge.is_under_line(heights, a, b, at, heights[at] + 1)
+      not straightedge.is_under_line(heights, a, b, at, heights[at] + band_mm)
     }
   } by {
-    line_stays_close(heights, slope, a, b, at)
+    line_stays_close(heights, slope, band_mm, a, b, at)
   }
 }
 
+// Rounding and roughness get no patch unless they reach the least depth, which is at least 1 mm.
 pub proof fn constant_slope_has_no_patches(
   survey: Survey,
   rules: Rules,
@@ -86,27 +93,27 @@ pub proof fn constant_slope_has_no_patches(
   side: Side,
   slope: Slope,
 ) {
-  require follows(survey, side, slope)
+  require follows(survey, side, slope, rules.min_depth_mm)
 
   claim if dips.plan(survey, rules, load) returns made {
     every patch in made.patches { patch.side != side }
   }
 
-  constant_slope_has_no_gaps(survey, side, rules.straightedge_mm, slope)
+  constant_slope_has_no_gaps(survey, side, rules.straightedge_mm, slope, rules.min_depth_mm)
 }
 
-// Both supports are on or below the true line, which is less than a millimeter above any station.
-proof fn line_stays_close(heights: [i32], slope: Slope, a: Int, b: Int, at: Int) {
+// Both supports are on or below the true line, which is less than the band above any station.
+proof fn line_stays_close(heights: [i32], slope: Slope, band_mm: Int, a: Int, b: Int, at: Int) {
   require a < at < b
-  require is_on_slope(heights, slope, a),
-    is_on_slope(heights, slope, at),
-    is_on_slope(heights, slope, b)
+  require is_near_slope(heights, slope, band_mm, a),
+    is_near_slope(heights, slope, band_mm, at),
+    is_near_slope(heights, slope, band_mm, b)
 
-  claim not straightedge.is_under_line(heights, a, b, at, heights[at] + 1)
+  claim not straightedge.is_under_line(heights, a, b, at, heights[at] + band_mm)
 
   prove heights[a] * slope.run * (b - at) <= (slope.start + slope.rise * a) * (b - at)
   prove heights[b] * slope.run * (at - a) <= (slope.start + slope.rise * b) * (at - a)
-  prove (slope.start + slope.rise * at) * (b - a) < (heights[at] + 1) * slope.run * (b - a)
+  prove (slope.start + slope.rise * at) * (b - a) < (heights[at] + band_mm) * slope.run * (b - a)
 }
 
 // Whether two surveys are the same, apart from the heights of marked stations.
