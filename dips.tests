@@ -153,3 +153,23 @@ test "an even road has no dips beside its speed bump or its drain, unless they a
   expect made == Plan { patches: [], bags_used: 0, left: heights, right: heights }
   expect plan(Survey { ..road, marks: [marks[each(0, 1)]] }, usual_rules, load).bags_used > 0
 }
+
+// The next two show the price of rules that NOTES.md puts to the owner.
+test "a hole is missed if a mark is inside it, or right beside it" {
+  (heights, mark) = each(
+    ([i32(0), 0, -60, -60, -60, 0, 0], Mark { first: 3, last: 3 }),
+    ([i32(0), 0, 0, -80, 90, 90, 0], Mark { first: 4, last: 5 }),
+  )
+
+  road = Survey { spacing_mm: 250, left: heights, right: heights, marks: [mark] }
+  expect plan(road, usual_rules, Load { bags: 99, bag_ml: 2000 }).patches.is_empty()
+}
+
+test "a row of holes is all left if it merges into a patch that's more than the load" {
+  heights = List.filled_by(41, at => if at % 2 == 1 { i32(-40) } else { 0 })
+  road = Survey { spacing_mm: 250, left: heights, right: heights, marks: [] }
+  load = Load { bags: 39, bag_ml: 2000 }
+  merged = plan(road, usual_rules, load)
+  expect merged.patches.map(patch => patch.bags) == [40, 40] and merged.bags_used == 0
+  expect plan(road, Rules { ..usual_rules, merge_within_mm: 0 }, load).bags_used == 38
+}
