@@ -66,9 +66,18 @@ Heights are whole millimeters, at evenly spaced stations that are counted from 0
 4. **The choice.** A patch's usefulness is the sum of the squares of its gaps. The chosen set has the
    most usefulness that fits the load.
 
-A 50 km road with a station every 50 mm, 50,000 patches and 2,000 bags takes under a second and about
-110 MB. Unless every patch fits, choosing takes a byte for each patch times each bag, and eight more
-for each bag.
+## Time and memory
+| Road, with a 3 m straightedge | Load | Time | Memory |
+|-|-|-|-|
+| 50 km, a station every 50 mm, 50,000 patches | 2,000 bags | 1 s | 30 MB |
+| The same | 60,000 bags | 10 s | 200 MB |
+| 2 km, a station every 50 mm, 2,000 patches | 5,000,000 bags of 1 ml | 2 to 4 s | 20 to 450 MB |
+| 1 km, a station every millimeter | 500 bags | 14 s | 20 MB |
+
+Measuring takes time for each station times each one under the straightedge, and for each mark's
+length. Unless every patch fits, choosing takes time for each patch times each number of bags that
+buys more than one bag fewer would. It needs the most memory when many patches are about equally
+useful for their size.
 
 ## What's proved
 These hold for every input. Most are claims on `plan` and `write_gaps` in dips.stet, and those about
@@ -114,6 +123,7 @@ a patch that's cut some other way might do more good.
 
 ## What's only tested
 - The words of each refusal's message.
+- That a large number of bags doesn't by itself take much memory.
 - Calling from C. hosts/c/tests.c does that, up to a road of 50 km, and test/hosts.sh also runs
   hosts/c/plan_road.c and the example above.
 
