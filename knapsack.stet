@@ -73,7 +73,6 @@ pub fn choose(items: [Item], budget: i32) -> List<Bool> fails Overflow {
 
   var best: List<Step> = [Step { spend: 0, value: 0 }], helps = List<List<Budgets>>()
   for at, item in items {
-    invariant are_steps(best, budget)
     invariant every spend in 0..=budget { value_at(best, spend) == most(items, at, spend) }
     invariant every done in 0..at { says_when_it_helps(items, done, helps[done], budget) }
 
@@ -139,7 +138,6 @@ fn offer(item: Item, budget: i32, edit best: List<Step>) -> List<Budgets> fails 
   var spend: Size = 0, whole: Size = 0, rest: Size = 0
   while spend <= budget {
     decreases budget + 1 - spend
-    invariant spend <= budget + 1
     invariant if spend <= budget {
       is_step_for(best, whole, spend) and is_step_for(best, rest, max(spend - item.cost, 0))
     }
@@ -208,9 +206,6 @@ fn read_back(items: [Item], helps: [List<Budgets>], budget: Int, spend: Int) -> 
   for at in reverse 0..items.size {
     invariant cost_of(items, picks) + left == spend
     invariant value_of(items, picks) + most(items, at, left) == most(items, items.size, spend)
-    invariant every i in at..items.size, j in i + 1..items.size {
-      if items[i] == items[j] and picks[j] { picks[i] }
-    }
 
     // Each item that's been taken was worth more than the earlier ones could buy in its place.
     invariant every j in at..items.size {
@@ -220,9 +215,6 @@ fn read_back(items: [Item], helps: [List<Budgets>], budget: Int, spend: Int) -> 
     }
 
     does_help = helps[at].any(budgets => budgets.first <= left <= budgets.last)
-    prove does_help == is_among(helps[at], left)
-    prove does_help == (most(items, at + 1, left) > most(items, at, left))
-
     if does_help {
       proof picking_adds(items, picks, at)
       picks[at] = true

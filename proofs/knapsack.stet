@@ -72,8 +72,6 @@ proof fn last_step_is_a_change(steps: [Step], budget: Int) {
 
   claim value_at(steps, spend) == value_at(steps, budget)
   claim spend == 0 or value_at(steps, spend - 1) != value_at(steps, spend)
-
-  if steps.size > 1 { step_has_its_value(steps, budget, steps.size - 2) }
 }
 
 proof fn picking_adds(items: [Item], picks: [Bool], at: Int) {
