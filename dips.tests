@@ -155,7 +155,7 @@ test "an even road has no dips beside its speed bump or its drain, unless they a
 }
 
 // The next two show the price of rules that NOTES.md gives.
-test "a hole is missed if a mark is inside it, or right beside it" {
+test "a hole is missed if a mark that isn't passable is inside it, or right beside it" {
   (heights, mark) = each(
     ([i32(0), 0, -60, -60, -60, 0, 0], Mark { first: 3, last: 3 }),
     ([i32(0), 0, 0, -80, 90, 90, 0], Mark { first: 4, last: 5 }),

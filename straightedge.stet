@@ -8,9 +8,17 @@ must not panic
 // The most steps from one station to the next that the straightedge covers.
 pub type Reach = Int where 0 <= it <= i32.max_value()
 
-// Whether the straightedge can lie from station `a` to station `b`, with no mark under it.
-pub spec fn can_span(is_marked: [Bool], reach: Int, a: Int, b: Int) -> Bool {
-  0 <= a < b < is_marked.size and b - a <= reach and every at in a..=b { not is_marked[at] }
+// What the straightedge finds at a station. It rests on and measures only the road. It may pass
+// over a station that's passable, and never over one that's blocked.
+pub type Surface = road | passable | blocked
+
+// Whether the straightedge can rest on stations `a` and `b`, with nothing in its way.
+pub spec fn can_span(surfaces: [Surface], reach: Int, a: Int, b: Int) -> Bool {
+  0 <= a < b < surfaces.size
+    and b - a <= reach
+    and surfaces[a] is :road
+    and surfaces[b] is :road
+    and every at in a..=b { surfaces[at] is not :blocked }
 }
 
 // Whether `level` is on or below the straight line from station `a` to station `b`, at station
@@ -20,92 +28,122 @@ pub spec fn is_under_line(heights: [i32], a: Int, b: Int, at: Int, level: Int) -
     and level * (b - a) <= heights[a] * (b - at) + heights[b] * (at - a)
 }
 
-// Whether some position of the straightedge passes over station `at`, at `level` or higher.
+// Whether station `at` is road, and some position of the straightedge passes over it at `level` or
+// higher.
 pub spec fn passes_over(
   heights: [i32],
-  is_marked: [Bool],
+  surfaces: [Surface],
   reach: Int,
   at: Int,
   level: Int,
 ) -> Bool {
   any a in 0..at, b in at + 1..heights.size {
-    can_span(is_marked, reach, a, b) and is_under_line(heights, a, b, at, level)
+    can_span(surfaces, reach, a, b)
+      and surfaces[at] is :road
+      and is_under_line(heights, a, b, at, level)
   }
 }
 
 // Returns the highest level at which the straightedge passes over each station, rounded down. Where
-// it never leaves the road, that's the station's own height.
-pub fn levels(heights: [i32], is_marked: [Bool], reach: Reach) -> List<i32> {
-  require is_marked.size == heights.size
+// it never leaves the road, or the station isn't road, that's the station's own height.
+pub fn levels(heights: [i32], surfaces: [Surface], reach: Reach) -> List<i32> {
+  require surfaces.size == heights.size
 
   claim result.size == heights.size
   claim every at in 0..heights.size { result[at] >= heights[at] }
   claim every at in 0..heights.size {
-    result[at] == heights[at] or passes_over(heights, is_marked, reach, at, result[at])
+    result[at] == heights[at] or passes_over(heights, surfaces, reach, at, result[at])
   }
 
   claim every at in 0..heights.size {
-    not passes_over(heights, is_marked, reach, at, result[at] + 1)
+    not passes_over(heights, surfaces, reach, at, result[at] + 1)
   }
 
-  var levels = copy heights
+  var levels = copy heights, end = 0
   for start in 0..heights.size {
-    invariant every a in 0..start, at in a + 1..heights.size, b in at + 1..heights.size {
-      if can_span(is_marked, reach, a, b) { not is_under_line(heights, a, b, at, levels[at] + 1) }
+    invariant 0 <= end <= heights.size
+    invariant if start < end {
+      end < heights.size
+        and end - start <= reach
+        and surfaces[end] is :road
+        and every at in start..=end { surfaces[at] is not :blocked }
     }
 
-    if is_marked[start] { continue }
-    rest_from(heights, start, far_end(is_marked, reach, start), edit levels)
+    invariant every a in 0..start, at in a + 1..heights.size, b in at + 1..heights.size {
+      if can_span(surfaces, reach, a, b) and surfaces[at] is :road {
+        not is_under_line(heights, a, b, at, levels[at] + 1)
+      }
+    }
+
+    if surfaces[start] is not :road { continue }
+    end = far_end(surfaces, reach, start, max(start, end))
+    rest_from(heights, surfaces, start, end, edit levels)
   }
 
   levels
 }
 
-// Returns the last station that the straightedge covers from `start`, before a mark or the road's
-// end stops it.
-fn far_end(is_marked: [Bool], reach: Reach, start: Size) -> Size {
-  require start < is_marked.size
+// Returns the farthest station that the straightedge can rest on along with `start`, or `start` if
+// there's none. It's already known to get as far as `reached`.
+fn far_end(surfaces: [Surface], reach: Reach, start: Size, reached: Size) -> Size {
+  require start <= reached < surfaces.size
+  proved require surfaces[start] is :road
+  proved require reached == start or can_span(surfaces, reach, start, reached)
 
-  claim start <= result < is_marked.size and result - start <= reach
-  claim every at in start + 1..=result { not is_marked[at] }
-  claim result - start == reach or result + 1 == is_marked.size or is_marked[result + 1]
+  claim start <= result < surfaces.size
+  claim result == start or can_span(surfaces, reach, start, result)
+  claim every b in result + 1..surfaces.size { not can_span(surfaces, reach, start, b) }
 
-  var end = start
-  while end - start < reach and end + 1 < is_marked.size and not is_marked[end + 1] { end += 1 }
+  var end = reached
+  while end - start < reach and end + 1 < surfaces.size and surfaces[end + 1] is not :blocked {
+    end += 1
+  }
+
+  while surfaces[end] is not :road { end -= 1 }
   end
 }
 
 // Raises the levels between `start` and `end` to a straightedge that rests on `start`. Over each
 // station, it's highest when its other support is the one beyond that it has to tilt up most for.
-fn rest_from(heights: [i32], start: Size, end: Size, edit levels: [i32]) {
-  require start <= end < heights.size, end - start <= i32.max_value(), levels.size == heights.size
+fn rest_from(heights: [i32], surfaces: [Surface], start: Size, end: Size, edit levels: [i32]) {
+  require start <= end < heights.size, end - start <= i32.max_value()
+  require surfaces.size == heights.size, levels.size == heights.size
+  proved require surfaces[end] is :road
   proved require every at in 0..heights.size { levels[at] >= heights[at] }
 
   claim every at in 0..levels.size { levels[at] >= (old levels)[at] }
   claim every at in 0..levels.size {
-    levels[at] == (old levels)[at]
-      or any b in at + 1..=end { is_under_line(heights, start, b, at, levels[at]) }
+    levels[at] == (old levels)[at] or any b in at + 1..=end {
+      are_road(surfaces, at, b) and is_under_line(heights, start, b, at, levels[at])
+    }
   }
 
   claim every at in start + 1..end, b in at + 1..=end {
-    not is_under_line(heights, start, b, at, levels[at] + 1)
+    if are_road(surfaces, at, b) { not is_under_line(heights, start, b, at, levels[at] + 1) }
   }
 
   if start == end { return }
 
   var support = end
   for at in reverse start + 1..end {
-    invariant at <= support <= end
+    invariant at <= support <= end and surfaces[support] is :road
 
-    // The support is the steepest station so far, so no other lifts the straightedge higher.
-    invariant every b in at..=end { is_no_steeper(heights, start, b, support) }
-    invariant every i in 0..levels.size { levels[i] >= (old levels)[i] }
-    invariant every i in at..end, b in i + 1..=end {
-      not is_under_line(heights, start, b, i, levels[i] + 1)
+    // The support is the steepest road so far, so no other lifts the straightedge higher.
+    invariant every b in at..=end {
+      if surfaces[b] is :road { is_no_steeper(heights, start, b, support) }
     }
 
+    invariant every i in 0..levels.size { levels[i] >= (old levels)[i] }
+    invariant every i in at..end, b in i + 1..=end {
+      if are_road(surfaces, i, b) { not is_under_line(heights, start, b, i, levels[i] + 1) }
+    }
+
+    if surfaces[at] is not :road { continue }
+
     level = line_level(heights, start, support, at)
-    prove every b in at + 1..=end { not is_under_line(heights, start, b, at, level + 1) }
+    prove every b in at + 1..=end {
+      if surfaces[b] is :road { not is_under_line(heights, start, b, at, level + 1) }
+    }
 
     if level < heights[at] { support = at } else { levels[at] = max(levels[at], level) }
   }
@@ -120,6 +158,10 @@ fn line_level(heights: [i32], a: Size, b: Size, at: Size) -> i32 {
 
   rise = Int(heights[b]) - heights[a]
   i32(heights[a] + (rise * (at - a)).floor_div(b - a))
+}
+
+spec fn are_road(surfaces: [Surface], a: Int, b: Int) -> Bool {
+  0 <= a < b < surfaces.size and surfaces[a] is :road and surfaces[b] is :road
 }
 
 // Whether the line from station `a` to station `b` climbs no faster than the one from `a` to `c`.

@@ -1,7 +1,7 @@
 import random
 
 fn unmarked_levels(heights: [i32], reach: Reach) -> List<i32> {
-  levels(heights, List.filled(heights.size, false), reach)
+  levels(heights, List.filled(heights.size, Surface.road), reach)
 }
 
 test unmarked_levels {
@@ -15,9 +15,16 @@ test unmarked_levels {
   [0, -9, -9, -9, 0], 3 => [0, -3, -6, -3, 0]
 }
 
-test "the straightedge neither rests on a mark nor bridges one" {
-  expect levels([0, 0, 0, 80, 0], [false, false, false, true, false], 4) == [0, 0, 0, 80, 0]
-  expect levels([0, -5, -50, -5, 0], [false, false, true, false, false], 4) == [0, -5, -50, -5, 0]
+test "the straightedge never rests on a mark" {
+  mark = each(Surface.passable, Surface.blocked)
+  expect levels([0, 0, 0, 80, 0], [:road, :road, :road, mark, :road], 4) == [0, 0, 0, 80, 0]
+  expect levels([80, 0, 0, 0, 80], [mark, :road, :road, :road, mark], 4) == [80, 0, 0, 0, 80]
+}
+
+test "the straightedge bridges a mark only if it's passable, and doesn't measure it" {
+  heights: [i32] = [0, -5, -50, -5, 0]
+  expect levels(heights, [:road, :road, :blocked, :road, :road], 4) == [0, -5, -50, -5, 0]
+  expect levels(heights, [:road, :road, :passable, :road, :road], 4) == [0, 0, -50, 0, 0]
 }
 
 test "the whole range of heights can be measured" {
@@ -27,22 +34,26 @@ test "the whole range of heights can be measured" {
 }
 
 // Does what a surveyor would. It slides the straightedge along, rocks it onto each pair of stations
-// that leaves none poking through it, and keeps the highest reading over each station.
-fn surveyed_levels(heights: [i32], is_marked: [Bool], reach: Int) -> List<Int> {
+// that leaves none poking through it, and keeps the highest reading over each station. It acts as
+// if a passable station weren't there.
+fn surveyed_levels(heights: [i32], surfaces: [Surface], reach: Int) -> List<Int> {
   var readings = heights.map(height => Int(height))
   for first in 0..heights.size {
     var end = first
-    while end < heights.size and end <= first + reach and not is_marked[end] { end += 1 }
+    while end < heights.size and end <= first + reach and surfaces[end] is not :blocked { end += 1 }
     for a in first..end {
       for b in a + 1..end {
+        if surfaces[a] is :passable or surfaces[b] is :passable { continue }
         edge = List.filled_by(end, at => heights[a] * (b - at) + heights[b] * (at - a))
         var does_rest = true
         for at in first..end {
-          if heights[at] * (b - a) > edge[at] { does_rest = false }
+          if surfaces[at] is :road and heights[at] * (b - a) > edge[at] { does_rest = false }
         }
 
         if not does_rest { continue }
-        for at in a..b { readings[at] = max(readings[at], edge[at].floor_div(b - a)) }
+        for at in a..b {
+          if surfaces[at] is :road { readings[at] = max(readings[at], edge[at].floor_div(b - a)) }
+        }
       }
     }
   }
@@ -55,7 +66,12 @@ type ShortReach = Int where 0 <= it <= 8
 test "the levels are what a surveyor would read" (seed: u64, reach: ShortReach) {
   var rng = random.new(seed)
   heights = List.filled_by(rng.below(30), _ => i32(rng.below(40) - 20))
-  is_marked = heights.map(_ => rng.below(10) == 0)
-  measured = levels(heights, is_marked, reach).map(level => Int(level))
-  expect measured == surveyed_levels(heights, is_marked, reach)
+  surfaces = heights.map(_ => match rng.below(10) {
+    0 => Surface.blocked
+    1 | 2 => Surface.passable
+    else => Surface.road
+  })
+
+  measured = levels(heights, surfaces, reach).map(level => Int(level))
+  expect measured == surveyed_levels(heights, surfaces, reach)
 }

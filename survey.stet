@@ -3,14 +3,22 @@
 must not panic
 
 import ./problem { Problem }
-import ./straightedge
+import ./straightedge { Surface }
 
 // A wheel track.
 pub type Side = left | right
 
 // A speed bump or a drain, from station `first` to station `last`, including both. It lies in one
 // track, or in both. Marks may overlap, and may come in any order.
-pub data Mark { first: Int, last: Int, only_in: Side? = none }
+pub data Mark {
+  first: Int,
+  last: Int,
+  only_in: Side? = none,
+  // Whether the straightedge may pass over it, to find a hole that's beside it. That suits a speed
+  // bump or a level grate. It doesn't suit an open drain, whose slopes would be filled. Where marks
+  // overlap in a track, all of them have to be passable.
+  is_passable: Bool = false,
+}
 
 // Heights in millimeters, above any one level, at evenly spaced stations that are counted from 0.
 pub data Survey { spacing_mm: i32, left: [i32], right: [i32], marks: [Mark] }
@@ -43,6 +51,8 @@ pub fn Survey.validate(self) fails Problem {
   }
 }
 
+fn Mark.is_in(self, side: Side) -> Bool { @only_in is none or @only_in == side }
+
 pub spec fn Mark.covers(self, side: Side, station: Int) -> Bool {
   @first <= station <= @last and (@only_in is none or @only_in == side)
 }
@@ -63,19 +73,57 @@ pub fn Survey.marked_stations(self, side: Side) -> List<Bool> {
 
   var is_marked = List.filled(@left.size, false)
   for mark in @marks {
-    if mark.only_in is some(only) and only != side { continue }
-    is_marked[mark.first..mark.last + 1].fill(true)
+    if mark.is_in(side) { is_marked[mark.first..mark.last + 1].fill(true) }
   }
 
   is_marked
 }
 
-// Whether some position of the straightedge passes at least `gap_mm` above a station.
+pub spec fn Survey.is_blocked(self, side: Side, station: Int) -> Bool {
+  any mark in @marks { mark.covers(side, station) and not mark.is_passable }
+}
+
+pub spec fn Survey.surface_at(self, side: Side, station: Int) -> Surface {
+  if @is_blocked(side, station) {
+    :blocked
+  } else if @is_marked(side, station) {
+    :passable
+  } else {
+    :road
+  }
+}
+
+pub spec fn Survey.surface_list(self, side: Side) -> [Surface] {
+  range_list(0, @left.size).map(at => @surface_at(side, at))
+}
+
+// Returns what the straightedge finds at each station of a track.
+fn Survey.surfaces(self, side: Side) -> List<Surface> {
+  proved require @is_valid()
+
+  claim result == @surface_list(side)
+
+  var surfaces = List.filled(@left.size, Surface.road)
+  for mark in @marks {
+    if mark.is_passable and mark.is_in(side) { surfaces[mark.first..mark.last + 1].fill(:passable) }
+  }
+
+  // These go last, so that they win wherever marks overlap.
+  for mark in @marks {
+    if not mark.is_passable and mark.is_in(side) {
+      surfaces[mark.first..mark.last + 1].fill(:blocked)
+    }
+  }
+
+  surfaces
+}
+
+// Whether some position of the straightedge passes at least `gap_mm` above an unmarked station.
 pub spec fn Survey.has_gap(self, side: Side, straightedge_mm: Int, at: Int, gap_mm: Int) -> Bool {
   heights = @heights(side)
   if not (@is_valid() and 0 <= at < heights.size) { return false }
   reach = straightedge_mm / @spacing_mm
-  straightedge.passes_over(heights, @mark_flags(side), reach, at, heights[at] + gap_mm)
+  straightedge.passes_over(heights, @surface_list(side), reach, at, heights[at] + gap_mm)
 }
 
 // Whether `gap_mm` is the widest gap over a station, in whole millimeters.
@@ -135,6 +183,6 @@ pub fn Survey.gaps(self, side: Side, straightedge_mm: i32) -> List<u32> fails Pr
   if reach < 2 { fail :straightedge_too_short }
 
   heights = @heights(side)
-  levels = straightedge.levels(heights, @marked_stations(side), reach)
+  levels = straightedge.levels(heights, @surfaces(side), reach)
   List.filled_by(heights.size, at => u32(Int(levels[at]) - heights[at]))
 }

@@ -9,12 +9,22 @@ fn is_clear(road: Survey, side: Side, first: Int, last: Int) -> Bool {
   road.marks.all(mark => mark.last < first or mark.first > last or (mark.only_in else side) != side)
 }
 
+// Whether the straightedge may rest on `a` and `b`, and pass over all that's between them.
+fn can_rest(road: Survey, side: Side, a: Int, b: Int) -> Bool {
+  in_the_way = road.marks.filter(mark => not mark.is_passable)
+  is_clear(road, side, a, a)
+    and is_clear(road, side, b, b)
+    and is_clear(Survey { ..road, marks: in_the_way }, side, a, b)
+}
+
 fn model_gap(road: Survey, side: Side, rules: Rules, at: Int) -> Int {
+  if not is_clear(road, side, at, at) { return 0 }
+
   heights = if side is :left { road.left } else { road.right }
   var gap = 0
   for a in 0..at {
     for b in at + 1..heights.size {
-      if (b - a) * road.spacing_mm > rules.straightedge_mm or not is_clear(road, side, a, b) {
+      if (b - a) * road.spacing_mm > rules.straightedge_mm or not can_rest(road, side, a, b) {
         continue
       }
 
@@ -94,10 +104,10 @@ test "a plan agrees with the model" (seed: u64) {
   size = 3 + rng.below(28)
   (left, right) = (random_track(edit rng, size), random_track(edit rng, size))
   var marks = List<Mark>()
-  for _ in 0..rng.below(4) {
+  for _ in 0..rng.below(7) {
     first = rng.below(size - 2)
     only_in: Side? = Side.all.get(rng.below(3))
-    marks.push(Mark { first, last: first + rng.below(3), only_in })
+    marks.push(Mark { first, last: first + rng.below(3), only_in, is_passable: rng.below(2) == 0 })
   }
 
   road = Survey { spacing_mm: 125, left, right, marks }
@@ -110,6 +120,12 @@ test "a plan agrees with the model" (seed: u64) {
   }
 
   load = Load { bags: i32(rng.below(15)), bag_ml: i32(500 + rng.below(2000)) }
+
+  for side in Side.all {
+    var gaps = List.filled(size, u32(99))
+    dips.write_gaps(road, side, rules.straightedge_mm, edit gaps)
+    expect gaps == List.filled_by(size, at => u32(model_gap(road, side, rules, at)))
+  }
 
   made = dips.plan(road, rules, load)
   expected = model_patches(road, :left, rules, load) + model_patches(road, :right, rules, load)
