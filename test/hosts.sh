@@ -30,6 +30,27 @@ right    14.25    14.25        25      3.8     1  leave
 6 of 6 bags used
 END
 
+# Plans a road with a hole just before two marked stations, and takes their marks.
+plan_hole_before() {
+  printf '%s\n' '0 0' '0 0' '0 0' '-80 0' "90 90 $1" "90 90 $2" '0 0' |
+    dist/plan_road 6 > dist/hole_plan.txt
+}
+
+plan_hole_before bump bump
+diff - dist/hole_plan.txt <<'END'
+track   from m     to m  depth mm   liters  bags
+left      0.75     0.75        80     12.0     2  fill
+2 of 6 bags used
+END
+
+for marks in 'drain bump' 'bump drain' 'drain drain'; do
+  plan_hole_before $marks
+  diff - dist/hole_plan.txt <<'END'
+track   from m     to m  depth mm   liters  bags
+0 of 6 bags used
+END
+done
+
 # Takes the bags, the survey, and the exit status and message that are expected.
 expect_refusal() {
   status=0

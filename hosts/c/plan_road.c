@@ -1,7 +1,8 @@
 // Reads a survey from standard input, and prints this year's patches.
 //
 // Each line is a station: the left and right heights in millimeters, and then `bump` or `drain` if
-// one crosses the road there. A line that's blank or begins with # is skipped.
+// one crosses the road there. The straightedge passes over a bump, but not over a drain. A line
+// that's blank or begins with # is skipped.
 #include <errno.h>
 #include <inttypes.h>
 #include <stdio.h>
@@ -69,7 +70,10 @@ static bool read_line(Road *road, char *line, size_t size) {
   int64_t station = (int64_t)road->station_count++;
   road->left[station] = left;
   road->right[station] = right;
-  if (mark) road->marks[road->mark_count++] = (dips_Mark){.first = station, .last = station};
+  if (mark) {
+    road->marks[road->mark_count++] =
+        (dips_Mark){.first = station, .last = station, .is_passable = !strcmp(mark, "bump")};
+  }
   return true;
 }
 

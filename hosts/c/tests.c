@@ -55,6 +55,27 @@ static void test_a_mark_can_be_in_one_track(void) {
   EXPECT(gaps[1] == 20 && gaps[7] == 0);
 }
 
+static void test_a_mark_is_passable_only_if_we_say_so(void) {
+  const int32_t heights[] = {0, 0, 0, -80, 90, 90, 0};
+  dips_Mark bump = {.first = 4, .last = 5};
+  dips_Survey survey = {
+      .spacing_mm = 250,
+      .left = {heights, COUNT(heights)},
+      .right = {heights, COUNT(heights)},
+      .marks = {&bump, 1},
+  };
+
+  uint32_t gaps[COUNT(heights)];
+  dips_MutableU32Slice buffer = {gaps, COUNT(gaps)};
+  const uint32_t hidden[COUNT(heights)] = {0}, found[] = {0, 0, 0, 80, 0, 0, 0};
+  EXPECT(dips_write_gaps(&survey, dips_Side_left, 3000, buffer).kind == dips_NothingOrProblem_ok);
+  EXPECT(memcmp(gaps, hidden, sizeof gaps) == 0);
+
+  bump.is_passable = true;
+  EXPECT(dips_write_gaps(&survey, dips_Side_left, 3000, buffer).kind == dips_NothingOrProblem_ok);
+  EXPECT(memcmp(gaps, found, sizeof gaps) == 0);
+}
+
 // The proofs take these for granted, so they have to be caught as the call is made.
 static void test_a_misuse_is_caught(void) {
   uint32_t gaps[COUNT(left)] = {99};
@@ -192,6 +213,34 @@ static void test_a_long_road(int32_t bags) {
   dips_drop_Plan(&result.ok);
 }
 
+// 50 km of slope, with a speed bump every 2 m and a hole at the one station after each.
+static void test_a_long_road_of_speed_bumps(void) {
+  static int32_t heights[LONG_ROAD];
+  static dips_Mark bumps[LONG_ROAD / HOLE_EVERY];
+  for (int at = 0; at < LONG_ROAD; at++) heights[at] = 2 * at;
+  for (size_t i = 0; i < COUNT(bumps); i++) {
+    int64_t first = (int64_t)i * HOLE_EVERY + 10;
+    bumps[i] = (dips_Mark){.first = first, .last = first + 9, .is_passable = true};
+    for (int64_t at = first; at <= bumps[i].last; at++) heights[at] += 90;
+    heights[bumps[i].last + 1] -= 80;
+  }
+
+  dips_Survey survey = {
+      .spacing_mm = 50,
+      .left = {heights, LONG_ROAD},
+      .right = {heights, LONG_ROAD},
+      .marks = {bumps, COUNT(bumps)},
+  };
+  dips_Load load = {.bags = INT32_MAX, .bag_ml = 5000};
+  dips_PlanOrProblem result = dips_plan(&survey, &rules, &load);
+  EXPECT(result.kind == dips_PlanOrProblem_ok && result.ok.patches.size == 2 * COUNT(bumps));
+  for (int at = 0; at < LONG_ROAD; at++) {
+    int32_t filled = heights[at] + (at % HOLE_EVERY == 20 ? 80 : 0);
+    EXPECT(result.ok.left.data[at] == filled && result.ok.right.data[at] == filled);
+  }
+  dips_drop_Plan(&result.ok);
+}
+
 // Returns the bags that a plan uses, if it can be made in `limit` bytes.
 static int32_t bags_used_within(size_t limit, dips_Survey survey, dips_Rules how, dips_Load load) {
   dips_Heap heap = {.limit = limit};
@@ -239,6 +288,7 @@ static void test_running_out_of_memory_can_be_survived(void) {
 int main(void) {
   test_gaps_are_written_to_our_buffer();
   test_a_mark_can_be_in_one_track();
+  test_a_mark_is_passable_only_if_we_say_so();
   test_a_misuse_is_caught();
   test_a_refusal_leaves_our_buffer_alone();
   test_each_refusal_says_what_is_wrong();
@@ -248,4 +298,5 @@ int main(void) {
   test_running_out_of_memory_can_be_survived();
   test_a_long_road(2000);
   test_a_long_road(INT32_MAX);
+  test_a_long_road_of_speed_bumps();
 }
