@@ -104,12 +104,29 @@ fn Survey.surfaces(self, side: Side) -> List<Surface> {
   claim result == @surface_list(side)
 
   var surfaces = List.filled(@left.size, Surface.road)
-  for mark in @marks {
+  for done, mark in @marks {
+    invariant every at in 0..surfaces.size {
+      is_covered = any earlier in @marks[..done] {
+        earlier.covers(side, at) and earlier.is_passable
+      }
+
+      surfaces[at] == if is_covered { :passable } else { :road }
+    }
+
     if mark.is_passable and mark.is_in(side) { surfaces[mark.first..mark.last + 1].fill(:passable) }
   }
 
   // These go last, so that they win wherever marks overlap.
-  for mark in @marks {
+  spec before = surfaces
+  for done, mark in @marks {
+    invariant every at in 0..surfaces.size {
+      is_covered = any earlier in @marks[..done] {
+        earlier.covers(side, at) and not earlier.is_passable
+      }
+
+      surfaces[at] == if is_covered { :blocked } else { before[at] }
+    }
+
     if not mark.is_passable and mark.is_in(side) {
       surfaces[mark.first..mark.last + 1].fill(:blocked)
     }
