@@ -29,6 +29,12 @@ export fn write_gaps(survey: Survey, side: Side, straightedge_mm: i32, edit gaps
     every at in 0..gaps_mm.size { survey.is_widest_gap(side, straightedge_mm, at, gaps_mm[at]) }
   }
 
+  claim if succeeds {
+    every at in 0..gaps_mm.size {
+      if survey.is_marked(side, at) { gaps_mm[at] == 0 }
+    }
+  }
+
   survey.validate()
   if gaps_mm.size != survey.left.size { fail :wrong_buffer_size }
   gaps_mm.copy_from(survey.gaps(side, straightedge_mm))
