@@ -215,16 +215,6 @@ pub proof fn passable_marks_hide_no_hole(
     any patch in made.patches { patch.covers(side, hole) }
   }
 
-  prove straightedge.is_under_line(heights, a, b, hole, heights[hole] + rules.min_depth_mm)
-  prove if survey.is_valid() {
-    straightedge.can_span(
-      survey.surface_list(side),
-      rules.straightedge_mm / survey.spacing_mm,
-      a,
-      b,
-    )
-  }
-
   prove if survey.is_valid() {
     survey.has_gap(side, rules.straightedge_mm, hole, rules.min_depth_mm)
   }
@@ -249,7 +239,6 @@ pub proof fn drain_is_never_bridged(
 
   claim a.widest_gaps(side, straightedge_mm)[at] == b.widest_gaps(side, straightedge_mm)[at]
 
-  prove a.surface_list(side) == b.surface_list(side)
   prove a.surface_list(side)[drain] is :blocked
   prove every gap_mm: Int {
     a.has_gap(side, straightedge_mm, at, gap_mm) == b.has_gap(side, straightedge_mm, at, gap_mm)

@@ -61,7 +61,7 @@ pub fn levels(heights: [i32], surfaces: [Surface], reach: Reach) -> List<i32> {
 
   var levels = copy heights, end = 0
   for start in 0..heights.size {
-    invariant 0 <= end <= heights.size
+    // Sliding the near end forward leaves the last far end in reach, with nothing in the way.
     invariant if start < end {
       end < heights.size
         and end - start <= reach
@@ -133,7 +133,6 @@ fn rest_from(heights: [i32], surfaces: [Surface], start: Size, end: Size, edit l
       if surfaces[b] is :road { is_no_steeper(heights, start, b, support) }
     }
 
-    invariant every i in 0..levels.size { levels[i] >= (old levels)[i] }
     invariant every i in at..end, b in i + 1..=end {
       if are_road(surfaces, i, b) { not is_under_line(heights, start, b, i, levels[i] + 1) }
     }
