@@ -56,15 +56,26 @@ gaps on a map, `dips_write_gaps` writes one track's into an array of yours.
 ## How it decides
 Heights are whole millimeters, at evenly spaced stations that are counted from 0.
 
-1. **Gaps.** The straightedge rests on any two stations that it can reach with no mark under it. A
-   station's gap is the most by which it passes above, rounded down. Mark any speed bump or stone,
-   or the road beside it reads as a dip.
+1. **Gaps.** The straightedge rests on any two unmarked stations that it can reach, if every mark
+   between them in that track is passable. A station's gap is the most by which it passes above,
+   rounded down, and a marked station's is 0. Mark any speed bump or stone, or the road beside it
+   reads as a dip.
 2. **Dips.** A dip is a run of gaps above `tolerance_mm`, of which one is at least `min_depth_mm`.
 3. **Patches.** Dips in one track share a patch if they're at most `merge_within_mm` apart, with no
-   mark between. A patch is filled up to the straightedge. Its volume is the sum of its gaps, times
-   the spacing and `patch_width_mm`, and is rounded up to whole bags.
+   mark of either kind between. A patch is filled up to the straightedge. Its volume is the sum of
+   its gaps, times the spacing and `patch_width_mm`, and is rounded up to whole bags.
 4. **The choice.** A patch's usefulness is the sum of the squares of its gaps. The chosen set has the
    most usefulness that fits the load.
+
+## Which marks to make passable
+Set `.is_passable = true` on a speed bump, or on a grate that's level with the road, so that a hole
+right beside it is found. Leave it unset on an open drain, or the slopes that lead water to it would
+be filled. Where marks overlap in a track, the straightedge passes only if all of them are passable.
+In plan_road, `bump` is passable and `drain` is not.
+
+A hole can still be hidden, or read shallower than it is, beside a mark that isn't passable, that's
+too long for the straightedge to reach across, or that ends the road. Marked stations count toward
+the straightedge's length, and it has to span the mark and the hole together to see the full depth.
 
 ## Time and memory
 | Road, with a 3 m straightedge | Load | Time | Memory |
@@ -81,22 +92,28 @@ useful for their size.
 
 ## What's proved
 These hold for every input. Most are claims on `plan` and `write_gaps` in dips.stet, and those about
-slopes, marked heights and real roads are in proved.stet.
+slopes, marks and real roads are in proved.stet.
 
 **The gaps**
-- The gaps are exactly as step 1 says.
-- A track of constant slope has no gaps and no patches, whatever marked speed bumps and drains it
-  has. That holds if its heights are rounded by `floor(mm + 0.5)`, `floor` or `ceil`. Other rounding,
+- The gaps are exactly as step 1 says, for the map and for the plan.
+- A track of constant slope has no gaps and no patches, whatever marks it has, passable or
+  not. That holds if its heights are rounded by `floor(mm + 0.5)`, `floor` or `ceil`. Other rounding,
   such as a cast or `lrint`, can leave gaps of 1 mm, but no wider.
 - A rough track has no patches if its highest and lowest stations, measured from a constant slope,
   differ by less than `min_depth_mm`.
-- A marked station's height is ignored. Changing it changes no gap, patch or choice, and can't get a
-  request refused.
+- A marked station's height is ignored, passable or not. Changing it changes no gap, patch or
+  choice, and can't get a request refused.
+- Making marks passable never makes any gap smaller.
+- A mark that isn't passable is never bridged, whatever other marks lie on it. The heights on one
+  side of it change no gap on the other.
 
 **The patches**
 - Each patch begins and ends exactly where steps 2 and 3 say. It covers its dips to their shallow
   edges, and other road only between dips that are near enough.
 - Every gap of at least `min_depth_mm` is under a listed patch, and every patch has such a gap.
+- Passable marks don't hide a hole that the straightedge can span. An unmarked station is under a
+  listed patch if it's at least `min_depth_mm` below an unmarked one on each side, those two are
+  within the straightedge's length, and every mark between them is passable.
 - No two patches in a track overlap. The left track's are listed first, and each track's in order.
 - Every listed patch, chosen or not, has the depth, volume, bags and usefulness of its gaps.
 
@@ -105,7 +122,7 @@ slopes, marked heights and real roads are in proved.stet.
   each one fits in its bags, and wouldn't in one fewer.
 - No other set of the listed patches fits the load and is more useful, or is as useful with fewer
   bags. Of two patches with the same bags and usefulness, the later is never chosen alone.
-- A marked station is never raised, and no patch lies across one.
+- A marked station is never raised, and no patch lies across one, passable or not.
 - The proposed profile is never lower than the measured one. It rises by exactly the gap under a
   chosen patch, and nowhere else.
 
@@ -124,12 +141,14 @@ a patch that's cut some other way might do more good.
 ## What's only tested
 - The words of each refusal's message.
 - That a large number of bags doesn't by itself take much memory.
-- Calling from C. hosts/c/tests.c does that, up to a road of 50 km, and test/hosts.sh also runs
-  hosts/c/plan_road.c and the example above.
+- Calling from C, and that a mark whose `is_passable` is left at zero isn't passable. hosts/c/tests.c
+  does that, up to a road of 50 km, and test/hosts.sh also runs hosts/c/plan_road.c and the example
+  above.
 
 A claim can be wrong too, so whole plans are also compared with a slow model, on random roads.
 
 ## What's checked at run time
 A `dips_Side` that's neither left nor right, or a buffer that overlaps the survey, is caught at run
 time and aborts the process, as does running out of memory. To carry on instead, use `dips_TRY`,
-from dist/c/dips_rt.h. As with any C library, your pointers and sizes have to be true.
+from dist/c/dips_rt.h. As with any C library, your pointers and sizes have to be true, and
+nothing checks that `is_passable` was initialized.
