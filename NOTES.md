@@ -9,9 +9,11 @@ There are none.
 3. The chosen patches never overlap.
 4. The chosen patches never need more whole bags than we have.
 5. The proposed profile is never lower than the measured one.
-6. No other set of patches that fits the load is more useful than the chosen one.
+6. No other set of patches that fits the load is more useful than the chosen one. If patches may be split, no other set of pieces is, so allowing splits never makes a plan less useful.
 7. A patch never stands above the straightedge, and the road outside the chosen patches is left alone.
 8. Making a mark passable never makes any gap smaller.
+9. A dip is filled whole or not at all, and lies under exactly one listed patch.
+10. If the load can fill every patch whole, allowing splits changes nothing.
 
 ## Other rules
 - A mark isn't passable unless the caller says so. In plan_road, `bump` is passable and `drain` is not.
@@ -20,11 +22,16 @@ There are none.
 - A passable mark's stations have a gap of 0, and no dip or patch lies across it. So holes on its two sides are separate patches, however near.
 - A patch's usefulness is the sum of the squares of its gaps, so a deep hole counts for more than a shallow sag that takes as much material.
 - Patches don't share a bag. Each is rounded up to whole bags, and loose material can be passed as bags of a liter or a milliliter.
-- A listed patch is filled whole or not at all. One that needs more than the whole load is listed and never chosen, even if it's a row of holes that were merged.
+- A listed patch is filled whole or not at all. One that needs more than the whole load is listed and never chosen. Unless patches may be split, that goes even for a row of holes that were merged.
+- Patches aren't split unless the caller says that they may be. In plan_road, that's the word `split` after the number of bags, and any other word there is a usage error.
+- If they may be, the plan chooses among pieces. A piece is one or more consecutive dips of one patch, with the road between them. Its figures come from its gaps as a patch's do, and pieces don't share a bag. The road between two pieces is left alone.
+- A patch that's chosen whole, or of which nothing is chosen, is listed whole. Any other is replaced by its chosen pieces, and by one unchosen piece for each longest run of dips that's left. Those say that they're split, and no other listed patch does.
+- A dip is never split, so one that needs more than the whole load is never filled.
+- Allowing splits doesn't change which requests are refused.
 - A dip across both tracks is a patch in each, and one may be chosen without the other.
 - The straightedge rests on a bump that nobody marked, so the road beside it reads as a dip.
 - No request is refused for being slow.
-- Of sets that are equally useful, the one with the fewest bags is chosen. Of patches with the same bags and usefulness, the earlier in the plan's list is.
+- Of sets that are equally useful, the one with the fewest bags is chosen, and then, if patches may be split, the one with the fewest pieces. Of listed patches with the same bags and usefulness, the earlier in the plan's list is. The same request always gets the same plan.
 - Both tracks have the same stations, and every station has a height. One that couldn't be measured has no kind of its own. Mark it, and its height is ignored. Inside a hole, give it an estimate instead, since a mark is never filled, and one that isn't passable can hide the hole.
 - A mark that's backward or partly off the road is refused, passable or not. It isn't trimmed, since the real drain may be elsewhere.
 - A straightedge that's shorter than two spacings is refused, since it could never show a gap.
