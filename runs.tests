@@ -1,0 +1,86 @@
+import random
+
+// A bag holds this much in these tests.
+const bag = 10
+
+// Takes each row as its items' volumes and values. Nothing lies between the items.
+fn items_of(rows: [List<(Size, Amount)>]) -> List<Item> {
+  var items = List<Item>()
+  for row, pairs in rows {
+    var volume = 0, start = Tally { bags: 0, rest: 0, value: 0 }
+    for (more, value) in pairs {
+      volume += more
+      end = Tally { bags: volume / bag, rest: volume % bag, value: start.value + value }
+      items.push(Item { row, start, end })
+      start = end
+    }
+  }
+
+  items
+}
+
+// Shows a chosen run in brackets.
+fn divided(rows: [List<(Size, Amount)>], budget: i32) -> Text {
+  shown = choose(items_of(rows), budget).map(run => {
+    if run.is_chosen { "[{run.first}-{run.last}]" } else { "{run.first}-{run.last}" }
+  })
+
+  shown.join(" ")
+}
+
+test divided {
+  [], 5                                 => ""
+  [[(1, 1), (1, 1)], [(1, 1)]], 0       => "0-1 2-2"
+  [[(5, 1), (5, 1), (5, 7), (5, 7)]], 1 => "0-1 [2-3]"
+  [[(5, 1), (5, 7), (6, 9), (5, 1)]], 1 => "0-1 [2-2] 3-3"
+  [[(10, 9), (1, 1), (10, 9)]], 2       => "[0-0] 1-1 [2-2]"
+  [[(5, 2)], [(5, 3)]], 1               => "0-0 [1-1]"
+  [[(11, 90), (1, 1)]], 1               => "0-0 [1-1]"
+  [[(1, 1), (1, 1)]], i32.max_value()   => "[0-1]"
+}
+
+test "a tie goes to the fewest bags, then to the fewest runs, and then to the earlier run" {
+  expect divided([[(30, 8)], [(10, 4)], [(10, 4)]], 3) == "0-0 [1-1] [2-2]"
+  expect divided([[(10, 4)], [(10, 4)], [(20, 8)]], 2) == "0-0 1-1 [2-2]"
+  expect divided([[(10, 4), (10, 4)], [(20, 8)]], 2) == "[0-1] 2-2"
+}
+
+test "values are compared exactly, even if they add up to more than an Int holds" {
+  most = Int.max_value()
+  expect divided([[(10, most - 1)], [(10, most)], [(10, most)]], 2) == "0-0 [1-1] [2-2]"
+}
+
+// Returns the value, the negated bags and the negated runs of every set of runs from item `first`
+// on.
+fn every_score(items: [Item], first: Size) -> List<(Int, Int, Int)> {
+  if first == items.size { return [(0, 0, 0)] }
+  var scores = every_score(items, first + 1)
+  for last in first..items.size {
+    if items[last].row != items[first].row { break }
+    for score in every_score(items, last + 1) { scores.push(with_run(score, items, first, last)) }
+  }
+
+  scores
+}
+
+fn with_run(score: (Int, Int, Int), items: [Item], first: Size, last: Size) -> (Int, Int, Int) {
+  (start, end) = (items[first].start, items[last].end)
+  volume = (end.bags - start.bags) * bag + end.rest - start.rest
+  (score.0 + end.value - start.value, score.1 - volume.ceil_div(bag), score.2 - 1)
+}
+
+test "the choice is as good as the best of all sets" (seed: u64) {
+  var rng = random.new(seed), rows: List<List<(Size, Amount)>> = [[]]
+  for _ in 0..rng.below(9) {
+    if rng.below(4) == 0 { rows.push([]) }
+    rows[rows.size - 1].push((1 + rng.below(15), 1 + rng.below(4)))
+  }
+
+  (items, budget) = (items_of(rows), i32(rng.below(8)))
+  var score = (0, 0, 0)
+  for run in choose(items, budget) {
+    if run.is_chosen { score = with_run(score, items, run.first, run.last) }
+  }
+
+  expect every_score(items, 0).filter(other => -other.1 <= budget).max() == score
+}
