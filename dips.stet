@@ -5,6 +5,7 @@ must not panic
 part promises, refusals, proofs/dips
 
 import ./patches { Load, Patch, Rules }
+import ./pieces { Job }
 import ./problem { Problem }
 import ./selection
 import ./survey { Side, Survey }
@@ -43,7 +44,7 @@ export fn write_gaps(survey: Survey, side: Side, straightedge_mm: i32, edit gaps
 // What to patch this year.
 pub data Plan {
   // Every patch that the road needs, chosen or not. The left track's come first, and each track's
-  // are in order along the road.
+  // are in order along the road. A patch that's split is replaced by its pieces.
   patches: List<Patch>,
   bags_used: i32,
   // The proposed profile, which is each track's heights once the chosen patches are filled.
@@ -52,7 +53,7 @@ pub data Plan {
 }
 
 // Finds the patches that the road needs, and chooses the most useful set of them that the load can
-// fill. Free the result with dips_drop_Plan.
+// fill, or of their pieces if they may be split. Free the result with dips_drop_Plan.
 export fn plan(survey: Survey, rules: Rules, load: Load) -> Plan fails Problem {
   claim terminates
 
@@ -72,9 +73,8 @@ export fn plan(survey: Survey, rules: Rules, load: Load) -> Plan fails Problem {
     result.bags_used == selection.chosen_bags(result.patches) and result.bags_used <= load.bags
   }
 
-  claim if succeeds {
-    result.is_in_order() and result.covers_what_is_needed(survey, rules)
-  }
+  claim if succeeds { result.is_in_order() }
+  claim if succeeds and not rules.may_split { result.covers_what_is_needed(survey, rules) }
 
   claim if succeeds { result.has_right_figures(survey, rules, load) }
   claim if succeeds { result.has_enough_bags(survey, rules, load) }
@@ -93,7 +93,14 @@ export fn plan(survey: Survey, rules: Rules, load: Load) -> Plan fails Problem {
   var found = patches.find(survey, :left, left_gaps, rules, load)
   found.append(patches.find(survey, :right, right_gaps, rules, load))
 
-  bags_used = selection.choose(edit found, load.bags)
+  // Whole patches are tried first even if they may be split, so that the same requests are refused.
+  var bags_used = selection.choose(edit found, load.bags)
+  if rules.may_split and found.any(patch => not patch.is_chosen) {
+    station_mm2 = Int(survey.spacing_mm) * rules.patch_width_mm
+    found = pieces.choose(found, Job { left_gaps, right_gaps, station_mm2, rules, load })
+    bags_used = selection.bags_used(found)
+  }
+
   left = selection.profile(found, :left, survey.left, left_gaps)
   right = selection.profile(found, :right, survey.right, right_gaps)
   made = Plan { patches: found, bags_used, left, right }

@@ -21,6 +21,9 @@ pub data Rules {
   merge_within_mm: i32,
   // How wide a strip is laid along the wheel track.
   patch_width_mm: i32,
+  // Whether some of a patch's dips may be filled without the rest, if the load can't fill every
+  // patch whole.
+  may_split: Bool = false,
 }
 
 // The material on the truck. `bag_ml` is the volume that one bag fills once it's compacted.
@@ -41,9 +44,11 @@ pub data Patch {
   // The sum of the squares of the gaps, in square millimeters.
   usefulness: Amount,
   is_chosen: Bool = false,
+  // Whether it's just a piece of a patch, whose other pieces are listed beside it.
+  is_split: Bool = false,
 }
 
-const cubic_mm_per_ml = 1000
+pub const cubic_mm_per_ml = 1000
 
 pub spec fn Rules.is_valid(self) -> Bool {
   0 <= @tolerance_mm < @min_depth_mm and @merge_within_mm >= 0 and @patch_width_mm > 0
@@ -220,7 +225,7 @@ fn estimate_each(
 
 // Returns the patch that fills `span`. Each station stands for a piece of road whose area is
 // `station_mm2`.
-fn estimate(side: Side, span: Span, gaps: [u32], station_mm2: Amount, bag_ml: i32) -> Patch
+pub fn estimate(side: Side, span: Span, gaps: [u32], station_mm2: Amount, bag_ml: i32) -> Patch
     fails Problem {
   proved require span.first <= span.last < gaps.size, station_mm2 > 0, bag_ml > 0
 

@@ -72,6 +72,14 @@ pub fn choose(edit patches: [Patch], bags: i32) -> i32 fails Problem {
     totals_agree(other, items, other.map(patch => patch.is_chosen))
   }
 
+  bags_used(patches)
+}
+
+pub fn bags_used(patches: [Patch]) -> i32 {
+  proved require chosen_bags(patches) <= i32.max_value()
+
+  claim result == chosen_bags(patches)
+
   var used: i32 = 0
   for patch in patches {
     if patch.is_chosen { used += i32(patch.bags) }
