@@ -26,10 +26,11 @@ test "a short road takes little memory, however large the request's numbers are"
     min_depth_mm: 1,
     merge_within_mm: if rng.below(4) == 0 { of_any_size(edit rng) } else { 0 },
     patch_width_mm: of_any_size(edit rng),
+    may_split: each(false, true),
   }
 
   load = Load { bags: of_any_size(edit rng), bag_ml: of_any_size(edit rng) }
 
-  // Eight patches can only be chosen in 256 ways, whatever they cost.
+  // Eight holes can only be filled in so many ways, whatever they cost.
   expect sim.bytes_allocated(() => { _ = dips.plan(road, rules, load) }) <= 100_000
 }

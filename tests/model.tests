@@ -62,22 +62,30 @@ fn model_patches(road: Survey, side: Side, rules: Rules, load: Load) -> List<Pat
     }
   }
 
-  groups.map(group => {
-    (first, last) = (group[0], group[group.size - 1])
-    under = gaps[first..last + 1]
-    cubic_mm = under.sum(gap => gap * road.spacing_mm * rules.patch_width_mm)
-    var bags = 0
-    while bags * load.bag_ml * 1000 < cubic_mm { bags += 1 }
-    Patch {
-      side,
-      first,
-      last,
-      bags,
-      depth_mm: u32(under.max() else panic("a patch has a station")),
-      volume_ml: (cubic_mm + 999) / 1000,
-      usefulness: under.sum(gap => gap * gap),
-    }
-  })
+  groups.map(group => model_patch(road, side, rules, load, group[0], group[group.size - 1]))
+}
+
+fn model_patch(
+  road: Survey,
+  side: Side,
+  rules: Rules,
+  load: Load,
+  first: Size,
+  last: Size,
+) -> Patch {
+  under = List.filled_by(last + 1 - first, at => model_gap(road, side, rules, first + at))
+  cubic_mm = under.sum(gap => gap * road.spacing_mm * rules.patch_width_mm)
+  var bags = 0
+  while bags * load.bag_ml * 1000 < cubic_mm { bags += 1 }
+  Patch {
+    side,
+    first,
+    last,
+    bags,
+    depth_mm: u32(under.max() else panic("a patch has a station")),
+    volume_ml: (cubic_mm + 999) / 1000,
+    usefulness: under.sum(gap => gap * gap),
+  }
 }
 
 fn most_usefulness(patches: [Patch], bags: Int) -> Int {
@@ -99,26 +107,34 @@ fn random_track(edit rng: random.Rng, size: Size) -> List<i32> {
   heights
 }
 
-test "a plan agrees with the model" (seed: u64) {
-  var rng = random.new(seed)
-  size = 3 + rng.below(28)
-  (left, right) = (random_track(edit rng, size), random_track(edit rng, size))
+fn random_marks(edit rng: random.Rng, size: Size, most: Size) -> List<Mark> {
   var marks = List<Mark>()
-  for _ in 0..rng.below(7) {
+  for _ in 0..rng.below(most + 1) {
     first = rng.below(size - 2)
     only_in: Side? = Side.all.get(rng.below(3))
     marks.push(Mark { first, last: first + rng.below(3), only_in, is_passable: rng.below(2) == 0 })
   }
 
-  road = Survey { spacing_mm: 125, left, right, marks }
-  rules = Rules {
+  marks
+}
+
+fn random_rules(edit rng: random.Rng) -> Rules {
+  Rules {
     straightedge_mm: i32(250 + rng.below(900)),
     tolerance_mm: i32(rng.below(5)),
     min_depth_mm: i32(5 + rng.below(15)),
     merge_within_mm: i32(25 * rng.below(25)),
     patch_width_mm: i32(200 + rng.below(300)),
   }
+}
 
+test "a plan agrees with the model" (seed: u64) {
+  var rng = random.new(seed)
+  size = 3 + rng.below(28)
+  (left, right) = (random_track(edit rng, size), random_track(edit rng, size))
+  marks = random_marks(edit rng, size, 6)
+  road = Survey { spacing_mm: 125, left, right, marks }
+  rules = random_rules(edit rng)
   load = Load { bags: i32(rng.below(15)), bag_ml: i32(500 + rng.below(2000)) }
 
   for side in Side.all {
@@ -135,12 +151,121 @@ test "a plan agrees with the model" (seed: u64) {
   expect chosen.sum(patch => Int(patch.usefulness)) == most_usefulness(expected, load.bags)
   expect chosen.sum(patch => Int(patch.bags)) == made.bags_used and made.bags_used <= load.bags
 
-  var filled = [copy left, copy right]
+  expect [made.left, made.right] == model_profile(road, rules, chosen)
+}
+
+fn model_profile(road: Survey, rules: Rules, chosen: [Patch]) -> [List<i32>; 2] {
+  var filled = [copy road.left, copy road.right]
   for patch in chosen {
     for at in patch.first..=patch.last {
       filled[Int(patch.side)][at] += i32(model_gap(road, patch.side, rules, at))
     }
   }
 
-  expect [made.left, made.right] == filled
+  filled
+}
+
+// Returns the first and last station of each dip under a patch.
+fn model_dips(road: Survey, rules: Rules, patch: Patch) -> List<(Size, Size)> {
+  gaps = List.filled_by(road.left.size, at => model_gap(road, patch.side, rules, at))
+  var found = List<(Size, Size)>()
+  for at in patch.first..=patch.last {
+    if not is_in_dip(gaps, rules, at) { continue }
+    if at == 0 or not is_in_dip(gaps, rules, at - 1) { found.push((at, at)) }
+    found[found.size - 1].1 = at
+  }
+
+  found
+}
+
+fn model_pieces(road: Survey, rules: Rules, load: Load, patch: Patch) -> List<Patch> {
+  row = model_dips(road, rules, patch)
+  var pieces = List<Patch>()
+  for at, (first, _) in row {
+    for (_, last) in row[at..] {
+      pieces.push(model_patch(road, patch.side, rules, load, first, last))
+    }
+  }
+
+  pieces
+}
+
+// A greater score is a better set.
+fn score_of(set: [Patch]) -> (Int, Int, Int) {
+  (set.sum(piece => Int(piece.usefulness)), -set.sum(piece => Int(piece.bags)), -set.size)
+}
+
+// Tries every set of these pieces that fits and has no overlaps.
+fn best_set(pieces: [Patch], bags: Int) -> List<Patch> {
+  var best = List<Patch>()
+  for at, piece in pieces {
+    if piece.bags > bags { continue }
+    beyond = pieces[at + 1..].filter(later => later.side != piece.side or later.first > piece.last)
+    set = best_set(beyond, bags - piece.bags) + [piece]
+    if score_of(set) > score_of(best) { best = set }
+  }
+
+  best
+}
+
+// Returns what's listed for one patch, given all the chosen pieces.
+fn model_listing(
+  road: Survey,
+  rules: Rules,
+  load: Load,
+  patch: Patch,
+  chosen: [Patch],
+) -> List<Patch> {
+  groups = model_dips(road, rules, patch).chunks_by(((first, last)) => {
+    chosen.find_where(
+      piece => piece.side == patch.side and piece.first <= first and last <= piece.last
+    )
+  })
+
+  groups.map(group => {
+    piece = model_patch(road, patch.side, rules, load, group[0].0, group[group.size - 1].1)
+    Patch { ..piece, is_chosen: chosen.has(piece), is_split: groups.size > 1 }
+  })
+}
+
+// Rows of holes. They come in a few depths, so that there are many ties.
+fn pitted_track(edit rng: random.Rng, size: Size) -> List<i32> {
+  depths: [i32] = [0, 2, 6, 20, 20, 20, 40, 40, 60]
+  var heights = List.filled(size, i32(0))
+  for at in 1..size - 1 {
+    heights[at] = -depths[rng.below(if at % 2 == 1 or rng.below(6) == 0 { depths.size } else { 2 })]
+  }
+
+  heights
+}
+
+test "a plan that may split patches agrees with the model" (seed: u64) {
+  var rng = random.new(seed)
+  size = 3 + rng.below(14)
+  (left, right) = (pitted_track(edit rng, size), pitted_track(edit rng, size))
+  marks = random_marks(edit rng, size, 2)
+  road = Survey { spacing_mm: 125, left, right, marks }
+  rules = Rules { ..random_rules(edit rng), patch_width_mm: 400, may_split: true }
+  load = Load { bags: i32(rng.below(9)), bag_ml: i32(500 * (1 + rng.below(10))) }
+
+  made = dips.plan(road, rules, load)
+  whole = model_patches(road, :left, rules, load) + model_patches(road, :right, rules, load)
+  chosen = made.patches
+    .filter(patch => patch.is_chosen)
+    .map(patch => { Patch { ..patch, is_chosen: false, is_split: false } })
+
+  pieces = whole.flat_map(patch => model_pieces(road, rules, load, patch))
+  expect score_of(chosen) == score_of(best_set(pieces, load.bags))
+  expect made.bags_used == chosen.sum(patch => Int(patch.bags))
+  expect made.patches == whole.flat_map(patch => model_listing(road, rules, load, patch, chosen))
+  expect [made.left, made.right] == model_profile(road, rules, chosen)
+
+  for at, later in made.patches {
+    alike = made.patches[..at].filter(patch => score_of([patch]) == score_of([later]))
+    expect not later.is_chosen or alike.all(patch => patch.is_chosen)
+  }
+
+  unsplit = dips.plan(road, Rules { ..rules, may_split: false }, load)
+  expect score_of(chosen) >= score_of(unsplit.patches.filter(patch => patch.is_chosen))
+  if whole.sum(patch => Int(patch.bags)) <= load.bags { expect made == unsplit }
 }
