@@ -51,17 +51,40 @@ track   from m     to m  depth mm   liters  bags
 END
 done
 
-# Takes the bags, the survey, and the exit status and message that are expected.
+# Plans a row of three holes, and takes plan_road's arguments.
+plan_row() {
+  printf '%s 0\n' 0 -30 0 -120 0 -30 0 | dist/plan_road "$@" > dist/row_plan.txt
+}
+
+plan_row 2 split
+diff - dist/row_plan.txt <<'END'
+track   from m     to m  depth mm   liters  bags
+left      0.25     0.25        30      4.5     1  leave (split)
+left      0.75     0.75       120     18.0     2  fill (split)
+left      1.25     1.25        30      4.5     1  leave (split)
+2 of 2 bags used
+END
+
+plan_row 2
+diff - dist/row_plan.txt <<'END'
+track   from m     to m  depth mm   liters  bags
+left      0.25     1.25       120     27.0     3  leave
+0 of 2 bags used
+END
+
+# Takes the arguments, the survey, and the exit status and message that are expected.
 expect_refusal() {
   status=0
-  message=$(printf '%b\n' "$2" | dist/plan_road "$1" 2>&1) || status=$?
+  message=$(printf '%b\n' "$2" | dist/plan_road $1 2>&1) || status=$?
   [ "$status $message" = "$3" ] || { echo "expected '$3', but got '$status $message'"; exit 1; }
 }
 
 for line in '5' '5 five' '5 5 drian' '5 5 drain 5' '5 2147483648'; do
   expect_refusal 6 "$line" '1 line 1: expected LEFT RIGHT [bump|drain]'
 done
-expect_refusal six '5 5' '2 usage: plan_road BAGS < SURVEY'
+for arguments in '' six '2 splat' '2 splits' '2 split split' split 'split 2'; do
+  expect_refusal "$arguments" '5 5' '2 usage: plan_road BAGS [split] < SURVEY'
+done
 expect_refusal -1 '5 5' "1 the number of bags can't be negative, and a bag's volume must be positive"
 
 # A plan that can't be written is an error, wherever in the plan the output's buffer fills up.

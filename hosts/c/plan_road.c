@@ -1,4 +1,5 @@
-// Reads a survey from standard input, and prints this year's patches.
+// Reads a survey from standard input, and prints this year's patches. They may be split if the word
+// `split` follows the number of bags.
 //
 // Each line is a station: the left and right heights in millimeters, and then `bump` or `drain` if
 // one crosses the road there. The straightedge passes over a bump, but not over a drain. A line
@@ -13,7 +14,7 @@
 
 enum { SPACING_MM = 250, BAG_ML = 11000 };
 
-static const dips_Rules rules = {
+static const dips_Rules usual_rules = {
     .straightedge_mm = 3000,
     .tolerance_mm = 3,
     .min_depth_mm = 15,
@@ -95,13 +96,15 @@ static bool read_road(Road *road) {
   return is_good;
 }
 
-static bool print_plan(const Road *road, int32_t bags) {
+static bool print_plan(const Road *road, int32_t bags, bool may_split) {
   dips_Survey survey = {
       .spacing_mm = SPACING_MM,
       .left = {road->left, road->station_count},
       .right = {road->right, road->station_count},
       .marks = {road->marks, road->mark_count},
   };
+  dips_Rules rules = usual_rules;
+  rules.may_split = may_split;
   dips_Load load = {.bags = bags, .bag_ml = BAG_ML};
   dips_PlanOrProblem result = dips_plan(&survey, &rules, &load);
   if (result.kind == dips_PlanOrProblem_failed) {
@@ -113,10 +116,10 @@ static bool print_plan(const Road *road, int32_t bags) {
   puts("track   from m     to m  depth mm   liters  bags");
   for (size_t i = 0; i < result.ok.patches.size; i++) {
     const dips_Patch *patch = &result.ok.patches.data[i];
-    printf("%-5s %8.2f %8.2f %9" PRIu32 " %8.1f %5" PRId64 "  %s\n",
+    printf("%-5s %8.2f %8.2f %9" PRIu32 " %8.1f %5" PRId64 "  %s%s\n",
            patch->side == dips_Side_left ? "left" : "right", patch->first * SPACING_MM / 1000.0,
            patch->last * SPACING_MM / 1000.0, patch->depth_mm, patch->volume_ml / 1000.0,
-           patch->bags, patch->is_chosen ? "fill" : "leave");
+           patch->bags, patch->is_chosen ? "fill" : "leave", patch->is_split ? " (split)" : "");
   }
   printf("%" PRId32 " of %" PRId32 " bags used\n", result.ok.bags_used, bags);
 
@@ -132,13 +135,14 @@ static bool print_plan(const Road *road, int32_t bags) {
 
 int main(int argc, char **argv) {
   int32_t bags;
-  if (argc != 2 || !parse_number(argv[1], &bags)) {
-    fputs("usage: plan_road BAGS < SURVEY\n", stderr);
+  bool may_split = argc == 3 && !strcmp(argv[2], "split");
+  if ((argc != 2 && !may_split) || !parse_number(argv[1], &bags)) {
+    fputs("usage: plan_road BAGS [split] < SURVEY\n", stderr);
     return 2;
   }
 
   Road road = {0};
-  bool is_done = read_road(&road) && print_plan(&road, bags);
+  bool is_done = read_road(&road) && print_plan(&road, bags, may_split);
   free(road.left);
   free(road.right);
   free(road.marks);
