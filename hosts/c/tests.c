@@ -2,6 +2,7 @@
 #include <stdio.h>
 #include <stdlib.h>
 #include <string.h>
+#include <time.h>
 
 #include "dips.h"
 
@@ -241,6 +242,41 @@ static void test_a_long_road_of_speed_bumps(void) {
   dips_drop_Plan(&result.ok);
 }
 
+// Returns the usefulness of a plan for a road that's all washboard, with one deep hole on the right.
+static int64_t usefulness_on_washboard(int stations, dips_Load load, bool may_split) {
+  static int32_t shallow[LONG_ROAD], holed[LONG_ROAD];
+  for (int at = 0; at < stations; at++) shallow[at] = holed[at] = at % 2 ? -30 : 0;
+  holed[stations / 2 + 1] = -120;
+
+  dips_Survey survey = {.spacing_mm = 250, .left = {shallow, stations}, .right = {holed, stations}};
+  dips_Rules how = {.straightedge_mm = 3000, .tolerance_mm = 3, .min_depth_mm = 15,
+                    .merge_within_mm = 750, .patch_width_mm = 600};
+  if (may_split) how.may_split = true;
+  dips_PlanOrProblem result = dips_plan(&survey, &how, &load);
+  EXPECT(result.kind == dips_PlanOrProblem_ok);
+
+  int64_t usefulness = 0;
+  for (size_t i = 0; i < result.ok.patches.size; i++) {
+    dips_Patch patch = result.ok.patches.data[i];
+    EXPECT(patch.is_split == (may_split && patch.side == dips_Side_right));
+    if (patch.is_chosen) usefulness += patch.usefulness;
+  }
+  dips_drop_Plan(&result.ok);
+  return usefulness;
+}
+
+static void test_a_long_row_is_split_quickly_and_only_if_we_say_so(void) {
+  dips_Load load = {.bags = 60, .bag_ml = 11000};
+  clock_t start = clock();
+  EXPECT(usefulness_on_washboard(4001, load, true) == 142200);
+  EXPECT(clock() - start < 10 * CLOCKS_PER_SEC);
+  EXPECT(usefulness_on_washboard(4001, load, false) == 0);
+
+  // The same load is spread over 50 km, and then passed as loose material.
+  EXPECT(usefulness_on_washboard(200001, load, true) == 142200);
+  EXPECT(usefulness_on_washboard(200001, (dips_Load){.bags = 660000, .bag_ml = 1}, true) == 142200);
+}
+
 // Returns the bags that a plan uses, if it can be made in `limit` bytes.
 static int32_t bags_used_within(size_t limit, dips_Survey survey, dips_Rules how, dips_Load load) {
   dips_Heap heap = {.limit = limit};
@@ -299,4 +335,5 @@ int main(void) {
   test_a_long_road(2000);
   test_a_long_road(INT32_MAX);
   test_a_long_road_of_speed_bumps();
+  test_a_long_row_is_split_quickly_and_only_if_we_say_so();
 }
