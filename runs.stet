@@ -8,6 +8,8 @@
 
 must not panic
 
+part proofs/runs
+
 import ./knapsack { Amount }
 
 // What a row holds from its beginning up to some point. Its volume is `bags` full bags, and `rest`
@@ -24,38 +26,142 @@ pub data Run { first: Size, last: Size, is_chosen: Bool }
 // their number only settles a tie.
 const points_per_value = 1 << 31
 
+// This holds the score of any set, and of a set less a row's whole value.
+type Score = i128 where -(1 << 95) <= it <= 1 << 125
+
 // The best score that can be bought with `spend`, or with any larger budget before the next step.
-data Step { spend: Size, score: i128 }
+data Step { spend: Size, score: Score } where score >= 0
 
 // A run that began at item `first`, along with the best set before it. The row's tally at that
 // point has been taken off, so these don't change as the run grows. `spare` is how much of another
 // bag the tally can hold before the run needs it.
-data OpenRun { first: Size, spend: Int, spare: Amount, score: i128 }
+data OpenRun { first: Size, spend: Int, spare: Amount, score: Score }
+  where -(1 << 56) <= spend <= 1 << 56
 
 // With a budget from `least` to `most`, the best set ends with a run that began at item `first`.
 data Ending { first: Size, least: Size, most: Size }
+
+pub spec fn is_run(items: [Item], first: Int, last: Int) -> Bool {
+  0 <= first <= last < items.size and items[first].row == items[last].row
+}
+
+pub spec fn cost(items: [Item], first: Int, last: Int) -> Int {
+  if is_run(items, first, last) { bags_between(items[first].start, items[last].end) } else { 0 }
+}
+
+pub spec fn worth(items: [Item], first: Int, last: Int) -> Int {
+  if is_run(items, first, last) { items[last].end.value - items[first].start.value } else { 0 }
+}
+
+// Whether the rows are in order, and every run takes a bag, and takes no fewer as it grows.
+pub spec fn are_rows(items: [Item]) -> Bool {
+  every first in 0..items.size, last in first..items.size {
+    items[first].row <= items[last].row
+      and if is_run(items, first, last) {
+        cost(items, first, last) >= max(1, cost(items, first, last - 1))
+      }
+  }
+}
+
+// Whether the runs are in order, and don't overlap.
+pub spec fn are_runs(items: [Item], runs: [Run]) -> Bool {
+  (every run in runs { is_run(items, run.first, run.last) })
+    and every i in 0..runs.size, j in i + 1..runs.size { runs[i].last < runs[j].first }
+}
+
+pub spec fn chosen_cost(items: [Item], runs: [Run]) -> Int {
+  runs.sum(run => if run.is_chosen { cost(items, run.first, run.last) } else { 0 })
+}
+
+pub spec fn chosen_value(items: [Item], runs: [Run]) -> Int {
+  runs.sum(run => if run.is_chosen { worth(items, run.first, run.last) } else { 0 })
+}
+
+pub spec fn chosen_count(runs: [Run]) -> Int {
+  runs.sum(run => if run.is_chosen { 1 } else { 0 })
+}
+
+// Whether `a` is worth more than `b`, or as much for fewer bags, or the same in fewer runs.
+pub spec fn is_better(items: [Item], a: [Run], b: [Run]) -> Bool {
+  if chosen_value(items, a) != chosen_value(items, b) {
+    chosen_value(items, a) > chosen_value(items, b)
+  } else if chosen_cost(items, a) != chosen_cost(items, b) {
+    chosen_cost(items, a) < chosen_cost(items, b)
+  } else {
+    chosen_count(a) < chosen_count(b)
+  }
+}
+
+pub spec fn is_best(items: [Item], runs: [Run], budget: Int) -> Bool {
+  every other: [Run] {
+    if are_runs(items, other) and chosen_cost(items, other) <= budget {
+      not is_better(items, other, runs)
+    }
+  }
+}
+
+pub spec fn are_alike(items: [Item], a: Run, b: Run) -> Bool {
+  cost(items, a.first, a.last) == cost(items, b.first, b.last)
+    and worth(items, a.first, a.last) == worth(items, b.first, b.last)
+}
+
+// Whether no run is chosen while an earlier one that's just like it is left.
+pub spec fn prefers_earlier(items: [Item], runs: [Run]) -> Bool {
+  every i in 0..runs.size, j in i + 1..runs.size {
+    if runs[j].is_chosen and are_alike(items, runs[i], runs[j]) { runs[i].is_chosen }
+  }
+}
+
+// Whether every item is in a run, and two runs of a row that are both left have a chosen one
+// between.
+pub spec fn divides_all(items: [Item], runs: [Run]) -> Bool {
+  (every at in 0..items.size {
+    any run in runs { run.first <= at <= run.last }
+  })
+    and every i in 1..runs.size {
+      if is_run(items, runs[i - 1].last, runs[i].first) {
+        runs[i - 1].is_chosen or runs[i].is_chosen
+      }
+    }
+}
 
 // Divides all the items into runs, in order, and chooses the most valuable that fit. Of several
 // sets that are worth the same, it takes the cheapest, and then the one with the fewest runs. A run
 // that isn't chosen is as long as it can be.
 pub fn choose(items: [Item], budget: i32) -> List<Run> {
   require budget >= 0
+  proved require are_rows(items)
+
+  claim are_runs(items, result) and divides_all(items, result)
+  claim chosen_cost(items, result) <= budget
+  claim is_best(items, result, budget) and prefers_earlier(items, result)
 
   var best: List<Step> = [Step { spend: 0, score: 0 }]
   var open = List<OpenRun>(), endings = List<List<Ending>>()
   for at, item in items {
+    invariant are_steps(best, items, at, budget) and are_open(open, items, at - 1, budget)
+    invariant endings.size == at
+    invariant every done in 0..at { are_endings(endings[done], items, done, budget) }
+
+    spec earlier = open
     if at > 0 and items[at - 1].row != item.row { open.clear() }
+    spec kept = open
     open = begin_runs(open, best, at, item.start)
-    endings.push(end_runs(edit open, edit best, item.end, budget))
+    proof begun_runs_are_open(items, at, budget, best, earlier, kept, open)
+    endings.push(end_runs(edit open, edit best, items, at, budget))
   }
 
-  read_back(items, endings, cheapest_of_best(best))
+  spend = cheapest_of_best(best)
+  proof cheapest_step_is_least(best, items, budget, spend)
+  runs = read_back(items, endings, budget, spend)
+  proof nothing_is_better(items, runs, budget, spend)
+  runs
 }
 
 fn points(value: Amount) -> i128 { i128(value) * points_per_value }
 
 // The whole bags that it takes to get from one tally to a later one.
-fn bags_between(start: Tally, end: Tally) -> Int {
+pub fn bags_between(start: Tally, end: Tally) -> Int {
   end.bags - start.bags + if end.rest > start.rest { 1 } else { 0 }
 }
 
@@ -80,11 +186,19 @@ fn OpenRun.goes_before(self, other: OpenRun) -> Bool {
 // Returns the open runs, along with one that begins at item `first` after each of the best sets.
 // They're in order of the room that they need, and each scores more than those before it.
 fn begin_runs(open: [OpenRun], best: [Step], first: Size, start: Tally) -> List<OpenRun> {
+  proved require are_ranked(open), are_in_order(best)
+
+  claim are_ranked(result) and is_merged(result, open, best, first, start)
+
   var merged = List<OpenRun>(), done: Size = 0
   merged.reserve(open.size + best.size)
-  for step in best {
+  for at, step in best {
+    invariant done <= open.size and is_merged_up_to(merged, open, done, best, at, first, start)
+
     begun = step.begin_run(first, start)
     while done < open.size and open[done].goes_before(begun) {
+      invariant done <= open.size and is_merged_up_to(merged, open, done, best, at, first, start)
+
       add_unless_beaten(edit merged, open[done])
       done += 1
     }
@@ -92,44 +206,88 @@ fn begin_runs(open: [OpenRun], best: [Step], first: Size, start: Tally) -> List<
     add_unless_beaten(edit merged, begun)
   }
 
-  for at in done..open.size { add_unless_beaten(edit merged, open[at]) }
+  for at in done..open.size {
+    invariant is_merged_up_to(merged, open, at, best, best.size, first, start)
+
+    add_unless_beaten(edit merged, open[at])
+  }
+
   merged
 }
 
 fn add_unless_beaten(edit open: List<OpenRun>, run: OpenRun) {
+  proved require are_ranked(open), all_go_before(open, run)
+
+  claim are_ranked(open) and is_matched(open, run)
+  claim open == old open or open == old open + [run]
+  claim every other: OpenRun {
+    if is_matched(old open, other) { is_matched(open, other) }
+  }
+
   if open.is_empty() or open[open.size - 1].score < run.score { open.push(run) }
 }
 
-// Lets each budget in `best` buy an open run that stops at `end`, and returns where that helps. It
-// drops the open runs that have outgrown the whole budget.
+// Lets each budget in `best` buy an open run that stops at item `last`, and returns where that
+// helps. It drops the open runs that have outgrown the whole budget.
 fn end_runs(
   edit open: List<OpenRun>,
   edit best: List<Step>,
-  end: Tally,
+  items: [Item],
+  last: Size,
   budget: i32,
 ) -> List<Ending> {
+  proved require are_rows(items), last < items.size, budget >= 0
+  proved require are_steps(best, items, last, budget), are_open(open, items, last, budget)
+
+  claim are_steps(best, items, last + 1, budget) and are_open(open, items, last, budget)
+  claim are_endings(result, items, last, budget)
+
+  end = items[last].end
+
   // `best[whole]` is what `spend` buys without such a run, and it can afford the first `afforded`
   // of them. Each pass covers all the budgets up to where one of the two changes.
   var steps = List<Step>(), endings = List<Ending>()
   var spend: Size = 0, whole: Size = 0, afforded: Size = 0
   steps.reserve(best.size)
   while spend <= budget {
-    while afforded < open.size and open[afforded].spend_to(end) <= spend { afforded += 1 }
+    decreases budget + 1 - spend
+    invariant spend <= budget + 1 and afforded <= open.size
+    invariant if spend <= budget { is_step_for(best, budget, whole, spend) }
+    invariant every at in 0..afforded { open[at].spend_to(end) < spend }
+    invariant if spend > 0 and afforded < open.size { open[afforded].spend_to(end) >= spend }
+    invariant if spend == 0 {
+      steps.size == 0
+    } else {
+      are_steps(steps, items, last + 1, spend - 1)
+    }
+
+    invariant are_endings(endings, items, last, spend - 1)
+
+    while afforded < open.size and open[afforded].spend_to(end) <= spend {
+      invariant afforded <= open.size
+        and every at in 0..afforded { open[at].spend_to(end) <= spend }
+
+      afforded += 1
+    }
 
     whole_end = if whole + 1 < best.size { best[whole + 1].spend } else { Int(budget) + 1 }
     var next = whole_end, score = best[whole].score
     if afforded < open.size { next = min(next, open[afforded].spend_to(end)) }
+    proof afforded_run_is_best(items, last, budget, open, afforded, spend, next, score)
     if afforded > 0 and open[afforded - 1].score_to(end) > score {
       run = open[afforded - 1]
       score = run.score_to(end)
       add_ending(edit endings, Ending { first: run.first, least: spend, most: next - 1 })
     }
 
+    spec before = steps
     if steps.last()?.score != score { steps.push(Step { spend, score }) }
+    proof steps_reach_further(before, steps, items, last + 1, Step { spend, score }, next)
     if next == whole_end { whole += 1 }
     spend = next
   }
 
+  proof dear_runs_are_not_needed(open, items, last, budget, afforded)
   open.truncate(afforded)
   best = steps
   endings
@@ -137,6 +295,22 @@ fn end_runs(
 
 // Adds an ending, and joins it to the last one if it follows on.
 fn add_ending(edit endings: List<Ending>, ending: Ending) {
+  proved require ending.least <= ending.most
+  proved require every before in endings { before.least <= before.most }
+
+  claim every after in endings {
+    after.least <= after.most <= ending.most or (old endings).has(after)
+  }
+
+  claim every spend: Int {
+    is_among(endings, spend) == (is_among(old endings, spend) or ending.has(spend))
+  }
+
+  claim every after in endings, spend in after.least..=after.most {
+    (after.first == ending.first and ending.has(spend))
+      or any before in old endings { before.first == after.first and before.has(spend) }
+  }
+
   if endings.last() is some(before)
       and before.first == ending.first
       and before.most + 1 == ending.least {
@@ -148,19 +322,41 @@ fn add_ending(edit endings: List<Ending>, ending: Ending) {
 
 // Returns the least that buys the most value. Spending more can only save runs.
 fn cheapest_of_best(best: [Step]) -> Size {
+  proved require best.size > 0
+
+  claim any at in 0..best.size { is_first_of_top_value(best, at) and result == best[at].spend }
+
   var at = best.size - 1
-  while at > 0 and value_in(best[at - 1].score) == value_in(best[at].score) { at -= 1 }
+  while at > 0 and value_in(best[at - 1].score) == value_in(best[at].score) {
+    invariant 0 <= at < best.size
+      and value_in(best[at].score) == value_in(best[best.size - 1].score)
+
+    at -= 1
+  }
+
   best[at].spend
 }
 
-fn value_in(score: i128) -> i128 { (score + (points_per_value - 1)) / points_per_value }
+fn value_in(score: Score) -> i128 { (score + (points_per_value - 1)) / points_per_value }
 
 // Returns the runs that the best use of `spend` chooses and leaves, working back from the last
 // item.
-fn read_back(items: [Item], endings: [List<Ending>], spend: Size) -> List<Run> {
+fn read_back(items: [Item], endings: [List<Ending>], budget: Int, spend: Size) -> List<Run> {
+  proved require are_rows(items), endings.size == items.size, spend <= budget
+  proved require every at in 0..items.size { are_endings(endings[at], items, at, budget) }
+
+  claim are_runs(items, result) and divides_all(items, result) and prefers_earlier(items, result)
+  claim chosen_cost(items, result) <= spend
+  claim score_of(items, result) == most(items, items.size, spend)
+
   var runs = List<Run>(), end = items.size, left = Int(spend)
   while end > 0 {
-    run = run_ending_at(items, endings, end - 1, left)
+    decreases end
+    invariant is_read_back(items, runs.reversed(), end, left, spend)
+
+    run = run_ending_at(items, endings, budget, end - 1, left)
+    proof one_more_is_read_back(items, runs.reversed(), end, left, spend, run)
+    prove (runs + [run]).reversed() == [run] + runs.reversed()
     if run.is_chosen {
       left -= bags_between(items[run.first].start, items[run.last].end)
     }
@@ -173,7 +369,21 @@ fn read_back(items: [Item], endings: [List<Ending>], spend: Size) -> List<Run> {
 }
 
 // Returns the last run in the best use of `spend` on the items up to `last`, chosen or not.
-fn run_ending_at(items: [Item], endings: [List<Ending>], last: Size, spend: Int) -> Run {
+fn run_ending_at(
+  items: [Item],
+  endings: [List<Ending>],
+  budget: Int,
+  last: Size,
+  spend: Int,
+) -> Run {
+  proved require are_rows(items),
+    last < items.size,
+    endings.size == items.size,
+    0 <= spend <= budget
+  proved require every at in 0..items.size { are_endings(endings[at], items, at, budget) }
+
+  claim result.last == last and is_last_run(items, result, spend)
+
   if endings[last].first_where(ending => ending.has(spend)) is some(ending) {
     return Run { first: ending.first, last, is_chosen: true }
   }
@@ -182,6 +392,9 @@ fn run_ending_at(items: [Item], endings: [List<Ending>], last: Size, spend: Int)
   while first > 0
       and items[first - 1].row == items[last].row
       and not endings[first - 1].any(ending => ending.has(spend)) {
+    invariant is_run(items, first, last)
+      and most(items, first, spend) == most(items, last + 1, spend)
+
     first -= 1
   }
 

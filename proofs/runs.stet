@@ -1,0 +1,572 @@
+// Why the runs that are chosen are the best.
+
+part of runs
+
+// What choosing a run adds to a set's score.
+spec fn gain(items: [Item], first: Int, last: Int) -> Int {
+  worth(items, first, last) * points_per_value - 1
+}
+
+spec fn score_of(items: [Item], runs: [Run]) -> Int {
+  chosen_value(items, runs) * points_per_value - chosen_count(runs)
+}
+
+spec fn fits(items: [Item], first: Int, last: Int, spend: Int) -> Bool {
+  is_run(items, first, last) and 1 <= cost(items, first, last) <= spend
+}
+
+// The best score that `spend` can buy from the first `count` items.
+spec fn most(items: [Item], count: Int, spend: Int) -> Int {
+  opaque
+
+  claim 0 <= result <= max(spend, 0) * (1 << 94)
+
+  most_trying(items, count, count, spend)
+}
+
+// The same, if a run that takes in the last of those has to begin at one of the first `tried`.
+spec fn most_trying(items: [Item], count: Int, tried: Int, spend: Int) -> Int {
+  decreases (max(count, 0), max(tried, 0))
+
+  claim 0 <= result <= max(spend, 0) * (1 << 94)
+
+  if count <= 0 { return 0 }
+  if tried <= 0 { return most_trying(items, count - 1, count - 1, spend) }
+  (first, last) = (tried - 1, count - 1)
+  without = most_trying(items, count, first, spend)
+  if not fits(items, first, last, spend) { return without }
+  before = most_trying(items, first, first, spend - cost(items, first, last))
+  max(without, before + gain(items, first, last))
+}
+
+// The best score of a set that ends with this run.
+spec fn most_ending(items: [Item], first: Int, last: Int, spend: Int) -> Int {
+  most(items, first, spend - cost(items, first, last)) + gain(items, first, last)
+}
+
+// The best set either leaves the last item, or ends with a run that takes it in.
+proof fn most_is_best_ending(items: [Item], last: Int, spend: Int) {
+  require last >= 0
+
+  claim most(items, last, spend) <= most(items, last + 1, spend)
+  claim every first in 0..=last {
+    if fits(items, first, last, spend) {
+      most_ending(items, first, last, spend) <= most(items, last + 1, spend)
+    }
+  }
+
+  claim most(items, last + 1, spend) == most(items, last, spend) or any first in 0..=last {
+    fits(items, first, last, spend)
+      and most_ending(items, first, last, spend) == most(items, last + 1, spend)
+  }
+
+  trying_finds_best_ending(items, last, last + 1, spend)
+}
+
+proof fn trying_finds_best_ending(items: [Item], last: Int, tried: Int, spend: Int) {
+  require last >= 0, tried >= 0
+  decreases tried
+
+  spec found = most_trying(items, last + 1, tried, spend)
+
+  claim most(items, last, spend) <= found
+  claim every first in 0..tried {
+    if fits(items, first, last, spend) { most_ending(items, first, last, spend) <= found }
+  }
+
+  claim found == most(items, last, spend) or any first in 0..tried {
+    fits(items, first, last, spend) and most_ending(items, first, last, spend) == found
+  }
+
+  if tried > 0 {
+    trying_finds_best_ending(items, last, tried - 1, spend)
+    prove found
+      == if fits(items, tried - 1, last, spend) {
+        max(
+          most_trying(items, last + 1, tried - 1, spend),
+          most_ending(items, tried - 1, last, spend),
+        )
+      } else {
+        most_trying(items, last + 1, tried - 1, spend)
+      }
+  }
+}
+
+proof fn more_bags_buy_no_less(items: [Item], count: Int, less: Int, more: Int) {
+  require less <= more
+
+  claim most(items, count, less) <= most(items, count, more)
+
+  more_bags_try_no_less(items, count, count, less, more)
+}
+
+proof fn more_bags_try_no_less(items: [Item], count: Int, tried: Int, less: Int, more: Int) {
+  require less <= more
+  decreases (max(count, 0), max(tried, 0))
+
+  claim most_trying(items, count, tried, less) <= most_trying(items, count, tried, more)
+
+  if count > 0 and tried <= 0 {
+    more_bags_try_no_less(items, count - 1, count - 1, less, more)
+  }
+
+  if count > 0 and tried > 0 {
+    more_bags_try_no_less(items, count, tried - 1, less, more)
+    bags = cost(items, tried - 1, count - 1)
+    if tried <= count {
+      more_bags_try_no_less(items, tried - 1, tried - 1, less - bags, more - bags)
+    }
+  }
+}
+
+proof fn more_items_buy_no_less(items: [Item], fewer: Int, more: Int, spend: Int) {
+  require 0 <= fewer <= more
+  decreases more
+
+  claim most(items, fewer, spend) <= most(items, more, spend)
+
+  if fewer < more {
+    more_items_buy_no_less(items, fewer, more - 1, spend)
+    most_is_best_ending(items, more - 1, spend)
+  }
+}
+
+proof fn nothing_beats_most(items: [Item], runs: [Run], count: Int, spend: Int) {
+  require are_rows(items), are_runs(items, runs), count >= 0, every run in runs { run.last < count }
+  decreases runs.size
+
+  claim 0 <= chosen_count(runs) <= chosen_cost(items, runs)
+  claim if chosen_cost(items, runs) <= spend { score_of(items, runs) <= most(items, count, spend) }
+
+  if runs.last() is some(run) {
+    earlier = runs[..runs.size - 1]
+    bags = if run.is_chosen { cost(items, run.first, run.last) } else { 0 }
+    prove runs == earlier + [run]
+    totals_add_up(items, earlier, [run])
+    nothing_beats_most(items, earlier, run.first, spend - bags)
+    most_is_best_ending(items, run.last, spend)
+    more_items_buy_no_less(items, run.first, count, spend)
+    more_items_buy_no_less(items, run.last + 1, count, spend)
+  }
+}
+
+proof fn totals_add_up(items: [Item], a: [Run], b: [Run]) {
+  claim chosen_cost(items, a + b) == chosen_cost(items, a) + chosen_cost(items, b)
+  claim score_of(items, a + b) == score_of(items, a) + score_of(items, b)
+  claim chosen_count(a + b) == chosen_count(a) + chosen_count(b)
+}
+
+// Whether `spend` is the least that buys as much value as `budget` does.
+spec fn is_least_for_value(items: [Item], budget: Int, spend: Int) -> Bool {
+  value = most(items, items.size, budget).ceil_div(points_per_value)
+  0 <= spend <= budget
+    and most(items, items.size, spend).ceil_div(points_per_value) == value
+    and (spend == 0 or most(items, items.size, spend - 1).ceil_div(points_per_value) != value)
+}
+
+proof fn nothing_is_better(items: [Item], runs: [Run], budget: i32, spend: Int) {
+  require are_rows(items), are_runs(items, runs), is_least_for_value(items, budget, spend)
+  require chosen_cost(items, runs) <= spend, score_of(items, runs) == most(items, items.size, spend)
+
+  claim is_best(items, runs, budget)
+
+  nothing_beats_most(items, runs, items.size, spend)
+  more_bags_buy_no_less(items, items.size, spend - 1, spend)
+  prove every other: [Run] {
+    if are_runs(items, other) and chosen_cost(items, other) <= budget {
+      not is_better(items, other, runs)
+    }
+  } by {
+    nothing_beats_most(items, other, items.size, budget)
+    nothing_beats_most(items, other, items.size, spend)
+    nothing_beats_most(items, other, items.size, spend - 1)
+  }
+}
+
+// The steps.
+
+spec fn are_in_order(steps: [Step]) -> Bool {
+  every i in 0..steps.size, j in i + 1..steps.size { steps[i].spend < steps[j].spend }
+}
+
+spec fn is_step_for(steps: [Step], budget: Int, at: Int, spend: Int) -> Bool {
+  0 <= at < steps.size
+    and steps[at].spend <= spend <= budget
+    and (at + 1 == steps.size or spend < steps[at + 1].spend)
+}
+
+// Whether the steps give the most that each spend up to `budget` buys from the first `count` items.
+spec fn are_steps(steps: [Step], items: [Item], count: Int, budget: Int) -> Bool {
+  steps.size > 0
+    and steps[0].spend == 0
+    and are_in_order(steps)
+    and (every step in steps {
+      step.spend <= budget and most(items, count, step.spend) == step.score
+    })
+    and every at in 0..steps.size, spend in 0..=budget {
+      if is_step_for(steps, budget, at, spend) { most(items, count, spend) == steps[at].score }
+    }
+}
+
+proof fn steps_reach_further(
+  before: [Step],
+  after: [Step],
+  items: [Item],
+  count: Int,
+  step: Step,
+  next: Int,
+) {
+  require if step.spend == 0 {
+    before.size == 0
+  } else {
+    are_steps(before, items, count, step.spend - 1)
+  }
+
+  require after == if before.last()?.score != step.score { before + [step] } else { before }
+  require step.spend < next,
+    every spend in step.spend..next { most(items, count, spend) == step.score }
+
+  claim are_steps(after, items, count, next - 1)
+}
+
+spec fn step_for(steps: [Step], budget: Int, spend: Int, from: Int) -> Int {
+  decreases max(steps.size - from, 0)
+
+  claim if 0 <= from < steps.size and steps[from].spend <= spend <= budget {
+    is_step_for(steps, budget, result, spend)
+  }
+
+  if 0 <= from < steps.size - 1 and steps[from + 1].spend <= spend {
+    step_for(steps, budget, spend, from + 1)
+  } else {
+    from
+  }
+}
+
+spec fn is_first_of_top_value(steps: [Step], at: Int) -> Bool {
+  0 <= at < steps.size
+    and value_in(steps[at].score) == value_in(steps[steps.size - 1].score)
+    and (at == 0 or value_in(steps[at - 1].score) != value_in(steps[at].score))
+}
+
+proof fn cheapest_step_is_least(steps: [Step], items: [Item], budget: Int, spend: Int) {
+  require are_steps(steps, items, items.size, budget)
+  require any at in 0..steps.size {
+    is_first_of_top_value(steps, at) and spend == steps[at].spend
+  }
+
+  claim is_least_for_value(items, budget, spend)
+
+  prove most(items, items.size, budget) == steps[steps.size - 1].score
+  prove every at in 1..steps.size {
+    most(items, items.size, steps[at].spend - 1) == steps[at - 1].score
+  }
+}
+
+// The open runs.
+
+spec fn needs_no_more(a: OpenRun, spend: Int, spare: Int) -> Bool {
+  a.spend < spend or (a.spend == spend and a.spare >= spare)
+}
+
+spec fn all_go_before(open: [OpenRun], run: OpenRun) -> Bool {
+  every earlier in open { needs_no_more(earlier, run.spend, run.spare) }
+}
+
+spec fn are_ranked(open: [OpenRun]) -> Bool {
+  every i in 0..open.size, j in i + 1..open.size {
+    needs_no_more(open[i], open[j].spend, open[j].spare) and open[i].score < open[j].score
+  }
+}
+
+// Whether one of the open runs does at least as well as this one, wherever they end.
+spec fn is_matched(open: [OpenRun], run: OpenRun) -> Bool {
+  any kept in open {
+    needs_no_more(kept, run.spend, run.spare) and kept.score >= run.score
+  }
+}
+
+spec fn is_merged(
+  merged: [OpenRun],
+  open: [OpenRun],
+  best: [Step],
+  first: Size,
+  start: Tally,
+) -> Bool {
+  (every run in open { is_matched(merged, run) })
+    and (every step in best { is_matched(merged, step.begin_run(first, start)) })
+    and every run in merged {
+      open.has(run) or any step in best { run == step.begin_run(first, start) }
+    }
+}
+
+spec fn is_merged_up_to(
+  merged: [OpenRun],
+  open: [OpenRun],
+  done: Int,
+  best: [Step],
+  at: Int,
+  first: Size,
+  start: Tally,
+) -> Bool {
+  0 <= done <= open.size
+    and 0 <= at <= best.size
+    and are_ranked(merged)
+    and (done == open.size or all_go_before(merged, open[done]))
+    and (at == best.size or all_go_before(merged, best[at].begin_run(first, start)))
+    and (every i in 0..done { is_matched(merged, open[i]) })
+    and (every i in 0..at { is_matched(merged, best[i].begin_run(first, start)) })
+    and every run in merged {
+      open.has(run) or any step in best { run == step.begin_run(first, start) }
+    }
+}
+
+// Whether an open run has the figures of a real one that reaches item `last`, after the best set.
+spec fn is_real(run: OpenRun, items: [Item], last: Int) -> Bool {
+  if not is_run(items, run.first, last) { return false }
+  start = items[run.first].start
+  run.spare == start.rest
+    and run.spend + start.bags >= 0
+    and run.score
+      == most(items, run.first, run.spend + start.bags) - start.value * points_per_value - 1
+}
+
+// Whether an open run does at least as well as one that begins at `first`, after `before` is spent.
+spec fn stands_in(run: OpenRun, items: [Item], first: Int, before: Int) -> Bool {
+  0 <= first < items.size
+    and needs_no_more(run, before - items[first].start.bags, items[first].start.rest)
+    and run.score >= most(items, first, before) - items[first].start.value * points_per_value - 1
+}
+
+spec fn has_stand_in(open: [OpenRun], items: [Item], first: Int, before: Int) -> Bool {
+  any run in open { stands_in(run, items, first, before) }
+}
+
+// Whether the open runs are real, and stand in for every run that reaches item `last` and fits.
+spec fn are_open(open: [OpenRun], items: [Item], last: Int, budget: Int) -> Bool {
+  are_ranked(open)
+    and (every run in open { is_real(run, items, last) })
+    and every first in 0..=last, before in 0..=budget {
+      if fits(items, first, last, budget - before) { has_stand_in(open, items, first, before) }
+    }
+}
+
+proof fn begun_runs_are_open(
+  items: [Item],
+  at: Size,
+  budget: Int,
+  best: [Step],
+  earlier: [OpenRun],
+  kept: [OpenRun],
+  merged: [OpenRun],
+) {
+  require are_rows(items), at < items.size
+  require are_steps(best, items, at, budget), are_open(earlier, items, at - 1, budget)
+  require if is_run(items, at - 1, at) { kept == earlier } else { kept.size == 0 }
+  require are_ranked(merged), is_merged(merged, kept, best, at, items[at].start)
+
+  claim are_open(merged, items, at, budget)
+
+  prove every run in kept { is_real(run, items, at) }
+  prove every step in best { is_real(step.begin_run(at, items[at].start), items, at) }
+  prove every run in merged { is_real(run, items, at) }
+  prove every before in 0..=budget { has_stand_in(merged, items, at, before) } by {
+    step = best[step_for(best, budget, before, 0)]
+    prove stands_in(step.begin_run(at, items[at].start), items, at, before)
+    prove is_matched(merged, step.begin_run(at, items[at].start))
+  }
+
+  prove every first in 0..at, before in 0..=budget {
+    if fits(items, first, at, budget - before) { has_stand_in(merged, items, first, before) }
+  } by {
+    prove is_run(items, at - 1, at) and fits(items, first, at - 1, budget - before)
+    prove has_stand_in(kept, items, first, before)
+  }
+}
+
+proof fn dear_runs_are_not_needed(
+  open: [OpenRun],
+  items: [Item],
+  last: Int,
+  budget: Int,
+  afforded: Int,
+) {
+  require 0 <= last < items.size, are_open(open, items, last, budget), 0 <= afforded <= open.size
+  require afforded == open.size or open[afforded].spend_to(items[last].end) > budget
+
+  claim are_open(open[..afforded], items, last, budget)
+
+  prove every first in 0..=last, before in 0..=budget {
+    if fits(items, first, last, budget - before) {
+      has_stand_in(open[..afforded], items, first, before)
+    }
+  } by {
+    prove has_stand_in(open, items, first, before)
+    prove every at in 0..open.size {
+      if stands_in(open[at], items, first, before) { at < afforded }
+    }
+  }
+}
+
+// The endings.
+
+// Whether the best use of `spend` has to take in item `last`, and can do so by this run.
+spec fn is_ending(items: [Item], first: Int, last: Int, spend: Int) -> Bool {
+  fits(items, first, last, spend)
+    and most(items, last + 1, spend) == most_ending(items, first, last, spend)
+    and most(items, last + 1, spend) > most(items, last, spend)
+}
+
+spec fn is_among(endings: [Ending], spend: Int) -> Bool {
+  any ending in endings { ending.least <= spend <= ending.most }
+}
+
+spec fn are_endings(endings: [Ending], items: [Item], last: Int, budget: Int) -> Bool {
+  (every ending in endings { ending.least <= ending.most })
+    and (every ending in endings, spend in ending.least..=ending.most {
+      is_ending(items, ending.first, last, spend)
+    })
+    and every spend in 0..=budget {
+      is_among(endings, spend) or most(items, last + 1, spend) == most(items, last, spend)
+    }
+}
+
+// Each spend from `from` up to `to` buys `without` if it leaves item `last`, and affords the same
+// open runs.
+proof fn afforded_run_is_best(
+  items: [Item],
+  last: Int,
+  budget: Int,
+  open: [OpenRun],
+  afforded: Int,
+  from: Int,
+  to: Int,
+  without: Int,
+) {
+  require are_rows(items), 0 <= last < items.size, are_open(open, items, last, budget)
+  require 0 <= afforded <= open.size, 0 <= from < to <= budget + 1
+
+  spec end = items[last].end
+
+  require afforded == 0 or open[afforded - 1].spend_to(end) <= from
+  require afforded == open.size or open[afforded].spend_to(end) >= to
+  require every spend in from..to { most(items, last, spend) == without }
+
+  claim every spend in from..to {
+    if afforded > 0 and open[afforded - 1].score_to(end) > without {
+      most(items, last + 1, spend) == open[afforded - 1].score_to(end)
+        and is_ending(items, open[afforded - 1].first, last, spend)
+    } else {
+      most(items, last + 1, spend) == without
+    }
+  } by {
+    most_is_best_ending(items, last, spend)
+    prove every first in 0..=last {
+      if fits(items, first, last, spend) {
+        afforded > 0 and most_ending(items, first, last, spend) <= open[afforded - 1].score_to(end)
+      }
+    } by {
+      before = spend - cost(items, first, last)
+      prove has_stand_in(open, items, first, before)
+      prove every at in 0..open.size {
+        if stands_in(open[at], items, first, before) { at < afforded }
+      }
+    }
+
+    if afforded > 0 {
+      run = open[afforded - 1]
+      prove is_real(run, items, last) and fits(items, run.first, last, spend)
+      more_bags_buy_no_less(
+        items,
+        run.first,
+        run.spend + items[run.first].start.bags,
+        spend - cost(items, run.first, last),
+      )
+      prove run.score_to(end) <= most_ending(items, run.first, last, spend)
+    }
+  }
+}
+
+// Reading back.
+
+// Whether the best use of `spend` on the items up to this run's last can end with it.
+spec fn is_last_run(items: [Item], run: Run, spend: Int) -> Bool {
+  if run.is_chosen { return is_ending(items, run.first, run.last, spend) }
+  is_run(items, run.first, run.last)
+    and most(items, run.first, spend) == most(items, run.last + 1, spend)
+    and most(items, run.last, spend) == most(items, run.last + 1, spend)
+    and is_hemmed_in(items, run.first, spend)
+}
+
+// Whether the item before `first` is in another row, or has to be chosen.
+spec fn is_hemmed_in(items: [Item], first: Int, spend: Int) -> Bool {
+  not is_run(items, first - 1, first) or most(items, first, spend) > most(items, first - 1, spend)
+}
+
+// Whether a run is worth more than the first `count` items could buy in its place.
+spec fn earns_its_bags(items: [Item], run: Run, count: Int, left: Int) -> Bool {
+  most(items, count, left) + gain(items, run.first, run.last)
+    > most(items, count, left + cost(items, run.first, run.last))
+}
+
+// Whether the runs divide the items from `end` on, and leave `left` of `spend` for those before.
+spec fn is_read_back(items: [Item], runs: [Run], end: Int, left: Int, spend: Int) -> Bool {
+  0 <= left <= spend
+    and 0 <= end <= items.size
+    and are_runs(items, runs)
+    and (if runs.size == 0 { end == items.size } else { runs[0].first == end })
+    and (runs.size == 0 or runs[0].is_chosen or is_hemmed_in(items, end, left))
+    and (every at in end..items.size {
+      any run in runs { run.first <= at <= run.last }
+    })
+    and (every i in 1..runs.size {
+      if is_run(items, runs[i - 1].last, runs[i].first) {
+        runs[i - 1].is_chosen or runs[i].is_chosen
+      }
+    })
+    and chosen_cost(items, runs) + left == spend
+    and score_of(items, runs) + most(items, end, left) == most(items, items.size, spend)
+    and prefers_earlier(items, runs)
+    and every run in runs {
+      if run.is_chosen { earns_its_bags(items, run, end, left) }
+    }
+}
+
+proof fn one_more_is_read_back(
+  items: [Item],
+  runs: [Run],
+  end: Int,
+  left: Int,
+  spend: Int,
+  run: Run,
+) {
+  require are_rows(items), is_read_back(items, runs, end, left, spend)
+  require run.last + 1 == end, is_last_run(items, run, left)
+
+  spec rest = left - if run.is_chosen { cost(items, run.first, run.last) } else { 0 }
+
+  claim is_read_back(items, [run] + runs, run.first, rest, spend)
+
+  totals_add_up(items, [run], runs)
+  more_items_buy_no_less(items, run.first, run.last, left)
+  prove every later in runs {
+    if later.is_chosen {
+      earns_its_bags(items, later, run.first, rest)
+        and (run.is_chosen or not are_alike(items, run, later))
+    }
+  } by {
+    more = left + cost(items, later.first, later.last)
+    most_is_best_ending(items, run.last, more)
+    more_items_buy_no_less(items, run.first, end, more)
+    prove cost(items, later.first, later.last) >= 1 and cost(items, run.first, run.last) >= 1
+    prove if fits(items, run.first, run.last, more) {
+      most_ending(items, run.first, run.last, more) <= most(items, end, more)
+    }
+  }
+
+  prove every at in run.first..items.size {
+    any other in [run] + runs { other.first <= at <= other.last }
+  }
+
+  prove prefers_earlier(items, [run] + runs)
+}
