@@ -73,9 +73,16 @@ export fn plan(survey: Survey, rules: Rules, load: Load) -> Plan fails Problem {
     result.bags_used == selection.chosen_bags(result.patches) and result.bags_used <= load.bags
   }
 
-  claim if succeeds { result.is_in_order() }
+  claim if succeeds { patches.are_in_order(result.patches) }
   claim if succeeds and not rules.may_split { result.covers_what_is_needed(survey, rules) }
 
+  claim if succeeds and not rules.may_split {
+    every patch in result.patches { not patch.is_split }
+  }
+
+  claim if succeeds { result.lists_pieces(survey, rules) }
+  claim if succeeds { result.keeps_dips_whole(survey, rules) }
+  claim if succeeds { result.keeps_leftovers_together(survey, rules) }
   claim if succeeds { result.has_right_figures(survey, rules, load) }
   claim if succeeds { result.has_enough_bags(survey, rules, load) }
   claim if succeeds { result.fills_to_straightedge(survey, rules) }
@@ -83,6 +90,7 @@ export fn plan(survey: Survey, rules: Rules, load: Load) -> Plan fails Problem {
   claim if succeeds { result.misses_no_dip(survey, rules) }
   claim if succeeds { selection.is_best_choice(result.patches, load.bags) }
   claim if succeeds { selection.breaks_ties_right(result.patches) }
+  claim if succeeds and rules.may_split { result.has_best_pieces(survey, rules, load) }
 
   survey.validate()
   rules.validate()
@@ -95,15 +103,21 @@ export fn plan(survey: Survey, rules: Rules, load: Load) -> Plan fails Problem {
 
   // Whole patches are tried first even if they may be split, so that the same requests are refused.
   var bags_used = selection.choose(edit found, load.bags)
+  station_mm2 = Int(survey.spacing_mm) * rules.patch_width_mm
+  job = Job { left_gaps, right_gaps, station_mm2, rules, load }
+  spec whole = found
+  proof needed_patches_are_whole(whole, survey, job)
   if rules.may_split and found.any(patch => not patch.is_chosen) {
-    station_mm2 = Int(survey.spacing_mm) * rules.patch_width_mm
-    found = pieces.choose(found, Job { left_gaps, right_gaps, station_mm2, rules, load })
+    found = pieces.choose(found, job)
     bags_used = selection.bags_used(found)
+  } else {
+    proof pieces.whole_patches_are_a_listing(whole, job)
   }
 
   left = selection.profile(found, :left, survey.left, left_gaps)
   right = selection.profile(found, :right, survey.right, right_gaps)
   made = Plan { patches: found, bags_used, left, right }
+  proof listing_keeps_promises(made, whole, survey, job)
   proof bags_are_enough(made, survey, rules, load, :left, left_gaps)
   proof bags_are_enough(made, survey, rules, load, :right, right_gaps)
   made

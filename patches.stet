@@ -76,6 +76,21 @@ pub spec fn Patch.covers(self, side: Side, at: Int) -> Bool {
   @side == side and @first <= at <= @last
 }
 
+pub spec fn Patch.contains(self, inner: Patch) -> Bool {
+  @side == inner.side and @first <= inner.first <= inner.last <= @last
+}
+
+// The left track's patches come first. Each track's are in order, and no two of them touch.
+pub spec fn are_in_order(patches: [Patch]) -> Bool {
+  every i in 0..patches.size, j in i + 1..patches.size {
+    if patches[i].side == patches[j].side {
+      patches[i].last + 1 < patches[j].first
+    } else {
+      patches[i].side is :left
+    }
+  }
+}
+
 pub spec fn Patch.is_over_dip(self, survey: Survey, rules: Rules) -> Bool {
   any at in @first..=@last {
     survey.has_gap(@side, rules.straightedge_mm, at, rules.min_depth_mm)
@@ -95,6 +110,30 @@ pub spec fn needs_patch(survey: Survey, rules: Rules, side: Side, at: Int) -> Bo
 pub spec fn may_share_patch(survey: Survey, rules: Rules, side: Side, a: Int, b: Int) -> Bool {
   (b - a) * survey.spacing_mm <= rules.merge_within_mm
     and every at in a..=b { not survey.is_marked(side, at) }
+}
+
+pub spec fn is_in_dip(survey: Survey, rules: Rules, side: Side, at: Int) -> Bool {
+  gaps = survey.widest_gaps(side, rules.straightedge_mm)
+  spans.is_in_dip(gaps, rules.tolerance_mm, rules.min_depth_mm, at)
+}
+
+// Whether all these stations lie in the same patch, before it's split.
+pub spec fn is_one_patch(survey: Survey, rules: Rules, side: Side, first: Int, last: Int) -> Bool {
+  every at in first..=last { needs_patch(survey, rules, side, at) }
+}
+
+// Whether it's one or more consecutive dips of one patch, with the road between them.
+pub spec fn Patch.is_piece(self, survey: Survey, rules: Rules) -> Bool {
+  is_one_patch(survey, rules, @side, @first, @last)
+    and is_in_dip(survey, rules, @side, @first)
+    and not is_in_dip(survey, rules, @side, @first - 1)
+    and is_in_dip(survey, rules, @side, @last)
+    and not is_in_dip(survey, rules, @side, @last + 1)
+}
+
+// Whether the patch that it's a piece of goes on, at either end.
+pub spec fn Patch.has_more_beside(self, survey: Survey, rules: Rules) -> Bool {
+  needs_patch(survey, rules, @side, @first - 1) or needs_patch(survey, rules, @side, @last + 1)
 }
 
 pub spec fn is_listed(patches: [Patch], side: Side, at: Int) -> Bool {
@@ -118,6 +157,10 @@ pub spec fn total_usefulness(patches: [Patch]) -> Int { patches.sum(patch => pat
 // than an Int holds.
 pub spec fn are_too_large(gaps: [u32], station_mm2: Int) -> Bool {
   sum_of_squares(gaps) > Int.max_value() or gaps.sum() * station_mm2 > Int.max_value()
+}
+
+pub spec fn Patch.can_be_counted(self, gaps: [u32], station_mm2: Int) -> Bool {
+  @first <= @last < gaps.size and not are_too_large(gaps[@first..@last + 1], station_mm2)
 }
 
 // Whether a patch's depth, volume, bags and usefulness are those of the gaps under it.
@@ -150,7 +193,9 @@ pub fn find(survey: Survey, side: Side, gaps: [u32], rules: Rules, load: Load) -
     every patch in result {
       patch.side == side
         and not patch.is_chosen
+        and not patch.is_split
         and patch.has_right_figures(gaps, survey.spacing_mm * rules.patch_width_mm, load.bag_ml)
+        and patch.can_be_counted(gaps, survey.spacing_mm * rules.patch_width_mm)
         and patch.is_over_dip(survey, rules)
         and spans.is_unmarked(survey.mark_flags(side), patch.span())
     }
@@ -204,7 +249,9 @@ fn estimate_each(
       result[i].side == side
         and result[i].span() == to_fill[i]
         and not result[i].is_chosen
+        and not result[i].is_split
         and result[i].has_right_figures(gaps, station_mm2, bag_ml)
+        and result[i].can_be_counted(gaps, station_mm2)
     }
   }
 
@@ -231,7 +278,7 @@ pub fn estimate(side: Side, span: Span, gaps: [u32], station_mm2: Amount, bag_ml
 
   claim fails == are_too_large(gaps[span.first..span.last + 1], station_mm2)
   claim if succeeds {
-    result.side == side and result.span() == span and not result.is_chosen
+    result.side == side and result.span() == span and not result.is_chosen and not result.is_split
   }
 
   claim if succeeds { result.has_right_figures(gaps, station_mm2, bag_ml) }

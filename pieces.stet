@@ -2,10 +2,13 @@
 
 must not panic
 
+part proofs/pieces
+
 import ./knapsack { Amount }
 import ./patches { Load, Patch, Rules, cubic_mm_per_ml }
 import ./problem { Problem }
 import ./runs { Item, Run, Tally }
+import ./selection
 import ./spans { Span }
 import ./survey { Side }
 
@@ -23,32 +26,146 @@ pub fn Job.gaps(self, side: Side) -> [u32] {
   }
 }
 
+pub spec fn Job.is_in_dip(self, side: Side, at: Int) -> Bool {
+  opaque
+
+  spans.is_in_dip(@gaps(side), @rules.tolerance_mm, @rules.min_depth_mm, at)
+}
+
+// Whether a span begins where a dip begins, and ends where one ends.
+pub spec fn Job.has_dip_edges(self, side: Side, span: Span) -> Bool {
+  @is_in_dip(side, span.first)
+    and not @is_in_dip(side, span.first - 1)
+    and @is_in_dip(side, span.last)
+    and not @is_in_dip(side, span.last + 1)
+}
+
+pub spec fn Job.is_estimated(self, patch: Patch) -> Bool {
+  opaque
+
+  claim if result { patch.first <= patch.last < @gaps(patch.side).size }
+
+  patch.has_right_figures(@gaps(patch.side), @station_mm2, @load.bag_ml)
+}
+
+pub spec fn Job.is_valid(self) -> Bool {
+  @rules.is_valid() and @load.is_valid() and @station_mm2 > 0
+}
+
+pub spec fn Job.is_whole(self, patch: Patch) -> Bool {
+  @has_dip_edges(patch.side, patch.span())
+    and @is_estimated(patch)
+    and patch.can_be_counted(@gaps(patch.side), @station_mm2)
+}
+
+pub spec fn are_whole(whole: [Patch], job: Job) -> Bool {
+  job.is_valid() and patches.are_in_order(whole) and every patch in whole { job.is_whole(patch) }
+}
+
+// Whether these are pieces of the whole patches, in order and with the right figures.
+pub spec fn are_pieces(pieces: [Patch], whole: [Patch], job: Job) -> Bool {
+  patches.are_in_order(pieces) and every piece in pieces {
+    job.has_dip_edges(piece.side, piece.span())
+      and job.is_estimated(piece)
+      and any patch in whole { patch.contains(piece) }
+  }
+}
+
+// Whether the pieces take in every dip, say whether they're split, and leave dips that are side by
+// side in one piece.
+pub spec fn is_listing(pieces: [Patch], whole: [Patch], job: Job) -> Bool {
+  are_pieces(pieces, whole, job)
+    and (every patch in whole, at in patch.first..=patch.last {
+      if job.is_in_dip(patch.side, at) { patches.is_listed(pieces, patch.side, at) }
+    })
+    and (every patch in whole, piece in pieces {
+      if patch.contains(piece) { piece.is_split == (piece.span() != patch.span()) }
+    })
+    and every patch in whole, i in 1..pieces.size {
+      if patch.contains(pieces[i - 1]) and patch.contains(pieces[i]) {
+        pieces[i - 1].is_chosen or pieces[i].is_chosen
+      }
+    }
+}
+
+// Whether no other choice of pieces fits the load and is better.
+pub spec fn is_best(pieces: [Patch], whole: [Patch], job: Job) -> Bool {
+  every other: [Patch] {
+    if are_pieces(other, whole, job) and selection.chosen_bags(other) <= job.load.bags {
+      not selection.is_better(other, pieces)
+    }
+  }
+}
+
 // Chooses the most useful set of pieces of these patches that fits the load. Returns those pieces,
 // and what's left of each patch, in order.
 pub fn choose(whole: [Patch], job: Job) -> List<Patch> fails Problem {
-  var dips = List<Dip>()
-  for row, patch in whole { dips.append(dips_under(patch, row, job)) }
+  proved require are_whole(whole, job)
+
+  claim succeeds and is_listing(result, whole, job)
+  claim succeeds and selection.chosen_bags(result) <= job.load.bags and is_best(result, whole, job)
+  claim succeeds and selection.is_best_choice(result, job.load.bags)
+  claim succeeds and selection.breaks_ties_right(result)
+
+  dips = dips_of(whole, job)
+  proof dips_are_rows(dips, whole, job)
+  divided = runs.choose(dips.map(dip => dip.item), job.load.bags)
 
   var pieces = List<Patch>()
-  for run in runs.choose(dips.map(dip => dip.item), job.load.bags) {
+  for done, run in divided {
+    invariant pieces.size == done
+    invariant every i in 0..done { is_listed_for(pieces[i], divided[i], dips, whole, job) }
+
     span = Span { first: dips[run.first].span.first, last: dips[run.last].span.last }
     pieces.push(piece_of(whole[dips[run.first].item.row], span, run.is_chosen, job))
   }
 
+  proof runs_make_a_listing(pieces, divided, dips, whole, job)
+  proof best_runs_are_best_pieces(pieces, divided, dips, whole, job)
+  proof best_pieces_are_best_choice(pieces, whole, job)
   pieces
+}
+
+// Returns the dips of all the patches, in order.
+fn dips_of(whole: [Patch], job: Job) -> List<Dip> {
+  proved require are_whole(whole, job)
+
+  claim are_dips(result, whole, whole.size, job)
+
+  var dips = List<Dip>()
+  for row, patch in whole {
+    invariant are_dips(dips, whole, row, job)
+
+    more = dips_under(patch, row, job)
+    proof one_more_row(dips, more, whole, row, job)
+    dips.append(more)
+  }
+
+  dips
 }
 
 // Returns a patch's dips, in order.
 fn dips_under(patch: Patch, row: Size, job: Job) -> List<Dip> {
+  proved require job.is_valid(), job.is_whole(patch)
+
+  claim are_dips_under(result, patch, row, job)
+
   under = job.gaps(patch.side)[patch.first..patch.last + 1]
+  found = spans.find_dips(under, job.rules.tolerance_mm, job.rules.min_depth_mm)
   var dips = List<Dip>(), sums = Sums {}
-  for span in spans.find_dips(under, job.rules.tolerance_mm, job.rules.min_depth_mm) {
+  for done, span in found {
+    invariant sums.are_of(under)
+      and sums.count == if done == 0 { 0 } else { found[done - 1].last + 1 }
+    invariant dips.size == done
+      and every i in 0..done { is_dip_for(dips[i], found[i], patch, row, job) }
+
     start = sums.tally_up_to(span.first, under, job)
     end = sums.tally_up_to(span.last + 1, under, job)
     on_track = Span { first: patch.first + span.first, last: patch.first + span.last }
     dips.push(Dip { span: on_track, item: Item { row, start, end } })
   }
 
+  proof found_dips_are_under(dips, found, patch, row, job)
   dips
 }
 
@@ -57,17 +174,37 @@ data Sums { count: Size = 0, total_mm: Amount = 0, usefulness: Amount = 0 }
 
 // Carries the sums on to the first `count` gaps, and returns what it takes to fill those.
 fn Sums.tally_up_to(edit self, count: Size, under: [u32], job: Job) -> Tally {
+  proved require job.is_valid(), not patches.are_too_large(under, job.station_mm2)
+  proved require @are_of(under), @count <= count <= under.size
+
+  claim @count == count and @are_of(under) and is_tally(result, under[..count], job)
+
   for at in @count..count {
+    invariant @total_mm == under[..at].sum() and @usefulness == patches.sum_of_squares(under[..at])
+
+    proof patches.part_is_no_larger(under, 0, at + 1, job.station_mm2)
     @total_mm += under[at]
     @usefulness += Int(under[at]) * under[at]
   }
 
   @count = count
+  proof patches.part_is_no_larger(under, 0, count, job.station_mm2)
   (cubic_mm, bag_mm3) = (@total_mm * job.station_mm2, Int(job.load.bag_ml) * cubic_mm_per_ml)
   Tally { bags: cubic_mm / bag_mm3, rest: cubic_mm % bag_mm3, value: @usefulness }
 }
 
 fn piece_of(patch: Patch, span: Span, is_chosen: Bool, job: Job) -> Patch fails Problem {
+  proved require job.is_valid(),
+    job.is_whole(patch),
+    patch.first <= span.first <= span.last <= patch.last
+
+  claim succeeds
+    and result.side == patch.side
+    and result.span() == span
+    and job.is_estimated(result)
+  claim succeeds and result.is_chosen == is_chosen and result.is_split == (span != patch.span())
+
+  proof piece_can_be_counted(patch, span, job)
   piece = patches.estimate(patch.side, span, job.gaps(patch.side), job.station_mm2, job.load.bag_ml)
   Patch { ..piece, is_chosen, is_split: span != patch.span() }
 }

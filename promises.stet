@@ -30,17 +30,6 @@ spec fn Plan.leaves_marks_alone(self, survey: Survey) -> Bool {
   }
 }
 
-// The left track's patches come first. Each track's are in order, and no two of them touch.
-spec fn Plan.is_in_order(self) -> Bool {
-  every i in 0..@patches.size, j in i + 1..@patches.size {
-    if @patches[i].side == @patches[j].side {
-      @patches[i].last + 1 < @patches[j].first
-    } else {
-      @patches[i].side is :left
-    }
-  }
-}
-
 // The patches cover the stations that need one, and no others. Since no two touch, that settles
 // where each begins and ends.
 spec fn Plan.covers_what_is_needed(self, survey: Survey, rules: Rules) -> Bool {
@@ -103,5 +92,54 @@ spec fn Plan.misses_no_dip(self, survey: Survey, rules: Rules) -> Bool {
     if survey.has_gap(side, rules.straightedge_mm, at, rules.min_depth_mm) {
       any patch in @patches { patch.covers(side, at) }
     }
+  }
+}
+
+// Each listed patch is a whole patch or a piece of one, and says which.
+spec fn Plan.lists_pieces(self, survey: Survey, rules: Rules) -> Bool {
+  every patch in @patches {
+    patch.is_piece(survey, rules) and patch.is_split == patch.has_more_beside(survey, rules)
+  }
+}
+
+// Every station of a dip is under a listed patch, and that patch covers the whole dip.
+spec fn Plan.keeps_dips_whole(self, survey: Survey, rules: Rules) -> Bool {
+  every side in Side.all, at in 0..survey.left.size {
+    if patches.is_in_dip(survey, rules, side, at) {
+      patches.is_listed(@patches, side, at)
+        and if patches.is_in_dip(survey, rules, side, at + 1) {
+          every patch in @patches { patch.covers(side, at) == patch.covers(side, at + 1) }
+        }
+    }
+  }
+}
+
+// Of two pieces of a patch that are side by side, at least one is chosen.
+spec fn Plan.keeps_leftovers_together(self, survey: Survey, rules: Rules) -> Bool {
+  every i in 1..@patches.size {
+    (before, after) = (@patches[i - 1], @patches[i])
+    if before.side == after.side
+        and patches.is_one_patch(survey, rules, after.side, before.first, after.last) {
+      before.is_chosen or after.is_chosen
+    }
+  }
+}
+
+// No other choice of pieces that fits the load is more useful, or as useful with fewer bags, or the
+// same in fewer pieces.
+spec fn Plan.has_best_pieces(self, survey: Survey, rules: Rules, load: Load) -> Bool {
+  every other: [Patch] {
+    if are_pieces(other, survey, rules, load) and selection.chosen_bags(other) <= load.bags {
+      not selection.is_better(other, @patches)
+    }
+  }
+}
+
+// Whether these are pieces of the road's patches, in order and with the right figures.
+pub spec fn are_pieces(list: [Patch], survey: Survey, rules: Rules, load: Load) -> Bool {
+  patches.are_in_order(list) and every piece in list {
+    gaps = survey.widest_gaps(piece.side, rules.straightedge_mm)
+    piece.is_piece(survey, rules)
+      and piece.has_right_figures(gaps, survey.spacing_mm * rules.patch_width_mm, load.bag_ml)
   }
 }

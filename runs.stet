@@ -129,8 +129,7 @@ pub spec fn divides_all(items: [Item], runs: [Run]) -> Bool {
 // sets that are worth the same, it takes the cheapest, and then the one with the fewest runs. A run
 // that isn't chosen is as long as it can be.
 pub fn choose(items: [Item], budget: i32) -> List<Run> {
-  require budget >= 0
-  proved require are_rows(items)
+  proved require budget >= 0, are_rows(items)
 
   claim are_runs(items, result) and divides_all(items, result)
   claim chosen_cost(items, result) <= budget

@@ -15,6 +15,22 @@ pub spec fn chosen_usefulness(patches: [Patch]) -> Int {
   patches.sum(patch => if patch.is_chosen { patch.usefulness } else { 0 })
 }
 
+pub spec fn chosen_count(patches: [Patch]) -> Int {
+  patches.sum(patch => if patch.is_chosen { 1 } else { 0 })
+}
+
+// Whether `a`'s choice is more useful than `b`'s, or as useful with fewer bags, or the same in
+// fewer patches.
+pub spec fn is_better(a: [Patch], b: [Patch]) -> Bool {
+  if chosen_usefulness(a) != chosen_usefulness(b) {
+    chosen_usefulness(a) > chosen_usefulness(b)
+  } else if chosen_bags(a) != chosen_bags(b) {
+    chosen_bags(a) < chosen_bags(b)
+  } else {
+    chosen_count(a) < chosen_count(b)
+  }
+}
+
 // Whether two lists differ at most in which patches are chosen.
 pub spec fn are_same_patches(a: [Patch], b: [Patch]) -> Bool {
   a.size == b.size and every i in 0..a.size { b[i] == Patch { ..a[i], is_chosen: b[i].is_chosen } }
@@ -36,14 +52,17 @@ pub spec fn breaks_ties_right(patches: [Patch]) -> Bool {
     if are_same_patches(patches, other) and chosen_bags(other) < chosen_bags(patches) {
       chosen_usefulness(other) < chosen_usefulness(patches)
     }
-  })
-    and every i in 0..patches.size, j in i + 1..patches.size {
-      if patches[i].bags == patches[j].bags
-          and patches[i].usefulness == patches[j].usefulness
-          and patches[j].is_chosen {
-        patches[i].is_chosen
-      }
+  }) and prefers_earlier(patches)
+}
+
+pub spec fn prefers_earlier(patches: [Patch]) -> Bool {
+  every i in 0..patches.size, j in i + 1..patches.size {
+    if patches[i].bags == patches[j].bags
+        and patches[i].usefulness == patches[j].usefulness
+        and patches[j].is_chosen {
+      patches[i].is_chosen
     }
+  }
 }
 
 // Marks the most useful set of patches that fits in `bags` as chosen, and returns the bags it uses.

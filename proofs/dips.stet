@@ -1,4 +1,5 @@
-// Why the proposed profile takes as much as its patches were estimated to.
+// Why the proposed profile takes as much as its patches were estimated to, and why a list of pieces
+// keeps the plan's promises.
 
 part of dips
 
@@ -31,4 +32,320 @@ proof fn raise_is_sum_of_gaps(made: Plan, survey: Survey, patch: Patch, gaps: [u
   require patch.first <= patch.last < gaps.size
   require every at in patch.first..=patch.last { made.raise(survey, patch.side, at) == gaps[at] }
   claim made.total_raise(survey, patch) == gaps[patch.first..patch.last + 1].sum()
+}
+
+spec fn is_job_for(job: Job, survey: Survey) -> Bool {
+  job.is_valid()
+    and survey.is_valid()
+    and job.station_mm2 == survey.spacing_mm * job.rules.patch_width_mm
+    and job.left_gaps == survey.widest_gaps(:left, job.rules.straightedge_mm)
+    and job.right_gaps == survey.widest_gaps(:right, job.rules.straightedge_mm)
+}
+
+// Whether these are the patches that the road needs, with none split.
+spec fn are_needed(whole: [Patch], survey: Survey, rules: Rules) -> Bool {
+  patches.are_in_order(whole)
+    and (every patch in whole { patch.first <= patch.last < survey.left.size })
+    and every side in Side.all, at in 0..survey.left.size {
+      patches.is_listed(whole, side, at) == patches.needs_patch(survey, rules, side, at)
+    }
+}
+
+proof fn job_has_the_dips(job: Job, survey: Survey, side: Side) {
+  require is_job_for(job, survey)
+
+  claim job.gaps(side) == survey.widest_gaps(side, job.rules.straightedge_mm)
+  claim every at in -1..=survey.left.size {
+    job.is_in_dip(side, at) == patches.is_in_dip(survey, job.rules, side, at)
+  }
+}
+
+proof fn dip_needs_patch(survey: Survey, rules: Rules, side: Side, at: Int) {
+  require survey.is_valid(), rules.is_valid()
+
+  claim if patches.is_in_dip(survey, rules, side, at) {
+    patches.needs_patch(survey, rules, side, at)
+  }
+
+  if patches.is_in_dip(survey, rules, side, at) {
+    gap = survey.widest_gaps(side, rules.straightedge_mm)[at]
+    prove gap > 0 and survey.has_gap(side, rules.straightedge_mm, at, gap)
+    prove not survey.is_marked(side, at)
+    prove patches.may_share_patch(survey, rules, side, at, at)
+  }
+}
+
+// Road that's outside a dip is only patched if the road on both sides of it is.
+proof fn only_dips_end_a_patch(survey: Survey, rules: Rules, side: Side, at: Int) {
+  require patches.needs_patch(survey, rules, side, at),
+    not patches.is_in_dip(survey, rules, side, at)
+
+  claim patches.needs_patch(survey, rules, side, at - 1)
+    and patches.needs_patch(survey, rules, side, at + 1)
+}
+
+proof fn patch_stands_alone(whole: [Patch], survey: Survey, rules: Rules, row: Int) {
+  require are_needed(whole, survey, rules), 0 <= row < whole.size
+
+  spec patch = whole[row]
+
+  claim patches.is_one_patch(survey, rules, patch.side, patch.first, patch.last)
+  claim not patch.has_more_beside(survey, rules)
+
+  prove not patches.is_listed(whole, patch.side, patch.first - 1)
+  prove not patches.is_listed(whole, patch.side, patch.last + 1)
+  prove every at in patch.first..=patch.last { patches.is_listed(whole, patch.side, at) }
+}
+
+proof fn needed_patches_are_whole(whole: [Patch], survey: Survey, job: Job) {
+  require is_job_for(job, survey), are_needed(whole, survey, job.rules)
+  require every patch in whole {
+    patch.has_right_figures(job.gaps(patch.side), job.station_mm2, job.load.bag_ml)
+      and patch.can_be_counted(job.gaps(patch.side), job.station_mm2)
+  }
+
+  claim pieces.are_whole(whole, job)
+
+  prove every row in 0..whole.size { job.is_whole(whole[row]) } by {
+    (patch, rules) = (whole[row], job.rules)
+    patch_stands_alone(whole, survey, rules, row)
+    job_has_the_dips(job, survey, patch.side)
+    dip_needs_patch(survey, rules, patch.side, patch.first - 1)
+    dip_needs_patch(survey, rules, patch.side, patch.last + 1)
+    if not job.is_in_dip(patch.side, patch.first) {
+      only_dips_end_a_patch(survey, rules, patch.side, patch.first)
+    }
+
+    if not job.is_in_dip(patch.side, patch.last) {
+      only_dips_end_a_patch(survey, rules, patch.side, patch.last)
+    }
+
+    prove job.has_dip_edges(patch.side, patch.span())
+    prove job.is_estimated(patch)
+  }
+}
+
+proof fn stretch_is_in_one_patch(
+  whole: [Patch],
+  survey: Survey,
+  rules: Rules,
+  side: Side,
+  first: Int,
+  last: Int,
+) {
+  require are_needed(whole, survey, rules), 0 <= first <= last < survey.left.size
+  require patches.is_one_patch(survey, rules, side, first, last)
+
+  claim any patch in whole { patch.covers(side, first) and patch.covers(side, last) }
+
+  prove patches.is_listed(whole, side, first)
+  prove every row in 0..whole.size {
+    if whole[row].covers(side, first) { last <= whole[row].last }
+  } by {
+    patch_stands_alone(whole, survey, rules, row)
+  }
+}
+
+// The two ways of saying what a piece is, by the road and by its patches, agree.
+proof fn pieces_agree(list: [Patch], whole: [Patch], survey: Survey, job: Job) {
+  require is_job_for(job, survey), are_needed(whole, survey, job.rules)
+
+  claim are_pieces(list, survey, job.rules, job.load) == pieces.are_pieces(list, whole, job)
+
+  prove every piece in list {
+    job.is_estimated(piece) == piece.has_right_figures(
+      survey.widest_gaps(piece.side, job.rules.straightedge_mm),
+      survey.spacing_mm * job.rules.patch_width_mm,
+      job.load.bag_ml,
+    )
+  }
+
+  prove every piece in list {
+    if job.is_estimated(piece) {
+      piece.is_piece(survey, job.rules)
+        == (job.has_dip_edges(piece.side, piece.span())
+          and any patch in whole { patch.contains(piece) })
+    }
+  } by {
+    piece_agrees(piece, whole, survey, job)
+  }
+}
+
+proof fn piece_agrees(piece: Patch, whole: [Patch], survey: Survey, job: Job) {
+  require is_job_for(job, survey),
+    are_needed(whole, survey, job.rules),
+    piece.first <= piece.last < survey.left.size
+
+  spec is_inside = any patch in whole { patch.contains(piece) }
+
+  claim piece.is_piece(survey, job.rules)
+    == (job.has_dip_edges(piece.side, piece.span()) and is_inside)
+
+  job_has_the_dips(job, survey, piece.side)
+  if patches.is_one_patch(survey, job.rules, piece.side, piece.first, piece.last) {
+    stretch_is_in_one_patch(whole, survey, job.rules, piece.side, piece.first, piece.last)
+    prove is_inside
+  } else {
+    prove every row in 0..whole.size { not whole[row].contains(piece) } by {
+      patch_stands_alone(whole, survey, job.rules, row)
+    }
+  }
+}
+
+proof fn listing_keeps_promises(made: Plan, whole: [Patch], survey: Survey, job: Job) {
+  spec rules = job.rules
+
+  require is_job_for(job, survey), are_needed(whole, survey, rules), pieces.are_whole(whole, job)
+  require pieces.is_listing(made.patches, whole, job)
+
+  spec is_all_filled = made.patches == whole and every patch in whole { patch.is_chosen }
+
+  claim made.lists_pieces(survey, rules) and made.has_right_figures(survey, rules, job.load)
+  claim made.keeps_dips_whole(survey, rules) and made.keeps_leftovers_together(survey, rules)
+  claim made.misses_no_dip(survey, rules) and made.patches_only_dips(survey, rules)
+  claim every piece in made.patches, at in piece.first..=piece.last {
+    not survey.is_marked(piece.side, at)
+  }
+
+  claim if is_all_filled or pieces.is_best(made.patches, whole, job) {
+    made.has_best_pieces(survey, rules, job.load)
+  }
+
+  listing_has_pieces(made, whole, survey, job)
+  listing_keeps_dips_whole(made, whole, survey, job)
+  listing_keeps_leftovers_together(made, whole, survey, job)
+  listing_has_only_dips(made, whole, survey, job)
+  if is_all_filled { pieces.filling_all_is_best(whole, job) }
+  best_pieces_agree(made, whole, survey, job)
+}
+
+proof fn best_pieces_agree(made: Plan, whole: [Patch], survey: Survey, job: Job) {
+  require is_job_for(job, survey), are_needed(whole, survey, job.rules)
+
+  claim if pieces.is_best(made.patches, whole, job) {
+    made.has_best_pieces(survey, job.rules, job.load)
+  }
+
+  prove every other: [Patch] {
+    are_pieces(other, survey, job.rules, job.load) == pieces.are_pieces(other, whole, job)
+  } by {
+    pieces_agree(other, whole, survey, job)
+  }
+}
+
+proof fn listing_has_pieces(made: Plan, whole: [Patch], survey: Survey, job: Job) {
+  require is_job_for(job, survey),
+    are_needed(whole, survey, job.rules),
+    pieces.is_listing(made.patches, whole, job)
+
+  claim made.lists_pieces(survey, job.rules) and made.has_right_figures(survey, job.rules, job.load)
+
+  pieces_agree(made.patches, whole, survey, job)
+  prove every piece in made.patches, row in 0..whole.size {
+    if whole[row].contains(piece) { piece.is_split == piece.has_more_beside(survey, job.rules) }
+  } by {
+    patch_stands_alone(whole, survey, job.rules, row)
+  }
+}
+
+proof fn listing_keeps_leftovers_together(made: Plan, whole: [Patch], survey: Survey, job: Job) {
+  require is_job_for(job, survey),
+    are_needed(whole, survey, job.rules),
+    pieces.is_listing(made.patches, whole, job)
+
+  claim made.keeps_leftovers_together(survey, job.rules)
+
+  list = made.patches
+  prove every i in 1..list.size {
+    if list[i - 1].side == list[i].side
+        and patches.is_one_patch(survey, job.rules, list[i].side, list[i - 1].first, list[i].last) {
+      any patch in whole { patch.contains(list[i - 1]) and patch.contains(list[i]) }
+    }
+  } by {
+    stretch_is_in_one_patch(whole, survey, job.rules, list[i].side, list[i - 1].first, list[i].last)
+  }
+}
+
+proof fn listing_keeps_dips_whole(made: Plan, whole: [Patch], survey: Survey, job: Job) {
+  require is_job_for(job, survey),
+    are_needed(whole, survey, job.rules),
+    pieces.is_listing(made.patches, whole, job)
+
+  claim made.keeps_dips_whole(survey, job.rules) and made.misses_no_dip(survey, job.rules)
+
+  job_has_the_dips(job, survey, :left)
+  job_has_the_dips(job, survey, :right)
+  prove every side in Side.all, at in 0..survey.left.size {
+    if patches.is_in_dip(survey, job.rules, side, at) { patches.is_listed(made.patches, side, at) }
+  } by {
+    dip_needs_patch(survey, job.rules, side, at)
+    prove patches.is_listed(whole, side, at) and job.is_in_dip(side, at)
+  }
+
+  prove every side in Side.all, at in 0..survey.left.size {
+    if survey.has_gap(side, job.rules.straightedge_mm, at, job.rules.min_depth_mm) {
+      patches.is_in_dip(survey, job.rules, side, at)
+    }
+  } by {
+    deep_gap_is_shown(survey, side, job.rules.straightedge_mm, at, job.rules.min_depth_mm)
+  }
+}
+
+proof fn deep_gap_is_shown(survey: Survey, side: Side, straightedge_mm: Int, at: Int, gap_mm: Int) {
+  require 0 <= at < survey.left.size, gap_mm > 0
+
+  claim survey.has_gap(side, straightedge_mm, at, gap_mm)
+    == (survey.widest_gaps(side, straightedge_mm)[at] >= gap_mm)
+
+  gap = survey.widest_gaps(side, straightedge_mm)[at]
+  prove survey.is_widest_gap(side, straightedge_mm, at, gap)
+  if gap >= gap_mm {
+    wide_gap_has_narrower(survey, side, straightedge_mm, at, gap, gap_mm)
+  } else {
+    wide_gap_has_narrower(survey, side, straightedge_mm, at, gap_mm, gap + 1)
+  }
+}
+
+proof fn wide_gap_has_narrower(
+  survey: Survey,
+  side: Side,
+  straightedge_mm: Int,
+  at: Int,
+  wide: Int,
+  narrow: Int,
+) {
+  require narrow <= wide
+
+  claim if survey.has_gap(side, straightedge_mm, at, wide) {
+    survey.has_gap(side, straightedge_mm, at, narrow)
+  }
+}
+
+proof fn listing_has_only_dips(made: Plan, whole: [Patch], survey: Survey, job: Job) {
+  require is_job_for(job, survey),
+    are_needed(whole, survey, job.rules),
+    pieces.are_pieces(made.patches, whole, job)
+
+  claim made.patches_only_dips(survey, job.rules)
+  claim every piece in made.patches, at in piece.first..=piece.last {
+    not survey.is_marked(piece.side, at)
+  }
+
+  prove every piece in made.patches { piece.is_over_dip(survey, job.rules) } by {
+    pieces.piece_has_deep_station(piece, job)
+    prove every at in piece.first..=piece.last {
+      if job.gaps(piece.side)[at] >= job.rules.min_depth_mm {
+        survey.has_gap(piece.side, job.rules.straightedge_mm, at, job.rules.min_depth_mm)
+      }
+    } by {
+      deep_gap_is_shown(survey, piece.side, job.rules.straightedge_mm, at, job.rules.min_depth_mm)
+    }
+  }
+
+  prove every piece in made.patches, at in piece.first..=piece.last {
+    not survey.is_marked(piece.side, at)
+  } by {
+    prove patches.is_listed(whole, piece.side, at)
+    prove patches.needs_patch(survey, job.rules, piece.side, at)
+  }
 }

@@ -24,7 +24,7 @@ proof fn merged_dips_are_what_is_needed(survey: Survey, rules: Rules, side: Side
   }
 }
 
-proof fn part_is_no_larger(gaps: [u32], from: Int, to: Int, station_mm2: Int) {
+pub proof fn part_is_no_larger(gaps: [u32], from: Int, to: Int, station_mm2: Int) {
   require 0 <= from <= to <= gaps.size, station_mm2 > 0
 
   claim sum_of_squares(gaps[from..to]) <= sum_of_squares(gaps)

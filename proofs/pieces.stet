@@ -1,0 +1,722 @@
+// Why the best runs of dips are the best pieces.
+
+part of pieces
+
+spec fn Job.bag_mm3(self) -> Int { @load.bag_ml * 1000 }
+
+// The gaps from station `from` up to station `to`.
+spec fn Job.between(self, side: Side, from: Int, to: Int) -> [u32] {
+  if 0 <= from <= to <= @gaps(side).size { @gaps(side)[from..to] } else { [] }
+}
+
+spec fn Sums.are_of(self, under: [u32]) -> Bool {
+  @count <= under.size
+    and @total_mm == under[..@count].sum()
+    and @usefulness == patches.sum_of_squares(under[..@count])
+}
+
+spec fn is_tally(tally: Tally, gaps: [u32], job: Job) -> Bool {
+  opaque
+
+  tally.bags * job.bag_mm3() + tally.rest == gaps.sum() * job.station_mm2
+    and tally.rest < job.bag_mm3()
+    and tally.value == patches.sum_of_squares(gaps)
+}
+
+proof fn piece_can_be_counted(patch: Patch, span: Span, job: Job) {
+  require job.is_valid(), job.is_whole(patch), patch.first <= span.first <= span.last <= patch.last
+
+  spec gaps = job.gaps(patch.side)
+
+  claim not patches.are_too_large(gaps[span.first..span.last + 1], job.station_mm2)
+
+  under = gaps[patch.first..patch.last + 1]
+  (from, to) = (span.first - patch.first, span.last + 1 - patch.first)
+  patches.part_is_no_larger(under, from, to, job.station_mm2)
+  prove under[from..to] == gaps[span.first..span.last + 1]
+}
+
+// The dips.
+
+// Whether `dip` is made from a span whose stations are counted from the patch's first.
+spec fn is_dip_for(dip: Dip, span: Span, patch: Patch, row: Int, job: Job) -> Bool {
+  under = job.between(patch.side, patch.first, patch.last + 1)
+  dip.item.row == row
+    and span.first <= span.last < under.size
+    and dip.span.first == patch.first + span.first
+    and dip.span.last == patch.first + span.last
+    and is_tally(dip.item.start, under[..span.first], job)
+    and is_tally(dip.item.end, under[..span.last + 1], job)
+}
+
+spec fn is_dip_under(dip: Dip, patch: Patch, job: Job) -> Bool {
+  patch.first <= dip.span.first <= dip.span.last <= patch.last
+    and job.has_dip_edges(patch.side, dip.span)
+    and (every at in dip.span.first..=dip.span.last { job.is_in_dip(patch.side, at) })
+    and is_tally(dip.item.start, job.between(patch.side, patch.first, dip.span.first), job)
+    and is_tally(dip.item.end, job.between(patch.side, patch.first, dip.span.last + 1), job)
+}
+
+spec fn has_dip_at(dips: [Dip], row: Int, at: Int) -> Bool {
+  any dip in dips { dip.item.row == row and dip.span.has(at) }
+}
+
+spec fn are_dips_in_order(dips: [Dip]) -> Bool {
+  every i in 0..dips.size, j in i + 1..dips.size {
+    dips[i].item.row < dips[j].item.row
+      or (dips[i].item.row == dips[j].item.row and dips[i].span.last + 1 < dips[j].span.first)
+  }
+}
+
+spec fn are_dips_under(dips: [Dip], patch: Patch, row: Int, job: Job) -> Bool {
+  are_dips_in_order(dips)
+    and (every dip in dips { dip.item.row == row and is_dip_under(dip, patch, job) })
+    and every at in patch.first..=patch.last {
+      if job.is_in_dip(patch.side, at) { has_dip_at(dips, row, at) }
+    }
+}
+
+// Whether these are all the dips of the first `count` patches.
+spec fn are_dips(dips: [Dip], whole: [Patch], count: Int, job: Job) -> Bool {
+  count <= whole.size
+    and are_dips_in_order(dips)
+    and (every dip in dips {
+      dip.item.row < count and is_dip_under(dip, whole[dip.item.row], job)
+    })
+    and every row in 0..count, at in whole[row].first..=whole[row].last {
+      if job.is_in_dip(whole[row].side, at) { has_dip_at(dips, row, at) }
+    }
+}
+
+// No dip crosses a patch's edge, so its own gaps show the same dips as the track's do.
+proof fn patch_shows_its_dips(patch: Patch, job: Job, at: Int) {
+  require job.has_dip_edges(patch.side, patch.span())
+  require patch.first <= at <= patch.last < job.gaps(patch.side).size
+
+  spec gaps = job.gaps(patch.side)
+  spec under = gaps[patch.first..patch.last + 1]
+  spec tolerance = job.rules.tolerance_mm
+  spec depth = job.rules.min_depth_mm
+
+  claim job.is_in_dip(patch.side, at) == spans.is_in_dip(under, tolerance, depth, at - patch.first)
+
+  prove every i in patch.first..=patch.last { under[i - patch.first] == gaps[i] }
+  prove every deep in 0..gaps.size {
+    if leads_to(gaps, tolerance, depth, at, deep) {
+      spans.is_in_dip(under, tolerance, depth, at - patch.first)
+    }
+  } by {
+    deep_station_is_inside(patch, job, at, deep)
+    prove leads_to(under, tolerance, depth, at - patch.first, deep - patch.first)
+  }
+
+  prove every deep in 0..under.size {
+    if leads_to(under, tolerance, depth, at - patch.first, deep) {
+      spans.is_in_dip(gaps, tolerance, depth, at)
+    }
+  } by {
+    prove leads_to(gaps, tolerance, depth, at, deep + patch.first)
+  }
+}
+
+// Whether station `deep` is what puts station `at` in a dip.
+spec fn leads_to(gaps: [u32], tolerance: Int, depth: Int, at: Int, deep: Int) -> Bool {
+  0 <= at < gaps.size
+    and 0 <= deep < gaps.size
+    and gaps[deep] >= depth
+    and every i in min(at, deep)..=max(at, deep) { gaps[i] > tolerance }
+}
+
+proof fn deep_station_is_inside(patch: Patch, job: Job, at: Int, deep: Int) {
+  spec gaps = job.gaps(patch.side)
+
+  require job.has_dip_edges(patch.side, patch.span()), patch.first <= at <= patch.last
+  require leads_to(gaps, job.rules.tolerance_mm, job.rules.min_depth_mm, at, deep)
+
+  claim patch.first <= deep <= patch.last
+
+  prove if deep < patch.first {
+    leads_to(gaps, job.rules.tolerance_mm, job.rules.min_depth_mm, patch.first - 1, deep)
+  }
+
+  prove if deep > patch.last {
+    leads_to(gaps, job.rules.tolerance_mm, job.rules.min_depth_mm, patch.last + 1, deep)
+  }
+}
+
+pub proof fn piece_has_deep_station(piece: Patch, job: Job) {
+  require job.has_dip_edges(piece.side, piece.span()), job.is_estimated(piece)
+
+  spec gaps = job.gaps(piece.side)
+
+  claim any at in piece.first..=piece.last { gaps[at] >= job.rules.min_depth_mm }
+
+  prove every deep in 0..gaps.size {
+    if leads_to(gaps, job.rules.tolerance_mm, job.rules.min_depth_mm, piece.first, deep) {
+      piece.first <= deep <= piece.last
+    }
+  } by {
+    deep_station_is_inside(piece, job, piece.first, deep)
+  }
+}
+
+proof fn found_dips_are_under(dips: [Dip], found: [Span], patch: Patch, row: Int, job: Job) {
+  spec under = job.between(patch.side, patch.first, patch.last + 1)
+
+  require job.has_dip_edges(patch.side, patch.span()),
+    job.is_estimated(patch),
+    spans.are_apart(found)
+  require dips.size == found.size,
+    every i in 0..dips.size { is_dip_for(dips[i], found[i], patch, row, job) }
+  require every at in 0..under.size {
+    spans.is_covered(found, at)
+      == spans.is_in_dip(under, job.rules.tolerance_mm, job.rules.min_depth_mm, at)
+  }
+
+  claim are_dips_under(dips, patch, row, job)
+
+  prove every at in patch.first..=patch.last {
+    job.is_in_dip(patch.side, at) == spans.is_covered(found, at - patch.first)
+  } by {
+    patch_shows_its_dips(patch, job, at)
+  }
+
+  prove every i in 0..dips.size { is_dip_under(dips[i], patch, job) } by {
+    prove not spans.is_covered(found, found[i].first - 1)
+      and not spans.is_covered(found, found[i].last + 1)
+    prove every at in dips[i].span.first..=dips[i].span.last {
+      spans.is_covered(found, at - patch.first)
+    }
+
+    prove under[..found[i].first] == job.between(patch.side, patch.first, dips[i].span.first)
+    prove under[..found[i].last + 1] == job.between(patch.side, patch.first, dips[i].span.last + 1)
+  }
+}
+
+proof fn one_more_row(dips: [Dip], more: [Dip], whole: [Patch], row: Int, job: Job) {
+  require 0 <= row < whole.size,
+    are_dips(dips, whole, row, job),
+    are_dips_under(more, whole[row], row, job)
+
+  claim are_dips(dips + more, whole, row + 1, job)
+}
+
+// A run's figures.
+
+spec fn items_in(dips: [Dip]) -> [Item] { dips.map(dip => dip.item) }
+
+spec fn holds(bags: Int, gaps: [u32], job: Job) -> Bool {
+  (bags - 1) * job.bag_mm3() < gaps.sum() * job.station_mm2 <= bags * job.bag_mm3()
+}
+
+proof fn tallies_differ_by_gaps(start: Tally, end: Tally, before: [u32], under: [u32], job: Job) {
+  require job.is_valid(), is_tally(start, before, job), is_tally(end, before + under, job)
+
+  claim holds(runs.bags_between(start, end), under, job)
+  claim end.value - start.value == patches.sum_of_squares(under)
+
+  prove (before + under).sum() == before.sum() + under.sum()
+}
+
+proof fn more_gaps_take_no_fewer_bags(fewer: Int, less: [u32], bags: Int, more: [u32], job: Job) {
+  require job.is_valid(), holds(fewer, less, job), holds(bags, more, job), less.sum() <= more.sum()
+
+  claim fewer <= bags
+  claim if more.sum() > 0 { bags >= 1 }
+
+  prove less.sum() * job.station_mm2 <= more.sum() * job.station_mm2
+}
+
+spec fn gaps_of_run(dips: [Dip], whole: [Patch], job: Job, first: Int, last: Int) -> [u32] {
+  if not (0 <= first <= last < dips.size and dips[first].item.row < whole.size) { return [] }
+  job.between(whole[dips[first].item.row].side, dips[first].span.first, dips[last].span.last + 1)
+}
+
+proof fn run_has_its_figures(dips: [Dip], whole: [Patch], job: Job, first: Int, last: Int) {
+  require are_whole(whole, job),
+    are_dips(dips, whole, whole.size, job),
+    runs.is_run(items_in(dips), first, last)
+
+  spec under = gaps_of_run(dips, whole, job, first, last)
+
+  claim holds(runs.cost(items_in(dips), first, last), under, job)
+  claim runs.worth(items_in(dips), first, last) == patches.sum_of_squares(under)
+
+  patch = whole[dips[first].item.row]
+  before = job.between(patch.side, patch.first, dips[first].span.first)
+  prove is_dip_under(dips[first], patch, job) and is_dip_under(dips[last], patch, job)
+  prove before + under == job.between(patch.side, patch.first, dips[last].span.last + 1)
+  tallies_differ_by_gaps(dips[first].item.start, dips[last].item.end, before, under, job)
+}
+
+proof fn dip_is_not_empty(side: Side, from: Int, to: Int, job: Job) {
+  require job.is_valid(), job.is_in_dip(side, from), from < to <= job.gaps(side).size
+
+  claim job.between(side, from, to).sum() > 0
+  claim patches.sum_of_squares(job.between(side, from, to)) > 0
+
+  prove job.between(side, from, to)[0] > 0
+}
+
+proof fn run_grows(dips: [Dip], whole: [Patch], job: Job, first: Int, last: Int) {
+  spec items = items_in(dips)
+
+  require are_whole(whole, job),
+    are_dips(dips, whole, whole.size, job),
+    runs.is_run(items, first, last)
+
+  claim runs.cost(items, first, last) >= max(1, runs.cost(items, first, last - 1))
+
+  (bags, under) = (runs.cost(items, first, last), gaps_of_run(dips, whole, job, first, last))
+  patch = whole[dips[first].item.row]
+  prove is_dip_under(dips[first], patch, job) and is_dip_under(dips[last], patch, job)
+  run_has_its_figures(dips, whole, job, first, last)
+  dip_is_not_empty(patch.side, dips[first].span.first, dips[last].span.last + 1, job)
+  more_gaps_take_no_fewer_bags(bags, under, bags, under, job)
+  if first < last {
+    less = gaps_of_run(dips, whole, job, first, last - 1)
+    run_has_its_figures(dips, whole, job, first, last - 1)
+    prove less.size <= under.size and less == under[..less.size]
+    patches.part_is_no_larger(under, 0, less.size, 1)
+    more_gaps_take_no_fewer_bags(runs.cost(items, first, last - 1), less, bags, under, job)
+  }
+}
+
+proof fn dips_are_rows(dips: [Dip], whole: [Patch], job: Job) {
+  require are_whole(whole, job), are_dips(dips, whole, whole.size, job)
+
+  spec items = items_in(dips)
+
+  claim runs.are_rows(items)
+
+  prove every first in 0..items.size, last in first..items.size {
+    if runs.is_run(items, first, last) {
+      runs.cost(items, first, last) >= max(1, runs.cost(items, first, last - 1))
+    }
+  } by {
+    run_grows(dips, whole, job, first, last)
+  }
+}
+
+// Runs and pieces.
+
+spec fn is_piece_for(piece: Patch, run: Run, dips: [Dip], whole: [Patch], job: Job) -> Bool {
+  run.first <= run.last < dips.size
+    and dips[run.first].item.row == dips[run.last].item.row < whole.size
+    and piece.side == whole[dips[run.first].item.row].side
+    and piece.first == dips[run.first].span.first
+    and piece.last == dips[run.last].span.last
+    and piece.is_chosen == run.is_chosen
+    and job.is_estimated(piece)
+}
+
+spec fn is_listed_for(piece: Patch, run: Run, dips: [Dip], whole: [Patch], job: Job) -> Bool {
+  is_piece_for(piece, run, dips, whole, job)
+    and piece.is_split == (piece.span() != whole[dips[run.first].item.row].span())
+}
+
+spec fn are_pieces_for(
+  pieces: [Patch],
+  divided: [Run],
+  dips: [Dip],
+  whole: [Patch],
+  job: Job,
+) -> Bool {
+  pieces.size == divided.size
+    and every i in 0..pieces.size { is_piece_for(pieces[i], divided[i], dips, whole, job) }
+}
+
+proof fn estimate_holds_its_gaps(piece: Patch, job: Job) {
+  require job.is_estimated(piece)
+
+  spec under = job.between(piece.side, piece.first, piece.last + 1)
+
+  claim holds(piece.bags, under, job) and piece.usefulness == patches.sum_of_squares(under)
+}
+
+proof fn figures_agree(piece: Patch, run: Run, dips: [Dip], whole: [Patch], job: Job) {
+  require are_whole(whole, job),
+    are_dips(dips, whole, whole.size, job),
+    is_piece_for(piece, run, dips, whole, job)
+
+  claim piece.bags == runs.cost(items_in(dips), run.first, run.last)
+  claim piece.usefulness == runs.worth(items_in(dips), run.first, run.last)
+
+  (bags, under) = (
+    runs.cost(items_in(dips), run.first, run.last),
+    gaps_of_run(dips, whole, job, run.first, run.last),
+  )
+  run_has_its_figures(dips, whole, job, run.first, run.last)
+  estimate_holds_its_gaps(piece, job)
+  more_gaps_take_no_fewer_bags(bags, under, piece.bags, under, job)
+  more_gaps_take_no_fewer_bags(piece.bags, under, bags, under, job)
+}
+
+spec fn have_same_figures(pieces: [Patch], divided: [Run], items: [Item]) -> Bool {
+  pieces.size == divided.size and every i in 0..pieces.size {
+    pieces[i].is_chosen == divided[i].is_chosen
+      and pieces[i].bags == runs.cost(items, divided[i].first, divided[i].last)
+      and pieces[i].usefulness == runs.worth(items, divided[i].first, divided[i].last)
+  }
+}
+
+proof fn all_figures_agree(pieces: [Patch], divided: [Run], dips: [Dip], whole: [Patch], job: Job) {
+  require are_whole(whole, job),
+    are_dips(dips, whole, whole.size, job),
+    are_pieces_for(pieces, divided, dips, whole, job)
+
+  spec items = items_in(dips)
+
+  claim have_same_figures(pieces, divided, items)
+
+  prove every i in 0..pieces.size {
+    pieces[i].bags == runs.cost(items, divided[i].first, divided[i].last)
+      and pieces[i].usefulness == runs.worth(items, divided[i].first, divided[i].last)
+  } by {
+    figures_agree(pieces[i], divided[i], dips, whole, job)
+  }
+}
+
+proof fn totals_agree(pieces: [Patch], divided: [Run], items: [Item]) {
+  require have_same_figures(pieces, divided, items)
+
+  claim selection.chosen_bags(pieces) == runs.chosen_cost(items, divided)
+  claim selection.chosen_usefulness(pieces) == runs.chosen_value(items, divided)
+  claim selection.chosen_count(pieces) == runs.chosen_count(divided)
+}
+
+// Two runs are in order just when their pieces are.
+proof fn orders_agree(
+  a: Patch,
+  b: Patch,
+  of_a: Run,
+  of_b: Run,
+  dips: [Dip],
+  whole: [Patch],
+  job: Job,
+) {
+  require are_whole(whole, job), are_dips(dips, whole, whole.size, job)
+  require is_piece_for(a, of_a, dips, whole, job), is_piece_for(b, of_b, dips, whole, job)
+
+  claim (of_a.last < of_b.first)
+    == if a.side == b.side { a.last + 1 < b.first } else { a.side is :left }
+
+  (end, start) = (dips[of_a.last], dips[of_b.first])
+  prove is_dip_under(end, whole[end.item.row], job)
+    and is_dip_under(start, whole[start.item.row], job)
+}
+
+proof fn runs_make_a_listing(
+  pieces: [Patch],
+  divided: [Run],
+  dips: [Dip],
+  whole: [Patch],
+  job: Job,
+) {
+  require are_whole(whole, job), are_dips(dips, whole, whole.size, job), pieces.size == divided.size
+  require every i in 0..pieces.size { is_listed_for(pieces[i], divided[i], dips, whole, job) }
+  require runs.are_runs(items_in(dips), divided), runs.divides_all(items_in(dips), divided)
+
+  claim is_listing(pieces, whole, job)
+
+  prove every i in 0..pieces.size, j in i + 1..pieces.size {
+    if pieces[i].side == pieces[j].side {
+      pieces[i].last + 1 < pieces[j].first
+    } else {
+      pieces[i].side is :left
+    }
+  } by {
+    orders_agree(pieces[i], pieces[j], divided[i], divided[j], dips, whole, job)
+  }
+
+  prove every i in 0..pieces.size {
+    job.has_dip_edges(pieces[i].side, pieces[i].span())
+      and whole[dips[divided[i].first].item.row].contains(pieces[i])
+      and every row in 0..whole.size {
+        if whole[row].contains(pieces[i]) { row == dips[divided[i].first].item.row }
+      }
+  } by {
+    piece_is_in_its_row(pieces[i], divided[i], dips, whole, job)
+  }
+
+  prove are_pieces(pieces, whole, job)
+  prove every row in 0..whole.size, at in whole[row].first..=whole[row].last {
+    if job.is_in_dip(whole[row].side, at) { patches.is_listed(pieces, whole[row].side, at) }
+  } by {
+    dip = dip_at(dips, row, at)
+    prove has_dip_at(dips, row, at)
+    prove any run in divided { run.first <= dip <= run.last }
+    i = divided.find_where(run => run.first <= dip <= run.last) else 0
+    prove pieces[i].covers(whole[row].side, at)
+  }
+}
+
+proof fn piece_is_in_its_row(piece: Patch, run: Run, dips: [Dip], whole: [Patch], job: Job) {
+  require are_whole(whole, job),
+    are_dips(dips, whole, whole.size, job),
+    is_piece_for(piece, run, dips, whole, job)
+
+  claim job.has_dip_edges(piece.side, piece.span())
+  claim every row in 0..whole.size {
+    whole[row].contains(piece) == (row == dips[run.first].item.row)
+  }
+
+  patch = whole[dips[run.first].item.row]
+  prove is_dip_under(dips[run.first], patch, job) and is_dip_under(dips[run.last], patch, job)
+}
+
+spec fn dip_at(dips: [Dip], row: Int, at: Int) -> Int {
+  opaque
+
+  claim if has_dip_at(dips, row, at) {
+    0 <= result < dips.size and dips[result].item.row == row and dips[result].span.has(at)
+  }
+
+  dips.find_where(dip => dip.item.row == row and dip.span.has(at)) else 0
+}
+
+spec fn row_of(piece: Patch, whole: [Patch]) -> Int {
+  opaque
+
+  claim if any patch in whole { patch.contains(piece) } {
+    0 <= result < whole.size and whole[result].contains(piece)
+  }
+
+  whole.find_where(patch => patch.contains(piece)) else 0
+}
+
+spec fn run_for(piece: Patch, dips: [Dip], whole: [Patch]) -> Run {
+  row = row_of(piece, whole)
+  Run {
+    first: Size.of(dip_at(dips, row, piece.first)) else 0,
+    last: Size.of(dip_at(dips, row, piece.last)) else 0,
+    is_chosen: piece.is_chosen,
+  }
+}
+
+proof fn piece_is_a_run(piece: Patch, dips: [Dip], whole: [Patch], job: Job) {
+  require dips.size <= 1 << 56
+  require are_whole(whole, job), are_dips(dips, whole, whole.size, job)
+  require job.has_dip_edges(piece.side, piece.span()),
+    job.is_estimated(piece),
+    any patch in whole { patch.contains(piece) }
+
+  claim is_piece_for(piece, run_for(piece, dips, whole), dips, whole, job)
+
+  (row, run) = (row_of(piece, whole), run_for(piece, dips, whole))
+  prove has_dip_at(dips, row, piece.first) and has_dip_at(dips, row, piece.last)
+  prove is_dip_under(dips[run.first], whole[row], job)
+    and is_dip_under(dips[run.last], whole[row], job)
+}
+
+proof fn pieces_are_runs(pieces: [Patch], dips: [Dip], whole: [Patch], job: Job) {
+  require dips.size <= 1 << 56
+  require are_whole(whole, job),
+    are_dips(dips, whole, whole.size, job),
+    are_pieces(pieces, whole, job)
+
+  spec divided = pieces.map(piece => run_for(piece, dips, whole))
+
+  claim are_pieces_for(pieces, divided, dips, whole, job) and runs.are_runs(items_in(dips), divided)
+
+  prove every i in 0..pieces.size { is_piece_for(pieces[i], divided[i], dips, whole, job) } by {
+    piece_is_a_run(pieces[i], dips, whole, job)
+  }
+
+  prove every i in 0..pieces.size, j in i + 1..pieces.size {
+    divided[i].last < divided[j].first
+  } by {
+    orders_agree(pieces[i], pieces[j], divided[i], divided[j], dips, whole, job)
+  }
+}
+
+proof fn best_runs_are_best_pieces(
+  pieces: [Patch],
+  divided: [Run],
+  dips: [Dip],
+  whole: [Patch],
+  job: Job,
+) {
+  spec items = items_in(dips)
+
+  require dips.size <= 1 << 56
+  require are_whole(whole, job),
+    are_dips(dips, whole, whole.size, job),
+    are_pieces_for(pieces, divided, dips, whole, job)
+  require runs.is_best(items, divided, job.load.bags), runs.prefers_earlier(items, divided)
+
+  claim selection.chosen_bags(pieces) == runs.chosen_cost(items, divided)
+  claim is_best(pieces, whole, job) and selection.prefers_earlier(pieces)
+
+  all_figures_agree(pieces, divided, dips, whole, job)
+  totals_agree(pieces, divided, items)
+  prove every other: [Patch] {
+    if are_pieces(other, whole, job) and selection.chosen_bags(other) <= job.load.bags {
+      not selection.is_better(other, pieces)
+    }
+  } by {
+    others = other.map(piece => run_for(piece, dips, whole))
+    pieces_are_runs(other, dips, whole, job)
+    all_figures_agree(other, others, dips, whole, job)
+    totals_agree(other, others, items)
+    prove not runs.is_better(items, others, divided)
+  }
+}
+
+// Any choice from the listed pieces is a choice of pieces.
+proof fn best_pieces_are_best_choice(pieces: [Patch], whole: [Patch], job: Job) {
+  require are_pieces(pieces, whole, job),
+    is_best(pieces, whole, job),
+    selection.prefers_earlier(pieces)
+  require selection.chosen_bags(pieces) <= job.load.bags
+
+  claim selection.is_best_choice(pieces, job.load.bags) and selection.breaks_ties_right(pieces)
+
+  prove every other: [Patch] {
+    if selection.are_same_patches(pieces, other) { are_pieces(other, whole, job) }
+  } by {
+    prove every i in 0..other.size { job.is_estimated(other[i]) } by {
+      prove job.is_estimated(pieces[i])
+    }
+  }
+}
+
+// Patches that aren't split.
+
+pub proof fn whole_patches_are_a_listing(whole: [Patch], job: Job) {
+  require are_whole(whole, job), every patch in whole { not patch.is_split }
+
+  claim is_listing(whole, whole, job)
+
+  prove every i in 0..whole.size, j in 0..whole.size { whole[i].contains(whole[j]) == (i == j) }
+}
+
+pub proof fn filling_all_is_best(whole: [Patch], job: Job) {
+  require are_whole(whole, job), every patch in whole { patch.is_chosen }
+
+  claim is_best(whole, whole, job)
+
+  prove whole[..whole.size] == whole
+  prove every other: [Patch] {
+    if are_pieces(other, whole, job) { not selection.is_better(other, whole) }
+  } by {
+    pieces_do_no_better(other, whole, job, whole.size, 0)
+    prove selection.chosen_usefulness(other) <= selection.chosen_usefulness(whole)
+  }
+}
+
+// Whether `other` does no better than filling the patches that are `done`, and the gaps `under` a
+// part of the next one.
+spec fn does_no_better(other: [Patch], done: [Patch], under: [u32], job: Job) -> Bool {
+  more = selection.chosen_usefulness(other) - selection.chosen_usefulness(done)
+  more <= patches.sum_of_squares(under)
+    and if more == patches.sum_of_squares(under) {
+      under.sum() * job.station_mm2
+          <= (selection.chosen_bags(other) - selection.chosen_bags(done)) * job.bag_mm3()
+        and selection.chosen_count(other) >= selection.chosen_count(done) + min(more, 1)
+    }
+}
+
+spec fn start_of_row(whole: [Patch], job: Job, row: Int, end: Int) -> [u32] {
+  if 0 <= row < whole.size { job.between(whole[row].side, whole[row].first, end) } else { [] }
+}
+
+// The pieces all lie before station `end` of the patch at `row`.
+proof fn pieces_do_no_better(other: [Patch], whole: [Patch], job: Job, row: Int, end: Int) {
+  require are_whole(whole, job),
+    are_pieces(other, whole, job),
+    every patch in whole { patch.is_chosen }
+  require 0 <= row <= whole.size,
+    row == whole.size or whole[row].first <= end <= whole[row].last + 1
+  require every piece in other {
+    row_of(piece, whole) < row or (row_of(piece, whole) == row and piece.last < end)
+  }
+
+  decreases row + other.size
+
+  claim does_no_better(other, whole[..row], start_of_row(whole, job, row, end), job)
+
+  under = start_of_row(whole, job, row, end)
+  prove every piece in other {
+    0 <= row_of(piece, whole) < whole.size and whole[row_of(piece, whole)].contains(piece)
+  }
+
+  prove every i in 0..other.size, j in i + 1..other.size {
+    row_of(other[i], whole) <= row_of(other[j], whole)
+  }
+
+  if other.last() is some(piece) and row_of(piece, whole) == row {
+    earlier = other[..other.size - 1]
+    before = start_of_row(whole, job, row, piece.first)
+    pieces_do_no_better(earlier, whole, job, row, piece.first)
+    one_more_piece(earlier, piece, whole[..row], before, job)
+    prove earlier + [piece] == other
+    through = before + job.between(piece.side, piece.first, piece.last + 1)
+    after = job.between(piece.side, piece.last + 1, end)
+    more_gaps(other, whole[..row], through, after, job)
+    prove through + after == under
+  } else {
+    if row > 0 {
+      patch = whole[row - 1]
+      pieces_do_no_better(other, whole, job, row - 1, patch.last + 1)
+      one_more_patch(other, whole[..row - 1], patch, job)
+      prove whole[..row - 1] + [patch] == whole[..row]
+    } else {
+      prove other.size == 0
+    }
+
+    more_gaps(other, whole[..row], [], under, job)
+    prove [] + under == under
+  }
+}
+
+proof fn totals_with_one_more(list: [Patch], last: Patch) {
+  spec count = if last.is_chosen { 1 } else { 0 }
+
+  claim selection.chosen_count(list + [last]) == selection.chosen_count(list) + count
+  claim selection.chosen_bags(list + [last]) == selection.chosen_bags(list) + count * last.bags
+  claim selection.chosen_usefulness(list + [last])
+    == selection.chosen_usefulness(list) + count * last.usefulness
+}
+
+proof fn sums_add_up(a: [u32], b: [u32]) {
+  claim (a + b).sum() == a.sum() + b.sum()
+  claim patches.sum_of_squares(a + b) == patches.sum_of_squares(a) + patches.sum_of_squares(b)
+  claim 0 <= a.sum() <= patches.sum_of_squares(a) and 0 <= b.sum() <= patches.sum_of_squares(b)
+}
+
+proof fn one_more_piece(earlier: [Patch], piece: Patch, done: [Patch], before: [u32], job: Job) {
+  spec under = job.between(piece.side, piece.first, piece.last + 1)
+
+  require job.is_valid(), job.is_estimated(piece), job.is_in_dip(piece.side, piece.first)
+  require does_no_better(earlier, done, before, job)
+
+  claim does_no_better(earlier + [piece], done, before + under, job)
+
+  estimate_holds_its_gaps(piece, job)
+  dip_is_not_empty(piece.side, piece.first, piece.last + 1, job)
+  totals_with_one_more(earlier, piece)
+  sums_add_up(before, under)
+}
+
+proof fn more_gaps(other: [Patch], done: [Patch], under: [u32], after: [u32], job: Job) {
+  require does_no_better(other, done, under, job)
+
+  claim does_no_better(other, done, under + after, job)
+
+  sums_add_up(under, after)
+}
+
+proof fn one_more_patch(other: [Patch], done: [Patch], patch: Patch, job: Job) {
+  require job.is_valid(),
+    job.is_estimated(patch),
+    job.is_in_dip(patch.side, patch.first),
+    patch.is_chosen
+  require does_no_better(other, done, job.between(patch.side, patch.first, patch.last + 1), job)
+
+  claim does_no_better(other, done + [patch], [], job)
+
+  estimate_holds_its_gaps(patch, job)
+  dip_is_not_empty(patch.side, patch.first, patch.last + 1, job)
+  totals_with_one_more(done, patch)
+}
