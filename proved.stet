@@ -1,7 +1,8 @@
 // What's proved about whole kinds of road.
 
 import ./dips
-import ./patches { Load, Rules }
+import ./patches { Load, Patch, Rules }
+import ./selection
 import ./straightedge
 import ./survey { Mark, Side, Survey }
 
@@ -243,4 +244,96 @@ pub proof fn drain_is_never_bridged(
   prove every gap_mm: Int {
     a.has_gap(side, straightedge_mm, at, gap_mm) == b.has_gap(side, straightedge_mm, at, gap_mm)
   }
+}
+
+// Whether two sets of rules are the same, except that the second lets patches be split.
+pub spec fn has_splits_allowed(before: Rules, after: Rules) -> Bool {
+  not before.may_split and after == Rules { ..before, may_split: true }
+}
+
+pub proof fn splits_make_no_plan_less_useful(
+  survey: Survey,
+  before: Rules,
+  after: Rules,
+  load: Load,
+) {
+  require has_splits_allowed(before, after)
+
+  claim if dips.plan(survey, before, load) returns whole
+      and dips.plan(survey, after, load) returns split {
+    selection.chosen_usefulness(split.patches) >= selection.chosen_usefulness(whole.patches)
+  }
+
+  if dips.plan(survey, before, load) returns whole
+      and dips.plan(survey, after, load) returns split {
+    prove dips.are_pieces(whole.patches, survey, before, load)
+    splits_change_no_piece(whole.patches, survey, before, after, load)
+    prove not selection.is_better(whole.patches, split.patches)
+  }
+}
+
+proof fn splits_change_no_piece(
+  list: [Patch],
+  survey: Survey,
+  before: Rules,
+  after: Rules,
+  load: Load,
+) {
+  require has_splits_allowed(before, after), dips.are_pieces(list, survey, before, load)
+
+  claim dips.are_pieces(list, survey, after, load)
+
+  prove every side in Side.all, at: Int {
+    patches.needs_patch(survey, before, side, at) == patches.needs_patch(survey, after, side, at)
+  }
+}
+
+pub proof fn splits_change_nothing_if_all_fits(
+  survey: Survey,
+  before: Rules,
+  after: Rules,
+  load: Load,
+) {
+  require has_splits_allowed(before, after)
+
+  claim if dips.plan(survey, before, load) returns whole
+      and dips.plan(survey, after, load) returns split {
+    if whole.patches.sum(patch => patch.bags) <= load.bags { split == whole }
+  }
+
+  if dips.plan(survey, before, load) returns whole {
+    prove dips.are_pieces(whole.patches, survey, before, load)
+    pieces_are_useful(whole.patches, survey, before, load)
+    all_that_fit_are_chosen(whole.patches, load.bags)
+  }
+}
+
+proof fn pieces_are_useful(list: [Patch], survey: Survey, rules: Rules, load: Load) {
+  require rules.is_valid(), dips.are_pieces(list, survey, rules, load)
+
+  claim every piece in list { piece.usefulness > 0 } by {
+    under = survey.widest_gaps(piece.side, rules.straightedge_mm)[piece.first..piece.last + 1]
+    prove under[0] > 0
+  }
+}
+
+proof fn all_that_fit_are_chosen(list: [Patch], bags: Int) {
+  require selection.is_best_choice(list, bags), every patch in list { patch.usefulness > 0 }
+  require list.size <= 1 << 48
+
+  claim if list.sum(patch => patch.bags) <= bags {
+    every patch in list { patch.is_chosen }
+  }
+
+  all = list.map(patch => Patch { ..patch, is_chosen: true })
+  prove selection.are_same_patches(list, all)
+  prove selection.chosen_bags(all) == list.sum(patch => patch.bags)
+  prove selection.chosen_usefulness(all) == list.sum(patch => patch.usefulness)
+}
+
+pub proof fn splits_change_no_refusal(survey: Survey, before: Rules, after: Rules, load: Load) {
+  require has_splits_allowed(before, after)
+
+  claim if dips.plan(survey, before, load) returns _ { dips.plan(survey, after, load) never fails }
+  claim if dips.plan(survey, after, load) returns _ { dips.plan(survey, before, load) never fails }
 }
