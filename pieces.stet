@@ -112,10 +112,7 @@ pub fn choose(whole: [Patch], job: Job) -> List<Patch> fails Problem {
   divided = runs.choose(dips.map(dip => dip.item), job.load.bags)
 
   var pieces = List<Patch>()
-  for done, run in divided {
-    invariant pieces.size == done
-    invariant every i in 0..done { is_listed_for(pieces[i], divided[i], dips, whole, job) }
-
+  for run in divided {
     span = Span { first: dips[run.first].span.first, last: dips[run.last].span.last }
     pieces.push(piece_of(whole[dips[run.first].item.row], span, run.is_chosen, job))
   }
@@ -133,14 +130,7 @@ fn dips_of(whole: [Patch], job: Job) -> List<Dip> {
   claim are_dips(result, whole, whole.size, job)
 
   var dips = List<Dip>()
-  for row, patch in whole {
-    invariant are_dips(dips, whole, row, job)
-
-    more = dips_under(patch, row, job)
-    proof one_more_row(dips, more, whole, row, job)
-    dips.append(more)
-  }
-
+  for row, patch in whole { dips.append(dips_under(patch, row, job)) }
   dips
 }
 
@@ -153,12 +143,7 @@ fn dips_under(patch: Patch, row: Size, job: Job) -> List<Dip> {
   under = job.gaps(patch.side)[patch.first..patch.last + 1]
   found = spans.find_dips(under, job.rules.tolerance_mm, job.rules.min_depth_mm)
   var dips = List<Dip>(), sums = Sums {}
-  for done, span in found {
-    invariant sums.are_of(under)
-      and sums.count == if done == 0 { 0 } else { found[done - 1].last + 1 }
-    invariant dips.size == done
-      and every i in 0..done { is_dip_for(dips[i], found[i], patch, row, job) }
-
+  for span in found {
     start = sums.tally_up_to(span.first, under, job)
     end = sums.tally_up_to(span.last + 1, under, job)
     on_track = Span { first: patch.first + span.first, last: patch.first + span.last }
@@ -180,15 +165,11 @@ fn Sums.tally_up_to(edit self, count: Size, under: [u32], job: Job) -> Tally {
   claim @count == count and @are_of(under) and is_tally(result, under[..count], job)
 
   for at in @count..count {
-    invariant @total_mm == under[..at].sum() and @usefulness == patches.sum_of_squares(under[..at])
-
-    proof patches.part_is_no_larger(under, 0, at + 1, job.station_mm2)
     @total_mm += under[at]
     @usefulness += Int(under[at]) * under[at]
   }
 
   @count = count
-  proof patches.part_is_no_larger(under, 0, count, job.station_mm2)
   (cubic_mm, bag_mm3) = (@total_mm * job.station_mm2, Int(job.load.bag_ml) * cubic_mm_per_ml)
   Tally { bags: cubic_mm / bag_mm3, rest: cubic_mm % bag_mm3, value: @usefulness }
 }

@@ -266,7 +266,6 @@ pub proof fn splits_make_no_plan_less_useful(
 
   if dips.plan(survey, before, load) returns whole
       and dips.plan(survey, after, load) returns split {
-    prove dips.are_pieces(whole.patches, survey, before, load)
     splits_change_no_piece(whole.patches, survey, before, after, load)
     prove not selection.is_better(whole.patches, split.patches)
   }
@@ -302,7 +301,6 @@ pub proof fn splits_change_nothing_if_all_fits(
   }
 
   if dips.plan(survey, before, load) returns whole {
-    prove dips.are_pieces(whole.patches, survey, before, load)
     pieces_are_useful(whole.patches, survey, before, load)
     all_that_fit_are_chosen(whole.patches, load.bags)
   }

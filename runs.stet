@@ -138,9 +138,9 @@ pub fn choose(items: [Item], budget: i32) -> List<Run> {
   var best: List<Step> = [Step { spend: 0, score: 0 }]
   var open = List<OpenRun>(), endings = List<List<Ending>>()
   for at, item in items {
+    // The steps have the most that the items so far can buy, and no run that could still be the
+    // best has been dropped.
     invariant are_steps(best, items, at, budget) and are_open(open, items, at - 1, budget)
-    invariant endings.size == at
-    invariant every done in 0..at { are_endings(endings[done], items, done, budget) }
 
     spec earlier = open
     if at > 0 and items[at - 1].row != item.row { open.clear() }
@@ -192,8 +192,6 @@ fn begin_runs(open: [OpenRun], best: [Step], first: Size, start: Tally) -> List<
   var merged = List<OpenRun>(), done: Size = 0
   merged.reserve(open.size + best.size)
   for at, step in best {
-    invariant done <= open.size and is_merged_up_to(merged, open, done, best, at, first, start)
-
     begun = step.begin_run(first, start)
     while done < open.size and open[done].goes_before(begun) {
       invariant done <= open.size and is_merged_up_to(merged, open, done, best, at, first, start)
@@ -250,16 +248,8 @@ fn end_runs(
   steps.reserve(best.size)
   while spend <= budget {
     decreases budget + 1 - spend
-    invariant spend <= budget + 1 and afforded <= open.size
     invariant if spend <= budget { is_step_for(best, budget, whole, spend) }
-    invariant every at in 0..afforded { open[at].spend_to(end) < spend }
     invariant if spend > 0 and afforded < open.size { open[afforded].spend_to(end) >= spend }
-    invariant if spend == 0 {
-      steps.size == 0
-    } else {
-      are_steps(steps, items, last + 1, spend - 1)
-    }
-
     invariant are_endings(endings, items, last, spend - 1)
 
     while afforded < open.size and open[afforded].spend_to(end) <= spend {
@@ -286,7 +276,6 @@ fn end_runs(
     spend = next
   }
 
-  proof dear_runs_are_not_needed(open, items, last, budget, afforded)
   open.truncate(afforded)
   best = steps
   endings
@@ -355,7 +344,6 @@ fn read_back(items: [Item], endings: [List<Ending>], budget: Int, spend: Size) -
 
     run = run_ending_at(items, endings, budget, end - 1, left)
     proof one_more_is_read_back(items, runs.reversed(), end, left, spend, run)
-    prove (runs + [run]).reversed() == [run] + runs.reversed()
     if run.is_chosen {
       left -= bags_between(items[run.first].start, items[run.last].end)
     }

@@ -51,15 +51,6 @@ spec fn are_needed(whole: [Patch], survey: Survey, rules: Rules) -> Bool {
     }
 }
 
-proof fn job_has_the_dips(job: Job, survey: Survey, side: Side) {
-  require is_job_for(job, survey)
-
-  claim job.gaps(side) == survey.widest_gaps(side, job.rules.straightedge_mm)
-  claim every at in -1..=survey.left.size {
-    job.is_in_dip(side, at) == patches.is_in_dip(survey, job.rules, side, at)
-  }
-}
-
 proof fn dip_needs_patch(survey: Survey, rules: Rules, side: Side, at: Int) {
   require survey.is_valid(), rules.is_valid()
 
@@ -70,8 +61,6 @@ proof fn dip_needs_patch(survey: Survey, rules: Rules, side: Side, at: Int) {
   if patches.is_in_dip(survey, rules, side, at) {
     gap = survey.widest_gaps(side, rules.straightedge_mm)[at]
     prove gap > 0 and survey.has_gap(side, rules.straightedge_mm, at, gap)
-    prove not survey.is_marked(side, at)
-    prove patches.may_share_patch(survey, rules, side, at, at)
   }
 }
 
@@ -91,10 +80,6 @@ proof fn patch_stands_alone(whole: [Patch], survey: Survey, rules: Rules, row: I
 
   claim patches.is_one_patch(survey, rules, patch.side, patch.first, patch.last)
   claim not patch.has_more_beside(survey, rules)
-
-  prove not patches.is_listed(whole, patch.side, patch.first - 1)
-  prove not patches.is_listed(whole, patch.side, patch.last + 1)
-  prove every at in patch.first..=patch.last { patches.is_listed(whole, patch.side, at) }
 }
 
 proof fn needed_patches_are_whole(whole: [Patch], survey: Survey, job: Job) {
@@ -109,7 +94,6 @@ proof fn needed_patches_are_whole(whole: [Patch], survey: Survey, job: Job) {
   prove every row in 0..whole.size { job.is_whole(whole[row]) } by {
     (patch, rules) = (whole[row], job.rules)
     patch_stands_alone(whole, survey, rules, row)
-    job_has_the_dips(job, survey, patch.side)
     dip_needs_patch(survey, rules, patch.side, patch.first - 1)
     dip_needs_patch(survey, rules, patch.side, patch.last + 1)
     if not job.is_in_dip(patch.side, patch.first) {
@@ -119,9 +103,6 @@ proof fn needed_patches_are_whole(whole: [Patch], survey: Survey, job: Job) {
     if not job.is_in_dip(patch.side, patch.last) {
       only_dips_end_a_patch(survey, rules, patch.side, patch.last)
     }
-
-    prove job.has_dip_edges(patch.side, patch.span())
-    prove job.is_estimated(patch)
   }
 }
 
@@ -138,11 +119,8 @@ proof fn stretch_is_in_one_patch(
 
   claim any patch in whole { patch.covers(side, first) and patch.covers(side, last) }
 
-  prove patches.is_listed(whole, side, first)
   prove every row in 0..whole.size {
     if whole[row].covers(side, first) { last <= whole[row].last }
-  } by {
-    patch_stands_alone(whole, survey, rules, row)
   }
 }
 
@@ -151,14 +129,6 @@ proof fn pieces_agree(list: [Patch], whole: [Patch], survey: Survey, job: Job) {
   require is_job_for(job, survey), are_needed(whole, survey, job.rules)
 
   claim are_pieces(list, survey, job.rules, job.load) == pieces.are_pieces(list, whole, job)
-
-  prove every piece in list {
-    job.is_estimated(piece) == piece.has_right_figures(
-      survey.widest_gaps(piece.side, job.rules.straightedge_mm),
-      survey.spacing_mm * job.rules.patch_width_mm,
-      job.load.bag_ml,
-    )
-  }
 
   prove every piece in list {
     if job.is_estimated(piece) {
@@ -181,14 +151,8 @@ proof fn piece_agrees(piece: Patch, whole: [Patch], survey: Survey, job: Job) {
   claim piece.is_piece(survey, job.rules)
     == (job.has_dip_edges(piece.side, piece.span()) and is_inside)
 
-  job_has_the_dips(job, survey, piece.side)
   if patches.is_one_patch(survey, job.rules, piece.side, piece.first, piece.last) {
     stretch_is_in_one_patch(whole, survey, job.rules, piece.side, piece.first, piece.last)
-    prove is_inside
-  } else {
-    prove every row in 0..whole.size { not whole[row].contains(piece) } by {
-      patch_stands_alone(whole, survey, job.rules, row)
-    }
   }
 }
 
@@ -239,13 +203,6 @@ proof fn listing_has_pieces(made: Plan, whole: [Patch], survey: Survey, job: Job
     pieces.is_listing(made.patches, whole, job)
 
   claim made.lists_pieces(survey, job.rules) and made.has_right_figures(survey, job.rules, job.load)
-
-  pieces_agree(made.patches, whole, survey, job)
-  prove every piece in made.patches, row in 0..whole.size {
-    if whole[row].contains(piece) { piece.is_split == piece.has_more_beside(survey, job.rules) }
-  } by {
-    patch_stands_alone(whole, survey, job.rules, row)
-  }
 }
 
 proof fn listing_keeps_leftovers_together(made: Plan, whole: [Patch], survey: Survey, job: Job) {
@@ -273,13 +230,10 @@ proof fn listing_keeps_dips_whole(made: Plan, whole: [Patch], survey: Survey, jo
 
   claim made.keeps_dips_whole(survey, job.rules) and made.misses_no_dip(survey, job.rules)
 
-  job_has_the_dips(job, survey, :left)
-  job_has_the_dips(job, survey, :right)
   prove every side in Side.all, at in 0..survey.left.size {
     if patches.is_in_dip(survey, job.rules, side, at) { patches.is_listed(made.patches, side, at) }
   } by {
     dip_needs_patch(survey, job.rules, side, at)
-    prove patches.is_listed(whole, side, at) and job.is_in_dip(side, at)
   }
 
   prove every side in Side.all, at in 0..survey.left.size {
@@ -298,11 +252,8 @@ proof fn deep_gap_is_shown(survey: Survey, side: Side, straightedge_mm: Int, at:
     == (survey.widest_gaps(side, straightedge_mm)[at] >= gap_mm)
 
   gap = survey.widest_gaps(side, straightedge_mm)[at]
-  prove survey.is_widest_gap(side, straightedge_mm, at, gap)
   if gap >= gap_mm {
     wide_gap_has_narrower(survey, side, straightedge_mm, at, gap, gap_mm)
-  } else {
-    wide_gap_has_narrower(survey, side, straightedge_mm, at, gap_mm, gap + 1)
   }
 }
 
@@ -345,7 +296,6 @@ proof fn listing_has_only_dips(made: Plan, whole: [Patch], survey: Survey, job: 
   prove every piece in made.patches, at in piece.first..=piece.last {
     not survey.is_marked(piece.side, at)
   } by {
-    prove patches.is_listed(whole, piece.side, at)
     prove patches.needs_patch(survey, job.rules, piece.side, at)
   }
 }

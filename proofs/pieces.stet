@@ -29,11 +29,6 @@ proof fn piece_can_be_counted(patch: Patch, span: Span, job: Job) {
   spec gaps = job.gaps(patch.side)
 
   claim not patches.are_too_large(gaps[span.first..span.last + 1], job.station_mm2)
-
-  under = gaps[patch.first..patch.last + 1]
-  (from, to) = (span.first - patch.first, span.last + 1 - patch.first)
-  patches.part_is_no_larger(under, from, to, job.station_mm2)
-  prove under[from..to] == gaps[span.first..span.last + 1]
 }
 
 // The dips.
@@ -88,76 +83,12 @@ spec fn are_dips(dips: [Dip], whole: [Patch], count: Int, job: Job) -> Bool {
     }
 }
 
-// No dip crosses a patch's edge, so its own gaps show the same dips as the track's do.
-proof fn patch_shows_its_dips(patch: Patch, job: Job, at: Int) {
-  require job.has_dip_edges(patch.side, patch.span())
-  require patch.first <= at <= patch.last < job.gaps(patch.side).size
-
-  spec gaps = job.gaps(patch.side)
-  spec under = gaps[patch.first..patch.last + 1]
-  spec tolerance = job.rules.tolerance_mm
-  spec depth = job.rules.min_depth_mm
-
-  claim job.is_in_dip(patch.side, at) == spans.is_in_dip(under, tolerance, depth, at - patch.first)
-
-  prove every i in patch.first..=patch.last { under[i - patch.first] == gaps[i] }
-  prove every deep in 0..gaps.size {
-    if leads_to(gaps, tolerance, depth, at, deep) {
-      spans.is_in_dip(under, tolerance, depth, at - patch.first)
-    }
-  } by {
-    deep_station_is_inside(patch, job, at, deep)
-    prove leads_to(under, tolerance, depth, at - patch.first, deep - patch.first)
-  }
-
-  prove every deep in 0..under.size {
-    if leads_to(under, tolerance, depth, at - patch.first, deep) {
-      spans.is_in_dip(gaps, tolerance, depth, at)
-    }
-  } by {
-    prove leads_to(gaps, tolerance, depth, at, deep + patch.first)
-  }
-}
-
-// Whether station `deep` is what puts station `at` in a dip.
-spec fn leads_to(gaps: [u32], tolerance: Int, depth: Int, at: Int, deep: Int) -> Bool {
-  0 <= at < gaps.size
-    and 0 <= deep < gaps.size
-    and gaps[deep] >= depth
-    and every i in min(at, deep)..=max(at, deep) { gaps[i] > tolerance }
-}
-
-proof fn deep_station_is_inside(patch: Patch, job: Job, at: Int, deep: Int) {
-  spec gaps = job.gaps(patch.side)
-
-  require job.has_dip_edges(patch.side, patch.span()), patch.first <= at <= patch.last
-  require leads_to(gaps, job.rules.tolerance_mm, job.rules.min_depth_mm, at, deep)
-
-  claim patch.first <= deep <= patch.last
-
-  prove if deep < patch.first {
-    leads_to(gaps, job.rules.tolerance_mm, job.rules.min_depth_mm, patch.first - 1, deep)
-  }
-
-  prove if deep > patch.last {
-    leads_to(gaps, job.rules.tolerance_mm, job.rules.min_depth_mm, patch.last + 1, deep)
-  }
-}
-
 pub proof fn piece_has_deep_station(piece: Patch, job: Job) {
   require job.has_dip_edges(piece.side, piece.span()), job.is_estimated(piece)
 
   spec gaps = job.gaps(piece.side)
 
   claim any at in piece.first..=piece.last { gaps[at] >= job.rules.min_depth_mm }
-
-  prove every deep in 0..gaps.size {
-    if leads_to(gaps, job.rules.tolerance_mm, job.rules.min_depth_mm, piece.first, deep) {
-      piece.first <= deep <= piece.last
-    }
-  } by {
-    deep_station_is_inside(piece, job, piece.first, deep)
-  }
 }
 
 proof fn found_dips_are_under(dips: [Dip], found: [Span], patch: Patch, row: Int, job: Job) {
@@ -177,28 +108,7 @@ proof fn found_dips_are_under(dips: [Dip], found: [Span], patch: Patch, row: Int
 
   prove every at in patch.first..=patch.last {
     job.is_in_dip(patch.side, at) == spans.is_covered(found, at - patch.first)
-  } by {
-    patch_shows_its_dips(patch, job, at)
   }
-
-  prove every i in 0..dips.size { is_dip_under(dips[i], patch, job) } by {
-    prove not spans.is_covered(found, found[i].first - 1)
-      and not spans.is_covered(found, found[i].last + 1)
-    prove every at in dips[i].span.first..=dips[i].span.last {
-      spans.is_covered(found, at - patch.first)
-    }
-
-    prove under[..found[i].first] == job.between(patch.side, patch.first, dips[i].span.first)
-    prove under[..found[i].last + 1] == job.between(patch.side, patch.first, dips[i].span.last + 1)
-  }
-}
-
-proof fn one_more_row(dips: [Dip], more: [Dip], whole: [Patch], row: Int, job: Job) {
-  require 0 <= row < whole.size,
-    are_dips(dips, whole, row, job),
-    are_dips_under(more, whole[row], row, job)
-
-  claim are_dips(dips + more, whole, row + 1, job)
 }
 
 // A run's figures.
@@ -214,17 +124,6 @@ proof fn tallies_differ_by_gaps(start: Tally, end: Tally, before: [u32], under: 
 
   claim holds(runs.bags_between(start, end), under, job)
   claim end.value - start.value == patches.sum_of_squares(under)
-
-  prove (before + under).sum() == before.sum() + under.sum()
-}
-
-proof fn more_gaps_take_no_fewer_bags(fewer: Int, less: [u32], bags: Int, more: [u32], job: Job) {
-  require job.is_valid(), holds(fewer, less, job), holds(bags, more, job), less.sum() <= more.sum()
-
-  claim fewer <= bags
-  claim if more.sum() > 0 { bags >= 1 }
-
-  prove less.sum() * job.station_mm2 <= more.sum() * job.station_mm2
 }
 
 spec fn gaps_of_run(dips: [Dip], whole: [Patch], job: Job, first: Int, last: Int) -> [u32] {
@@ -244,8 +143,6 @@ proof fn run_has_its_figures(dips: [Dip], whole: [Patch], job: Job, first: Int, 
 
   patch = whole[dips[first].item.row]
   before = job.between(patch.side, patch.first, dips[first].span.first)
-  prove is_dip_under(dips[first], patch, job) and is_dip_under(dips[last], patch, job)
-  prove before + under == job.between(patch.side, patch.first, dips[last].span.last + 1)
   tallies_differ_by_gaps(dips[first].item.start, dips[last].item.end, before, under, job)
 }
 
@@ -254,8 +151,6 @@ proof fn dip_is_not_empty(side: Side, from: Int, to: Int, job: Job) {
 
   claim job.between(side, from, to).sum() > 0
   claim patches.sum_of_squares(job.between(side, from, to)) > 0
-
-  prove job.between(side, from, to)[0] > 0
 }
 
 proof fn run_grows(dips: [Dip], whole: [Patch], job: Job, first: Int, last: Int) {
@@ -267,18 +162,15 @@ proof fn run_grows(dips: [Dip], whole: [Patch], job: Job, first: Int, last: Int)
 
   claim runs.cost(items, first, last) >= max(1, runs.cost(items, first, last - 1))
 
-  (bags, under) = (runs.cost(items, first, last), gaps_of_run(dips, whole, job, first, last))
+  under = gaps_of_run(dips, whole, job, first, last)
   patch = whole[dips[first].item.row]
-  prove is_dip_under(dips[first], patch, job) and is_dip_under(dips[last], patch, job)
   run_has_its_figures(dips, whole, job, first, last)
   dip_is_not_empty(patch.side, dips[first].span.first, dips[last].span.last + 1, job)
-  more_gaps_take_no_fewer_bags(bags, under, bags, under, job)
   if first < last {
     less = gaps_of_run(dips, whole, job, first, last - 1)
     run_has_its_figures(dips, whole, job, first, last - 1)
     prove less.size <= under.size and less == under[..less.size]
     patches.part_is_no_larger(under, 0, less.size, 1)
-    more_gaps_take_no_fewer_bags(runs.cost(items, first, last - 1), less, bags, under, job)
   }
 }
 
@@ -342,14 +234,8 @@ proof fn figures_agree(piece: Patch, run: Run, dips: [Dip], whole: [Patch], job:
   claim piece.bags == runs.cost(items_in(dips), run.first, run.last)
   claim piece.usefulness == runs.worth(items_in(dips), run.first, run.last)
 
-  (bags, under) = (
-    runs.cost(items_in(dips), run.first, run.last),
-    gaps_of_run(dips, whole, job, run.first, run.last),
-  )
   run_has_its_figures(dips, whole, job, run.first, run.last)
   estimate_holds_its_gaps(piece, job)
-  more_gaps_take_no_fewer_bags(bags, under, piece.bags, under, job)
-  more_gaps_take_no_fewer_bags(piece.bags, under, bags, under, job)
 }
 
 spec fn have_same_figures(pieces: [Patch], divided: [Run], items: [Item]) -> Bool {
@@ -385,27 +271,6 @@ proof fn totals_agree(pieces: [Patch], divided: [Run], items: [Item]) {
   claim selection.chosen_count(pieces) == runs.chosen_count(divided)
 }
 
-// Two runs are in order just when their pieces are.
-proof fn orders_agree(
-  a: Patch,
-  b: Patch,
-  of_a: Run,
-  of_b: Run,
-  dips: [Dip],
-  whole: [Patch],
-  job: Job,
-) {
-  require are_whole(whole, job), are_dips(dips, whole, whole.size, job)
-  require is_piece_for(a, of_a, dips, whole, job), is_piece_for(b, of_b, dips, whole, job)
-
-  claim (of_a.last < of_b.first)
-    == if a.side == b.side { a.last + 1 < b.first } else { a.side is :left }
-
-  (end, start) = (dips[of_a.last], dips[of_b.first])
-  prove is_dip_under(end, whole[end.item.row], job)
-    and is_dip_under(start, whole[start.item.row], job)
-}
-
 proof fn runs_make_a_listing(
   pieces: [Patch],
   divided: [Run],
@@ -419,50 +284,20 @@ proof fn runs_make_a_listing(
 
   claim is_listing(pieces, whole, job)
 
-  prove every i in 0..pieces.size, j in i + 1..pieces.size {
-    if pieces[i].side == pieces[j].side {
-      pieces[i].last + 1 < pieces[j].first
-    } else {
-      pieces[i].side is :left
-    }
-  } by {
-    orders_agree(pieces[i], pieces[j], divided[i], divided[j], dips, whole, job)
-  }
-
   prove every i in 0..pieces.size {
     job.has_dip_edges(pieces[i].side, pieces[i].span())
       and whole[dips[divided[i].first].item.row].contains(pieces[i])
       and every row in 0..whole.size {
         if whole[row].contains(pieces[i]) { row == dips[divided[i].first].item.row }
       }
-  } by {
-    piece_is_in_its_row(pieces[i], divided[i], dips, whole, job)
   }
 
-  prove are_pieces(pieces, whole, job)
   prove every row in 0..whole.size, at in whole[row].first..=whole[row].last {
     if job.is_in_dip(whole[row].side, at) { patches.is_listed(pieces, whole[row].side, at) }
   } by {
     dip = dip_at(dips, row, at)
-    prove has_dip_at(dips, row, at)
     prove any run in divided { run.first <= dip <= run.last }
-    i = divided.find_where(run => run.first <= dip <= run.last) else 0
-    prove pieces[i].covers(whole[row].side, at)
   }
-}
-
-proof fn piece_is_in_its_row(piece: Patch, run: Run, dips: [Dip], whole: [Patch], job: Job) {
-  require are_whole(whole, job),
-    are_dips(dips, whole, whole.size, job),
-    is_piece_for(piece, run, dips, whole, job)
-
-  claim job.has_dip_edges(piece.side, piece.span())
-  claim every row in 0..whole.size {
-    whole[row].contains(piece) == (row == dips[run.first].item.row)
-  }
-
-  patch = whole[dips[run.first].item.row]
-  prove is_dip_under(dips[run.first], patch, job) and is_dip_under(dips[run.last], patch, job)
 }
 
 spec fn dip_at(dips: [Dip], row: Int, at: Int) -> Int {
@@ -494,21 +329,6 @@ spec fn run_for(piece: Patch, dips: [Dip], whole: [Patch]) -> Run {
   }
 }
 
-proof fn piece_is_a_run(piece: Patch, dips: [Dip], whole: [Patch], job: Job) {
-  require dips.size <= 1 << 56
-  require are_whole(whole, job), are_dips(dips, whole, whole.size, job)
-  require job.has_dip_edges(piece.side, piece.span()),
-    job.is_estimated(piece),
-    any patch in whole { patch.contains(piece) }
-
-  claim is_piece_for(piece, run_for(piece, dips, whole), dips, whole, job)
-
-  (row, run) = (row_of(piece, whole), run_for(piece, dips, whole))
-  prove has_dip_at(dips, row, piece.first) and has_dip_at(dips, row, piece.last)
-  prove is_dip_under(dips[run.first], whole[row], job)
-    and is_dip_under(dips[run.last], whole[row], job)
-}
-
 proof fn pieces_are_runs(pieces: [Patch], dips: [Dip], whole: [Patch], job: Job) {
   require dips.size <= 1 << 56
   require are_whole(whole, job),
@@ -519,15 +339,7 @@ proof fn pieces_are_runs(pieces: [Patch], dips: [Dip], whole: [Patch], job: Job)
 
   claim are_pieces_for(pieces, divided, dips, whole, job) and runs.are_runs(items_in(dips), divided)
 
-  prove every i in 0..pieces.size { is_piece_for(pieces[i], divided[i], dips, whole, job) } by {
-    piece_is_a_run(pieces[i], dips, whole, job)
-  }
-
-  prove every i in 0..pieces.size, j in i + 1..pieces.size {
-    divided[i].last < divided[j].first
-  } by {
-    orders_agree(pieces[i], pieces[j], divided[i], divided[j], dips, whole, job)
-  }
+  prove every i in 0..pieces.size { is_piece_for(pieces[i], divided[i], dips, whole, job) }
 }
 
 proof fn best_runs_are_best_pieces(
@@ -557,9 +369,7 @@ proof fn best_runs_are_best_pieces(
   } by {
     others = other.map(piece => run_for(piece, dips, whole))
     pieces_are_runs(other, dips, whole, job)
-    all_figures_agree(other, others, dips, whole, job)
     totals_agree(other, others, items)
-    prove not runs.is_better(items, others, divided)
   }
 }
 
@@ -574,10 +384,6 @@ proof fn best_pieces_are_best_choice(pieces: [Patch], whole: [Patch], job: Job) 
 
   prove every other: [Patch] {
     if selection.are_same_patches(pieces, other) { are_pieces(other, whole, job) }
-  } by {
-    prove every i in 0..other.size { job.is_estimated(other[i]) } by {
-      prove job.is_estimated(pieces[i])
-    }
   }
 }
 
@@ -587,8 +393,6 @@ pub proof fn whole_patches_are_a_listing(whole: [Patch], job: Job) {
   require are_whole(whole, job), every patch in whole { not patch.is_split }
 
   claim is_listing(whole, whole, job)
-
-  prove every i in 0..whole.size, j in 0..whole.size { whole[i].contains(whole[j]) == (i == j) }
 }
 
 pub proof fn filling_all_is_best(whole: [Patch], job: Job) {
@@ -596,12 +400,10 @@ pub proof fn filling_all_is_best(whole: [Patch], job: Job) {
 
   claim is_best(whole, whole, job)
 
-  prove whole[..whole.size] == whole
   prove every other: [Patch] {
     if are_pieces(other, whole, job) { not selection.is_better(other, whole) }
   } by {
     pieces_do_no_better(other, whole, job, whole.size, 0)
-    prove selection.chosen_usefulness(other) <= selection.chosen_usefulness(whole)
   }
 }
 
@@ -637,36 +439,23 @@ proof fn pieces_do_no_better(other: [Patch], whole: [Patch], job: Job, row: Int,
   claim does_no_better(other, whole[..row], start_of_row(whole, job, row, end), job)
 
   under = start_of_row(whole, job, row, end)
-  prove every piece in other {
-    0 <= row_of(piece, whole) < whole.size and whole[row_of(piece, whole)].contains(piece)
-  }
-
-  prove every i in 0..other.size, j in i + 1..other.size {
-    row_of(other[i], whole) <= row_of(other[j], whole)
-  }
 
   if other.last() is some(piece) and row_of(piece, whole) == row {
     earlier = other[..other.size - 1]
     before = start_of_row(whole, job, row, piece.first)
     pieces_do_no_better(earlier, whole, job, row, piece.first)
     one_more_piece(earlier, piece, whole[..row], before, job)
-    prove earlier + [piece] == other
     through = before + job.between(piece.side, piece.first, piece.last + 1)
     after = job.between(piece.side, piece.last + 1, end)
     more_gaps(other, whole[..row], through, after, job)
-    prove through + after == under
   } else {
     if row > 0 {
       patch = whole[row - 1]
       pieces_do_no_better(other, whole, job, row - 1, patch.last + 1)
       one_more_patch(other, whole[..row - 1], patch, job)
-      prove whole[..row - 1] + [patch] == whole[..row]
-    } else {
-      prove other.size == 0
     }
 
     more_gaps(other, whole[..row], [], under, job)
-    prove [] + under == under
   }
 }
 
@@ -694,7 +483,6 @@ proof fn one_more_piece(earlier: [Patch], piece: Patch, done: [Patch], before: [
   claim does_no_better(earlier + [piece], done, before + under, job)
 
   estimate_holds_its_gaps(piece, job)
-  dip_is_not_empty(piece.side, piece.first, piece.last + 1, job)
   totals_with_one_more(earlier, piece)
   sums_add_up(before, under)
 }

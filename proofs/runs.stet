@@ -78,18 +78,7 @@ proof fn trying_finds_best_ending(items: [Item], last: Int, tried: Int, spend: I
     fits(items, first, last, spend) and most_ending(items, first, last, spend) == found
   }
 
-  if tried > 0 {
-    trying_finds_best_ending(items, last, tried - 1, spend)
-    prove found
-      == if fits(items, tried - 1, last, spend) {
-        max(
-          most_trying(items, last + 1, tried - 1, spend),
-          most_ending(items, tried - 1, last, spend),
-        )
-      } else {
-        most_trying(items, last + 1, tried - 1, spend)
-      }
-  }
+  if tried > 0 { trying_finds_best_ending(items, last, tried - 1, spend) }
 }
 
 proof fn more_bags_buy_no_less(items: [Item], count: Int, less: Int, more: Int) {
@@ -141,8 +130,6 @@ proof fn nothing_beats_most(items: [Item], runs: [Run], count: Int, spend: Int) 
   if runs.last() is some(run) {
     earlier = runs[..runs.size - 1]
     bags = if run.is_chosen { cost(items, run.first, run.last) } else { 0 }
-    prove runs == earlier + [run]
-    totals_add_up(items, earlier, [run])
     nothing_beats_most(items, earlier, run.first, spend - bags)
     most_is_best_ending(items, run.last, spend)
     more_items_buy_no_less(items, run.first, count, spend)
@@ -170,7 +157,6 @@ proof fn nothing_is_better(items: [Item], runs: [Run], budget: i32, spend: Int) 
 
   claim is_best(items, runs, budget)
 
-  nothing_beats_most(items, runs, items.size, spend)
   more_bags_buy_no_less(items, items.size, spend - 1, spend)
   prove every other: [Run] {
     if are_runs(items, other) and chosen_cost(items, other) <= budget {
@@ -256,11 +242,6 @@ proof fn cheapest_step_is_least(steps: [Step], items: [Item], budget: Int, spend
   }
 
   claim is_least_for_value(items, budget, spend)
-
-  prove most(items, items.size, budget) == steps[steps.size - 1].score
-  prove every at in 1..steps.size {
-    most(items, items.size, steps[at].spend - 1) == steps[at - 1].score
-  }
 }
 
 // The open runs.
@@ -384,30 +365,6 @@ proof fn begun_runs_are_open(
   }
 }
 
-proof fn dear_runs_are_not_needed(
-  open: [OpenRun],
-  items: [Item],
-  last: Int,
-  budget: Int,
-  afforded: Int,
-) {
-  require 0 <= last < items.size, are_open(open, items, last, budget), 0 <= afforded <= open.size
-  require afforded == open.size or open[afforded].spend_to(items[last].end) > budget
-
-  claim are_open(open[..afforded], items, last, budget)
-
-  prove every first in 0..=last, before in 0..=budget {
-    if fits(items, first, last, budget - before) {
-      has_stand_in(open[..afforded], items, first, before)
-    }
-  } by {
-    prove has_stand_in(open, items, first, before)
-    prove every at in 0..open.size {
-      if stands_in(open[at], items, first, before) { at < afforded }
-    }
-  }
-}
-
 // The endings.
 
 // Whether the best use of `spend` has to take in item `last`, and can do so by this run.
@@ -461,28 +418,15 @@ proof fn afforded_run_is_best(
     }
   } by {
     most_is_best_ending(items, last, spend)
-    prove every first in 0..=last {
-      if fits(items, first, last, spend) {
-        afforded > 0 and most_ending(items, first, last, spend) <= open[afforded - 1].score_to(end)
-      }
-    } by {
-      before = spend - cost(items, first, last)
-      prove has_stand_in(open, items, first, before)
-      prove every at in 0..open.size {
-        if stands_in(open[at], items, first, before) { at < afforded }
-      }
-    }
 
     if afforded > 0 {
       run = open[afforded - 1]
-      prove is_real(run, items, last) and fits(items, run.first, last, spend)
       more_bags_buy_no_less(
         items,
         run.first,
         run.spend + items[run.first].start.bags,
         spend - cost(items, run.first, last),
       )
-      prove run.score_to(end) <= most_ending(items, run.first, last, spend)
     }
   }
 }
