@@ -18,6 +18,8 @@ That plans a short lane, with a speed bump and a drain, for 6 bags:
     right    14.25    14.25        25      3.8     1  leave
     6 of 6 bags used
 
+Write `split` after the number of bags to let it fill just the worst holes in a row.
+
 ## Call it
 Build this the same way as plan_road.c. The generated dist/c/dips.h describes each field.
 
@@ -67,6 +69,24 @@ Heights are whole millimeters, at evenly spaced stations that are counted from 0
 4. **The choice.** A patch's usefulness is the sum of the squares of its gaps. The chosen set has the
    most usefulness that fits the load.
 
+## Splitting a row of holes
+A row of holes merges into one patch, which is all or nothing. Set `.may_split = true` in the rules,
+and step 4 chooses among *pieces* instead. A piece is one or more consecutive dips of one patch, with
+the road between them, and has its own figures and whole bags. Of sets that are equally useful, the
+one with the fewest bags is chosen, and then the one with the fewest pieces.
+
+A patch that's chosen whole, or of which nothing is chosen, is listed whole. Any other is replaced by
+its chosen pieces, and by one unchosen piece for each longest run of dips that's left. Those have
+`is_split` set. Here's `plan_road 2 split`, for three holes that would take 3 bags together:
+
+    track   from m     to m  depth mm   liters  bags
+    left      0.25     0.25        30      4.5     1  leave (split)
+    left      0.75     0.75       120     18.0     2  fill (split)
+    left      1.25     1.25        30      4.5     1  leave (split)
+    2 of 2 bags used
+
+A dip is never split, so one dip that needs more than the whole load is still never filled.
+
 ## Which marks to make passable
 Set `.is_passable = true` on a speed bump, or on a grate that's level with the road, so that a hole
 right beside it is found. Leave it unset on an open drain, or the slopes that lead water to it would
@@ -90,9 +110,23 @@ length. Unless every patch fits, choosing takes time for each patch times each n
 buys more than one bag fewer would. It needs the most memory when many patches are about equally
 useful for their size.
 
+| Road, with splits on | Load | Time | Memory |
+|-|-|-|-|
+| 1 km, a station every 250 mm, all washboard, 4,000 dips | 60 bags | 0.03 s | 2 MB |
+| 50 km of uneven washboard, 200,000 dips | 60 bags | 0.5 s | 40 MB |
+| The same | 2,000 bags | 12 s | 40 MB |
+| 10 km of washboard that deepens steadily, 40,000 dips | 2,000 bags | 25 s | 500 MB |
+| 50 km, a station every 50 mm, 50,000 patches of one dip | 2,000 bags | 3 s | 35 MB |
+| The same | 60,000 bags | 1 minute | 400 MB |
+| 2 km, a station every 50 mm, 2,000 patches of one dip | 5,000,000 bags of 1 ml | 10 s | 75 MB |
+
+Splits add no time if every patch fits. Otherwise they add time for each dip times each number of
+bags that buys more. They take the most time and memory when many pieces of a row are about equally
+useful for their size, as on the road that deepens.
+
 ## What's proved
-These hold for every input. Most are claims on `plan` and `write_gaps` in dips.stet, and those about
-slopes, marks and real roads are in proved.stet.
+These hold for every input, with splits on or off. Most are claims on `plan` and `write_gaps` in
+dips.stet. Those about slopes, marks, real roads and what allowing splits changes are in proved.stet.
 
 **The gaps**
 - The gaps are exactly as step 1 says, for the map and for the plan.
@@ -108,8 +142,9 @@ slopes, marks and real roads are in proved.stet.
   side of it change no gap on the other.
 
 **The patches**
-- Each patch begins and ends exactly where steps 2 and 3 say. It covers its dips to their shallow
-  edges, and other road only between dips that are near enough.
+- Each patch that isn't split begins and ends exactly where steps 2 and 3 say. It covers its dips to
+  their shallow edges, and other road only between dips that are near enough.
+- Each dip lies wholly under exactly one listed patch, so it's filled whole or not at all.
 - Every gap of at least `min_depth_mm` is under a listed patch, and every patch has such a gap.
 - Passable marks don't hide a hole that the straightedge can span. An unmarked station is under a
   listed patch if it's at least `min_depth_mm` below an unmarked one on each side, those two are
@@ -126,6 +161,15 @@ slopes, marks and real roads are in proved.stet.
 - The proposed profile is never lower than the measured one. It rises by exactly the gap under a
   chosen patch, and nowhere else.
 
+**Splits**
+- With splits off, no patch is split.
+- Every listed patch is a piece, and says that it's split just if it isn't its whole patch. Two pieces
+  of a patch that are side by side are never both left.
+- With splits on, no other set of pieces fits the load and is more useful, or is as useful with fewer
+  bags, or is as useful with the same bags in fewer pieces.
+- Allowing splits never makes a plan less useful, and doesn't change whether a request is refused.
+- If the load can fill every patch whole, allowing splits changes nothing.
+
 **Refusals**
 - A bad survey, rule, load or buffer size is always refused, and the problem that's named is one
   that the request really has. A refusal leaves your buffer as it was.
@@ -135,15 +179,16 @@ slopes, marks and real roads are in proved.stet.
 - Every call ends, and no index or arithmetic goes out of range.
 
 **Where the proofs stop.** They suppose that there's enough memory, and set no limit on time. They
-end at the library's functions, and cover no C. The choice is the best of the patches as listed, and
-a patch that's cut some other way might do more good.
+end at the library's functions, and cover no C. The choice is the best of the whole patches, or with
+splits on of their pieces, and a patch that's cut some other way might do more good.
 
 ## What's only tested
 - The words of each refusal's message.
 - That a large number of bags doesn't by itself take much memory.
-- Calling from C, and that a mark whose `is_passable` is left at zero isn't passable. hosts/c/tests.c
-  does that, up to a road of 50 km, and test/hosts.sh also runs hosts/c/plan_road.c and the example
-  above.
+- That 1 km of washboard is planned within ten seconds, with splits on.
+- Calling from C, and that `is_passable` and `may_split` are off if they're left at zero.
+  hosts/c/tests.c does that, up to a road of 50 km, and test/hosts.sh also runs hosts/c/plan_road.c
+  and the example above.
 
 A claim can be wrong too, so whole plans are also compared with a slow model, on random roads.
 
@@ -151,4 +196,4 @@ A claim can be wrong too, so whole plans are also compared with a slow model, on
 A `dips_Side` that's neither left nor right, or a buffer that overlaps the survey, is caught at run
 time and aborts the process, as does running out of memory. To carry on instead, use `dips_TRY`,
 from dist/c/dips_rt.h. As with any C library, your pointers and sizes have to be true, and
-nothing checks that `is_passable` was initialized.
+nothing checks that `is_passable` or `may_split` was initialized.
