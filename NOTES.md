@@ -1,7 +1,7 @@
 # Notes
 
 ## Open questions
-There are none.
+What should happen when the load can't fill every dangerous dip? The ticket for the danger depth says that every one is filled, but the plan may never need more bags than we have (rule 4), and that rule wins. For now the plan fills what it can of the dangerous dips first, and lists the rest as unchosen. It could be refused instead, but then one washout that's too large for the load would leave the neighbors with no plan for the other dangerous holes.
 
 ## Rules that must always hold
 1. A road of constant slope has no dips, whatever marks it has, passable or not.
@@ -9,11 +9,13 @@ There are none.
 3. The chosen patches never overlap.
 4. The chosen patches never need more whole bags than we have.
 5. The proposed profile is never lower than the measured one.
-6. No other set of patches that fits the load is more useful than the chosen one. If patches may be split, no other set of pieces is, so allowing splits never makes a plan less useful.
+6. No other set of patches that fits the load, and fills the dangerous dips that the chosen one does, is more useful. If patches may be split, no other such set of pieces is. So allowing splits never makes a plan less useful, unless that fills a dangerous dip that would have been left.
 7. A patch never stands above the straightedge, and the road outside the chosen patches is left alone.
 8. Making a mark passable never makes any gap smaller.
 9. A dip is filled whole or not at all, and lies under exactly one listed patch.
 10. If the load can fill every patch whole, allowing splits changes nothing.
+11. Every dangerous dip is filled, if the load can fill them all. If it can't, none is left that could be filled along with the dangerous dips that are.
+12. On a road with no dangerous dip, setting a danger depth changes nothing in the plan.
 
 ## Other rules
 - A mark isn't passable unless the caller says so. In plan_road, `bump` is passable and `drain` is not.
@@ -28,10 +30,13 @@ There are none.
 - A patch that's chosen whole, or of which nothing is chosen, is listed whole. Any other is replaced by its chosen pieces, and by one unchosen piece for each longest run of dips that's left. Those say that they're split, and no other listed patch does.
 - A dip is never split, so one that needs more than the whole load is never filled.
 - Allowing splits doesn't change which requests are refused.
+- A dip is dangerous if one of its gaps is at least the danger depth. A danger depth of zero means that there's none, and any other that's below the least depth is refused. plan_road sets none.
+- With splits off, a dangerous dip is filled by choosing its whole patch. With splits on, any piece that includes it will do.
+- If the load can't fill every dangerous dip, the request isn't refused. The plan takes the most useful set of dangerous patches that fits, or with splits on the most useful set of dangerous dips, counting only their own gaps. It's then the most useful plan that fills those.
 - A dip across both tracks is a patch in each, and one may be chosen without the other.
 - The straightedge rests on a bump that nobody marked, so the road beside it reads as a dip.
 - No request is refused for being slow.
-- Of sets that are equally useful, the one with the fewest bags is chosen, and then, if patches may be split, the one with the fewest pieces. Of listed patches with the same bags and usefulness, the earlier in the plan's list is. The same request always gets the same plan.
+- Of sets that are equally useful, the one with the fewest bags is chosen, and then, if patches may be split, the one with the fewest pieces. Of listed patches with the same bags and usefulness, the earlier in the plan's list is, though the later may be chosen alone if it has a dangerous dip. The same request always gets the same plan.
 - Both tracks have the same stations, and every station has a height. One that couldn't be measured has no kind of its own. Mark it, and its height is ignored. Inside a hole, give it an estimate instead, since a mark is never filled, and one that isn't passable can hide the hole.
 - A mark that's backward or partly off the road is refused, passable or not. It isn't trimmed, since the real drain may be elsewhere.
 - A straightedge that's shorter than two spacings is refused, since it could never show a gap.
