@@ -24,6 +24,9 @@ pub data Rules {
   // Whether some of a patch's dips may be filled without the rest, if the load can't fill every
   // patch whole.
   may_split: Bool = false,
+  // A dip is dangerous if one of its gaps is at least this wide, and those are filled before any
+  // other. It's either at least `min_depth_mm`, or 0 if no dip is dangerous.
+  danger_depth_mm: i32 = 0,
 }
 
 // The material on the truck. `bag_ml` is the volume that one bag fills once it's compacted.
@@ -51,7 +54,10 @@ pub data Patch {
 pub const cubic_mm_per_ml = 1000
 
 pub spec fn Rules.is_valid(self) -> Bool {
-  0 <= @tolerance_mm < @min_depth_mm and @merge_within_mm >= 0 and @patch_width_mm > 0
+  0 <= @tolerance_mm < @min_depth_mm
+    and @merge_within_mm >= 0
+    and @patch_width_mm > 0
+    and (@danger_depth_mm == 0 or @danger_depth_mm >= @min_depth_mm)
 }
 
 pub fn Rules.validate(self) fails Problem {
@@ -60,6 +66,7 @@ pub fn Rules.validate(self) fails Problem {
   if not 0 <= @tolerance_mm < @min_depth_mm { fail :bad_depths }
   if @merge_within_mm < 0 { fail :bad_merge_distance }
   if @patch_width_mm <= 0 { fail :bad_patch_width }
+  if @danger_depth_mm != 0 and @danger_depth_mm < @min_depth_mm { fail :bad_danger_depth }
 }
 
 pub spec fn Load.is_valid(self) -> Bool { @bags >= 0 and @bag_ml > 0 }

@@ -11,6 +11,7 @@ pub type Problem =
   | bad_patch_width
   | bad_load
   | too_large
+  | bad_danger_depth
 
 // Says what's wrong, in words for the user. The text is a constant, with no zero byte after it.
 export fn Problem.message(self) -> Str {
@@ -25,5 +26,6 @@ export fn Problem.message(self) -> Str {
     :bad_patch_width => "the patch width must be positive"
     :bad_load => "the number of bags can't be negative, and a bag's volume must be positive"
     :too_large => "a volume or a usefulness doesn't fit in 64 bits, so check the heights and units"
+    :bad_danger_depth => "the danger depth must be 0, or no less than the least depth"
   }
 }

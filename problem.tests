@@ -11,4 +11,5 @@ test message_of {
   :bad_patch_width        => "the patch width must be positive"
   :bad_load               => "the number of bags can't be negative, and a bag's volume must be positive"
   :too_large              => "a volume or a usefulness doesn't fit in 64 bits, so check the heights and units"
+  :bad_danger_depth       => "the danger depth must be 0, or no less than the least depth"
 }

@@ -17,6 +17,7 @@ spec fn is_problem_with_plan(problem: Problem, survey: Survey, rules: Rules, loa
     :bad_depths => rules.tolerance_mm < 0 or rules.tolerance_mm >= rules.min_depth_mm
     :bad_merge_distance => rules.merge_within_mm < 0
     :bad_patch_width => rules.patch_width_mm <= 0
+    :bad_danger_depth => rules.danger_depth_mm != 0 and rules.danger_depth_mm < rules.min_depth_mm
     :bad_load => load.bags < 0 or load.bag_ml <= 0
     :too_large => is_sound_request(survey, rules, load) and is_too_large(survey, rules)
     :wrong_buffer_size => false

@@ -142,6 +142,7 @@ static void test_each_refusal_says_what_is_wrong(void) {
   EXPECT_REFUSAL(bad.rules.tolerance_mm = 10, bad_depths, "the tolerance");
   EXPECT_REFUSAL(bad.rules.merge_within_mm = -1, bad_merge_distance, "the merging distance");
   EXPECT_REFUSAL(bad.rules.patch_width_mm = 0, bad_patch_width, "the patch width");
+  EXPECT_REFUSAL(bad.rules.danger_depth_mm = 9, bad_danger_depth, "the danger depth");
   EXPECT_REFUSAL(bad.load.bags = -1, bad_load, "the number of bags");
   EXPECT_REFUSAL(bad.load.bag_ml = 0, bad_load, "a bag's volume");
   EXPECT_REFUSAL(bad.road.left.data = abyss, too_large, "64 bits");
