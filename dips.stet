@@ -53,7 +53,8 @@ pub data Plan {
 }
 
 // Finds the patches that the road needs, and chooses the most useful set of them that the load can
-// fill, or of their pieces if they may be split. Free the result with dips_drop_Plan.
+// fill, or of their pieces if they may be split. Dangerous dips come first, and one is only left if
+// the load can't fill them all. Free the result with dips_drop_Plan.
 export fn plan(survey: Survey, rules: Rules, load: Load) -> Plan fails Problem {
   claim terminates
 
@@ -88,8 +89,14 @@ export fn plan(survey: Survey, rules: Rules, load: Load) -> Plan fails Problem {
   claim if succeeds { result.fills_to_straightedge(survey, rules) }
   claim if succeeds { result.patches_only_dips(survey, rules) }
   claim if succeeds { result.misses_no_dip(survey, rules) }
-  claim if succeeds { selection.is_best_choice(result.patches, load.bags) }
-  claim if succeeds { selection.breaks_ties_right(result.patches) }
+  claim if succeeds {
+    selection.is_best_choice(result.patches, load.bags, rules.danger_depth_mm)
+  }
+
+  claim if succeeds {
+    selection.breaks_ties_right(result.patches, rules.danger_depth_mm)
+  }
+
   claim if succeeds and rules.may_split { result.has_best_pieces(survey, rules, load) }
 
   survey.validate()
@@ -102,7 +109,7 @@ export fn plan(survey: Survey, rules: Rules, load: Load) -> Plan fails Problem {
   found.append(patches.find(survey, :right, right_gaps, rules, load))
 
   // Whole patches are tried first even if they may be split, so that the same requests are refused.
-  var bags_used = selection.choose(edit found, load.bags)
+  var bags_used = selection.choose(edit found, load.bags, rules.danger_depth_mm)
   station_mm2 = Int(survey.spacing_mm) * rules.patch_width_mm
   job = Job { left_gaps, right_gaps, station_mm2, rules, load }
   spec whole = found

@@ -79,6 +79,15 @@ pub fn Load.validate(self) fails Problem {
 
 pub fn Patch.span(self) -> Span { Span { first: @first, last: @last } }
 
+pub fn is_dangerous(gap_mm: u32, danger_depth_mm: i32) -> Bool {
+  danger_depth_mm != 0 and Int(gap_mm) >= danger_depth_mm
+}
+
+// Whether it has a dangerous dip.
+pub fn Patch.is_dangerous(self, danger_depth_mm: i32) -> Bool {
+  is_dangerous(@depth_mm, danger_depth_mm)
+}
+
 pub spec fn Patch.covers(self, side: Side, at: Int) -> Bool {
   @side == side and @first <= at <= @last
 }

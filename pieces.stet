@@ -104,8 +104,8 @@ pub fn choose(whole: [Patch], job: Job) -> List<Patch> fails Problem {
 
   claim succeeds and is_listing(result, whole, job)
   claim succeeds and selection.chosen_bags(result) <= job.load.bags and is_best(result, whole, job)
-  claim succeeds and selection.is_best_choice(result, job.load.bags)
-  claim succeeds and selection.breaks_ties_right(result)
+  claim succeeds and selection.is_best_choice(result, job.load.bags, job.rules.danger_depth_mm)
+  claim succeeds and selection.breaks_ties_right(result, job.rules.danger_depth_mm)
 
   dips = dips_of(whole, job)
   proof dips_are_rows(dips, whole, job)

@@ -302,7 +302,7 @@ pub proof fn splits_change_nothing_if_all_fits(
 
   if dips.plan(survey, before, load) returns whole {
     pieces_are_useful(whole.patches, survey, before, load)
-    all_that_fit_are_chosen(whole.patches, load.bags)
+    all_that_fit_are_chosen(whole.patches, load.bags, before.danger_depth_mm)
   }
 }
 
@@ -315,8 +315,9 @@ proof fn pieces_are_useful(list: [Patch], survey: Survey, rules: Rules, load: Lo
   }
 }
 
-proof fn all_that_fit_are_chosen(list: [Patch], bags: Int) {
-  require selection.is_best_choice(list, bags), every patch in list { patch.usefulness > 0 }
+proof fn all_that_fit_are_chosen(list: [Patch], bags: Int, danger_mm: i32) {
+  require selection.is_best_choice(list, bags, danger_mm),
+    every patch in list { patch.usefulness > 0 }
   require list.size <= 1 << 48
 
   claim if list.sum(patch => patch.bags) <= bags {

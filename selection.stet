@@ -36,63 +36,75 @@ pub spec fn are_same_patches(a: [Patch], b: [Patch]) -> Bool {
   a.size == b.size and every i in 0..a.size { b[i] == Patch { ..a[i], is_chosen: b[i].is_chosen } }
 }
 
-// Whether no other choice from these patches fits in `bags` and is more useful.
-pub spec fn is_best_choice(patches: [Patch], bags: Int) -> Bool {
+// Whether `other` is a choice from the same patches, and has every dangerous one that's chosen.
+pub spec fn is_as_safe(other: [Patch], patches: [Patch], danger_mm: i32) -> Bool {
+  are_same_patches(patches, other) and every i in 0..patches.size {
+    if patches[i].is_chosen and patches[i].is_dangerous(danger_mm) { other[i].is_chosen }
+  }
+}
+
+// Whether no other choice that's as safe fits in `bags` and is safer, or more useful.
+pub spec fn is_best_choice(patches: [Patch], bags: Int, danger_mm: i32) -> Bool {
   every other: [Patch] {
-    if are_same_patches(patches, other) and chosen_bags(other) <= bags {
-      chosen_usefulness(other) <= chosen_usefulness(patches)
+    if is_as_safe(other, patches, danger_mm) and chosen_bags(other) <= bags {
+      is_as_safe(patches, other, danger_mm)
+        and chosen_usefulness(other) <= chosen_usefulness(patches)
     }
   }
 }
 
-// Whether no other choice is as useful with fewer bags, and no patch is chosen while an earlier one
-// with the same bags and usefulness is left.
-pub spec fn breaks_ties_right(patches: [Patch]) -> Bool {
+// Whether no other choice is as safe and as useful with fewer bags, and no patch is chosen while an
+// earlier one with the same bags and usefulness is left, unless it's dangerous.
+pub spec fn breaks_ties_right(patches: [Patch], danger_mm: i32) -> Bool {
   (every other: [Patch] {
-    if are_same_patches(patches, other) and chosen_bags(other) < chosen_bags(patches) {
+    if is_as_safe(other, patches, danger_mm) and chosen_bags(other) < chosen_bags(patches) {
       chosen_usefulness(other) < chosen_usefulness(patches)
     }
-  }) and prefers_earlier(patches)
+  }) and prefers_earlier(patches, danger_mm)
 }
 
-pub spec fn prefers_earlier(patches: [Patch]) -> Bool {
+pub spec fn prefers_earlier(patches: [Patch], danger_mm: i32) -> Bool {
   every i in 0..patches.size, j in i + 1..patches.size {
     if patches[i].bags == patches[j].bags
         and patches[i].usefulness == patches[j].usefulness
-        and patches[j].is_chosen {
+        and patches[j].is_chosen
+        and not patches[j].is_dangerous(danger_mm) {
       patches[i].is_chosen
     }
   }
 }
 
-// Marks the most useful set of patches that fits in `bags` as chosen, and returns the bags it uses.
-pub fn choose(edit patches: [Patch], bags: i32) -> i32 fails Problem {
-  proved require bags >= 0
+// Marks the patches to fill with `bags` as chosen, and returns the bags that they use. The
+// dangerous ones get the load first, and the most useful of the others get what's left.
+pub fn choose(edit patches: [Patch], bags: i32, danger_mm: i32) -> i32 fails Problem {
+  proved require bags >= 0, every patch in patches { patch.usefulness > 0 }
 
   claim are_same_patches(old patches, patches)
   claim succeeds or fails Problem.too_large
   claim if fails { total_usefulness(old patches) > Int.max_value() }
   claim if succeeds { result == chosen_bags(patches) and result <= bags }
-  claim if succeeds { is_best_choice(patches, bags) and breaks_ties_right(patches) }
+  claim if succeeds {
+    is_best_choice(patches, bags, danger_mm) and breaks_ties_right(patches, danger_mm)
+  }
 
-  items = patches.map(patch => Item { cost: patch.bags, value: patch.usefulness })
-  picks = knapsack.choose(items, bags) catch _ { fail Problem.too_large }
-  for at in 0..patches.size { patches[at].is_chosen = picks[at] }
+  // A patch that's not in a round counts there as costing nothing and being worth nothing.
+  nothing = Item { cost: 0, value: 0 }
+  urgent =
+    patches.map(patch => if patch.is_dangerous(danger_mm) { item_for(patch) } else { nothing })
+  others =
+    patches.map(patch => if patch.is_dangerous(danger_mm) { nothing } else { item_for(patch) })
 
-  proof totals_agree(patches, items, picks)
-  prove every other: [Patch] {
-    if are_same_patches(patches, other) and chosen_bags(other) <= bags {
-      chosen_usefulness(other) <= chosen_usefulness(patches)
-        and if chosen_bags(other) < chosen_bags(patches) {
-          chosen_usefulness(other) < chosen_usefulness(patches)
-        }
-    }
-  } by {
-    totals_agree(other, items, other.map(patch => patch.is_chosen))
+  first = knapsack.choose(urgent, bags) catch _ { fail Problem.too_large }
+  spare = bags - knapsack.spent(urgent, first)
+  second = knapsack.choose(others, spare) catch _ { fail Problem.too_large }
+  for at in 0..patches.size {
+    patches[at].is_chosen = if patches[at].is_dangerous(danger_mm) { first[at] } else { second[at] }
   }
 
   bags_used(patches)
 }
+
+fn item_for(patch: Patch) -> Item { Item { cost: patch.bags, value: patch.usefulness } }
 
 pub fn bags_used(patches: [Patch]) -> i32 {
   proved require chosen_bags(patches) <= i32.max_value()

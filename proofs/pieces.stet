@@ -358,7 +358,7 @@ proof fn best_runs_are_best_pieces(
   require runs.is_best(items, divided, job.load.bags), runs.prefers_earlier(items, divided)
 
   claim selection.chosen_bags(pieces) == runs.chosen_cost(items, divided)
-  claim is_best(pieces, whole, job) and selection.prefers_earlier(pieces)
+  claim is_best(pieces, whole, job) and selection.prefers_earlier(pieces, job.rules.danger_depth_mm)
 
   all_figures_agree(pieces, divided, dips, whole, job)
   totals_agree(pieces, divided, items)
@@ -377,10 +377,11 @@ proof fn best_runs_are_best_pieces(
 proof fn best_pieces_are_best_choice(pieces: [Patch], whole: [Patch], job: Job) {
   require are_pieces(pieces, whole, job),
     is_best(pieces, whole, job),
-    selection.prefers_earlier(pieces)
+    selection.prefers_earlier(pieces, job.rules.danger_depth_mm)
   require selection.chosen_bags(pieces) <= job.load.bags
 
-  claim selection.is_best_choice(pieces, job.load.bags) and selection.breaks_ties_right(pieces)
+  claim selection.is_best_choice(pieces, job.load.bags, job.rules.danger_depth_mm)
+  claim selection.breaks_ties_right(pieces, job.rules.danger_depth_mm)
 
   prove every other: [Patch] {
     if selection.are_same_patches(pieces, other) { are_pieces(other, whole, job) }
