@@ -17,7 +17,7 @@ import ./knapsack { Amount }
 pub data Tally { bags: Size, rest: Amount, value: Amount }
 
 // `start` is the row's tally just before the item, and `end` is just after it.
-pub data Item { row: Size, start: Tally, end: Tally }
+pub data Item { row: Size, start: Tally, end: Tally, is_required: Bool = false }
 
 // The items from `first` to `last`, including both.
 pub data Run { first: Size, last: Size, is_chosen: Bool }
@@ -26,8 +26,12 @@ pub data Run { first: Size, last: Size, is_chosen: Bool }
 // their number only settles a tie.
 const points_per_value = 1 << 31
 
+// A set's score begins at this, and goes back to 0 wherever it leaves a required item. No budget
+// buys enough to make up for that.
+const head_start: i128 = 1 << 126
+
 // This holds the score of any set, and of a set less a row's whole value.
-type Score = i128 where -(1 << 95) <= it <= 1 << 125
+type Score = i128 where -(1 << 95) <= it <= head_start + (1 << 125)
 
 // The best score that can be bought with `spend`, or with any larger budget before the next step.
 data Step { spend: Size, score: Score } where score >= 0
@@ -92,12 +96,25 @@ pub spec fn is_better(items: [Item], a: [Run], b: [Run]) -> Bool {
   }
 }
 
+pub spec fn is_taken(runs: [Run], at: Int) -> Bool {
+  any run in runs { run.is_chosen and run.first <= at <= run.last }
+}
+
+// Whether the chosen runs fit the budget, and take in every required item.
+pub spec fn is_allowed(items: [Item], runs: [Run], budget: Int) -> Bool {
+  are_runs(items, runs) and chosen_cost(items, runs) <= budget and every at in 0..items.size {
+    if items[at].is_required { is_taken(runs, at) }
+  }
+}
+
 pub spec fn is_best(items: [Item], runs: [Run], budget: Int) -> Bool {
   every other: [Run] {
-    if are_runs(items, other) and chosen_cost(items, other) <= budget {
-      not is_better(items, other, runs)
-    }
+    if is_allowed(items, other, budget) { not is_better(items, other, runs) }
   }
+}
+
+pub spec fn has_required(items: [Item], first: Int, last: Int) -> Bool {
+  any at in 0..items.size { first <= at <= last and items[at].is_required }
 }
 
 pub spec fn are_alike(items: [Item], a: Run, b: Run) -> Bool {
@@ -105,10 +122,13 @@ pub spec fn are_alike(items: [Item], a: Run, b: Run) -> Bool {
     and worth(items, a.first, a.last) == worth(items, b.first, b.last)
 }
 
-// Whether no run is chosen while an earlier one that's just like it is left.
+// Whether no run is chosen while an earlier one that's just like it is left, unless it has a
+// required item.
 pub spec fn prefers_earlier(items: [Item], runs: [Run]) -> Bool {
   every i in 0..runs.size, j in i + 1..runs.size {
-    if runs[j].is_chosen and are_alike(items, runs[i], runs[j]) { runs[i].is_chosen }
+    if runs[j].is_chosen and are_alike(items, runs[i], runs[j]) {
+      runs[i].is_chosen or has_required(items, runs[j].first, runs[j].last)
+    }
   }
 }
 
@@ -125,17 +145,17 @@ pub spec fn divides_all(items: [Item], runs: [Run]) -> Bool {
     }
 }
 
-// Divides all the items into runs, in order, and chooses the most valuable that fit. Of several
-// sets that are worth the same, it takes the cheapest, and then the one with the fewest runs. A run
-// that isn't chosen is as long as it can be.
+// Divides all the items into runs, in order, and chooses the most valuable that fit and take in the
+// required items. Of several sets that are worth the same, it takes the cheapest, and then the one
+// with the fewest runs. A run that isn't chosen is as long as it can be.
 pub fn choose(items: [Item], budget: i32) -> List<Run> {
   proved require budget >= 0, are_rows(items)
+  proved require any runs: [Run] { is_allowed(items, runs, budget) }
 
-  claim are_runs(items, result) and divides_all(items, result)
-  claim chosen_cost(items, result) <= budget
+  claim is_allowed(items, result, budget) and divides_all(items, result)
   claim is_best(items, result, budget) and prefers_earlier(items, result)
 
-  var best: List<Step> = [Step { spend: 0, score: 0 }]
+  var best: List<Step> = [Step { spend: 0, score: head_start }]
   var open = List<OpenRun>(), endings = List<List<Ending>>()
   for at, item in items {
     // The steps have the most that the items so far can buy, and no run that could still be the
@@ -239,7 +259,7 @@ fn end_runs(
   claim are_steps(best, items, last + 1, budget) and are_open(open, items, last, budget)
   claim are_endings(result, items, last, budget)
 
-  end = items[last].end
+  (end, is_required) = (items[last].end, items[last].is_required)
 
   // `best[whole]` is what `spend` buys without such a run, and it can afford the first `afforded`
   // of them. Each pass covers all the budgets up to where one of the two changes.
@@ -260,7 +280,7 @@ fn end_runs(
     }
 
     whole_end = if whole + 1 < best.size { best[whole + 1].spend } else { Int(budget) + 1 }
-    var next = whole_end, score = best[whole].score
+    var next = whole_end, score = if is_required { 0 } else { best[whole].score }
     if afforded < open.size { next = min(next, open[afforded].spend_to(end)) }
     proof afforded_run_is_best(items, last, budget, open, afforded, spend, next, score)
     if afforded > 0 and open[afforded - 1].score_to(end) > score {

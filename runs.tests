@@ -4,14 +4,14 @@ import random
 const bag = 10
 
 // Takes each row as its items' volumes and values. Nothing lies between the items.
-fn items_of(rows: [List<(Size, Amount)>]) -> List<Item> {
+fn items_of(rows: [List<(Size, Amount)>], required: [Int]) -> List<Item> {
   var items = List<Item>()
   for row, pairs in rows {
     var volume = 0, start = Tally { bags: 0, rest: 0, value: 0 }
     for (more, value) in pairs {
       volume += more
       end = Tally { bags: volume / bag, rest: volume % bag, value: start.value + value }
-      items.push(Item { row, start, end })
+      items.push(Item { row, start, end, is_required: required.has(items.size) })
       start = end
     }
   }
@@ -20,8 +20,8 @@ fn items_of(rows: [List<(Size, Amount)>]) -> List<Item> {
 }
 
 // Shows a chosen run in brackets.
-fn divided(rows: [List<(Size, Amount)>], budget: i32) -> Text {
-  shown = choose(items_of(rows), budget).map(run => {
+fn divided(rows: [List<(Size, Amount)>], budget: i32, required: [Int] = []) -> Text {
+  shown = choose(items_of(rows, required), budget).map(run => {
     if run.is_chosen { "[{run.first}-{run.last}]" } else { "{run.first}-{run.last}" }
   })
 
@@ -50,11 +50,20 @@ test "values are compared exactly, even if they add up to more than an Int holds
   expect divided([[(10, most - 1)], [(10, most)], [(10, most)]], 2) == "0-0 [1-1] [2-2]"
 }
 
+test "a required item is taken in, by whichever run does the most good" {
+  expect divided([[(5, 1), (5, 2), (5, 7), (5, 7)]], 1, required: [1]) == "0-0 [1-2] 3-3"
+  expect divided([[(5, 1), (5, 2), (5, 7), (5, 7)]], 1, required: [0, 1]) == "[0-1] 2-3"
+  expect divided([[(10, 4)], [(10, 4)]], 1, required: [1]) == "0-0 [1-1]"
+
+  most = Int.max_value()
+  expect divided([[(20, 1)], [(10, most)], [(10, most)]], 2, required: [0]) == "[0-0] 1-1 2-2"
+}
+
 // Returns the value, the negated bags and the negated runs of every set of runs from item `first`
-// on.
+// on that leaves no required item.
 fn every_score(items: [Item], first: Size) -> List<(Int, Int, Int)> {
   if first == items.size { return [(0, 0, 0)] }
-  var scores = every_score(items, first + 1)
+  var scores = if items[first].is_required { [] } else { every_score(items, first + 1) }
   for last in first..items.size {
     if items[last].row != items[first].row { break }
     for score in every_score(items, last + 1) { scores.push(with_run(score, items, first, last)) }
@@ -76,11 +85,16 @@ test "the choice is as good as the best of all sets" (seed: u64) {
     rows[rows.size - 1].push((1 + rng.below(15), 1 + rng.below(4)))
   }
 
-  (items, budget) = (items_of(rows), i32(rng.below(8)))
+  // The budget is what the required items take, and some to spare.
+  items = items_of(rows, List.filled_by(each(0, 1, 3), _ => rng.below(9)))
+  scores = every_score(items, 0)
+  budget = i32(rng.below(8) + (scores.map(other => -other.1).min() else panic("one set takes all")))
+
   var score = (0, 0, 0)
   for run in choose(items, budget) {
     if run.is_chosen { score = with_run(score, items, run.first, run.last) }
+    expect run.is_chosen or not items[run.first..run.last + 1].any(item => item.is_required)
   }
 
-  expect every_score(items, 0).filter(other => -other.1 <= budget).max() == score
+  expect scores.filter(other => -other.1 <= budget).max() == score
 }
