@@ -1,0 +1,74 @@
+// Chooses runs when the budget may be too small for all the required items.
+
+must not panic
+
+import ./knapsack { Amount }
+import ./runs { Item, Run, Tally }
+
+// Whether each item adds to its row's value, and what lies between two takes nothing from it.
+pub spec fn are_rising(items: [Item]) -> Bool {
+  (every item in items { item.start.value < item.end.value }) and every at in 1..items.size {
+    if items[at - 1].row == items[at].row { items[at - 1].end.value <= items[at].start.value }
+  }
+}
+
+// Whether `a` takes in every required item that `b` does.
+pub spec fn is_as_safe(items: [Item], a: [Run], b: [Run]) -> Bool {
+  every at in 0..items.size {
+    if items[at].is_required and runs.is_taken(b, at) { runs.is_taken(a, at) }
+  }
+}
+
+// Whether no other set that's as safe fits the budget and is safer, or better.
+pub spec fn is_best(items: [Item], divided: [Run], budget: Int) -> Bool {
+  every other: [Run] {
+    if runs.are_runs(items, other)
+        and runs.chosen_cost(items, other) <= budget
+        and is_as_safe(items, other, divided) {
+      is_as_safe(items, divided, other) and not runs.is_better(items, other, divided)
+    }
+  }
+}
+
+// Does as `runs.choose` does, but only requires the most valuable set of required items that fits.
+// That's all of them if the budget allows.
+pub fn choose(items: [Item], budget: i32) -> List<Run> {
+  proved require budget >= 0, runs.are_rows(items), are_rising(items)
+
+  claim runs.are_runs(items, result) and runs.divides_all(items, result)
+  claim runs.chosen_cost(items, result) <= budget
+  claim is_best(items, result, budget) and runs.prefers_earlier(items, result)
+
+  if not items.any(item => item.is_required) { return runs.choose(items, budget) }
+
+  first = runs.choose(valuing_required(items), budget)
+  runs.choose(requiring_taken(items, first), budget)
+}
+
+// Returns the same items with none required, and with a value only for those that were.
+fn valuing_required(items: [Item]) -> List<Item> {
+  proved require are_rising(items)
+
+  var valued = List<Item>(), total: Amount = 0
+  for at, item in items {
+    if at > 0 and items[at - 1].row != item.row { total = 0 }
+    start = Tally { ..item.start, value: total }
+    if item.is_required { total += item.end.value - item.start.value }
+    valued.push(Item { row: item.row, start, end: Tally { ..item.end, value: total } })
+  }
+
+  valued
+}
+
+// Returns the same items, with those that these runs leave no longer required.
+fn requiring_taken(items: [Item], divided: [Run]) -> List<Item> {
+  proved require runs.are_runs(items, divided), runs.divides_all(items, divided)
+
+  var eased = copy items
+  for run in divided {
+    if run.is_chosen { continue }
+    for at in run.first..run.last + 1 { eased[at].is_required = false }
+  }
+
+  eased
+}
