@@ -11,12 +11,14 @@ import ./runs { Item, Run, Tally }
 import ./selection
 import ./spans { Span }
 import ./survey { Side }
+import ./triage
 
 // What the patches were found from. Each station stands for a piece of road whose area is
 // `station_mm2`.
 pub data Job { left_gaps: [u32], right_gaps: [u32], station_mm2: Amount, rules: Rules, load: Load }
 
-// The item's row is the position of the dip's patch in the list.
+// The item's row is the position of the dip's patch in the list, and it's required if the dip is
+// dangerous.
 data Dip { span: Span, item: Item }
 
 pub fn Job.gaps(self, side: Side) -> [u32] {
@@ -88,17 +90,32 @@ pub spec fn is_listing(pieces: [Patch], whole: [Patch], job: Job) -> Bool {
     }
 }
 
-// Whether no other choice of pieces fits the load and is better.
-pub spec fn is_best(pieces: [Patch], whole: [Patch], job: Job) -> Bool {
-  every other: [Patch] {
-    if are_pieces(other, whole, job) and selection.chosen_bags(other) <= job.load.bags {
-      not selection.is_better(other, pieces)
+pub spec fn Job.is_dangerous(self, side: Side, at: Int) -> Bool {
+  0 <= at < @gaps(side).size and patches.is_dangerous(@gaps(side)[at], @rules.danger_depth_mm)
+}
+
+// Whether `a` fills every dangerous gap that `b` does.
+pub spec fn is_as_safe(a: [Patch], b: [Patch], job: Job) -> Bool {
+  every side in Side.all, at in 0..job.gaps(side).size {
+    if job.is_dangerous(side, at) and selection.is_filled(b, side, at) {
+      selection.is_filled(a, side, at)
     }
   }
 }
 
-// Chooses the most useful set of pieces of these patches that fits the load. Returns those pieces,
-// and what's left of each patch, in order.
+// Whether no other choice of pieces that's as safe fits the load and is safer, or better.
+pub spec fn is_best(pieces: [Patch], whole: [Patch], job: Job) -> Bool {
+  every other: [Patch] {
+    if are_pieces(other, whole, job)
+        and selection.chosen_bags(other) <= job.load.bags
+        and is_as_safe(other, pieces, job) {
+      is_as_safe(pieces, other, job) and not selection.is_better(other, pieces)
+    }
+  }
+}
+
+// Chooses the most useful set of pieces of these patches that fits the load, with the dangerous
+// dips first. Returns those pieces, and what's left of each patch, in order.
 pub fn choose(whole: [Patch], job: Job) -> List<Patch> fails Problem {
   proved require are_whole(whole, job)
 
@@ -109,7 +126,7 @@ pub fn choose(whole: [Patch], job: Job) -> List<Patch> fails Problem {
 
   dips = dips_of(whole, job)
   proof dips_are_rows(dips, whole, job)
-  divided = runs.choose(dips.map(dip => dip.item), job.load.bags)
+  divided = triage.choose(dips.map(dip => dip.item), job.load.bags)
 
   var pieces = List<Patch>()
   for run in divided {
@@ -147,7 +164,11 @@ fn dips_under(patch: Patch, row: Size, job: Job) -> List<Dip> {
     start = sums.tally_up_to(span.first, under, job)
     end = sums.tally_up_to(span.last + 1, under, job)
     on_track = Span { first: patch.first + span.first, last: patch.first + span.last }
-    dips.push(Dip { span: on_track, item: Item { row, start, end } })
+    is_required = under[span.first..span.last + 1].any(gap => {
+      patches.is_dangerous(gap, job.rules.danger_depth_mm)
+    })
+
+    dips.push(Dip { span: on_track, item: Item { row, start, end, is_required } })
   }
 
   proof found_dips_are_under(dips, found, patch, row, job)

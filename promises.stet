@@ -125,12 +125,29 @@ spec fn Plan.keeps_leftovers_together(self, survey: Survey, rules: Rules) -> Boo
   }
 }
 
-// No other choice of pieces that fits the load is more useful, or as useful with fewer bags, or the
-// same in fewer pieces.
+// No other choice of pieces that fits the load and is as safe fills another dangerous dip, or is
+// more useful, or as useful with fewer bags, or the same in fewer pieces.
 spec fn Plan.has_best_pieces(self, survey: Survey, rules: Rules, load: Load) -> Bool {
   every other: [Patch] {
-    if are_pieces(other, survey, rules, load) and selection.chosen_bags(other) <= load.bags {
-      not selection.is_better(other, @patches)
+    if are_pieces(other, survey, rules, load)
+        and selection.chosen_bags(other) <= load.bags
+        and is_as_safe(other, @patches, survey, rules) {
+      is_as_safe(@patches, other, survey, rules) and not selection.is_better(other, @patches)
+    }
+  }
+}
+
+// Whether a station's gap is at least the danger depth, if there is one.
+pub spec fn has_dangerous_gap(survey: Survey, rules: Rules, side: Side, at: Int) -> Bool {
+  rules.danger_depth_mm != 0
+    and survey.has_gap(side, rules.straightedge_mm, at, rules.danger_depth_mm)
+}
+
+// Whether `a` fills every dangerous gap that `b` does.
+pub spec fn is_as_safe(a: [Patch], b: [Patch], survey: Survey, rules: Rules) -> Bool {
+  every side in Side.all, at in 0..survey.left.size {
+    if has_dangerous_gap(survey, rules, side, at) and selection.is_filled(b, side, at) {
+      selection.is_filled(a, side, at)
     }
   }
 }

@@ -261,13 +261,18 @@ pub proof fn splits_make_no_plan_less_useful(
 
   claim if dips.plan(survey, before, load) returns whole
       and dips.plan(survey, after, load) returns split {
-    selection.chosen_usefulness(split.patches) >= selection.chosen_usefulness(whole.patches)
+    // It may give up usefulness to fill a dangerous dip that whole patches had to leave.
+    if dips.is_as_safe(whole.patches, split.patches, survey, after) {
+      selection.chosen_usefulness(split.patches) >= selection.chosen_usefulness(whole.patches)
+    }
   }
 
   if dips.plan(survey, before, load) returns whole
       and dips.plan(survey, after, load) returns split {
     splits_change_no_piece(whole.patches, survey, before, after, load)
-    prove not selection.is_better(whole.patches, split.patches)
+    prove if dips.is_as_safe(whole.patches, split.patches, survey, after) {
+      not selection.is_better(whole.patches, split.patches)
+    }
   }
 }
 

@@ -63,9 +63,9 @@ test "with splits off, a dangerous dip's whole patch is chosen" {
 }
 
 test "a tie goes to the later patch if it's dangerous" {
-  road = road_of([0, -60, -45, 0], [0, -75, 0, 0])
-  expect chosen(plan(road, 2, 75)) == ["right 1-1: 2 bags, 5625"]
-  expect chosen(plan(road, 2, 0)) == ["left 1-2: 2 bags, 5625"]
+  (road, may_split) = (road_of([0, -60, -45, 0], [0, -75, 0, 0]), each(false, true))
+  expect chosen(plan(road, 2, 75, may_split)) == ["right 1-1: 2 bags, 5625"]
+  expect chosen(plan(road, 2, 0, may_split)) == ["left 1-2: 2 bags, 5625"]
 }
 
 test "danger is measured from the straightedge, and not from the heights" {
@@ -82,12 +82,48 @@ test "if the load can't fill every dangerous dip, it fills the most useful of th
   // These take 2, 2 and 7 bags.
   road = road_of([0, -80, 0, 0, 0, -100, 0, 0, 0, -500, 0], three_mild)
   (lesser, worse) = ("left 1-1: 2 bags, 6400", "left 5-5: 2 bags, 10000")
-  mild = "right 1-1: 1 bags, 5184"
-  expect chosen(plan(road, 0, 80)) == []
-  expect chosen(plan(road, 1, 80)) == [mild]
-  expect chosen(plan(road, 2, 80)) == [worse]
-  expect chosen(plan(road, 3, 80)) == [worse, mild]
-  expect chosen(plan(road, 5, 80)) == [lesser, worse, mild]
-  expect chosen(plan(road, 10, 80)) == [worse, "left 9-9: 7 bags, 250000", mild]
-  expect plan(road, 11, 80).left.all(height => height == 0)
+  (mild, may_split) = ("right 1-1: 1 bags, 5184", each(false, true))
+  expect chosen(plan(road, 0, 80, may_split)) == []
+  expect chosen(plan(road, 1, 80, may_split)) == [mild]
+  expect chosen(plan(road, 2, 80, may_split)) == [worse]
+  expect chosen(plan(road, 3, 80, may_split)) == [worse, mild]
+  expect chosen(plan(road, 5, 80, may_split)) == [lesser, worse, mild]
+  expect chosen(plan(road, 10, 80, may_split)) == [worse, "left 9-9: 7 bags, 250000", mild]
+  expect plan(road, 11, 80, may_split).left.all(height => height == 0)
+}
+
+test "with splits on, any piece that includes a dangerous dip will do" {
+  made = plan(road_of(deep_in_a_row, three_mild), 3, 90, may_split: true)
+  expect chosen(made) == ["left 1-3: 2 bags, 9000", "right 1-1: 1 bags, 5184"]
+
+  rest = made.patches[1]
+  expect (rest.side, rest.first, rest.last) == (:left, 5, 5)
+    and rest.is_split
+    and not rest.is_chosen
+}
+
+test "splits fill a dangerous dip whose whole patch is more than the load, at a cost in usefulness" {
+  road = road_of(deep_in_a_row, three_mild)
+  expect chosen(plan(road, 2, 90)) == ["right 1-1: 1 bags, 5184", "right 5-5: 1 bags, 5184"]
+  expect chosen(plan(road, 2, 90, may_split: true)) == ["left 1-3: 2 bags, 9000"]
+}
+
+test "a dangerous dip is filled beside a kilometer of washboard that's more useful" {
+  left = List.filled_by(4001, at => if at % 2 == 1 { i32(-70) } else { 0 })
+  var right = List.filled(4001, i32(0))
+  right[2000..2005].copy_from([-10, -20, -80, -20, -10])
+  road = road_of(left, right)
+
+  made = plan(road, 60, 80, may_split: true)
+  first = first_chosen(made)
+  expect chosen(made)
+    == ["left {first}-{first + 118}: 58 bags, 294000", "right 2000-2004: 2 bags, 7400"]
+
+  heedless = plan(road, 60, 0, may_split: true)
+  start = first_chosen(heedless)
+  expect chosen(heedless) == ["left {start}-{start + 122}: 60 bags, 303800"]
+}
+
+fn first_chosen(made: Plan) -> Int {
+  made.patches.first_where(patch => patch.is_chosen)?.first else panic("a patch is chosen")
 }
