@@ -27,6 +27,7 @@ test "a short road takes little memory, however large the request's numbers are"
     merge_within_mm: if rng.below(4) == 0 { of_any_size(edit rng) } else { 0 },
     patch_width_mm: of_any_size(edit rng),
     may_split: each(false, true),
+    danger_depth_mm: each(0, 100),
   }
 
   load = Load { bags: of_any_size(edit rng), bag_ml: of_any_size(edit rng) }

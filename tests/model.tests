@@ -269,3 +269,70 @@ test "a plan that may split patches agrees with the model" (seed: u64) {
   expect score_of(chosen) >= score_of(unsplit.patches.filter(patch => patch.is_chosen))
   if whole.sum(patch => Int(patch.bags)) <= load.bags { expect made == unsplit }
 }
+
+// Returns every set of these pieces that fits and has no overlaps.
+fn every_set(pieces: [Patch], bags: Int) -> List<List<Patch>> {
+  var sets: List<List<Patch>> = [[]]
+  for at, piece in pieces {
+    if piece.bags > bags { continue }
+    beyond = pieces[at + 1..].filter(later => later.side != piece.side or later.first > piece.last)
+    for set in every_set(beyond, bags - piece.bags) { sets.push([piece] + set) }
+  }
+
+  sets
+}
+
+// Returns those of the dangerous dips or patches that a set fills.
+fn filled_by(set: [Patch], dangers: [Patch]) -> List<Patch> {
+  dangers.filter(danger => set.any(piece => {
+    piece.side == danger.side and piece.first <= danger.first and danger.last <= piece.last
+  }))
+}
+
+test "a plan with a danger depth agrees with the model" (seed: u64) {
+  var rng = random.new(seed)
+  size = 3 + rng.below(10)
+  (left, right) = (pitted_track(edit rng, size), pitted_track(edit rng, size))
+  marks = random_marks(edit rng, size, 2)
+  road = Survey { spacing_mm: 125, left, right, marks }
+  heedless = Rules { ..random_rules(edit rng), patch_width_mm: 400, may_split: each(false, true) }
+  rules = Rules { ..heedless, danger_depth_mm: i32(20 * (1 + rng.below(3)) + rng.below(2)) }
+  load = Load { bags: i32(rng.below(9)), bag_ml: i32(500 * (1 + rng.below(10))) }
+
+  made = dips.plan(road, rules, load)
+  whole = model_patches(road, :left, rules, load) + model_patches(road, :right, rules, load)
+  chosen = made.patches
+    .filter(patch => patch.is_chosen)
+    .map(patch => { Patch { ..patch, is_chosen: false, is_split: false } })
+
+  // `least` has the least that can be filled by itself, which is a dip or else a whole patch.
+  var pieces = copy whole, least = copy whole
+  if rules.may_split {
+    pieces = whole.flat_map(patch => model_pieces(road, rules, load, patch))
+    least = pieces.filter(piece => model_dips(road, rules, piece).size == 1)
+  }
+
+  dangers = least.filter(patch => Int(patch.depth_mm) >= rules.danger_depth_mm)
+  (sets, filled) = (every_set(pieces, load.bags), filled_by(chosen, dangers))
+  if sets.any(set => filled_by(set, dangers) == dangers) { expect filled == dangers }
+  expect sets.all(set => score_of(filled_by(set, dangers)).0 <= score_of(filled).0)
+
+  // With splits off, the number of patches settles no tie.
+  as_safe = sets.filter(set => filled_by(set, filled) == filled)
+  best = as_safe.map(score_of).max() else panic("the chosen set is one")
+  score = score_of(chosen)
+  expect (score.0, score.1) == (best.0, best.1) and (score.2 == best.2 or not rules.may_split)
+
+  expect sets.has(chosen) and made.bags_used == chosen.sum(patch => Int(patch.bags))
+  expect made.patches == whole.flat_map(patch => model_listing(road, rules, load, patch, chosen))
+  expect [made.left, made.right] == model_profile(road, rules, chosen)
+
+  for at, later in made.patches {
+    if not later.is_chosen or not filled_by([later], dangers).is_empty() { continue }
+    expect made.patches[..at].all(
+      patch => patch.is_chosen or score_of([patch]) != score_of([later])
+    )
+  }
+
+  if dangers.is_empty() { expect made == dips.plan(road, heedless, load) }
+}

@@ -278,6 +278,42 @@ static void test_a_long_row_is_split_quickly_and_only_if_we_say_so(void) {
   EXPECT(usefulness_on_washboard(200001, (dips_Load){.bags = 660000, .bag_ml = 1}, true) == 142200);
 }
 
+// Expects a plan to have this usefulness, and returns whether it fills the one deep dip on the right.
+// The washboard on the left is more useful for its bags.
+static bool is_deep_dip_filled(int stations, int32_t danger_depth_mm, int64_t usefulness) {
+  static int32_t washboard[LONG_ROAD], holed[LONG_ROAD];
+  const int32_t dip[] = {-10, -20, -80, -20, -10};
+  for (int at = 0; at < stations; at++) washboard[at] = at % 2 ? -70 : 0;
+  memcpy(holed + 2000, dip, sizeof dip);
+
+  dips_Survey survey = {.spacing_mm = 250, .left = {washboard, stations}, .right = {holed, stations}};
+  dips_Rules how = {.straightedge_mm = 3000, .tolerance_mm = 3, .min_depth_mm = 15,
+                    .merge_within_mm = 750, .patch_width_mm = 600, .may_split = true};
+  if (danger_depth_mm) how.danger_depth_mm = danger_depth_mm;
+  dips_Load load = {.bags = 60, .bag_ml = 11000};
+  dips_PlanOrProblem result = dips_plan(&survey, &how, &load);
+  EXPECT(result.kind == dips_PlanOrProblem_ok && result.ok.bags_used == load.bags);
+
+  for (size_t i = 0; i < result.ok.patches.size; i++) {
+    if (result.ok.patches.data[i].is_chosen) usefulness -= result.ok.patches.data[i].usefulness;
+  }
+  EXPECT(usefulness == 0);
+  bool is_filled = result.ok.right.data[2002] == 0;
+  dips_drop_Plan(&result.ok);
+  return is_filled;
+}
+
+static void test_a_dangerous_dip_is_filled_quickly_and_only_if_we_say_so(void) {
+  clock_t start = clock();
+  EXPECT(is_deep_dip_filled(4001, 80, 294000 + 7400));
+  EXPECT(clock() - start < 10 * CLOCKS_PER_SEC);
+  EXPECT(!is_deep_dip_filled(4001, 0, 303800));
+
+  // The same load is spread over 50 km, and then all 100,001 dips are dangerous.
+  EXPECT(is_deep_dip_filled(200001, 80, 294000 + 7400));
+  EXPECT(!is_deep_dip_filled(200001, 70, 303800));
+}
+
 // Returns the bags that a plan uses, if it can be made in `limit` bytes.
 static int32_t bags_used_within(size_t limit, dips_Survey survey, dips_Rules how, dips_Load load) {
   dips_Heap heap = {.limit = limit};
@@ -337,4 +373,5 @@ int main(void) {
   test_a_long_road(INT32_MAX);
   test_a_long_road_of_speed_bumps();
   test_a_long_row_is_split_quickly_and_only_if_we_say_so();
+  test_a_dangerous_dip_is_filled_quickly_and_only_if_we_say_so();
 }
