@@ -27,6 +27,15 @@ pub spec fn value_of(items: [Item], picks: [Bool]) -> Int {
   range_list(0, min(items.size, picks.size)).sum(at => if picks[at] { items[at].value } else { 0 })
 }
 
+// Whether the set fits the budget, and no other that does is worth more.
+pub spec fn is_best(items: [Item], picks: [Bool], budget: Int) -> Bool {
+  picks.size == items.size and cost_of(items, picks) <= budget and every other: [Bool] {
+    if other.size == items.size and cost_of(items, other) <= budget {
+      value_of(items, other) <= value_of(items, picks)
+    }
+  }
+}
+
 // Whether no other set is worth as much for less.
 pub spec fn is_cheapest(items: [Item], picks: [Bool]) -> Bool {
   every other: [Bool] {
@@ -49,18 +58,7 @@ pub fn choose(items: [Item], budget: i32) -> List<Bool> fails Overflow {
   require budget >= 0
 
   claim if fails { items.sum(item => item.value) > Int.max_value() }
-  claim if succeeds {
-    result.size == items.size and cost_of(items, result) <= budget
-  }
-
-  claim if succeeds {
-    every other: [Bool] {
-      if other.size == items.size and cost_of(items, other) <= budget {
-        value_of(items, other) <= value_of(items, result)
-      }
-    }
-  }
-
+  claim if succeeds { is_best(items, result, budget) }
   claim if succeeds {
     is_cheapest(items, result) and prefers_earlier(items, result)
   }

@@ -213,6 +213,7 @@ pub fn find(survey: Survey, side: Side, gaps: [u32], rules: Rules, load: Load) -
         and patch.has_right_figures(gaps, survey.spacing_mm * rules.patch_width_mm, load.bag_ml)
         and patch.can_be_counted(gaps, survey.spacing_mm * rules.patch_width_mm)
         and patch.is_over_dip(survey, rules)
+        and patch.usefulness > 0
         and spans.is_unmarked(survey.mark_flags(side), patch.span())
     }
   }

@@ -126,6 +126,7 @@ pub fn choose(whole: [Patch], job: Job) -> List<Patch> fails Problem {
 
   dips = dips_of(whole, job)
   proof dips_are_rows(dips, whole, job)
+  proof dips_are_rising(dips, whole, job)
   divided = triage.choose(dips.map(dip => dip.item), job.load.bags)
 
   var pieces = List<Patch>()

@@ -172,6 +172,7 @@ pub fn choose(items: [Item], budget: i32) -> List<Run> {
 
   spend = cheapest_of_best(best)
   proof cheapest_step_is_least(best, items, budget, spend)
+  proof best_keeps_head_start(items, budget, spend)
   runs = read_back(items, endings, budget, spend)
   proof nothing_is_better(items, runs, budget, spend)
   runs
@@ -351,11 +352,12 @@ fn value_in(score: Score) -> i128 { (score + (points_per_value - 1)) / points_pe
 // item.
 fn read_back(items: [Item], endings: [List<Ending>], budget: Int, spend: Size) -> List<Run> {
   proved require are_rows(items), endings.size == items.size, spend <= budget
+  proved require most(items, items.size, spend) > swing(spend)
   proved require every at in 0..items.size { are_endings(endings[at], items, at, budget) }
 
-  claim are_runs(items, result) and divides_all(items, result) and prefers_earlier(items, result)
-  claim chosen_cost(items, result) <= spend
-  claim score_of(items, result) == most(items, items.size, spend)
+  claim is_allowed(items, result, spend)
+  claim divides_all(items, result) and prefers_earlier(items, result)
+  claim head_start + score_of(items, result) == most(items, items.size, spend)
 
   var runs = List<Run>(), end = items.size, left = Int(spend)
   while end > 0 {
@@ -387,6 +389,7 @@ fn run_ending_at(
     last < items.size,
     endings.size == items.size,
     0 <= spend <= budget
+  proved require most(items, last + 1, spend) > 0
   proved require every at in 0..items.size { are_endings(endings[at], items, at, budget) }
 
   claim result.last == last and is_last_run(items, result, spend)
@@ -400,6 +403,7 @@ fn run_ending_at(
       and items[first - 1].row == items[last].row
       and not endings[first - 1].any(ending => ending.has(spend)) {
     invariant is_run(items, first, last)
+      and not has_required(items, first, last)
       and most(items, first, spend) == most(items, last + 1, spend)
 
     first -= 1

@@ -2,6 +2,8 @@
 
 must not panic
 
+part proofs/selection
+
 import ./knapsack { Item }
 import ./patches { Patch, total_usefulness }
 import ./problem { Problem }
@@ -101,6 +103,7 @@ pub fn choose(edit patches: [Patch], bags: i32, danger_mm: i32) -> i32 fails Pro
     patches[at].is_chosen = if patches[at].is_dangerous(danger_mm) { first[at] } else { second[at] }
   }
 
+  proof rounds_make_best_choice(patches, bags, danger_mm, urgent, first, others, second)
   bags_used(patches)
 }
 
@@ -117,18 +120,6 @@ pub fn bags_used(patches: [Patch]) -> i32 {
   }
 
   used
-}
-
-proof fn totals_agree(patches: [Patch], items: [Item], picks: [Bool]) {
-  require items.size == patches.size, picks.size == patches.size
-  require every i in 0..patches.size {
-    items[i].cost == patches[i].bags
-      and items[i].value == patches[i].usefulness
-      and picks[i] == patches[i].is_chosen
-  }
-
-  claim chosen_bags(patches) == knapsack.cost_of(items, picks)
-  claim chosen_usefulness(patches) == knapsack.value_of(items, picks)
 }
 
 // Whether a chosen patch covers this station.

@@ -2,6 +2,8 @@
 
 must not panic
 
+part proofs/triage
+
 import ./knapsack { Amount }
 import ./runs { Item, Run, Tally }
 
@@ -39,18 +41,40 @@ pub fn choose(items: [Item], budget: i32) -> List<Run> {
   claim runs.chosen_cost(items, result) <= budget
   claim is_best(items, result, budget) and runs.prefers_earlier(items, result)
 
-  if not items.any(item => item.is_required) { return runs.choose(items, budget) }
+  if not items.any(item => item.is_required) {
+    prove runs.is_allowed(items, [], budget)
+    return runs.choose(items, budget)
+  }
 
-  first = runs.choose(valuing_required(items), budget)
-  runs.choose(requiring_taken(items, first), budget)
+  valued = valuing_required(items)
+  proof rows_agree(items, valued)
+  prove runs.is_allowed(valued, [], budget)
+  first = runs.choose(valued, budget)
+
+  eased = requiring_taken(items, first)
+  proof rows_agree(items, eased)
+  proof costs_agree(valued, eased, first)
+  prove runs.is_allowed(eased, first, budget)
+  second = runs.choose(eased, budget)
+  proof rounds_make_best_runs(items, budget, valued, first, eased, second)
+  second
 }
 
 // Returns the same items with none required, and with a value only for those that were.
 fn valuing_required(items: [Item]) -> List<Item> {
   proved require are_rising(items)
 
+  claim are_valued(result, items)
+
   var valued = List<Item>(), total: Amount = 0
   for at, item in items {
+    invariant are_valued(valued, items[..at])
+    invariant if at == 0 {
+      total == 0
+    } else {
+      total == valued[at - 1].end.value and total <= items[at - 1].end.value
+    }
+
     if at > 0 and items[at - 1].row != item.row { total = 0 }
     start = Tally { ..item.start, value: total }
     if item.is_required { total += item.end.value - item.start.value }
@@ -64,8 +88,18 @@ fn valuing_required(items: [Item]) -> List<Item> {
 fn requiring_taken(items: [Item], divided: [Run]) -> List<Item> {
   proved require runs.are_runs(items, divided), runs.divides_all(items, divided)
 
+  claim are_eased(result, items, divided)
+
   var eased = copy items
-  for run in divided {
+  for done, run in divided {
+    invariant every i in 0..items.size {
+      is_left = any earlier in divided[..done] {
+        not earlier.is_chosen and earlier.first <= i <= earlier.last
+      }
+
+      eased[i] == Item { ..items[i], is_required: items[i].is_required and not is_left }
+    }
+
     if run.is_chosen { continue }
     for at in run.first..run.last + 1 { eased[at].is_required = false }
   }

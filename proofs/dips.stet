@@ -195,6 +195,18 @@ proof fn best_pieces_agree(made: Plan, whole: [Patch], survey: Survey, job: Job)
   } by {
     pieces_agree(other, whole, survey, job)
   }
+
+  prove every side in Side.all, at in 0..survey.left.size {
+    has_dangerous_gap(survey, job.rules, side, at) == job.is_dangerous(side, at)
+  } by {
+    if job.rules.danger_depth_mm != 0 {
+      deep_gap_is_shown(survey, side, job.rules.straightedge_mm, at, job.rules.danger_depth_mm)
+    }
+  }
+
+  prove every a: [Patch], b: [Patch] {
+    is_as_safe(a, b, survey, job.rules) == pieces.is_as_safe(a, b, job)
+  }
 }
 
 proof fn listing_has_pieces(made: Plan, whole: [Patch], survey: Survey, job: Job) {

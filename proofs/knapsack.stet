@@ -74,7 +74,7 @@ proof fn last_step_is_a_change(steps: [Step], budget: Int) {
   claim spend == 0 or value_at(steps, spend - 1) != value_at(steps, spend)
 }
 
-proof fn picking_adds(items: [Item], picks: [Bool], at: Int) {
+pub proof fn picking_adds(items: [Item], picks: [Bool], at: Int) {
   require picks.size == items.size, 0 <= at < items.size, not picks[at]
   claim cost_of(items, picks.with_item_at(at, true)) == cost_of(items, picks) + items[at].cost
   claim value_of(items, picks.with_item_at(at, true)) == value_of(items, picks) + items[at].value

@@ -42,6 +42,19 @@ spec fn is_dip_for(dip: Dip, span: Span, patch: Patch, row: Int, job: Job) -> Bo
     and dip.span.last == patch.first + span.last
     and is_tally(dip.item.start, under[..span.first], job)
     and is_tally(dip.item.end, under[..span.last + 1], job)
+    and dip.item.is_required == has_danger(under[span.first..span.last + 1], job)
+}
+
+spec fn has_danger(gaps: [u32], job: Job) -> Bool {
+  opaque
+
+  any gap in gaps { patches.is_dangerous(gap, job.rules.danger_depth_mm) }
+}
+
+spec fn Job.has_danger(self, side: Side, span: Span) -> Bool {
+  opaque
+
+  any at in span.first..=span.last { @is_dangerous(side, at) }
 }
 
 spec fn is_dip_under(dip: Dip, patch: Patch, job: Job) -> Bool {
@@ -50,6 +63,7 @@ spec fn is_dip_under(dip: Dip, patch: Patch, job: Job) -> Bool {
     and (every at in dip.span.first..=dip.span.last { job.is_in_dip(patch.side, at) })
     and is_tally(dip.item.start, job.between(patch.side, patch.first, dip.span.first), job)
     and is_tally(dip.item.end, job.between(patch.side, patch.first, dip.span.last + 1), job)
+    and dip.item.is_required == job.has_danger(patch.side, dip.span)
 }
 
 spec fn has_dip_at(dips: [Dip], row: Int, at: Int) -> Bool {
@@ -109,6 +123,21 @@ proof fn found_dips_are_under(dips: [Dip], found: [Span], patch: Patch, row: Int
   prove every at in patch.first..=patch.last {
     job.is_in_dip(patch.side, at) == spans.is_covered(found, at - patch.first)
   }
+
+  prove every i in 0..dips.size {
+    dips[i].item.is_required == job.has_danger(patch.side, dips[i].span)
+  } by {
+    danger_is_on_track(patch, found[i], dips[i].span, job)
+  }
+}
+
+proof fn danger_is_on_track(patch: Patch, span: Span, on_track: Span, job: Job) {
+  spec under = job.between(patch.side, patch.first, patch.last + 1)
+
+  require span.first <= span.last < under.size
+  require on_track.first == patch.first + span.first, on_track.last == patch.first + span.last
+
+  claim has_danger(under[span.first..span.last + 1], job) == job.has_danger(patch.side, on_track)
 }
 
 // A run's figures.
@@ -187,6 +216,28 @@ proof fn dips_are_rows(dips: [Dip], whole: [Patch], job: Job) {
     }
   } by {
     run_grows(dips, whole, job, first, last)
+  }
+}
+
+proof fn dips_are_rising(dips: [Dip], whole: [Patch], job: Job) {
+  require are_whole(whole, job), are_dips(dips, whole, whole.size, job)
+
+  spec items = items_in(dips)
+
+  claim triage.are_rising(items)
+
+  prove every i in 0..items.size { items[i].start.value < items[i].end.value } by {
+    run_has_its_figures(dips, whole, job, i, i)
+    dip_is_not_empty(whole[items[i].row].side, dips[i].span.first, dips[i].span.last + 1, job)
+  }
+
+  prove every i in 1..items.size {
+    if items[i - 1].row == items[i].row { items[i - 1].end.value <= items[i].start.value }
+  } by {
+    patch = whole[items[i].row]
+    before = job.between(patch.side, patch.first, dips[i - 1].span.last + 1)
+    road = job.between(patch.side, dips[i - 1].span.last + 1, dips[i].span.first)
+    tallies_differ_by_gaps(items[i - 1].end, items[i].start, before, road, job)
   }
 }
 
@@ -342,6 +393,122 @@ proof fn pieces_are_runs(pieces: [Patch], dips: [Dip], whole: [Patch], job: Job)
   prove every i in 0..pieces.size { is_piece_for(pieces[i], divided[i], dips, whole, job) }
 }
 
+// A dangerous gap is in a dip.
+proof fn danger_is_in_dip(side: Side, at: Int, job: Job) {
+  require job.is_valid(), job.is_dangerous(side, at)
+
+  claim job.is_in_dip(side, at)
+}
+
+proof fn filling_is_taking(
+  pieces: [Patch],
+  divided: [Run],
+  dips: [Dip],
+  whole: [Patch],
+  job: Job,
+  dip: Int,
+  at: Int,
+) {
+  require are_whole(whole, job),
+    are_dips(dips, whole, whole.size, job),
+    are_pieces_for(pieces, divided, dips, whole, job)
+  require 0 <= dip < dips.size, dips[dip].span.has(at)
+
+  spec side = whole[dips[dip].item.row].side
+
+  claim selection.is_filled(pieces, side, at) == runs.is_taken(divided, dip)
+
+  prove every i in 0..pieces.size {
+    pieces[i].covers(side, at) == (divided[i].first <= dip <= divided[i].last)
+  }
+}
+
+proof fn safety_agrees(
+  a: [Patch],
+  a_runs: [Run],
+  b: [Patch],
+  b_runs: [Run],
+  dips: [Dip],
+  whole: [Patch],
+  job: Job,
+) {
+  require are_whole(whole, job), are_dips(dips, whole, whole.size, job)
+  require are_pieces_for(a, a_runs, dips, whole, job), are_pieces_for(b, b_runs, dips, whole, job)
+
+  spec items = items_in(dips)
+
+  claim is_as_safe(a, b, job) == triage.is_as_safe(items, a_runs, b_runs)
+
+  if is_as_safe(a, b, job) {
+    prove every dip in 0..dips.size {
+      if items[dip].is_required and runs.is_taken(b_runs, dip) { runs.is_taken(a_runs, dip) }
+    } by {
+      side = whole[dips[dip].item.row].side
+      at = danger_in(side, dips[dip].span, job)
+      filling_is_taking(a, a_runs, dips, whole, job, dip, at)
+      filling_is_taking(b, b_runs, dips, whole, job, dip, at)
+    }
+  }
+
+  if triage.is_as_safe(items, a_runs, b_runs) {
+    prove every side in Side.all, at in 0..job.gaps(side).size {
+      if job.is_dangerous(side, at) and selection.is_filled(b, side, at) {
+        selection.is_filled(a, side, at)
+      }
+    } by {
+      danger_is_in_dip(side, at, job)
+      row = row_at(whole, side, at)
+      prove any patch in whole { patch.covers(side, at) }
+      dip = dip_at(dips, row, at)
+      prove job.has_danger(side, dips[dip].span)
+      filling_is_taking(a, a_runs, dips, whole, job, dip, at)
+      filling_is_taking(b, b_runs, dips, whole, job, dip, at)
+    }
+  }
+}
+
+spec fn row_at(whole: [Patch], side: Side, at: Int) -> Int {
+  opaque
+
+  claim if patches.is_listed(whole, side, at) {
+    0 <= result < whole.size and whole[result].covers(side, at)
+  }
+
+  whole.find_where(patch => patch.covers(side, at)) else 0
+}
+
+spec fn danger_in(side: Side, span: Span, job: Job) -> Int {
+  opaque
+
+  decreases max(span.last - span.first, 0)
+
+  claim if job.has_danger(side, span) { span.has(result) and job.is_dangerous(side, result) }
+
+  if span.first >= span.last or job.is_dangerous(side, span.first) { return span.first }
+  danger_in(side, Span { ..span, first: span.first + 1 }, job)
+}
+
+proof fn deepest_gap_decides(piece: Patch, job: Job) {
+  require job.is_estimated(piece)
+
+  claim piece.is_dangerous(job.rules.danger_depth_mm) == job.has_danger(piece.side, piece.span())
+}
+
+proof fn required_item_is_dangerous(piece: Patch, run: Run, dips: [Dip], whole: [Patch], job: Job) {
+  require are_dips(dips, whole, whole.size, job), is_piece_for(piece, run, dips, whole, job)
+
+  claim if runs.has_required(items_in(dips), run.first, run.last) {
+    piece.is_dangerous(job.rules.danger_depth_mm)
+  }
+
+  deepest_gap_decides(piece, job)
+  prove every dip in run.first..=run.last {
+    if dips[dip].item.is_required { job.has_danger(piece.side, piece.span()) }
+  } by {
+    prove piece.span().has(danger_in(piece.side, dips[dip].span, job))
+  }
+}
+
 proof fn best_runs_are_best_pieces(
   pieces: [Patch],
   divided: [Run],
@@ -355,21 +522,33 @@ proof fn best_runs_are_best_pieces(
   require are_whole(whole, job),
     are_dips(dips, whole, whole.size, job),
     are_pieces_for(pieces, divided, dips, whole, job)
-  require runs.is_best(items, divided, job.load.bags), runs.prefers_earlier(items, divided)
+  require triage.is_best(items, divided, job.load.bags), runs.prefers_earlier(items, divided)
 
   claim selection.chosen_bags(pieces) == runs.chosen_cost(items, divided)
   claim is_best(pieces, whole, job) and selection.prefers_earlier(pieces, job.rules.danger_depth_mm)
 
   all_figures_agree(pieces, divided, dips, whole, job)
   totals_agree(pieces, divided, items)
+  prove every i in 0..pieces.size {
+    if runs.has_required(items, divided[i].first, divided[i].last) {
+      pieces[i].is_dangerous(job.rules.danger_depth_mm)
+    }
+  } by {
+    required_item_is_dangerous(pieces[i], divided[i], dips, whole, job)
+  }
+
   prove every other: [Patch] {
-    if are_pieces(other, whole, job) and selection.chosen_bags(other) <= job.load.bags {
-      not selection.is_better(other, pieces)
+    if are_pieces(other, whole, job)
+        and selection.chosen_bags(other) <= job.load.bags
+        and is_as_safe(other, pieces, job) {
+      is_as_safe(pieces, other, job) and not selection.is_better(other, pieces)
     }
   } by {
     others = other.map(piece => run_for(piece, dips, whole))
     pieces_are_runs(other, dips, whole, job)
     totals_agree(other, others, items)
+    safety_agrees(other, others, pieces, divided, dips, whole, job)
+    safety_agrees(pieces, divided, other, others, dips, whole, job)
   }
 }
 
@@ -384,7 +563,41 @@ proof fn best_pieces_are_best_choice(pieces: [Patch], whole: [Patch], job: Job) 
   claim selection.breaks_ties_right(pieces, job.rules.danger_depth_mm)
 
   prove every other: [Patch] {
-    if selection.are_same_patches(pieces, other) { are_pieces(other, whole, job) }
+    if selection.are_same_patches(pieces, other) {
+      are_pieces(other, whole, job)
+        and selection.is_as_safe(other, pieces, job.rules.danger_depth_mm)
+          == is_as_safe(other, pieces, job)
+        and selection.is_as_safe(pieces, other, job.rules.danger_depth_mm)
+          == is_as_safe(pieces, other, job)
+    }
+  } by {
+    prove are_pieces(other, whole, job)
+    listed_safety_agrees(other, pieces, job)
+    listed_safety_agrees(pieces, other, job)
+  }
+}
+
+proof fn listed_safety_agrees(a: [Patch], b: [Patch], job: Job) {
+  require selection.are_same_patches(b, a),
+    patches.are_in_order(b),
+    every piece in b { job.is_estimated(piece) }
+
+  spec danger_mm = job.rules.danger_depth_mm
+
+  claim selection.is_as_safe(a, b, danger_mm) == is_as_safe(a, b, job)
+
+  prove every i in 0..b.size {
+    b[i].is_dangerous(danger_mm) == job.has_danger(b[i].side, b[i].span())
+  } by {
+    deepest_gap_decides(b[i], job)
+  }
+
+  if is_as_safe(a, b, job) {
+    prove every i in 0..b.size {
+      if b[i].is_chosen and b[i].is_dangerous(danger_mm) { a[i].is_chosen }
+    } by {
+      prove selection.is_filled(a, b[i].side, danger_in(b[i].side, b[i].span(), job))
+    }
   }
 }
 
@@ -402,7 +615,9 @@ pub proof fn filling_all_is_best(whole: [Patch], job: Job) {
   claim is_best(whole, whole, job)
 
   prove every other: [Patch] {
-    if are_pieces(other, whole, job) { not selection.is_better(other, whole) }
+    if are_pieces(other, whole, job) {
+      is_as_safe(whole, other, job) and not selection.is_better(other, whole)
+    }
   } by {
     pieces_do_no_better(other, whole, job, whole.size, 0)
   }

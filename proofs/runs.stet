@@ -15,22 +15,36 @@ spec fn fits(items: [Item], first: Int, last: Int, spend: Int) -> Bool {
   is_run(items, first, last) and 1 <= cost(items, first, last) <= spend
 }
 
+spec fn is_required(items: [Item], at: Int) -> Bool {
+  0 <= at < items.size and items[at].is_required
+}
+
+// No runs that take `spend` bags can add more than this to a score, or take more from it.
+spec fn swing(spend: Int) -> Int { max(spend, 0) * (1 << 94) }
+
 // The best score that `spend` can buy from the first `count` items.
 spec fn most(items: [Item], count: Int, spend: Int) -> Int {
   opaque
 
-  claim 0 <= result <= max(spend, 0) * (1 << 94)
+  claim 0 <= result <= head_start + swing(spend)
 
   most_trying(items, count, count, spend)
 }
 
-// The same, if a run that takes in the last of those has to begin at one of the first `tried`.
+// The best score of a set that leaves item `last`.
+spec fn most_leaving(items: [Item], last: Int, spend: Int) -> Int {
+  if is_required(items, last) { 0 } else { most(items, last, spend) }
+}
+
+// The same as `most`, if a run that takes in the last item has to begin at one of the first
+// `tried`.
 spec fn most_trying(items: [Item], count: Int, tried: Int, spend: Int) -> Int {
   decreases (max(count, 0), max(tried, 0))
 
-  claim 0 <= result <= max(spend, 0) * (1 << 94)
+  claim 0 <= result <= head_start + swing(spend)
 
-  if count <= 0 { return 0 }
+  if count <= 0 { return head_start }
+  if tried <= 0 and is_required(items, count - 1) { return 0 }
   if tried <= 0 { return most_trying(items, count - 1, count - 1, spend) }
   (first, last) = (tried - 1, count - 1)
   without = most_trying(items, count, first, spend)
@@ -48,14 +62,14 @@ spec fn most_ending(items: [Item], first: Int, last: Int, spend: Int) -> Int {
 proof fn most_is_best_ending(items: [Item], last: Int, spend: Int) {
   require last >= 0
 
-  claim most(items, last, spend) <= most(items, last + 1, spend)
+  claim most_leaving(items, last, spend) <= most(items, last + 1, spend)
   claim every first in 0..=last {
     if fits(items, first, last, spend) {
       most_ending(items, first, last, spend) <= most(items, last + 1, spend)
     }
   }
 
-  claim most(items, last + 1, spend) == most(items, last, spend) or any first in 0..=last {
+  claim most(items, last + 1, spend) == most_leaving(items, last, spend) or any first in 0..=last {
     fits(items, first, last, spend)
       and most_ending(items, first, last, spend) == most(items, last + 1, spend)
   }
@@ -69,12 +83,12 @@ proof fn trying_finds_best_ending(items: [Item], last: Int, tried: Int, spend: I
 
   spec found = most_trying(items, last + 1, tried, spend)
 
-  claim most(items, last, spend) <= found
+  claim most_leaving(items, last, spend) <= found
   claim every first in 0..tried {
     if fits(items, first, last, spend) { most_ending(items, first, last, spend) <= found }
   }
 
-  claim found == most(items, last, spend) or any first in 0..tried {
+  claim found == most_leaving(items, last, spend) or any first in 0..tried {
     fits(items, first, last, spend) and most_ending(items, first, last, spend) == found
   }
 
@@ -109,7 +123,7 @@ proof fn more_bags_try_no_less(items: [Item], count: Int, tried: Int, less: Int,
 }
 
 proof fn more_items_buy_no_less(items: [Item], fewer: Int, more: Int, spend: Int) {
-  require 0 <= fewer <= more
+  require 0 <= fewer <= more, not has_required(items, fewer, more - 1)
   decreases more
 
   claim most(items, fewer, spend) <= most(items, more, spend)
@@ -122,18 +136,47 @@ proof fn more_items_buy_no_less(items: [Item], fewer: Int, more: Int, spend: Int
 
 proof fn nothing_beats_most(items: [Item], runs: [Run], count: Int, spend: Int) {
   require are_rows(items), are_runs(items, runs), count >= 0, every run in runs { run.last < count }
+  require every at in 0..count {
+    if is_required(items, at) { is_taken(runs, at) }
+  }
+
   decreases runs.size
 
   claim 0 <= chosen_count(runs) <= chosen_cost(items, runs)
-  claim if chosen_cost(items, runs) <= spend { score_of(items, runs) <= most(items, count, spend) }
+  claim score_of(items, runs) >= -swing(chosen_cost(items, runs))
+  claim if chosen_cost(items, runs) <= spend {
+    head_start + score_of(items, runs) <= most(items, count, spend)
+  }
 
   if runs.last() is some(run) {
     earlier = runs[..runs.size - 1]
     bags = if run.is_chosen { cost(items, run.first, run.last) } else { 0 }
     nothing_beats_most(items, earlier, run.first, spend - bags)
     most_is_best_ending(items, run.last, spend)
-    more_items_buy_no_less(items, run.first, count, spend)
-    more_items_buy_no_less(items, run.last + 1, count, spend)
+    more_items_buy_no_less(
+      items,
+      if run.is_chosen { run.last + 1 } else { run.first },
+      count,
+      spend,
+    )
+  } else {
+    more_items_buy_no_less(items, 0, count, spend)
+  }
+}
+
+// If some set takes in all the required items, so does the best, since it keeps its head start.
+proof fn best_keeps_head_start(items: [Item], budget: i32, spend: Int) {
+  require are_rows(items), is_least_for_value(items, budget, spend)
+  require any runs: [Run] { is_allowed(items, runs, budget) }
+
+  claim most(items, items.size, spend) > swing(spend)
+
+  prove every runs: [Run] {
+    if is_allowed(items, runs, budget) {
+      most(items, items.size, budget) >= head_start - swing(budget)
+    }
+  } by {
+    nothing_beats_most(items, runs, items.size, budget)
   }
 }
 
@@ -152,16 +195,14 @@ spec fn is_least_for_value(items: [Item], budget: Int, spend: Int) -> Bool {
 }
 
 proof fn nothing_is_better(items: [Item], runs: [Run], budget: i32, spend: Int) {
-  require are_rows(items), are_runs(items, runs), is_least_for_value(items, budget, spend)
-  require chosen_cost(items, runs) <= spend, score_of(items, runs) == most(items, items.size, spend)
+  require are_rows(items), is_allowed(items, runs, spend), is_least_for_value(items, budget, spend)
+  require head_start + score_of(items, runs) == most(items, items.size, spend)
 
   claim is_best(items, runs, budget)
 
   more_bags_buy_no_less(items, items.size, spend - 1, spend)
   prove every other: [Run] {
-    if are_runs(items, other) and chosen_cost(items, other) <= budget {
-      not is_better(items, other, runs)
-    }
+    if is_allowed(items, other, budget) { not is_better(items, other, runs) }
   } by {
     nothing_beats_most(items, other, items.size, budget)
     nothing_beats_most(items, other, items.size, spend)
@@ -371,7 +412,7 @@ proof fn begun_runs_are_open(
 spec fn is_ending(items: [Item], first: Int, last: Int, spend: Int) -> Bool {
   fits(items, first, last, spend)
     and most(items, last + 1, spend) == most_ending(items, first, last, spend)
-    and most(items, last + 1, spend) > most(items, last, spend)
+    and most(items, last + 1, spend) > most_leaving(items, last, spend)
 }
 
 spec fn is_among(endings: [Ending], spend: Int) -> Bool {
@@ -384,7 +425,7 @@ spec fn are_endings(endings: [Ending], items: [Item], last: Int, budget: Int) ->
       is_ending(items, ending.first, last, spend)
     })
     and every spend in 0..=budget {
-      is_among(endings, spend) or most(items, last + 1, spend) == most(items, last, spend)
+      is_among(endings, spend) or most(items, last + 1, spend) == most_leaving(items, last, spend)
     }
 }
 
@@ -407,7 +448,7 @@ proof fn afforded_run_is_best(
 
   require afforded == 0 or open[afforded - 1].spend_to(end) <= from
   require afforded == open.size or open[afforded].spend_to(end) >= to
-  require every spend in from..to { most(items, last, spend) == without }
+  require every spend in from..to { most_leaving(items, last, spend) == without }
 
   claim every spend in from..to {
     if afforded > 0 and open[afforded - 1].score_to(end) > without {
@@ -437,6 +478,7 @@ proof fn afforded_run_is_best(
 spec fn is_last_run(items: [Item], run: Run, spend: Int) -> Bool {
   if run.is_chosen { return is_ending(items, run.first, run.last, spend) }
   is_run(items, run.first, run.last)
+    and not has_required(items, run.first, run.last)
     and most(items, run.first, spend) == most(items, run.last + 1, spend)
     and most(items, run.last, spend) == most(items, run.last + 1, spend)
     and is_hemmed_in(items, run.first, spend)
@@ -444,7 +486,8 @@ spec fn is_last_run(items: [Item], run: Run, spend: Int) -> Bool {
 
 // Whether the item before `first` is in another row, or has to be chosen.
 spec fn is_hemmed_in(items: [Item], first: Int, spend: Int) -> Bool {
-  not is_run(items, first - 1, first) or most(items, first, spend) > most(items, first - 1, spend)
+  not is_run(items, first - 1, first)
+    or most(items, first, spend) > most_leaving(items, first - 1, spend)
 }
 
 // Whether a run is worth more than the first `count` items could buy in its place.
@@ -468,11 +511,17 @@ spec fn is_read_back(items: [Item], runs: [Run], end: Int, left: Int, spend: Int
         runs[i - 1].is_chosen or runs[i].is_chosen
       }
     })
+    and (every run in runs {
+      run.is_chosen or not has_required(items, run.first, run.last)
+    })
+    and most(items, end, left) > swing(left)
     and chosen_cost(items, runs) + left == spend
     and score_of(items, runs) + most(items, end, left) == most(items, items.size, spend)
     and prefers_earlier(items, runs)
     and every run in runs {
-      if run.is_chosen { earns_its_bags(items, run, end, left) }
+      if run.is_chosen and not has_required(items, run.first, run.last) {
+        earns_its_bags(items, run, end, left)
+      }
     }
 }
 
@@ -492,16 +541,17 @@ proof fn one_more_is_read_back(
   claim is_read_back(items, [run] + runs, run.first, rest, spend)
 
   totals_add_up(items, [run], runs)
-  more_items_buy_no_less(items, run.first, run.last, left)
+  is_free = not has_required(items, run.first, run.last)
+  if is_free { more_items_buy_no_less(items, run.first, run.last, left) }
   prove every later in runs {
-    if later.is_chosen {
+    if later.is_chosen and not has_required(items, later.first, later.last) {
       earns_its_bags(items, later, run.first, rest)
         and (run.is_chosen or not are_alike(items, run, later))
     }
   } by {
     more = left + cost(items, later.first, later.last)
     most_is_best_ending(items, run.last, more)
-    more_items_buy_no_less(items, run.first, end, more)
+    if is_free { more_items_buy_no_less(items, run.first, end, more) }
     prove cost(items, later.first, later.last) >= 1 and cost(items, run.first, run.last) >= 1
     prove if fits(items, run.first, run.last, more) {
       most_ending(items, run.first, run.last, more) <= most(items, end, more)
