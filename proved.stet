@@ -3,6 +3,7 @@
 import ./dips
 import ./patches { Load, Patch, Rules }
 import ./selection
+import ./spans
 import ./straightedge
 import ./survey { Mark, Side, Survey }
 
@@ -340,4 +341,143 @@ pub proof fn splits_change_no_refusal(survey: Survey, before: Rules, after: Rule
 
   claim if dips.plan(survey, before, load) returns _ { dips.plan(survey, after, load) never fails }
   claim if dips.plan(survey, after, load) returns _ { dips.plan(survey, before, load) never fails }
+}
+
+// Whether a station is in a dip of which one gap is at least the danger depth.
+pub spec fn is_in_dangerous_dip(survey: Survey, rules: Rules, side: Side, at: Int) -> Bool {
+  gaps = survey.widest_gaps(side, rules.straightedge_mm)
+  rules.danger_depth_mm != 0
+    and spans.is_in_dip(gaps, rules.tolerance_mm, rules.danger_depth_mm, at)
+}
+
+// Whether every dangerous dip is under a chosen patch, out to its shallow edges.
+pub spec fn fills_dangerous_dips(list: [Patch], survey: Survey, rules: Rules) -> Bool {
+  every side in Side.all, at in 0..survey.left.size {
+    if is_in_dangerous_dip(survey, rules, side, at) { selection.is_filled(list, side, at) }
+  }
+}
+
+// The bags that it takes to fill the patches that are as deep as the danger depth.
+pub spec fn dangerous_bags(list: [Patch], rules: Rules) -> Int {
+  list.sum(patch => if rules.danger_depth_mm != 0 and patch.depth_mm >= rules.danger_depth_mm {
+    patch.bags
+  } else {
+    0
+  })
+}
+
+// A dangerous dip is only left if the listed patches that have one take more than the load.
+pub proof fn dangerous_patches_are_filled(survey: Survey, rules: Rules, load: Load) {
+  claim if dips.plan(survey, rules, load) returns made {
+    if dangerous_bags(made.patches, rules) <= load.bags {
+      fills_dangerous_dips(made.patches, survey, rules)
+    }
+  }
+
+  if dips.plan(survey, rules, load) returns made
+      and dangerous_bags(made.patches, rules) <= load.bags {
+    dangerous_patches_are_chosen(made.patches, rules, load.bags)
+    dangerous_gaps_are_filled(made.patches, survey, rules, load)
+    filled_gaps_fill_dips(made.patches, survey, rules, load)
+  }
+}
+
+// With splits on, if any pieces that fit the load fill every dangerous dip, then the plan does too,
+// and they're no better than it is.
+pub proof fn dangerous_dips_are_filled_if_any_pieces_can(
+  survey: Survey,
+  rules: Rules,
+  load: Load,
+  other: [Patch],
+) {
+  require rules.may_split, dips.are_pieces(other, survey, rules, load)
+  require selection.chosen_bags(other) <= load.bags, fills_dangerous_dips(other, survey, rules)
+
+  claim if dips.plan(survey, rules, load) returns made {
+    fills_dangerous_dips(made.patches, survey, rules)
+      and not selection.is_better(other, made.patches)
+  }
+
+  if dips.plan(survey, rules, load) returns made {
+    filled_dips_fill_gaps(other, survey, rules)
+    prove dips.is_as_safe(other, made.patches, survey, rules)
+    prove dips.is_as_safe(made.patches, other, survey, rules)
+    filled_gaps_fill_dips(made.patches, survey, rules, load)
+  }
+}
+
+spec fn fills_dangerous_gaps(list: [Patch], survey: Survey, rules: Rules) -> Bool {
+  every side in Side.all, at in 0..survey.left.size {
+    if dips.has_dangerous_gap(survey, rules, side, at) { selection.is_filled(list, side, at) }
+  }
+}
+
+proof fn dangerous_patches_are_chosen(list: [Patch], rules: Rules, bags: Int) {
+  spec danger_mm = rules.danger_depth_mm
+
+  require selection.is_best_choice(list, bags, danger_mm), dangerous_bags(list, rules) <= bags
+  require list.size <= 1 << 48
+
+  claim every patch in list { patch.is_chosen or not patch.is_dangerous(danger_mm) }
+
+  safe = list.map(patch => Patch { ..patch, is_chosen: patch.is_dangerous(danger_mm) })
+  prove selection.is_as_safe(safe, list, danger_mm)
+  prove selection.chosen_bags(safe) == dangerous_bags(list, rules)
+}
+
+proof fn dangerous_gaps_are_filled(list: [Patch], survey: Survey, rules: Rules, load: Load) {
+  require rules.is_valid(), dips.are_pieces(list, survey, rules, load)
+  require every patch in list {
+    patch.is_chosen or not patch.is_dangerous(rules.danger_depth_mm)
+  }
+
+  require every side in Side.all, at in 0..survey.left.size {
+    if survey.has_gap(side, rules.straightedge_mm, at, rules.min_depth_mm) {
+      patches.is_listed(list, side, at)
+    }
+  }
+
+  claim fills_dangerous_gaps(list, survey, rules)
+
+  prove every side in Side.all, at in 0..survey.left.size {
+    if dips.has_dangerous_gap(survey, rules, side, at) { selection.is_filled(list, side, at) }
+  } by {
+    dips.deep_gap_is_shown(survey, side, rules.straightedge_mm, at, rules.danger_depth_mm)
+    dips.deep_gap_is_shown(survey, side, rules.straightedge_mm, at, rules.min_depth_mm)
+  }
+}
+
+proof fn filled_dips_fill_gaps(list: [Patch], survey: Survey, rules: Rules) {
+  require rules.is_valid(), fills_dangerous_dips(list, survey, rules)
+
+  claim every side in Side.all, at in 0..survey.left.size {
+    if dips.has_dangerous_gap(survey, rules, side, at) { selection.is_filled(list, side, at) }
+  } by {
+    dips.deep_gap_is_shown(survey, side, rules.straightedge_mm, at, rules.danger_depth_mm)
+    prove is_in_dangerous_dip(survey, rules, side, at)
+  }
+}
+
+// A piece never ends inside a dip, so the one that's over a dangerous gap has all of its dip.
+proof fn filled_gaps_fill_dips(list: [Patch], survey: Survey, rules: Rules, load: Load) {
+  require rules.is_valid(),
+    dips.are_pieces(list, survey, rules, load),
+    fills_dangerous_gaps(list, survey, rules)
+
+  claim fills_dangerous_dips(list, survey, rules)
+
+  prove every side in Side.all, at in 0..survey.left.size, deep in 0..survey.left.size {
+    gaps = survey.widest_gaps(side, rules.straightedge_mm)
+    if rules.danger_depth_mm != 0
+        and gaps[deep] >= rules.danger_depth_mm
+        and every i in min(at, deep)..=max(at, deep) { gaps[i] > rules.tolerance_mm } {
+      selection.is_filled(list, side, at)
+    }
+  } by {
+    dips.deep_gap_is_shown(survey, side, rules.straightedge_mm, deep, rules.danger_depth_mm)
+    prove every i in min(at, deep)..=max(at, deep) { patches.is_in_dip(survey, rules, side, i) }
+    prove every piece in list {
+      if piece.covers(side, deep) { piece.covers(side, at) }
+    }
+  }
 }

@@ -257,7 +257,13 @@ proof fn listing_keeps_dips_whole(made: Plan, whole: [Patch], survey: Survey, jo
   }
 }
 
-proof fn deep_gap_is_shown(survey: Survey, side: Side, straightedge_mm: Int, at: Int, gap_mm: Int) {
+pub proof fn deep_gap_is_shown(
+  survey: Survey,
+  side: Side,
+  straightedge_mm: Int,
+  at: Int,
+  gap_mm: Int,
+) {
   require 0 <= at < survey.left.size, gap_mm > 0
 
   claim survey.has_gap(side, straightedge_mm, at, gap_mm)
