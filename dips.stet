@@ -108,10 +108,19 @@ export fn plan(survey: Survey, rules: Rules, load: Load) -> Plan fails Problem {
   var found = patches.find(survey, :left, left_gaps, rules, load)
   found.append(patches.find(survey, :right, right_gaps, rules, load))
 
-  // Whole patches are tried first even if they may be split, so that the same requests are refused.
-  var bags_used = selection.choose(edit found, load.bags, rules.danger_depth_mm)
   station_mm2 = Int(survey.spacing_mm) * rules.patch_width_mm
-  job = Job { left_gaps, right_gaps, station_mm2, rules, load }
+  job = Job {
+    left_gaps,
+    right_gaps,
+    station_mm2,
+    rules: rules.for_gaps(left_gaps, right_gaps),
+    load,
+  }
+
+  proof same_patches_are_needed(survey, rules, job.rules)
+
+  // Whole patches are tried first even if they may be split, so that the same requests are refused.
+  var bags_used = selection.choose(edit found, load.bags, job.rules.danger_depth_mm)
   spec whole = found
   proof needed_patches_are_whole(whole, survey, job)
   if rules.may_split and found.any(patch => not patch.is_chosen) {
@@ -125,6 +134,7 @@ export fn plan(survey: Survey, rules: Rules, load: Load) -> Plan fails Problem {
   right = selection.profile(found, :right, survey.right, right_gaps)
   made = Plan { patches: found, bags_used, left, right }
   proof listing_keeps_promises(made, whole, survey, job)
+  proof same_promises_are_kept(made, survey, rules, job)
   proof bags_are_enough(made, survey, rules, load, :left, left_gaps)
   proof bags_are_enough(made, survey, rules, load, :right, right_gaps)
   made

@@ -69,6 +69,13 @@ pub fn Rules.validate(self) fails Problem {
   if @danger_depth_mm != 0 and @danger_depth_mm < @min_depth_mm { fail :bad_danger_depth }
 }
 
+// Returns the rules with no danger depth, if none of these gaps reaches it.
+pub fn Rules.for_gaps(self, left: [u32], right: [u32]) -> Rules {
+  has_danger = left.any(gap => is_dangerous(gap, @danger_depth_mm))
+    or right.any(gap => is_dangerous(gap, @danger_depth_mm))
+  if has_danger { self } else { Rules { ..self, danger_depth_mm: 0 } }
+}
+
 pub spec fn Load.is_valid(self) -> Bool { @bags >= 0 and @bag_ml > 0 }
 
 pub fn Load.validate(self) fails Problem {

@@ -481,3 +481,36 @@ proof fn filled_gaps_fill_dips(list: [Patch], survey: Survey, rules: Rules, load
     }
   }
 }
+
+// Whether two sets of rules are the same, except that the second may have a danger depth.
+pub spec fn has_danger_depth_set(before: Rules, after: Rules) -> Bool {
+  after.is_valid() and before == Rules { ..after, danger_depth_mm: 0 }
+}
+
+pub proof fn danger_depth_changes_nothing_on_a_safe_road(
+  survey: Survey,
+  before: Rules,
+  after: Rules,
+  load: Load,
+) {
+  require has_danger_depth_set(before, after)
+  require every side in Side.all, at in 0..survey.left.size {
+    not dips.has_dangerous_gap(survey, after, side, at)
+  }
+
+  claim if dips.plan(survey, before, load) returns first
+      and dips.plan(survey, after, load) returns second {
+    first == second
+  }
+
+  claim if dips.plan(survey, before, load) returns _ { dips.plan(survey, after, load) never fails }
+  claim if dips.plan(survey, after, load) returns _ { dips.plan(survey, before, load) never fails }
+
+  if after.danger_depth_mm != 0 {
+    prove every side in Side.all, at in 0..survey.left.size {
+      survey.widest_gaps(side, after.straightedge_mm)[at] < after.danger_depth_mm
+    } by {
+      dips.deep_gap_is_shown(survey, side, after.straightedge_mm, at, after.danger_depth_mm)
+    }
+  }
+}

@@ -317,3 +317,53 @@ proof fn listing_has_only_dips(made: Plan, whole: [Patch], survey: Survey, job: 
     prove patches.needs_patch(survey, job.rules, piece.side, at)
   }
 }
+
+// A danger depth that no gap reaches.
+
+proof fn same_patches_are_needed(survey: Survey, rules: Rules, other: Rules) {
+  require other == Rules { ..rules, danger_depth_mm: other.danger_depth_mm }
+
+  claim every side in Side.all, at: Int {
+    patches.needs_patch(survey, rules, side, at) == patches.needs_patch(survey, other, side, at)
+  }
+}
+
+proof fn same_promises_are_kept(made: Plan, survey: Survey, rules: Rules, job: Job) {
+  spec load = job.load
+
+  require is_job_for(job, survey), rules.is_valid()
+  require job.rules == rules
+    or (job.rules == Rules { ..rules, danger_depth_mm: 0 }
+      and every side in Side.all, gap in job.gaps(side) {
+        not patches.is_dangerous(gap, rules.danger_depth_mm)
+      })
+
+  require made.lists_pieces(survey, job.rules), made.has_right_figures(survey, job.rules, load)
+  require made.keeps_leftovers_together(survey, job.rules)
+  require selection.is_best_choice(made.patches, load.bags, job.rules.danger_depth_mm)
+  require selection.breaks_ties_right(made.patches, job.rules.danger_depth_mm)
+
+  claim made.lists_pieces(survey, rules) and made.keeps_leftovers_together(survey, rules)
+  claim selection.is_best_choice(made.patches, load.bags, rules.danger_depth_mm)
+  claim selection.breaks_ties_right(made.patches, rules.danger_depth_mm)
+  claim if made.has_best_pieces(survey, job.rules, load) {
+    made.has_best_pieces(survey, rules, load)
+  }
+
+  same_patches_are_needed(survey, rules, job.rules)
+  prove every patch in made.patches {
+    patch.is_dangerous(rules.danger_depth_mm) == patch.is_dangerous(job.rules.danger_depth_mm)
+  }
+
+  prove every side in Side.all, at in 0..survey.left.size {
+    has_dangerous_gap(survey, rules, side, at) == has_dangerous_gap(survey, job.rules, side, at)
+  } by {
+    if rules.danger_depth_mm != 0 {
+      deep_gap_is_shown(survey, side, rules.straightedge_mm, at, rules.danger_depth_mm)
+    }
+  }
+
+  prove every other: [Patch] {
+    are_pieces(other, survey, rules, load) == are_pieces(other, survey, job.rules, load)
+  }
+}
