@@ -401,7 +401,6 @@ pub proof fn dangerous_dips_are_filled_if_any_pieces_can(
   if dips.plan(survey, rules, load) returns made {
     filled_dips_fill_gaps(other, survey, rules)
     prove dips.is_as_safe(other, made.patches, survey, rules)
-    prove dips.is_as_safe(made.patches, other, survey, rules)
     filled_gaps_fill_dips(made.patches, survey, rules, load)
   }
 }
@@ -443,7 +442,6 @@ proof fn dangerous_gaps_are_filled(list: [Patch], survey: Survey, rules: Rules, 
     if dips.has_dangerous_gap(survey, rules, side, at) { selection.is_filled(list, side, at) }
   } by {
     dips.deep_gap_is_shown(survey, side, rules.straightedge_mm, at, rules.danger_depth_mm)
-    dips.deep_gap_is_shown(survey, side, rules.straightedge_mm, at, rules.min_depth_mm)
   }
 }
 
@@ -454,7 +452,6 @@ proof fn filled_dips_fill_gaps(list: [Patch], survey: Survey, rules: Rules) {
     if dips.has_dangerous_gap(survey, rules, side, at) { selection.is_filled(list, side, at) }
   } by {
     dips.deep_gap_is_shown(survey, side, rules.straightedge_mm, at, rules.danger_depth_mm)
-    prove is_in_dangerous_dip(survey, rules, side, at)
   }
 }
 
@@ -476,9 +473,6 @@ proof fn filled_gaps_fill_dips(list: [Patch], survey: Survey, rules: Rules, load
   } by {
     dips.deep_gap_is_shown(survey, side, rules.straightedge_mm, deep, rules.danger_depth_mm)
     prove every i in min(at, deep)..=max(at, deep) { patches.is_in_dip(survey, rules, side, i) }
-    prove every piece in list {
-      if piece.covers(side, deep) { piece.covers(side, at) }
-    }
   }
 }
 

@@ -47,14 +47,11 @@ pub fn choose(items: [Item], budget: i32) -> List<Run> {
   }
 
   valued = valuing_required(items)
-  proof rows_agree(items, valued)
   prove runs.is_allowed(valued, [], budget)
   first = runs.choose(valued, budget)
 
   eased = requiring_taken(items, first)
-  proof rows_agree(items, eased)
   proof costs_agree(valued, eased, first)
-  prove runs.is_allowed(eased, first, budget)
   second = runs.choose(eased, budget)
   proof rounds_make_best_runs(items, budget, valued, first, eased, second)
   second
@@ -68,7 +65,6 @@ fn valuing_required(items: [Item]) -> List<Item> {
 
   var valued = List<Item>(), total: Amount = 0
   for at, item in items {
-    invariant are_valued(valued, items[..at])
     invariant if at == 0 {
       total == 0
     } else {

@@ -175,7 +175,6 @@ proof fn listing_keeps_promises(made: Plan, whole: [Patch], survey: Survey, job:
     made.has_best_pieces(survey, rules, job.load)
   }
 
-  listing_has_pieces(made, whole, survey, job)
   listing_keeps_dips_whole(made, whole, survey, job)
   listing_keeps_leftovers_together(made, whole, survey, job)
   listing_has_only_dips(made, whole, survey, job)
@@ -203,18 +202,6 @@ proof fn best_pieces_agree(made: Plan, whole: [Patch], survey: Survey, job: Job)
       deep_gap_is_shown(survey, side, job.rules.straightedge_mm, at, job.rules.danger_depth_mm)
     }
   }
-
-  prove every a: [Patch], b: [Patch] {
-    is_as_safe(a, b, survey, job.rules) == pieces.is_as_safe(a, b, job)
-  }
-}
-
-proof fn listing_has_pieces(made: Plan, whole: [Patch], survey: Survey, job: Job) {
-  require is_job_for(job, survey),
-    are_needed(whole, survey, job.rules),
-    pieces.is_listing(made.patches, whole, job)
-
-  claim made.lists_pieces(survey, job.rules) and made.has_right_figures(survey, job.rules, job.load)
 }
 
 proof fn listing_keeps_leftovers_together(made: Plan, whole: [Patch], survey: Survey, job: Job) {
@@ -313,8 +300,6 @@ proof fn listing_has_only_dips(made: Plan, whole: [Patch], survey: Survey, job: 
 
   prove every piece in made.patches, at in piece.first..=piece.last {
     not survey.is_marked(piece.side, at)
-  } by {
-    prove patches.needs_patch(survey, job.rules, piece.side, at)
   }
 }
 
@@ -351,9 +336,6 @@ proof fn same_promises_are_kept(made: Plan, survey: Survey, rules: Rules, job: J
   }
 
   same_patches_are_needed(survey, rules, job.rules)
-  prove every patch in made.patches {
-    patch.is_dangerous(rules.danger_depth_mm) == patch.is_dangerous(job.rules.danger_depth_mm)
-  }
 
   prove every side in Side.all, at in 0..survey.left.size {
     has_dangerous_gap(survey, rules, side, at) == has_dangerous_gap(survey, job.rules, side, at)

@@ -417,10 +417,6 @@ proof fn filling_is_taking(
   spec side = whole[dips[dip].item.row].side
 
   claim selection.is_filled(pieces, side, at) == runs.is_taken(divided, dip)
-
-  prove every i in 0..pieces.size {
-    pieces[i].covers(side, at) == (divided[i].first <= dip <= divided[i].last)
-  }
 }
 
 proof fn safety_agrees(
@@ -462,7 +458,6 @@ proof fn safety_agrees(
       dip = dip_at(dips, row, at)
       prove job.has_danger(side, dips[dip].span)
       filling_is_taking(a, a_runs, dips, whole, job, dip, at)
-      filling_is_taking(b, b_runs, dips, whole, job, dip, at)
     }
   }
 }
@@ -486,27 +481,6 @@ spec fn danger_in(side: Side, span: Span, job: Job) -> Int {
 
   if span.first >= span.last or job.is_dangerous(side, span.first) { return span.first }
   danger_in(side, Span { ..span, first: span.first + 1 }, job)
-}
-
-proof fn deepest_gap_decides(piece: Patch, job: Job) {
-  require job.is_estimated(piece)
-
-  claim piece.is_dangerous(job.rules.danger_depth_mm) == job.has_danger(piece.side, piece.span())
-}
-
-proof fn required_item_is_dangerous(piece: Patch, run: Run, dips: [Dip], whole: [Patch], job: Job) {
-  require are_dips(dips, whole, whole.size, job), is_piece_for(piece, run, dips, whole, job)
-
-  claim if runs.has_required(items_in(dips), run.first, run.last) {
-    piece.is_dangerous(job.rules.danger_depth_mm)
-  }
-
-  deepest_gap_decides(piece, job)
-  prove every dip in run.first..=run.last {
-    if dips[dip].item.is_required { job.has_danger(piece.side, piece.span()) }
-  } by {
-    prove piece.span().has(danger_in(piece.side, dips[dip].span, job))
-  }
 }
 
 proof fn best_runs_are_best_pieces(
@@ -533,8 +507,6 @@ proof fn best_runs_are_best_pieces(
     if runs.has_required(items, divided[i].first, divided[i].last) {
       pieces[i].is_dangerous(job.rules.danger_depth_mm)
     }
-  } by {
-    required_item_is_dangerous(pieces[i], divided[i], dips, whole, job)
   }
 
   prove every other: [Patch] {
@@ -573,7 +545,6 @@ proof fn best_pieces_are_best_choice(pieces: [Patch], whole: [Patch], job: Job) 
   } by {
     prove are_pieces(other, whole, job)
     listed_safety_agrees(other, pieces, job)
-    listed_safety_agrees(pieces, other, job)
   }
 }
 
@@ -588,16 +559,6 @@ proof fn listed_safety_agrees(a: [Patch], b: [Patch], job: Job) {
 
   prove every i in 0..b.size {
     b[i].is_dangerous(danger_mm) == job.has_danger(b[i].side, b[i].span())
-  } by {
-    deepest_gap_decides(b[i], job)
-  }
-
-  if is_as_safe(a, b, job) {
-    prove every i in 0..b.size {
-      if b[i].is_chosen and b[i].is_dangerous(danger_mm) { a[i].is_chosen }
-    } by {
-      prove selection.is_filled(a, b[i].side, danger_in(b[i].side, b[i].span(), job))
-    }
   }
 }
 

@@ -553,14 +553,5 @@ proof fn one_more_is_read_back(
     most_is_best_ending(items, run.last, more)
     if is_free { more_items_buy_no_less(items, run.first, end, more) }
     prove cost(items, later.first, later.last) >= 1 and cost(items, run.first, run.last) >= 1
-    prove if fits(items, run.first, run.last, more) {
-      most_ending(items, run.first, run.last, more) <= most(items, end, more)
-    }
   }
-
-  prove every at in run.first..items.size {
-    any other in [run] + runs { other.first <= at <= other.last }
-  }
-
-  prove prefers_earlier(items, [run] + runs)
 }

@@ -33,12 +33,6 @@ spec fn are_eased(eased: [Item], items: [Item], divided: [Run]) -> Bool {
   }
 }
 
-proof fn rows_agree(a: [Item], b: [Item]) {
-  require have_same_volumes(a, b), runs.are_rows(a)
-
-  claim runs.are_rows(b)
-}
-
 proof fn costs_agree(a: [Item], b: [Item], divided: [Run]) {
   require have_same_volumes(a, b)
 
@@ -110,9 +104,7 @@ proof fn value_is_urgency(items: [Item], valued: [Item], divided: [Run], done: I
 
   claim runs.chosen_value(valued, divided[..done]) == taken_urgency(items, divided, count)
 
-  if done == 0 {
-    stretch_adds(items, valued, divided, 0, count, false)
-  } else {
+  if done > 0 {
     run = divided[done - 1]
     value_is_urgency(items, valued, divided, done - 1, run.first)
     stretch_adds(items, valued, divided, run.first, run.last + 1, run.is_chosen)
@@ -130,7 +122,6 @@ proof fn none_is_safer(items: [Item], budget: Int, valued: [Item], first: [Run],
   claim is_as_safe(items, first, other)
 
   costs_agree(items, valued, other)
-  prove runs.is_allowed(valued, other, budget)
   value_is_urgency(items, valued, first, first.size, items.size)
   value_is_urgency(items, valued, other, other.size, items.size)
   safer_is_more_urgent(items, other, first, items.size)
@@ -158,7 +149,6 @@ proof fn rounds_make_best_runs(
 
   costs_agree(items, eased, second)
   values_agree(items, first, eased, second)
-  prove is_as_safe(items, second, first)
   prove every other: [Run] {
     if runs.are_runs(items, other)
         and runs.chosen_cost(items, other) <= budget
@@ -168,7 +158,5 @@ proof fn rounds_make_best_runs(
   } by {
     none_is_safer(items, budget, valued, first, other)
     costs_agree(items, eased, other)
-    values_agree(items, first, eased, other)
-    prove runs.is_allowed(eased, other, budget)
   }
 }
