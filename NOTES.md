@@ -3,6 +3,8 @@
 ## Open questions
 What should happen when the load can't fill every dangerous dip? The ticket for the danger depth says that every one is filled, but the plan may never need more bags than we have (rule 4), and that rule wins. For now the plan fills what it can of the dangerous dips first, and lists the rest as unchosen. It could be refused instead, but then one washout that's too large for the load would leave the neighbors with no plan for the other dangerous holes.
 
+One result is that allowing splits can now make a plan less useful (rule 6). That only happens when a piece fills a dangerous dip that whole patches had to leave.
+
 ## Rules that must always hold
 1. A road of constant slope has no dips, whatever marks it has, passable or not.
 2. A marked station is never filled and its height changes nothing, passable or not.

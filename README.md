@@ -67,7 +67,7 @@ Heights are whole millimeters, at evenly spaced stations that are counted from 0
    mark of either kind between. A patch is filled up to the straightedge. Its volume is the sum of
    its gaps, times the spacing and `patch_width_mm`, and is rounded up to whole bags.
 4. **The choice.** A patch's usefulness is the sum of the squares of its gaps. The chosen set has the
-   most usefulness that fits the load.
+   most usefulness that fits the load. If you set a danger depth, dangerous dips come first.
 
 ## Splitting a row of holes
 A row of holes merges into one patch, which is all or nothing. Set `.may_split = true` in the rules,
@@ -86,6 +86,22 @@ its chosen pieces, and by one unchosen piece for each longest run of dips that's
     2 of 2 bags used
 
 A dip is never split, so one dip that needs more than the whole load is still never filled.
+
+## Filling dangerous holes first
+Two mild holes can add up to more usefulness than one that could burst a tire. Set
+`.danger_depth_mm = 90` in the rules, and a dip is *dangerous* if one of its gaps is at least 90 mm.
+The default of 0 means that none is. Any other depth below `min_depth_mm` is refused.
+
+Step 4 then takes the most useful of the plans that fill every dangerous dip, even if one that left
+it would be more useful. With splits off, the dip's whole patch is chosen, and with splits on, any
+piece that includes it will do. Ties go as usual, except that of two patches with the same bags and
+usefulness, the later may be chosen alone if it has a dangerous dip.
+
+**The load may be too small for them all.** The request isn't refused, and the plan still fits the
+load. It takes the most useful set of dangerous patches that fits, or with splits on of dangerous
+dips, counting only their own gaps, and is the most useful plan that fills those. So always look for
+a listed patch that isn't chosen, and whose `depth_mm` is at least the danger depth. Allowing splits
+may let it be filled, and otherwise it needs more bags.
 
 ## Which marks to make passable
 Set `.is_passable = true` on a speed bump, or on a grate that's level with the road, so that a hole
@@ -124,9 +140,14 @@ Splits add no time if every patch fits. Otherwise they add time for each dip tim
 bags that buys more. They take the most time and memory when many pieces of a row are about equally
 useful for their size, as on the road that deepens.
 
+A danger depth adds no time to speak of with splits off, or on a road with no dangerous dip.
+Otherwise the choice is made in two rounds, which took up to twice as long on these roads.
+
 ## What's proved
 These hold for every input, with splits on or off. Most are claims on `plan` and `write_gaps` in
-dips.stet. Those about slopes, marks, real roads and what allowing splits changes are in proved.stet.
+dips.stet. Those about slopes, marks, real roads, filling every dangerous dip, and what splits or a
+danger depth change are in proved.stet. One set is *as safe* as another if it fills every dangerous
+dip that the other does, so with no danger depth, every set is.
 
 **The gaps**
 - The gaps are exactly as step 1 says, for the map and for the plan.
@@ -155,8 +176,9 @@ dips.stet. Those about slopes, marks, real roads and what allowing splits change
 **The choice and the profile**
 - The chosen patches' bags add up to no more than the load. What the proposed profile adds under
   each one fits in its bags, and wouldn't in one fewer.
-- No other set of the listed patches fits the load and is more useful, or is as useful with fewer
-  bags. Of two patches with the same bags and usefulness, the later is never chosen alone.
+- No other set of the listed patches is as safe, fits the load and is more useful, or is as useful
+  with fewer bags. Of two patches with the same bags and usefulness, the later is never chosen alone
+  unless it has a dangerous dip.
 - A marked station is never raised, and no patch lies across one, passable or not.
 - The proposed profile is never lower than the measured one. It rises by exactly the gap under a
   chosen patch, and nowhere else.
@@ -165,10 +187,19 @@ dips.stet. Those about slopes, marks, real roads and what allowing splits change
 - With splits off, no patch is split.
 - Every listed patch is a piece, and says that it's split just if it isn't its whole patch. Two pieces
   of a patch that are side by side are never both left.
-- With splits on, no other set of pieces fits the load and is more useful, or is as useful with fewer
-  bags, or is as useful with the same bags in fewer pieces.
-- Allowing splits never makes a plan less useful, and doesn't change whether a request is refused.
+- With splits on, no other set of pieces is as safe, fits the load and is more useful, or is as
+  useful with fewer bags, or is as useful with the same bags in fewer pieces.
+- Allowing splits never makes a plan less useful, unless it fills a dangerous dip that would have
+  been left. It doesn't change whether a request is refused.
 - If the load can fill every patch whole, allowing splits changes nothing.
+
+**Dangerous dips**
+- Every dangerous dip is filled, out to its shallow edges, if the listed patches that have one fit
+  the load together. With splits on, they're all filled if any set of pieces that fits fills them.
+- However small the load, no set that fits is as safe as the chosen one and fills another dangerous
+  dip too. That's any set of the listed patches, or with splits on of pieces.
+- On a road with no dangerous dip, setting a valid danger depth changes nothing in the plan, nor
+  whether the request is refused.
 
 **Refusals**
 - A bad survey, rule, load or buffer size is always refused, and the problem that's named is one
@@ -185,10 +216,12 @@ splits on of their pieces, and a patch that's cut some other way might do more g
 ## What's only tested
 - The words of each refusal's message.
 - That a large number of bags doesn't by itself take much memory.
-- That 1 km of washboard is planned within ten seconds, with splits on.
-- Calling from C, and that `is_passable` and `may_split` are off if they're left at zero.
-  hosts/c/tests.c does that, up to a road of 50 km, and test/hosts.sh also runs hosts/c/plan_road.c
-  and the example above.
+- That 1 km of washboard is planned within ten seconds, with splits on, with or without a danger
+  depth.
+- That if the load can't fill every dangerous dip, the set of them that it fills is the most useful.
+- Calling from C, and that `is_passable`, `may_split` and `danger_depth_mm` are off if they're left
+  at zero. hosts/c/tests.c does that, up to a road of 50 km, and test/hosts.sh also runs
+  hosts/c/plan_road.c and the example above.
 
 A claim can be wrong too, so whole plans are also compared with a slow model, on random roads.
 
@@ -196,4 +229,4 @@ A claim can be wrong too, so whole plans are also compared with a slow model, on
 A `dips_Side` that's neither left nor right, or a buffer that overlaps the survey, is caught at run
 time and aborts the process, as does running out of memory. To carry on instead, use `dips_TRY`,
 from dist/c/dips_rt.h. As with any C library, your pointers and sizes have to be true, and
-nothing checks that `is_passable` or `may_split` was initialized.
+nothing checks that `is_passable`, `may_split` or `danger_depth_mm` was initialized.
