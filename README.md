@@ -140,8 +140,8 @@ Splits add no time if every patch fits. Otherwise they add time for each dip tim
 bags that buys more. They take the most time and memory when many pieces of a row are about equally
 useful for their size, as on the road that deepens.
 
-A danger depth adds no time to speak of with splits off, or on a road with no dangerous dip.
-Otherwise the choice is made in two rounds, which took up to twice as long on these roads.
+On a road with a dangerous dip, the choice is made in two rounds. On roads like these, that took no
+longer with splits off, and up to about twice as long with them on.
 
 ## What's proved
 These hold for every input, with splits on or off. Most are claims on `plan` and `write_gaps` in

@@ -102,7 +102,7 @@ test "with splits on, any piece that includes a dangerous dip will do" {
     and not rest.is_chosen
 }
 
-test "splits fill a dangerous dip whose whole patch is more than the load, at a cost in usefulness" {
+test "splits fill a dangerous dip whose patch is more than the load, at a cost in usefulness" {
   road = road_of(deep_in_a_row, three_mild)
   expect chosen(plan(road, 2, 90)) == ["right 1-1: 1 bags, 5184", "right 5-5: 1 bags, 5184"]
   expect chosen(plan(road, 2, 90, may_split: true)) == ["left 1-3: 2 bags, 9000"]
