@@ -108,19 +108,16 @@ export fn plan(survey: Survey, rules: Rules, load: Load) -> Plan fails Problem {
   var found = patches.find(survey, :left, left_gaps, rules, load)
   found.append(patches.find(survey, :right, right_gaps, rules, load))
 
+  // On a road with no dangerous dip, the choice is made just as if there were no danger depth.
+  has_danger = patches.are_any_dangerous(left_gaps, rules.danger_depth_mm)
+    or patches.are_any_dangerous(right_gaps, rules.danger_depth_mm)
+  danger_depth_mm: i32 = if has_danger { rules.danger_depth_mm } else { 0 }
   station_mm2 = Int(survey.spacing_mm) * rules.patch_width_mm
-  job = Job {
-    left_gaps,
-    right_gaps,
-    station_mm2,
-    rules: rules.for_gaps(left_gaps, right_gaps),
-    load,
-  }
-
+  job = Job { left_gaps, right_gaps, station_mm2, rules: Rules { ..rules, danger_depth_mm }, load }
   proof same_patches_are_needed(survey, rules, job.rules)
 
   // Whole patches are tried first even if they may be split, so that the same requests are refused.
-  var bags_used = selection.choose(edit found, load.bags, job.rules.danger_depth_mm)
+  var bags_used = selection.choose(edit found, load.bags, danger_depth_mm)
   spec whole = found
   proof needed_patches_are_whole(whole, survey, job)
   if rules.may_split and found.any(patch => not patch.is_chosen) {

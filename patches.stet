@@ -69,13 +69,6 @@ pub fn Rules.validate(self) fails Problem {
   if @danger_depth_mm != 0 and @danger_depth_mm < @min_depth_mm { fail :bad_danger_depth }
 }
 
-// Returns the rules with no danger depth, if none of these gaps reaches it.
-pub fn Rules.for_gaps(self, left: [u32], right: [u32]) -> Rules {
-  has_danger = left.any(gap => is_dangerous(gap, @danger_depth_mm))
-    or right.any(gap => is_dangerous(gap, @danger_depth_mm))
-  if has_danger { self } else { Rules { ..self, danger_depth_mm: 0 } }
-}
-
 pub spec fn Load.is_valid(self) -> Bool { @bags >= 0 and @bag_ml > 0 }
 
 pub fn Load.validate(self) fails Problem {
@@ -88,6 +81,10 @@ pub fn Patch.span(self) -> Span { Span { first: @first, last: @last } }
 
 pub fn is_dangerous(gap_mm: u32, danger_depth_mm: i32) -> Bool {
   danger_depth_mm != 0 and Int(gap_mm) >= danger_depth_mm
+}
+
+pub fn are_any_dangerous(gaps: [u32], danger_depth_mm: i32) -> Bool {
+  gaps.any(gap => is_dangerous(gap, danger_depth_mm))
 }
 
 // Whether it has a dangerous dip.

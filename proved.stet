@@ -341,11 +341,6 @@ pub proof fn splits_change_no_refusal(survey: Survey, before: Rules, after: Rule
 
   claim if dips.plan(survey, before, load) returns _ { dips.plan(survey, after, load) never fails }
   claim if dips.plan(survey, after, load) returns _ { dips.plan(survey, before, load) never fails }
-
-  // Both calls choose among whole patches with the same danger depth.
-  left = survey.widest_gaps(:left, before.straightedge_mm)
-  right = survey.widest_gaps(:right, before.straightedge_mm)
-  prove before.for_gaps(left, right).danger_depth_mm == after.for_gaps(left, right).danger_depth_mm
 }
 
 // Whether a station is in a dip of which one gap is at least the danger depth.
