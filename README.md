@@ -146,8 +146,7 @@ longer with splits off, and up to about twice as long with them on.
 ## What's proved
 These hold for every input, with splits on or off. Most are claims on `plan` and `write_gaps` in
 dips.stet. Those about slopes, marks, real roads, filling every dangerous dip, and what splits or a
-danger depth change are in proved.stet. One set is *as safe* as another if it fills every dangerous
-dip that the other does, so with no danger depth, every set is.
+danger depth change are in proved.stet.
 
 **The gaps**
 - The gaps are exactly as step 1 says, for the map and for the plan.
@@ -167,28 +166,28 @@ dip that the other does, so with no danger depth, every set is.
   their shallow edges, and other road only between dips that are near enough.
 - Each dip lies wholly under exactly one listed patch, so it's filled whole or not at all.
 - Every gap of at least `min_depth_mm` is under a listed patch, and every patch has such a gap.
-- Passable marks don't hide a hole that the straightedge can span. An unmarked station is under a
-  listed patch if it's at least `min_depth_mm` below an unmarked one on each side, those two are
-  within the straightedge's length, and every mark between them is passable.
+- Passable marks don't hide a hole that the straightedge can span. If it can rest on two stations,
+  any unmarked one between them that's at least `min_depth_mm` below both is under a listed patch.
 - No two patches in a track overlap. The left track's are listed first, and each track's in order.
 - Every listed patch, chosen or not, has the depth, volume, bags and usefulness of its gaps.
 
 **The choice and the profile**
 - The chosen patches' bags add up to no more than the load. What the proposed profile adds under
   each one fits in its bags, and wouldn't in one fewer.
-- No other set of the listed patches is as safe, fits the load and is more useful, or is as useful
-  with fewer bags. Of two patches with the same bags and usefulness, the later is never chosen alone
-  unless it has a dangerous dip.
+- No other set of the listed patches that fits the load is more useful, or as useful with fewer bags,
+  unless it leaves a dangerous dip that the plan fills.
+- Of two patches with the same bags and usefulness, the later is never chosen alone unless it has a
+  dangerous dip.
 - A marked station is never raised, and no patch lies across one, passable or not.
 - The proposed profile is never lower than the measured one. It rises by exactly the gap under a
   chosen patch, and nowhere else.
 
 **Splits**
 - With splits off, no patch is split.
-- Every listed patch is a piece, and says that it's split just if it isn't its whole patch. Two pieces
-  of a patch that are side by side are never both left.
-- With splits on, no other set of pieces is as safe, fits the load and is more useful, or is as
-  useful with fewer bags, or is as useful with the same bags in fewer pieces.
+- Everything that's listed is a whole patch or a piece of one, and `is_split` says which. What's left
+  of a patch is only divided where a chosen piece lies between.
+- With splits on, no other set of pieces that fits the load is better, unless it leaves a dangerous
+  dip that the plan fills. Better means more useful, then fewer bags, then fewer pieces.
 - Allowing splits never makes a plan less useful, unless it fills a dangerous dip that would have
   been left. It doesn't change whether a request is refused.
 - If the load can fill every patch whole, allowing splits changes nothing.
@@ -196,8 +195,8 @@ dip that the other does, so with no danger depth, every set is.
 **Dangerous dips**
 - Every dangerous dip is filled, out to its shallow edges, if the listed patches that have one fit
   the load together. With splits on, they're all filled if any set of pieces that fits fills them.
-- However small the load, no set that fits is as safe as the chosen one and fills another dangerous
-  dip too. That's any set of the listed patches, or with splits on of pieces.
+- However small the load, a dangerous dip is only left if it can't be filled along with the dangerous
+  dips that are. With splits off, each of those counts as its whole patch.
 - On a road with no dangerous dip, setting a valid danger depth changes nothing in the plan, nor
   whether the request is refused.
 
@@ -213,12 +212,20 @@ dip that the other does, so with no danger depth, every set is.
 end at the library's functions, and cover no C. The choice is the best of the whole patches, or with
 splits on of their pieces, and a patch that's cut some other way might do more good.
 
+Depth is always the gap under the straightedge. A hole that it can't span, such as one that's longer
+than it is, can be deeper than it reads. So it may not count as dangerous, or be filled to the top.
+
+If the load can't fill every dangerous dip, the proofs don't say which are filled. The deepest may be
+left, even if it would be filled with no danger depth. Allowing splits may change which are left, and
+filling an equally dangerous dip instead might have made a more useful plan.
+
 ## What's only tested
 - The words of each refusal's message.
 - That a large number of bags doesn't by itself take much memory.
 - That 1 km of washboard is planned within ten seconds, with splits on, with or without a danger
   depth.
-- That if the load can't fill every dangerous dip, the set of them that it fills is the most useful.
+- That if the load can't fill every dangerous dip, it fills the most useful set of dangerous patches,
+  or with splits on of dangerous dips.
 - Calling from C, and that `is_passable`, `may_split` and `danger_depth_mm` are off if they're left
   at zero. hosts/c/tests.c does that, up to a road of 50 km, and test/hosts.sh also runs
   hosts/c/plan_road.c and the example above.
