@@ -60,3 +60,63 @@ These follow the written rules, but could hurt.
   85 mm holes in the other track.
 - **plan_road accepts a last line that was cut short.** After 14 lines of `-1200 -1200`, a last one of
   `-1200 -12` with no newline gets a patch of 90 bags on a level road. Should it need the newline?
+
+## 2027-01-08, a second look
+No code has changed since the review above, so its bugs are still open. This one tried what that one
+didn't, from C, against the release library. The settings are plan_road's again, unless a case says
+otherwise.
+- Failing each allocation of a plan in turn under `dips_TRY`, and 400 limits on its heap. Each call
+  gave the right plan or ran out of memory, and none with a heap leaked. Valgrind found nothing.
+- A gap buffer that overlaps either track at every offset, the marks or the survey itself, marks at
+  the ends of 64 bits, and README.md's example under ten sets of compiler flags.
+- 50,000 random roads with no danger depth, against the library from before that ticket. The gaps and
+  plans were the same, ties included, and four long roads took about as long.
+- 30,000 random roads, each also tilted and raised, with its marks repeated, and driven the other way.
+- 150,000 proposed profiles, fed back as next year's survey. None had a wider gap than its road had.
+- Times at several danger depths, which were within README.md's "about twice as long", and times with
+  splits off on holes that are all about as deep.
+- Holes in a smooth hollow, and plan_road with rows from a spreadsheet and input that can't be read.
+
+No plan broke a rule of SPEC.md.
+
+### Bugs
+**1. With splits off too, loose material in milliliters can take minutes.** This road has only
+separate potholes, all about 40 mm deep, as when the top layer breaks away. Bug 1 above needs splits.
+- Input: 200,001 stations, 10 mm apart, which is 2 km with 2,000 holes. The width is 457, and the load
+  is 10,000,000 bags of 1 ml. This makes each track, with `seed` 1 on the left and 2 on the right:
+  ```python
+  stations, every, least, most = 200001, 200, 20, 60
+  r, heights = random.Random(seed), [0] * stations
+  for start in range(10, stations - most, every):
+      for i in range(r.randint(least, most)):
+          heights[start + i] = -40 + r.randint(-1, 1)
+  ```
+- Right: a plan in seconds. The same load as 10,000 bags of a liter takes 0.4 s and 6 MB. README.md
+  gives 2 to 4 s and up to 450 MB for 2 km, 2,000 patches and 5,000,000 bags of 1 ml, at 50 mm.
+- Seen: 116 s and 1 GB. With 5,000,000 bags it took 70 s and 690 MB.
+- It also misses that row of README.md on the row's own terms. With stations 50 mm apart,
+  `40001, 40, 4, 12` in the first line and 5,000,000 bags, a width of 305 took 27 s and 580 MB, and 450
+  took 19 s and 500 MB, though 600 took 1 s. Each was timed alone, on a machine where the loose load
+  in hosts/c/tests.c takes 2 s.
+
+### For the owner to decide
+These follow the written rules, but could hurt.
+- **A dangerous pothole in a gentle hollow can be left, even with splits on and bags to spare.** Take
+  121 stations, with left station `i` at `(i - 60) * (i - 60) / 8`, rounded down. That's a smooth
+  hollow, 30 m long, with gaps of up to 5 mm and no patch. Now lower station 60 by 100 mm, and let the
+  right be all 0 but for -20 at station 10. With 6 bags and a danger depth of 90, the 20 mm hole is
+  filled and 5 bags are left over. The pothole isn't, with splits on or off, since it and the hollow
+  are one dip, 28 m long, that needs 8 bags. On level road, or with a tolerance of 5, it takes 2 and is
+  filled. Should a dangerous hole be filled alone when its whole dip doesn't fit?
+- **A sharper hollow takes a load every year, and hardly changes.** With `/ 2` in place of `/ 8` and no
+  pothole, it's a patch 18 mm deep that takes 29 bags. Its proposed profile still reads 18 mm deep, and
+  takes 27 bags, then 26, then 25. Marking the hollow stops that, but hides any pothole in it. Should
+  the road's own curve count as a dip?
+- **plan_road silently drops a spreadsheet row whose left height is missing.** A line that begins with
+  `#N/A` is skipped as a comment, and one with both cells empty as a blank. Every later patch is then
+  placed 250 mm too early. `0 0\n-60 -60\n#N/A -90 drain\n-60 -60\n0 0\n` loses its drain and gets 4
+  bags laid across it, though `-90 #N/A drain` is refused. On 25 stations that climb 25 mm each, a lone
+  tab in place of station 12 makes a 22 mm dip in each track, which gets 4 bags in all. Should such
+  lines be refused?
+- **plan_road reports an empty survey as a sound road.** With no stations at all, as when the program
+  that feeds it has failed, it prints `0 of 6 bags used` and exits with status 0.
