@@ -110,3 +110,8 @@ for line in '5 5' '5 5 drain' '# a comment' ' '; do
     before=${line%"$after"}
   done
 done
+
+# A spreadsheet writes #N/A for a missing height, and just a tab for a row of empty cells.
+expect_refusal 6 '0 0\n-60 -60\n#N/A -90 drain\n-60 -60\n0 0' '1 line 3: expected LEFT RIGHT [bump|drain]'
+expect_refusal 6 '0 0\n-60 -60\n\t\n0 0' '1 line 3: expected LEFT RIGHT [bump|drain]'
+expect_refusal 6 '#culvert\n0 0' '1 line 1: expected LEFT RIGHT [bump|drain]'
