@@ -115,3 +115,37 @@ done
 expect_refusal 6 '0 0\n-60 -60\n#N/A -90 drain\n-60 -60\n0 0' '1 line 3: expected LEFT RIGHT [bump|drain]'
 expect_refusal 6 '0 0\n-60 -60\n\t\n0 0' '1 line 3: expected LEFT RIGHT [bump|drain]'
 expect_refusal 6 '#culvert\n0 0' '1 line 1: expected LEFT RIGHT [bump|drain]'
+
+# Prints what plan_road says of a road with this text as its third line, and its exit status.
+outcome() {
+  printf '0 0\n0 0\n%b\n-60 -60\n0 0\n' "$1" | dist/plan_road 6 2>&1 && echo 0 || echo $?
+}
+
+# Prints every text of up to $1 more symbols after $2, with escapes as printf takes them.
+texts() {
+  printf '%s\n' "$2"
+  [ "$1" -gt 0 ] || return 0
+  for symbol in ' ' '\t' '#' 0 x; do texts $(($1 - 1)) "$2$symbol"; done
+}
+
+matches() { printf '%s\n' "$1" | grep -Eqx "$2"; }
+
+# Only comments and blanks are skipped. Every other line is read as a station, or else refused.
+if_skipped=$(printf '0 0\n0 0\n-60 -60\n0 0\n' | dist/plan_road 6 && echo 0)
+if_read=$(outcome '0 0')
+if_refused=$(printf 'line 3: expected LEFT RIGHT [bump|drain]\n1')
+[ "$if_read" != "$if_skipped" ]
+gap='( |\\t)'
+texts 4 '' | while IFS= read -r line; do
+  if matches "$line" " *|$gap*#($gap.*)?"; then
+    expected=$if_skipped
+  elif matches "$line" "$gap*0+$gap+0+$gap*"; then
+    expected=$if_read
+  else
+    expected=$if_refused
+  fi
+
+  got=$(outcome "$line")
+  [ "$got" = "$expected" ] ||
+    { printf "for '%s', expected '%s', but got '%s'\n" "$line" "$expected" "$got"; exit 1; }
+done
