@@ -2,8 +2,8 @@
 // `split` follows the number of bags.
 //
 // Each line is a station: the left and right heights in millimeters, and then `bump` or `drain` if
-// one crosses the road there. The straightedge passes over a bump, but not over a drain. A line
-// that's blank or begins with # is skipped.
+// one crosses the road there. The straightedge passes over a bump, but not over a drain. A line is
+// skipped if it's empty, has only spaces, or has # alone as its first word. Any other is refused.
 #include <errno.h>
 #include <inttypes.h>
 #include <stdio.h>
@@ -52,9 +52,11 @@ static bool read_line(Road *road, char *line, size_t size) {
   // A zero byte would hide the rest of the line, which may mark a drain.
   if (memchr(line, 0, size)) return false;
 
+  // A spreadsheet's row is a station even if it has only tabs, or begins with #N/A.
+  if (strspn(line, " \r\n") == size) return true;
   const char *blanks = " \t\r\n";
   const char *first_word = strtok(line, blanks);
-  if (!first_word || first_word[0] == '#') return true;
+  if (first_word && !strcmp(first_word, "#")) return true;
 
   int32_t left, right;
   if (!parse_number(first_word, &left) || !parse_number(strtok(NULL, blanks), &right)) return false;
