@@ -116,6 +116,26 @@ expect_refusal 6 '0 0\n-60 -60\n#N/A -90 drain\n-60 -60\n0 0' '1 line 3: expecte
 expect_refusal 6 '0 0\n-60 -60\n\t\n0 0' '1 line 3: expected LEFT RIGHT [bump|drain]'
 expect_refusal 6 '#culvert\n0 0' '1 line 1: expected LEFT RIGHT [bump|drain]'
 
+# A lone carriage return looks like the end of a comment, and here a drain or a whole lane follows.
+expect_refusal 6 '0 0\n-60 -60\n# culvert\r-90 -90 drain\n-60 -60\n0 0' \
+  '1 line 3: expected LEFT RIGHT [bump|drain]'
+status=0
+message=$(tr '\n' '\r' < hosts/c/lane.txt | dist/plan_road 6 2>&1) || status=$?
+[ "$status $message" = '1 line 1: expected LEFT RIGHT [bump|drain]' ] ||
+  { echo "with carriage returns for newlines, got '$status $message'"; exit 1; }
+
+# One may come before a newline, or end the input.
+for ending in '' '\r'; do
+  printf '# lane\r\n#\r\n0 0\r\n\r\n  \r\n-60\t-60\r\n0 0%b' "$ending" |
+    dist/plan_road 6 > dist/endings_plan.txt
+  diff - dist/endings_plan.txt <<'END'
+track   from m     to m  depth mm   liters  bags
+left      0.25     0.25        60      9.0     1  fill
+right     0.25     0.25        60      9.0     1  fill
+2 of 6 bags used
+END
+done
+
 # Prints what plan_road says of a road with this text as its third line, and its exit status.
 outcome() {
   printf '0 0\n0 0\n%b\n-60 -60\n0 0\n' "$1" | dist/plan_road 6 2>&1 && echo 0 || echo $?
