@@ -145,21 +145,23 @@ outcome() {
 texts() {
   printf '%s\n' "$2"
   [ "$1" -gt 0 ] || return 0
-  for symbol in ' ' '\t' '#' 0 x; do texts $(($1 - 1)) "$2$symbol"; done
+  for symbol in ' ' '\t' '\r' '#' 0 x; do texts $(($1 - 1)) "$2$symbol"; done
 }
 
 matches() { printf '%s\n' "$1" | grep -Eqx "$2"; }
 
 # Only comments and blanks are skipped. Every other line is read as a station, or else refused.
+# A carriage return can only end a line.
 if_skipped=$(printf '0 0\n0 0\n-60 -60\n0 0\n' | dist/plan_road 6 && echo 0)
 if_read=$(outcome '0 0')
 if_refused=$(printf 'line 3: expected LEFT RIGHT [bump|drain]\n1')
 [ "$if_read" != "$if_skipped" ]
 gap='( |\\t)'
 texts 4 '' | while IFS= read -r line; do
-  if matches "$line" " *|$gap*#($gap.*)?"; then
+  text=${line%'\r'}
+  if matches "$text" " *|$gap*#($gap($gap|[#0x])*)?"; then
     expected=$if_skipped
-  elif matches "$line" "$gap*0+$gap+0+$gap*"; then
+  elif matches "$text" "$gap*0+$gap+0+$gap*"; then
     expected=$if_read
   else
     expected=$if_refused
