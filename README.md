@@ -22,7 +22,9 @@ Write `split` after the number of bags to let it fill just the worst holes in a 
 
 Each line of the survey is a station: its left and right heights, and then `bump` or `drain` if it's
 marked. A line is skipped if it's empty, has only spaces, or has `#` alone as its first word. Any
-other is refused with its number, such as a spreadsheet's row of empty cells or one with `#N/A`.
+other is refused with its number, such as a spreadsheet's row of empty cells or one with `#N/A`. So
+is a line with a carriage return anywhere but just before its newline or as the input's last byte,
+even if it's a comment.
 
 ## Call it
 Build this the same way as plan_road.c. The generated dist/c/dips.h describes each field.

@@ -3,7 +3,8 @@
 //
 // Each line is a station: the left and right heights in millimeters, and then `bump` or `drain` if
 // one crosses the road there. The straightedge passes over a bump, but not over a drain. A line is
-// skipped if it's empty, has only spaces, or has # alone as its first word. Any other is refused.
+// skipped if it's empty, has only spaces, or has # alone as its first word. Any other is refused,
+// as is one with a carriage return anywhere but at its end.
 #include <errno.h>
 #include <inttypes.h>
 #include <stdio.h>
@@ -49,12 +50,16 @@ static bool parse_number(const char *word, int32_t *number) {
 
 // Returns false if the line is neither a station nor one to skip.
 static bool read_line(Road *road, char *line, size_t size) {
-  // A zero byte would hide the rest of the line, which may mark a drain.
-  if (memchr(line, 0, size)) return false;
+  if (size > 0 && line[size - 1] == '\n') line[--size] = 0;
+  if (size > 0 && line[size - 1] == '\r') line[--size] = 0;
+
+  // A zero byte would hide the rest of the line, which may mark a drain. So would a comment that
+  // seems to end at a carriage return.
+  if (memchr(line, 0, size) || memchr(line, '\r', size)) return false;
 
   // A spreadsheet's row is a station even if it has only tabs, or begins with #N/A.
-  if (strspn(line, " \r\n") == size) return true;
-  const char *blanks = " \t\r\n";
+  if (strspn(line, " ") == size) return true;
+  const char *blanks = " \t";
   const char *first_word = strtok(line, blanks);
   if (first_word && !strcmp(first_word, "#")) return true;
 
