@@ -124,6 +124,31 @@ test "a dangerous dip is filled beside a kilometer of washboard that's more usef
   expect chosen(heedless) == ["left {start}-{start + 122}: 60 bags, 303800"]
 }
 
+test "a short load goes to the deepest hole, though a shallower dip is more useful" {
+  road = road_of([0, -140, 0, 0, 0, 0, 0, -85, 0], [0, -90, -90, -90, 0, 0, 0, 0, 0])
+  (deepest, may_split) = ("left 1-1: 2 bags, 19600", each(false, true))
+  expect chosen(plan(road, 4, each(0, 90), may_split)) == [deepest, "left 7-7: 2 bags, 7225"]
+  expect chosen(plan(road, 6, 90, may_split)) == [deepest, "right 1-3: 4 bags, 24300"]
+}
+
+test "a dip that doesn't fit in its turn is passed over, and the turns go on" {
+  road = road_of([0, -200, 0, -30, 0, 0, 0, 0, 0], [0, -100, 0, 0, 0, 0, 0, -20, 0])
+  expect chosen(plan(road, 3, 90)) == ["right 1-1: 2 bags, 10000", "right 7-7: 1 bags, 400"]
+  expect chosen(plan(road, 3, 90, may_split: true)) == ["left 1-1: 3 bags, 40000"]
+}
+
+test "a dip is taken if it fits by sharing a bag with one that's been taken" {
+  road = road_of([0, -110, 0, -100, 0], [0, -95, -95, 0, 0])
+  expect chosen(plan(road, 3, 90, each(false, true))) == ["left 1-3: 3 bags, 22100"]
+}
+
+test "the deepest hole in a kilometer of dangerous washboard is filled" {
+  var left = List.filled_by(4001, at => if at % 2 == 1 { i32(-100) } else { 0 })
+  left[3001] = -130
+  made = plan(road_of(left, List.filled(4001, i32(0))), 60, 90, may_split: true)
+  expect chosen(made) == ["left 1-83: 58 bags, 420000", "left 3001-3001: 2 bags, 16900"]
+}
+
 fn first_chosen(made: Plan) -> Int {
   made.patches.first_where(patch => patch.is_chosen)?.first else panic("a patch is chosen")
 }
