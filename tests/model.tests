@@ -289,10 +289,28 @@ fn filled_by(set: [Patch], dangers: [Patch]) -> List<Patch> {
   }))
 }
 
+// Holes of several lengths, so that a long one can be more useful than a deeper one.
+fn cratered_track(edit rng: random.Rng, size: Size) -> List<i32> {
+  depths: [i32] = [20, 40, 40, 45, 45, 60]
+  var heights = List.filled(size, i32(0)), first = 1
+  while first < size - 1 {
+    end = min(first + 1 + rng.below(3), size - 1)
+    heights[first..end].fill(-depths[rng.below(depths.size)])
+    first = end + 1 + rng.below(2)
+  }
+
+  heights
+}
+
 test "a plan with a danger depth agrees with the model" (seed: u64) {
   var rng = random.new(seed)
   size = 3 + rng.below(10)
-  (left, right) = (pitted_track(edit rng, size), pitted_track(edit rng, size))
+  (left, right) = if each(false, true) {
+    (cratered_track(edit rng, size), cratered_track(edit rng, size))
+  } else {
+    (pitted_track(edit rng, size), pitted_track(edit rng, size))
+  }
+
   marks = random_marks(edit rng, size, 2)
   road = Survey { spacing_mm: 125, left, right, marks }
   heedless = Rules { ..random_rules(edit rng), patch_width_mm: 400, may_split: each(false, true) }
@@ -315,7 +333,10 @@ test "a plan with a danger depth agrees with the model" (seed: u64) {
   dangers = least.filter(patch => Int(patch.depth_mm) >= rules.danger_depth_mm)
   (sets, filled) = (every_set(pieces, load.bags), filled_by(chosen, dangers))
   if sets.any(set => filled_by(set, dangers) == dangers) { expect filled == dangers }
-  expect sets.all(set => score_of(filled_by(set, dangers)).0 <= score_of(filled).0)
+  for danger in dangers {
+    needed = filled.filter(other => other.depth_mm >= danger.depth_mm) + [danger]
+    expect filled.has(danger) or not sets.any(set => filled_by(set, needed) == needed)
+  }
 
   // With splits off, the number of patches settles no tie.
   as_safe = sets.filter(set => filled_by(set, filled) == filled)
