@@ -149,6 +149,17 @@ test "the deepest hole in a kilometer of dangerous washboard is filled" {
   expect chosen(made) == ["left 1-83: 58 bags, 420000", "left 3001-3001: 2 bags, 16900"]
 }
 
+test "of equally deep dips, the one in the more useful patch goes first, and then the left" {
+  (lone, paired): ([i32], [i32]) = ([0, -90, 0, 0, 0], [0, -90, 0, -50, 0])
+  may_split = each(false, true)
+  made = plan(road_of(lone, paired), 2, 90, may_split)
+  expect chosen(made) == ["right 1-3: 2 bags, 10600"]
+  expect not made.patches.any(patch => patch.is_split)
+
+  expect chosen(plan(road_of(paired, lone), 2, 90, may_split)) == ["left 1-3: 2 bags, 10600"]
+  expect chosen(plan(road_of(lone, lone), 2, 90, may_split)) == ["left 1-1: 2 bags, 8100"]
+}
+
 fn first_chosen(made: Plan) -> Int {
   made.patches.first_where(patch => patch.is_chosen)?.first else panic("a patch is chosen")
 }
