@@ -282,11 +282,27 @@ fn every_set(pieces: [Patch], bags: Int) -> List<List<Patch>> {
   sets
 }
 
-// Returns those of the dangerous dips or patches that a set fills.
+// Returns those of the dangerous dips that a set fills.
 fn filled_by(set: [Patch], dangers: [Patch]) -> List<Patch> {
   dangers.filter(danger => set.any(piece => {
     piece.side == danger.side and piece.first <= danger.first and danger.last <= piece.last
   }))
+}
+
+// Returns the dangerous dips that are taken in their turns, given every set that fits the load.
+fn model_taken(dangers: [Patch], whole: [Patch], sets: [List<Patch>]) -> List<Patch> {
+  turns = dangers.sorted_by(dip => {
+    patch = whole.first_where(patch => filled_by([patch], [dip]) == [dip]) else panic("it has one")
+    (-Int(dip.depth_mm), -Int(patch.usefulness), dip.side is :right, dip.first)
+  })
+
+  var taken = List<Patch>()
+  for dip in turns {
+    tried = taken + [dip]
+    if sets.any(set => filled_by(set, tried) == tried) { taken = tried }
+  }
+
+  taken
 }
 
 // Holes of several lengths, so that a long one can be more useful than a deeper one.
@@ -323,16 +339,24 @@ test "a plan with a danger depth agrees with the model" (seed: u64) {
     .filter(patch => patch.is_chosen)
     .map(patch => { Patch { ..patch, is_chosen: false, is_split: false } })
 
-  // `least` has the least that can be filled by itself, which is a dip or else a whole patch.
-  var pieces = copy whole, least = copy whole
-  if rules.may_split {
-    pieces = whole.flat_map(patch => model_pieces(road, rules, load, patch))
-    least = pieces.filter(piece => model_dips(road, rules, piece).size == 1)
+  all_pieces = whole.flat_map(patch => model_pieces(road, rules, load, patch))
+  dangers = all_pieces.filter(piece => {
+    model_dips(road, rules, piece).size == 1 and Int(piece.depth_mm) >= rules.danger_depth_mm
+  })
+
+  sets = every_set(if rules.may_split { all_pieces } else { whole }, load.bags)
+  filled = filled_by(chosen, dangers)
+  if sets.any(set => filled_by(set, dangers) == dangers) { expect filled == dangers }
+
+  // If nothing is split, then allowing it has changed neither the safety nor the usefulness.
+  if not made.patches.any(patch => patch.is_split) {
+    unsplit = dips.plan(road, Rules { ..rules, may_split: false }, load)
+    plain = unsplit.patches.filter(patch => patch.is_chosen)
+    expect score_of(chosen).0 == score_of(plain).0 and made.bags_used == unsplit.bags_used
+    expect filled == filled_by(plain, dangers)
   }
 
-  dangers = least.filter(patch => Int(patch.depth_mm) >= rules.danger_depth_mm)
-  (sets, filled) = (every_set(pieces, load.bags), filled_by(chosen, dangers))
-  if sets.any(set => filled_by(set, dangers) == dangers) { expect filled == dangers }
+  expect filled == filled_by(model_taken(dangers, whole, sets), dangers)
   for danger in dangers {
     needed = filled.filter(other => other.depth_mm >= danger.depth_mm) + [danger]
     expect filled.has(danger) or not sets.any(set => filled_by(set, needed) == needed)
