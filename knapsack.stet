@@ -102,20 +102,6 @@ pub fn choose(items: [Item], budget: i32) -> List<Bool> fails Overflow {
   read_back(items, helps, budget, spend)
 }
 
-// Returns what the picked items cost.
-pub fn spent(items: [Item], picks: [Bool]) -> i32 {
-  proved require picks.size == items.size, cost_of(items, picks) <= i32.max_value()
-
-  claim result == cost_of(items, picks) and result >= 0
-
-  var total: i32 = 0
-  for at, item in items {
-    if picks[at] { total += i32(item.cost) }
-  }
-
-  total
-}
-
 fn does_all_fit(items: [Item], budget: i32) -> Bool {
   require budget >= 0
 

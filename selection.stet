@@ -8,6 +8,7 @@ import ./knapsack { Item }
 import ./patches { Patch, total_usefulness }
 import ./problem { Problem }
 import ./survey { Side }
+import ./turns { Stake }
 
 pub spec fn chosen_bags(patches: [Patch]) -> Int {
   patches.sum(patch => if patch.is_chosen { patch.bags } else { 0 })
@@ -77,7 +78,7 @@ pub spec fn prefers_earlier(patches: [Patch], danger_mm: i32) -> Bool {
 }
 
 // Marks the patches to fill with `bags` as chosen, and returns the bags that they use. The
-// dangerous ones get the load first, and the most useful of the others get what's left.
+// dangerous ones get the load first, in turn, and the most useful of the others get what's left.
 pub fn choose(edit patches: [Patch], bags: i32, danger_mm: i32) -> i32 fails Problem {
   proved require bags >= 0, every patch in patches { patch.usefulness > 0 }
 
@@ -89,22 +90,41 @@ pub fn choose(edit patches: [Patch], bags: i32, danger_mm: i32) -> i32 fails Pro
     is_best_choice(patches, bags, danger_mm) and breaks_ties_right(patches, danger_mm)
   }
 
-  // A patch that's not in a round counts there as costing nothing and being worth nothing.
+  is_dangerous = patches.map(patch => patch.is_dangerous(danger_mm))
+  (first, spare) = take_turns(patches, is_dangerous, bags)
+
+  // A patch that's had its turn counts as costing nothing and being worth nothing.
   nothing = Item { cost: 0, value: 0 }
-  urgent =
-    patches.map(patch => if patch.is_dangerous(danger_mm) { item_for(patch) } else { nothing })
   others =
     patches.map(patch => if patch.is_dangerous(danger_mm) { nothing } else { item_for(patch) })
-
-  first = knapsack.choose(urgent, bags) catch _ { fail Problem.too_large }
-  spare = bags - knapsack.spent(urgent, first)
   second = knapsack.choose(others, spare) catch _ { fail Problem.too_large }
   for at in 0..patches.size {
-    patches[at].is_chosen = if patches[at].is_dangerous(danger_mm) { first[at] } else { second[at] }
+    patches[at].is_chosen = if is_dangerous[at] { first[at] } else { second[at] }
   }
 
-  proof rounds_make_best_choice(patches, bags, danger_mm, urgent, first, others, second)
   bags_used(patches)
+}
+
+// Takes each dangerous patch that fits in its turn. Returns which those are, and the spare bags.
+// A patch's turn is that of its deepest dip, which settles the fate of its others.
+fn take_turns(patches: [Patch], is_dangerous: [Bool], bags: i32) -> (List<Bool>, i32) {
+  proved require is_dangerous.size == patches.size, bags >= 0
+
+  claim result.0.size == patches.size and result.1 >= 0
+
+  var is_taken = List.filled(patches.size, false), spare = bags
+  for at in turns.order(patches.map(stake_of), is_dangerous) {
+    if patches[at].bags <= spare {
+      is_taken[at] = true
+      spare -= i32(patches[at].bags)
+    }
+  }
+
+  (is_taken, spare)
+}
+
+fn stake_of(patch: Patch) -> Stake {
+  Stake { depth_mm: patch.depth_mm, usefulness: patch.usefulness }
 }
 
 fn item_for(patch: Patch) -> Item { Item { cost: patch.bags, value: patch.usefulness } }
