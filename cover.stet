@@ -1,0 +1,103 @@
+// Works out whether some runs that fit a number of bags can take in all the wanted items.
+//
+// That depends on more than each item's own bags, since neighbors can share a run. It takes one
+// pass, because of all the runs that reach an item, just one needs to be kept.
+
+must not panic
+
+import ./runs { Item, Run }
+
+// A place in a row, as whole bags and the rest of another. It's moved away from the run that begins
+// or ends there by the bags that are spent beyond it, so that the run's bags include those.
+data Edge { bags: Int, rest: Int } where -(1 << 57) <= bags <= 1 << 57
+
+// What a pass has found. `fewest[at]` is the bags for the wanted items that it had passed at the
+// boundary before item `at`, or `budget + 1` if that's too many. `edges[at]` is the best place
+// behind it for the far end of a run that takes in that item.
+data Pass { fewest: List<Size>, edges: List<Edge> }
+
+// Whether the chosen runs fit the budget, and take in every wanted item.
+pub spec fn is_cover(items: [Item], is_wanted: [Bool], budget: Int, divided: [Run]) -> Bool {
+  runs.are_runs(items, divided)
+    and runs.chosen_cost(items, divided) <= budget
+    and every at in 0..is_wanted.size {
+      if is_wanted[at] { runs.is_taken(divided, at) }
+    }
+}
+
+// Whether the wanted items can all be taken in.
+pub fn fits(items: [Item], is_wanted: [Bool], budget: i32) -> Bool {
+  proved require budget >= 0, runs.are_rows(items), is_wanted.size == items.size
+
+  forward(items, is_wanted, budget).fewest[items.size] <= budget
+}
+
+// Returns whether each item can be taken in along with all the wanted ones.
+pub fn fits_with_each(items: [Item], is_wanted: [Bool], budget: i32) -> List<Bool> {
+  proved require budget >= 0, runs.are_rows(items), is_wanted.size == items.size
+
+  claim result.size == items.size
+
+  (before, after) = (forward(items, is_wanted, budget), backward(items, is_wanted, budget))
+  List.filled_by(items.size, at => bags_between(before.edges[at], after.edges[at]) <= budget)
+}
+
+fn forward(items: [Item], is_wanted: [Bool], budget: i32) -> Pass {
+  proved require budget >= 0, runs.are_rows(items), is_wanted.size == items.size
+
+  var pass = blank_pass(items.size)
+  for at, item in items {
+    var edge = start_of(item, pass.fewest[at])
+    if at > 0 and items[at - 1].row == item.row and edge.is_before(pass.edges[at - 1]) {
+      edge = pass.edges[at - 1]
+    }
+
+    pass.edges[at] = edge
+    with_item = bags_between(edge, end_of(item, 0))
+    pass.fewest[at + 1] =
+      min(with_item, if is_wanted[at] { Int(budget) + 1 } else { pass.fewest[at] })
+  }
+
+  pass
+}
+
+fn backward(items: [Item], is_wanted: [Bool], budget: i32) -> Pass {
+  proved require budget >= 0, runs.are_rows(items), is_wanted.size == items.size
+
+  var pass = blank_pass(items.size)
+  for at, item in reverse items {
+    var edge = end_of(item, pass.fewest[at + 1])
+    if at + 1 < items.size
+        and items[at + 1].row == item.row
+        and pass.edges[at + 1].is_before(edge) {
+      edge = pass.edges[at + 1]
+    }
+
+    pass.edges[at] = edge
+    with_item = bags_between(start_of(item, 0), edge)
+    pass.fewest[at] =
+      min(with_item, if is_wanted[at] { Int(budget) + 1 } else { pass.fewest[at + 1] })
+  }
+
+  pass
+}
+
+fn blank_pass(count: Size) -> Pass {
+  Pass { fewest: List.filled(count + 1, 0), edges: List.filled(count, Edge { bags: 0, rest: 0 }) }
+}
+
+fn start_of(item: Item, spent_before: Size) -> Edge {
+  Edge { bags: item.start.bags - spent_before, rest: item.start.rest }
+}
+
+fn end_of(item: Item, spent_after: Size) -> Edge {
+  Edge { bags: item.end.bags + spent_after, rest: item.end.rest }
+}
+
+fn Edge.is_before(self, other: Edge) -> Bool {
+  @bags < other.bags or (@bags == other.bags and @rest < other.rest)
+}
+
+fn bags_between(start: Edge, end: Edge) -> Int {
+  end.bags - start.bags + if end.rest > start.rest { 1 } else { 0 }
+}
