@@ -12,6 +12,7 @@ import ./selection
 import ./spans { Span }
 import ./survey { Side }
 import ./triage
+import ./turns { Stake }
 
 // What the patches were found from. Each station stands for a piece of road whose area is
 // `station_mm2`.
@@ -19,7 +20,7 @@ pub data Job { left_gaps: [u32], right_gaps: [u32], station_mm2: Amount, rules: 
 
 // The item's row is the position of the dip's patch in the list, and it's required if the dip is
 // dangerous.
-data Dip { span: Span, item: Item }
+data Dip { span: Span, item: Item, stake: Stake }
 
 pub fn Job.gaps(self, side: Side) -> [u32] {
   match side {
@@ -126,8 +127,7 @@ pub fn choose(whole: [Patch], job: Job) -> List<Patch> fails Problem {
 
   dips = dips_of(whole, job)
   proof dips_are_rows(dips, whole, job)
-  proof dips_are_rising(dips, whole, job)
-  divided = triage.choose(dips.map(dip => dip.item), job.load.bags)
+  divided = triage.choose(dips.map(dip => dip.item), dips.map(dip => dip.stake), job.load.bags)
 
   var pieces = List<Patch>()
   for run in divided {
@@ -165,11 +165,10 @@ fn dips_under(patch: Patch, row: Size, job: Job) -> List<Dip> {
     start = sums.tally_up_to(span.first, under, job)
     end = sums.tally_up_to(span.last + 1, under, job)
     on_track = Span { first: patch.first + span.first, last: patch.first + span.last }
-    is_required = under[span.first..span.last + 1].any(gap => {
-      patches.is_dangerous(gap, job.rules.danger_depth_mm)
-    })
-
-    dips.push(Dip { span: on_track, item: Item { row, start, end, is_required } })
+    depth_mm = under[span.first..span.last + 1].max() else panic("a dip has a station")
+    is_required = patches.is_dangerous(depth_mm, job.rules.danger_depth_mm)
+    stake = Stake { depth_mm, usefulness: patch.usefulness }
+    dips.push(Dip { span: on_track, item: Item { row, start, end, is_required }, stake })
   }
 
   proof found_dips_are_under(dips, found, patch, row, job)

@@ -2,17 +2,9 @@
 
 must not panic
 
-part proofs/triage
-
-import ./knapsack { Amount }
-import ./runs { Item, Run, Tally }
-
-// Whether each item adds to its row's value, and what lies between two takes nothing from it.
-pub spec fn are_rising(items: [Item]) -> Bool {
-  (every item in items { item.start.value < item.end.value }) and every at in 1..items.size {
-    if items[at - 1].row == items[at].row { items[at - 1].end.value <= items[at].start.value }
-  }
-}
+import ./cover
+import ./runs { Item, Run }
+import ./turns { Stake }
 
 // Whether `a` takes in every required item that `b` does.
 pub spec fn is_as_safe(items: [Item], a: [Run], b: [Run]) -> Bool {
@@ -32,10 +24,10 @@ pub spec fn is_best(items: [Item], divided: [Run], budget: Int) -> Bool {
   }
 }
 
-// Does as `runs.choose` does, but only requires the most valuable set of required items that fits.
-// That's all of them if the budget allows.
-pub fn choose(items: [Item], budget: i32) -> List<Run> {
-  proved require budget >= 0, runs.are_rows(items), are_rising(items)
+// Does as `runs.choose` does, but only requires the items that fit in their turns. That's all the
+// required ones if the budget allows.
+pub fn choose(items: [Item], stakes: [Stake], budget: i32) -> List<Run> {
+  proved require budget >= 0, runs.are_rows(items), stakes.size == items.size
 
   claim runs.are_runs(items, result) and runs.divides_all(items, result)
   claim runs.chosen_cost(items, result) <= budget
@@ -46,59 +38,38 @@ pub fn choose(items: [Item], budget: i32) -> List<Run> {
     return runs.choose(items, budget)
   }
 
-  valued = valuing_required(items)
-  prove runs.is_allowed(valued, [], budget)
-  first = runs.choose(valued, budget)
-
-  eased = requiring_taken(items, first)
-  proof costs_agree(valued, eased, first)
-  second = runs.choose(eased, budget)
-  proof rounds_make_best_runs(items, budget, valued, first, eased, second)
-  second
+  is_taken = take_turns(items, stakes, budget)
+  eased = List.filled_by(items.size, at => Item { ..items[at], is_required: is_taken[at] })
+  runs.choose(eased, budget)
 }
 
-// Returns the same items with none required, and with a value only for those that were.
-fn valuing_required(items: [Item]) -> List<Item> {
-  proved require are_rising(items)
+// Returns whether each item is taken. A required one is, if it fits along with those that were
+// taken before its turn.
+//
+// Each try takes a pass over all the items, so it tries many turns at once. If they fit together,
+// then each would have in its own turn.
+fn take_turns(items: [Item], stakes: [Stake], budget: i32) -> List<Bool> {
+  proved require budget >= 0, runs.are_rows(items), stakes.size == items.size
 
-  claim are_valued(result, items)
+  var waiting = turns.order(stakes, items.map(item => item.is_required))
+  var is_taken = List.filled(items.size, false), stride = waiting.size
+  while not waiting.is_empty() {
+    count = min(stride, waiting.size)
+    var tried = copy is_taken
+    for at in waiting[..count] { tried[at] = true }
 
-  var valued = List<Item>(), total: Amount = 0
-  for at, item in items {
-    invariant if at == 0 {
-      total == 0
+    if cover.fits(items, tried, budget) {
+      is_taken = tried
+      waiting.remove_range(0, count)
+      stride = 2 * count
+    } else if count > 1 {
+      stride = count / 2
     } else {
-      total == valued[at - 1].end.value and total <= items[at - 1].end.value
+      // This one is passed over, and so is any other that no longer fits, since it never will.
+      does_fit = cover.fits_with_each(items, is_taken, budget)
+      waiting = waiting[1..].filter(at => does_fit[at])
     }
-
-    if at > 0 and items[at - 1].row != item.row { total = 0 }
-    start = Tally { ..item.start, value: total }
-    if item.is_required { total += item.end.value - item.start.value }
-    valued.push(Item { row: item.row, start, end: Tally { ..item.end, value: total } })
   }
 
-  valued
-}
-
-// Returns the same items, with those that these runs leave no longer required.
-fn requiring_taken(items: [Item], divided: [Run]) -> List<Item> {
-  proved require runs.are_runs(items, divided), runs.divides_all(items, divided)
-
-  claim are_eased(result, items, divided)
-
-  var eased = copy items
-  for done, run in divided {
-    invariant every i in 0..items.size {
-      is_left = any earlier in divided[..done] {
-        not earlier.is_chosen and earlier.first <= i <= earlier.last
-      }
-
-      eased[i] == Item { ..items[i], is_required: items[i].is_required and not is_left }
-    }
-
-    if run.is_chosen { continue }
-    for at in run.first..run.last + 1 { eased[at].is_required = false }
-  }
-
-  eased
+  is_taken
 }

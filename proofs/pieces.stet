@@ -219,28 +219,6 @@ proof fn dips_are_rows(dips: [Dip], whole: [Patch], job: Job) {
   }
 }
 
-proof fn dips_are_rising(dips: [Dip], whole: [Patch], job: Job) {
-  require are_whole(whole, job), are_dips(dips, whole, whole.size, job)
-
-  spec items = items_in(dips)
-
-  claim triage.are_rising(items)
-
-  prove every i in 0..items.size { items[i].start.value < items[i].end.value } by {
-    run_has_its_figures(dips, whole, job, i, i)
-    dip_is_not_empty(whole[items[i].row].side, dips[i].span.first, dips[i].span.last + 1, job)
-  }
-
-  prove every i in 1..items.size {
-    if items[i - 1].row == items[i].row { items[i - 1].end.value <= items[i].start.value }
-  } by {
-    patch = whole[items[i].row]
-    before = job.between(patch.side, patch.first, dips[i - 1].span.last + 1)
-    road = job.between(patch.side, dips[i - 1].span.last + 1, dips[i].span.first)
-    tallies_differ_by_gaps(items[i - 1].end, items[i].start, before, road, job)
-  }
-}
-
 // Runs and pieces.
 
 spec fn is_piece_for(piece: Patch, run: Run, dips: [Dip], whole: [Patch], job: Job) -> Bool {

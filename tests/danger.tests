@@ -78,7 +78,7 @@ test "danger is measured from the straightedge, and not from the heights" {
     == ["right 1-1: 1 bags, 5184", "right 5-5: 1 bags, 5184"]
 }
 
-test "if the load can't fill every dangerous dip, it fills the most useful of them first" {
+test "if the load can't fill every dangerous dip, it fills the deepest that fit first" {
   // These take 2, 2 and 7 bags.
   road = road_of([0, -80, 0, 0, 0, -100, 0, 0, 0, -500, 0], three_mild)
   (lesser, worse) = ("left 1-1: 2 bags, 6400", "left 5-5: 2 bags, 10000")
