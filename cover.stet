@@ -5,6 +5,8 @@
 
 must not panic
 
+part proofs/cover
+
 import ./runs { Item, Run }
 
 // A place in a row, as whole bags and the rest of another. It's moved away from the run that begins
@@ -29,7 +31,23 @@ pub spec fn is_cover(items: [Item], is_wanted: [Bool], budget: Int, divided: [Ru
 pub fn fits(items: [Item], is_wanted: [Bool], budget: i32) -> Bool {
   proved require budget >= 0, runs.are_rows(items), is_wanted.size == items.size
 
-  forward(items, is_wanted, budget).fewest[items.size] <= budget
+  claim result == any divided: [Run] { is_cover(items, is_wanted, budget, divided) }
+
+  pass = forward(items, is_wanted, budget)
+  prove every divided: [Run] {
+    if is_cover(items, is_wanted, budget, divided) { pass.fewest[items.size] <= budget }
+  } by {
+    none_before_is_cheaper(pass, items, is_wanted, budget, divided, items.size)
+  }
+
+  prove if pass.fewest[items.size] <= budget {
+    found = runs_found(pass, items, is_wanted, items.size)
+    found.size <= items.size and is_cover(items, is_wanted, budget, found)
+  } by {
+    found_runs_are_a_cover(pass, items, is_wanted, budget, items.size)
+  }
+
+  pass.fewest[items.size] <= budget
 }
 
 // Returns whether each item can be taken in along with all the wanted ones.
@@ -37,16 +55,40 @@ pub fn fits_with_each(items: [Item], is_wanted: [Bool], budget: i32) -> List<Boo
   proved require budget >= 0, runs.are_rows(items), is_wanted.size == items.size
 
   claim result.size == items.size
+  claim every divided: [Run] {
+    if is_cover(items, is_wanted, budget, divided) {
+      every at in 0..items.size { result[at] or not runs.is_taken(divided, at) }
+    }
+  }
 
   (before, after) = (forward(items, is_wanted, budget), backward(items, is_wanted, budget))
+  prove every divided: [Run] {
+    if is_cover(items, is_wanted, budget, divided) {
+      every at in 0..items.size {
+        if runs.is_taken(divided, at) { bags_between(before.edges[at], after.edges[at]) <= budget }
+      }
+    }
+  } by {
+    prove every index in 0..divided.size, at in divided[index].first..=divided[index].last {
+      if divided[index].is_chosen { bags_between(before.edges[at], after.edges[at]) <= budget }
+    } by {
+      none_through_is_cheaper(before, after, items, is_wanted, budget, divided, index, at)
+    }
+  }
+
   List.filled_by(items.size, at => bags_between(before.edges[at], after.edges[at]) <= budget)
 }
 
 fn forward(items: [Item], is_wanted: [Bool], budget: i32) -> Pass {
   proved require budget >= 0, runs.are_rows(items), is_wanted.size == items.size
 
+  claim is_forward(result, items, is_wanted, budget)
+
   var pass = blank_pass(items.size)
   for at, item in items {
+    invariant pass.has_size(items.size, budget) and pass.fewest[0] == 0
+    invariant every done in 0..at { is_forward_at(pass, items, is_wanted, budget, done) }
+
     var edge = start_of(item, pass.fewest[at])
     if at > 0 and items[at - 1].row == item.row and edge.is_before(pass.edges[at - 1]) {
       edge = pass.edges[at - 1]
@@ -64,8 +106,13 @@ fn forward(items: [Item], is_wanted: [Bool], budget: i32) -> Pass {
 fn backward(items: [Item], is_wanted: [Bool], budget: i32) -> Pass {
   proved require budget >= 0, runs.are_rows(items), is_wanted.size == items.size
 
+  claim is_backward(result, items, is_wanted, budget)
+
   var pass = blank_pass(items.size)
   for at, item in reverse items {
+    invariant pass.has_size(items.size, budget) and pass.fewest[items.size] == 0
+    invariant every done in at..items.size { is_backward_at(pass, items, is_wanted, budget, done) }
+
     var edge = end_of(item, pass.fewest[at + 1])
     if at + 1 < items.size
         and items[at + 1].row == item.row

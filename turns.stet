@@ -36,13 +36,17 @@ pub fn order(stakes: [Stake], has_turn: [Bool]) -> List<Size> {
     if has_turn[at] { result.has(at) }
   }
 
-  var waiting = List<Turn>()
-  for at, stake in stakes {
-    if has_turn[at] { waiting.push(Turn { at, stake }) }
+  var waiting = List<Size>()
+  for at in 0..stakes.size {
+    invariant every i in 0..waiting.size, j in i + 1..waiting.size { waiting[i] < waiting[j] }
+    invariant every done in waiting { done < at and has_turn[done] }
+    invariant every done in 0..at {
+      if has_turn[done] { waiting.has(done) }
+    }
+
+    if has_turn[at] { waiting.push(at) }
   }
 
-  waiting.sort_with((a, b) => a.stake.is_above(b.stake))
-  waiting.map(turn => turn.at)
+  waiting.sort_with((a, b) => stakes[a].is_above(stakes[b]))
+  waiting
 }
-
-data Turn { at: Size, stake: Stake }
