@@ -77,6 +77,26 @@ pub spec fn prefers_earlier(patches: [Patch], danger_mm: i32) -> Bool {
   }
 }
 
+// Whether a choice that fits can only have another dangerous patch by leaving one that goes before
+// it.
+pub spec fn takes_turns(patches: [Patch], bags: Int, danger_mm: i32) -> Bool {
+  every other: [Patch] {
+    if are_same_patches(patches, other) and chosen_bags(other) <= bags {
+      every at in 0..patches.size {
+        if patches[at].is_dangerous(danger_mm)
+            and other[at].is_chosen
+            and not patches[at].is_chosen {
+          any lost in 0..patches.size {
+            patches[lost].is_chosen
+              and not other[lost].is_chosen
+              and turns.goes_before(patches.map(stake_of), lost, at)
+          }
+        }
+      }
+    }
+  }
+}
+
 // Marks the patches to fill with `bags` as chosen, and returns the bags that they use. The
 // dangerous ones get the load first, in turn, and the most useful of the others get what's left.
 pub fn choose(edit patches: [Patch], bags: i32, danger_mm: i32) -> i32 fails Problem {
@@ -90,8 +110,11 @@ pub fn choose(edit patches: [Patch], bags: i32, danger_mm: i32) -> i32 fails Pro
     is_best_choice(patches, bags, danger_mm) and breaks_ties_right(patches, danger_mm)
   }
 
+  claim if succeeds { takes_turns(patches, bags, danger_mm) }
+
   is_dangerous = patches.map(patch => patch.is_dangerous(danger_mm))
-  (first, spare) = take_turns(patches, is_dangerous, bags)
+  (items, stakes) = (patches.map(item_for), patches.map(stake_of))
+  (first, spare) = take_turns(items, stakes, is_dangerous, bags)
 
   // A patch that's had its turn counts as costing nothing and being worth nothing.
   nothing = Item { cost: 0, value: 0 }
@@ -102,28 +125,59 @@ pub fn choose(edit patches: [Patch], bags: i32, danger_mm: i32) -> i32 fails Pro
     patches[at].is_chosen = if is_dangerous[at] { first[at] } else { second[at] }
   }
 
+  proof rounds_make_best_choice(
+    patches, bags, danger_mm, items, stakes, is_dangerous, first, others, second,
+  )
   bags_used(patches)
 }
 
 // Takes each dangerous patch that fits in its turn. Returns which those are, and the spare bags.
 // A patch's turn is that of its deepest dip, which settles the fate of its others.
-fn take_turns(patches: [Patch], is_dangerous: [Bool], bags: i32) -> (List<Bool>, i32) {
-  proved require is_dangerous.size == patches.size, bags >= 0
+fn take_turns(
+  items: [Item],
+  stakes: [Stake],
+  is_dangerous: [Bool],
+  bags: i32,
+) -> (List<Bool>, i32) {
+  proved require stakes.size == items.size, is_dangerous.size == items.size, bags >= 0
 
-  claim result.0.size == patches.size and result.1 >= 0
+  claim result.1 >= 0 and knapsack.cost_of(items, result.0) + result.1 == bags
+  claim are_settled(items, stakes, is_dangerous, result.0, bags)
 
-  var is_taken = List.filled(patches.size, false), spare = bags
-  for at in turns.order(patches.map(stake_of), is_dangerous) {
-    if patches[at].bags <= spare {
+  var is_taken = List.filled(items.size, false), spare = bags
+  order = turns.order(stakes, is_dangerous)
+  for done, at in order {
+    invariant is_taken.size == items.size
+      and spare >= 0
+      and knapsack.cost_of(items, is_taken) + spare == bags
+    invariant every i in 0..items.size {
+      if is_taken[i] {
+        any turn in 0..done { order[turn] == i }
+      }
+    }
+
+    invariant every turn in 0..done {
+      is_taken[order[turn]] or is_passed_over(items, stakes, is_taken, bags, order[turn])
+    }
+
+    prove every i in 0..items.size {
+      if is_taken[i] { turns.goes_before(stakes, i, at) }
+    }
+
+    if items[at].cost <= spare {
+      proof knapsack.picking_adds(items, is_taken, at)
+      proof taking_frees_no_bags(items, stakes, is_taken, bags, at)
       is_taken[at] = true
-      spare -= i32(patches[at].bags)
+      spare -= i32(items[at].cost)
+    } else {
+      proof too_large_is_passed_over(items, stakes, is_taken, bags, at)
     }
   }
 
   (is_taken, spare)
 }
 
-fn stake_of(patch: Patch) -> Stake {
+pub fn stake_of(patch: Patch) -> Stake {
   Stake { depth_mm: patch.depth_mm, usefulness: patch.usefulness }
 }
 

@@ -2,6 +2,8 @@
 
 must not panic
 
+part proofs/triage
+
 import ./cover
 import ./runs { Item, Run }
 import ./turns { Stake }
@@ -13,15 +15,37 @@ pub spec fn is_as_safe(items: [Item], a: [Run], b: [Run]) -> Bool {
   }
 }
 
+pub spec fn fits(items: [Item], divided: [Run], budget: Int) -> Bool {
+  runs.are_runs(items, divided) and runs.chosen_cost(items, divided) <= budget
+}
+
 // Whether no other set that's as safe fits the budget and is safer, or better.
 pub spec fn is_best(items: [Item], divided: [Run], budget: Int) -> Bool {
   every other: [Run] {
-    if runs.are_runs(items, other)
-        and runs.chosen_cost(items, other) <= budget
-        and is_as_safe(items, other, divided) {
+    if fits(items, other, budget) and is_as_safe(items, other, divided) {
       is_as_safe(items, divided, other) and not runs.is_better(items, other, divided)
     }
   }
+}
+
+// Whether a set that fits can only take in another required item by leaving one that goes before
+// it.
+pub spec fn takes_turns(items: [Item], stakes: [Stake], divided: [Run], budget: Int) -> Bool {
+  every other: [Run] {
+    if fits(items, other, budget) {
+      every at in 0..items.size {
+        if items[at].is_required and takes_instead(other, divided, at) {
+          any lost in 0..items.size {
+            takes_instead(divided, other, lost) and turns.goes_before(stakes, lost, at)
+          }
+        }
+      }
+    }
+  }
+}
+
+pub spec fn takes_instead(a: [Run], b: [Run], at: Int) -> Bool {
+  runs.is_taken(a, at) and not runs.is_taken(b, at)
 }
 
 // Does as `runs.choose` does, but only requires the items that fit in their turns. That's all the
@@ -32,6 +56,7 @@ pub fn choose(items: [Item], stakes: [Stake], budget: i32) -> List<Run> {
   claim runs.are_runs(items, result) and runs.divides_all(items, result)
   claim runs.chosen_cost(items, result) <= budget
   claim is_best(items, result, budget) and runs.prefers_earlier(items, result)
+  claim takes_turns(items, stakes, result, budget)
 
   if not items.any(item => item.is_required) {
     prove runs.is_allowed(items, [], budget)
@@ -40,7 +65,10 @@ pub fn choose(items: [Item], stakes: [Stake], budget: i32) -> List<Run> {
 
   is_taken = take_turns(items, stakes, budget)
   eased = List.filled_by(items.size, at => Item { ..items[at], is_required: is_taken[at] })
-  runs.choose(eased, budget)
+  proof covers_are_allowed(items, is_taken, eased, budget)
+  divided = runs.choose(eased, budget)
+  proof turns_make_best_runs(items, stakes, budget, is_taken, eased, divided)
+  divided
 }
 
 // Returns whether each item is taken. A required one is, if it fits along with those that were
@@ -51,14 +79,31 @@ pub fn choose(items: [Item], stakes: [Stake], budget: i32) -> List<Run> {
 fn take_turns(items: [Item], stakes: [Stake], budget: i32) -> List<Bool> {
   proved require budget >= 0, runs.are_rows(items), stakes.size == items.size
 
+  claim are_settled(items, stakes, result, budget, [])
+  claim any divided: [Run] { cover.is_cover(items, result, budget, divided) }
+
   var waiting = turns.order(stakes, items.map(item => item.is_required))
   var is_taken = List.filled(items.size, false), stride = waiting.size
+  prove cover.is_cover(items, is_taken, budget, [])
   while not waiting.is_empty() {
+    decreases (waiting.size, stride)
+    invariant stride >= 0 and (stride > 0 or waiting.is_empty())
+    invariant are_waiting(items, stakes, waiting)
+    invariant are_settled(items, stakes, is_taken, budget, waiting)
+    invariant any divided: [Run] { cover.is_cover(items, is_taken, budget, divided) }
+
     count = min(stride, waiting.size)
     var tried = copy is_taken
-    for at in waiting[..count] { tried[at] = true }
+    for done, next in waiting[..count] {
+      invariant tried.size == items.size and every at in 0..items.size {
+        tried[at] == (is_taken[at] or any i in 0..done { waiting[i] == at })
+      }
+
+      tried[next] = true
+    }
 
     if cover.fits(items, tried, budget) {
+      proof taking_settles(items, stakes, is_taken, budget, waiting, count, tried)
       is_taken = tried
       waiting.remove_range(0, count)
       stride = 2 * count
@@ -67,9 +112,23 @@ fn take_turns(items: [Item], stakes: [Stake], budget: i32) -> List<Bool> {
     } else {
       // This one is passed over, and so is any other that no longer fits, since it never will.
       does_fit = cover.fits_with_each(items, is_taken, budget)
-      waiting = waiting[1..].filter(at => does_fit[at])
+      kept = those_that_fit(waiting[1..], does_fit)
+      prove every other: [Run] {
+        if cover.is_cover(items, is_taken, budget, other) and runs.is_taken(other, waiting[0]) {
+          cover.is_cover(items, tried, budget, other)
+        }
+      }
+
+      proof passing_over_settles(items, stakes, is_taken, budget, waiting, kept)
+      waiting = kept
     }
   }
 
   is_taken
+}
+
+fn those_that_fit(waiting: [Size], does_fit: [Bool]) -> List<Size> {
+  proved require every at in waiting { at < does_fit.size }
+
+  waiting.filter(at => does_fit[at])
 }
