@@ -2,7 +2,7 @@
 
 must not panic
 
-part proofs/pieces
+part proofs/pieces, proofs/piece_turns
 
 import ./knapsack { Amount }
 import ./patches { Load, Patch, Rules, cubic_mm_per_ml }
@@ -115,6 +115,46 @@ pub spec fn is_best(pieces: [Patch], whole: [Patch], job: Job) -> Bool {
   }
 }
 
+// A station's gap, and the usefulness of the whole patch that's over it.
+pub spec fn Job.stake_at(self, whole: [Patch], side: Side, at: Int) -> Stake {
+  usefulness = whole.first_where(patch => patch.covers(side, at))?.usefulness else 0
+  Stake { depth_mm: @gaps(side).get(at) else 0, usefulness }
+}
+
+// Whether `other` leaves a station that `pieces` fills, and whose turn is before this one's.
+pub spec fn gives_up_earlier(
+  other: [Patch],
+  pieces: [Patch],
+  whole: [Patch],
+  job: Job,
+  side: Side,
+  at: Int,
+) -> Bool {
+  any lost_side in Side.all, lost in 0..job.gaps(lost_side).size {
+    (theirs, own) = (job.stake_at(whole, lost_side, lost), job.stake_at(whole, side, at))
+    is_listed_first = if lost_side == side { lost < at } else { lost_side is :left }
+    selection.fills_instead(pieces, other, lost_side, lost)
+      and (theirs.is_above(own) or (theirs == own and is_listed_first))
+  }
+}
+
+// Whether `other` only fills another dangerous gap by leaving one whose turn is earlier.
+pub spec fn is_behind(other: [Patch], pieces: [Patch], whole: [Patch], job: Job) -> Bool {
+  every side in Side.all, at in 0..job.gaps(side).size {
+    if job.is_dangerous(side, at) and selection.fills_instead(other, pieces, side, at) {
+      gives_up_earlier(other, pieces, whole, job, side, at)
+    }
+  }
+}
+
+pub spec fn takes_turns(pieces: [Patch], whole: [Patch], job: Job) -> Bool {
+  every other: [Patch] {
+    if are_pieces(other, whole, job) and selection.chosen_bags(other) <= job.load.bags {
+      is_behind(other, pieces, whole, job)
+    }
+  }
+}
+
 // Chooses the most useful set of pieces of these patches that fits the load, with the dangerous
 // dips first. Returns those pieces, and what's left of each patch, in order.
 pub fn choose(whole: [Patch], job: Job) -> List<Patch> fails Problem {
@@ -124,6 +164,7 @@ pub fn choose(whole: [Patch], job: Job) -> List<Patch> fails Problem {
   claim succeeds and selection.chosen_bags(result) <= job.load.bags and is_best(result, whole, job)
   claim succeeds and selection.is_best_choice(result, job.load.bags, job.rules.danger_depth_mm)
   claim succeeds and selection.breaks_ties_right(result, job.rules.danger_depth_mm)
+  claim succeeds and takes_turns(result, whole, job)
 
   dips = dips_of(whole, job)
   proof dips_are_rows(dips, whole, job)
@@ -138,6 +179,7 @@ pub fn choose(whole: [Patch], job: Job) -> List<Patch> fails Problem {
   proof runs_make_a_listing(pieces, divided, dips, whole, job)
   proof best_runs_are_best_pieces(pieces, divided, dips, whole, job)
   proof best_pieces_are_best_choice(pieces, whole, job)
+  proof runs_in_turn_are_pieces_in_turn(pieces, divided, dips, whole, job)
   pieces
 }
 

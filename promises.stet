@@ -150,9 +150,10 @@ spec fn Plan.fills_deepest_first(self, survey: Survey, rules: Rules, load: Load)
 // Whether for each dangerous gap that only `other` fills, it leaves one of `list`'s that's as deep.
 spec fn gives_up_as_deep(other: [Patch], list: [Patch], survey: Survey, rules: Rules) -> Bool {
   every side in Side.all, at in 0..survey.left.size {
-    if has_dangerous_gap(survey, rules, side, at) and fills_instead(other, list, side, at) {
+    if has_dangerous_gap(survey, rules, side, at)
+        and selection.fills_instead(other, list, side, at) {
       any lost_side in Side.all, lost in 0..survey.left.size {
-        fills_instead(list, other, lost_side, lost)
+        selection.fills_instead(list, other, lost_side, lost)
           and survey.widest_gaps(lost_side, rules.straightedge_mm)[lost]
             >= survey.widest_gaps(side, rules.straightedge_mm)[at]
       }
@@ -168,11 +169,6 @@ spec fn Plan.could_choose(self, other: [Patch], survey: Survey, rules: Rules, lo
     } else {
       selection.are_same_patches(@patches, other)
     }
-}
-
-// Whether `a` fills a station that `b` leaves.
-spec fn fills_instead(a: [Patch], b: [Patch], side: Side, at: Int) -> Bool {
-  selection.is_filled(a, side, at) and not selection.is_filled(b, side, at)
 }
 
 // Whether a station's gap is at least the danger depth, if there is one.

@@ -201,6 +201,11 @@ pub spec fn is_filled(patches: [Patch], side: Side, at: Int) -> Bool {
   any patch in patches { patch.is_chosen and patch.covers(side, at) }
 }
 
+// Whether `a` fills a station that `b` leaves.
+pub spec fn fills_instead(a: [Patch], b: [Patch], side: Side, at: Int) -> Bool {
+  is_filled(a, side, at) and not is_filled(b, side, at)
+}
+
 // Returns one track's heights once its chosen patches are filled.
 pub fn profile(patches: [Patch], side: Side, heights: [i32], gaps: [u32]) -> List<i32> {
   proved require gaps.size == heights.size

@@ -43,6 +43,22 @@ spec fn is_dip_for(dip: Dip, span: Span, patch: Patch, row: Int, job: Job) -> Bo
     and is_tally(dip.item.start, under[..span.first], job)
     and is_tally(dip.item.end, under[..span.last + 1], job)
     and dip.item.is_required == has_danger(under[span.first..span.last + 1], job)
+    and is_depth(dip.stake.depth_mm, under[span.first..span.last + 1])
+    and dip.stake.usefulness == patch.usefulness
+}
+
+spec fn is_depth(depth_mm: u32, gaps: [u32]) -> Bool {
+  opaque
+
+  gaps.has(depth_mm) and every gap in gaps { gap <= depth_mm }
+}
+
+spec fn Job.is_depth(self, side: Side, span: Span, depth_mm: u32) -> Bool {
+  opaque
+
+  span.last < @gaps(side).size
+    and (any at in span.first..=span.last { @gaps(side)[at] == depth_mm })
+    and every at in span.first..=span.last { @gaps(side)[at] <= depth_mm }
 }
 
 spec fn has_danger(gaps: [u32], job: Job) -> Bool {
@@ -64,6 +80,8 @@ spec fn is_dip_under(dip: Dip, patch: Patch, job: Job) -> Bool {
     and is_tally(dip.item.start, job.between(patch.side, patch.first, dip.span.first), job)
     and is_tally(dip.item.end, job.between(patch.side, patch.first, dip.span.last + 1), job)
     and dip.item.is_required == job.has_danger(patch.side, dip.span)
+    and job.is_depth(patch.side, dip.span, dip.stake.depth_mm)
+    and dip.stake.usefulness == patch.usefulness
 }
 
 spec fn has_dip_at(dips: [Dip], row: Int, at: Int) -> Bool {
@@ -129,6 +147,21 @@ proof fn found_dips_are_under(dips: [Dip], found: [Span], patch: Patch, row: Int
   } by {
     danger_is_on_track(patch, found[i], dips[i].span, job)
   }
+
+  prove every i in 0..dips.size {
+    job.is_depth(patch.side, dips[i].span, dips[i].stake.depth_mm)
+  } by {
+    depth_is_on_track(patch, found[i], dips[i].span, job, dips[i].stake.depth_mm)
+  }
+}
+
+proof fn depth_is_on_track(patch: Patch, span: Span, on_track: Span, job: Job, depth_mm: u32) {
+  spec under = job.between(patch.side, patch.first, patch.last + 1)
+
+  require span.first <= span.last < under.size, is_depth(depth_mm, under[span.first..span.last + 1])
+  require on_track.first == patch.first + span.first, on_track.last == patch.first + span.last
+
+  claim job.is_depth(patch.side, on_track, depth_mm)
 }
 
 proof fn danger_is_on_track(patch: Patch, span: Span, on_track: Span, job: Job) {
