@@ -2,7 +2,7 @@
 
 must not panic
 
-part promises, refusals, proofs/dips
+part promises, refusals, proofs/dips, proofs/plan_turns
 
 import ./patches { Load, Patch, Rules }
 import ./pieces { Job }
@@ -53,8 +53,9 @@ pub data Plan {
 }
 
 // Finds the patches that the road needs, and chooses the most useful set of them that the load can
-// fill, or of their pieces if they may be split. Dangerous dips come first, and one is only left if
-// the load can't fill them all. Free the result with dips_drop_Plan.
+// fill, or of their pieces if they may be split. Dangerous dips come first, deepest first, and one
+// is only left if the load can't fill it along with those before it. Free the result with
+// dips_drop_Plan.
 export fn plan(survey: Survey, rules: Rules, load: Load) -> Plan fails Problem {
   claim terminates
 
@@ -98,6 +99,7 @@ export fn plan(survey: Survey, rules: Rules, load: Load) -> Plan fails Problem {
   }
 
   claim if succeeds and rules.may_split { result.has_best_pieces(survey, rules, load) }
+  claim if succeeds { result.takes_turns(survey, rules, load) }
   claim if succeeds { result.fills_deepest_first(survey, rules, load) }
 
   survey.validate()
@@ -126,6 +128,7 @@ export fn plan(survey: Survey, rules: Rules, load: Load) -> Plan fails Problem {
     bags_used = selection.bags_used(found)
   } else {
     proof pieces.whole_patches_are_a_listing(whole, job)
+    proof pieces.filling_all_takes_turns(whole, job)
   }
 
   left = selection.profile(found, :left, survey.left, left_gaps)
@@ -133,6 +136,7 @@ export fn plan(survey: Survey, rules: Rules, load: Load) -> Plan fails Problem {
   made = Plan { patches: found, bags_used, left, right }
   proof listing_keeps_promises(made, whole, survey, job)
   proof same_promises_are_kept(made, survey, rules, job)
+  proof listing_takes_turns(made, whole, survey, rules, job)
   proof bags_are_enough(made, survey, rules, load, :left, left_gaps)
   proof bags_are_enough(made, survey, rules, load, :right, right_gaps)
   made

@@ -137,6 +137,63 @@ spec fn Plan.has_best_pieces(self, survey: Survey, rules: Rules, load: Load) -> 
   }
 }
 
+// A dangerous gap is only left if the load can't fill it along with the filled gaps that go before
+// it. Dips are filled whole, so each one's turn is that of its first deepest gap.
+spec fn Plan.takes_turns(self, survey: Survey, rules: Rules, load: Load) -> Bool {
+  every other: [Patch] {
+    if @could_choose(other, survey, rules, load) {
+      gives_up_earlier(other, @patches, survey, rules)
+    }
+  }
+}
+
+// Whether for each dangerous gap that only `other` fills, it leaves one of `list`'s that's earlier.
+spec fn gives_up_earlier(other: [Patch], list: [Patch], survey: Survey, rules: Rules) -> Bool {
+  every side in Side.all, at in 0..survey.left.size {
+    if has_dangerous_gap(survey, rules, side, at)
+        and selection.fills_instead(other, list, side, at) {
+      any lost_side in Side.all, lost in 0..survey.left.size {
+        selection.fills_instead(list, other, lost_side, lost)
+          and goes_before(survey, rules, lost_side, lost, side, at)
+      }
+    }
+  }
+}
+
+// The deeper gap goes first, then the one in the more useful patch, then the left track's, and then
+// the lower station.
+spec fn goes_before(
+  survey: Survey,
+  rules: Rules,
+  a_side: Side,
+  a: Int,
+  b_side: Side,
+  b: Int,
+) -> Bool {
+  a_gap = survey.widest_gaps(a_side, rules.straightedge_mm).get(a) else 0
+  b_gap = survey.widest_gaps(b_side, rules.straightedge_mm).get(b) else 0
+  if a_gap != b_gap { return a_gap > b_gap }
+
+  a_usefulness = patch_usefulness(survey, rules, a_side, a)
+  b_usefulness = patch_usefulness(survey, rules, b_side, b)
+  if a_usefulness != b_usefulness { return a_usefulness > b_usefulness }
+  if a_side != b_side { a_side is :left } else { a < b }
+}
+
+// The usefulness of the whole patch that a station lies in, before it's split.
+spec fn patch_usefulness(survey: Survey, rules: Rules, side: Side, at: Int) -> Int {
+  opaque
+
+  gaps = survey.widest_gaps(side, rules.straightedge_mm)
+  range_list(0, gaps.size).sum(i => {
+    if patches.is_one_patch(survey, rules, side, min(i, at), max(i, at)) {
+      gaps[i] * gaps[i]
+    } else {
+      0
+    }
+  })
+}
+
 // A dangerous gap is only left if the load can't fill it along with the filled gaps that are at
 // least as deep.
 spec fn Plan.fills_deepest_first(self, survey: Survey, rules: Rules, load: Load) -> Bool {

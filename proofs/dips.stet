@@ -305,6 +305,17 @@ proof fn listing_has_only_dips(made: Plan, whole: [Patch], survey: Survey, job: 
 
 // A danger depth that no gap reaches.
 
+// Whether the job is for these rules, or differs by a danger depth that no gap reaches.
+spec fn is_job_with(job: Job, survey: Survey, rules: Rules) -> Bool {
+  is_job_for(job, survey)
+    and rules.is_valid()
+    and (job.rules == rules
+      or (job.rules == Rules { ..rules, danger_depth_mm: 0 }
+        and every side in Side.all, gap in job.gaps(side) {
+          not patches.is_dangerous(gap, rules.danger_depth_mm)
+        }))
+}
+
 proof fn same_patches_are_needed(survey: Survey, rules: Rules, other: Rules) {
   require other == Rules { ..rules, danger_depth_mm: other.danger_depth_mm }
 
@@ -316,13 +327,7 @@ proof fn same_patches_are_needed(survey: Survey, rules: Rules, other: Rules) {
 proof fn same_promises_are_kept(made: Plan, survey: Survey, rules: Rules, job: Job) {
   spec load = job.load
 
-  require is_job_for(job, survey), rules.is_valid()
-  require job.rules == rules
-    or (job.rules == Rules { ..rules, danger_depth_mm: 0 }
-      and every side in Side.all, gap in job.gaps(side) {
-        not patches.is_dangerous(gap, rules.danger_depth_mm)
-      })
-
+  require is_job_with(job, survey, rules)
   require made.lists_pieces(survey, job.rules), made.has_right_figures(survey, job.rules, load)
   require made.keeps_leftovers_together(survey, job.rules)
   require selection.is_best_choice(made.patches, load.bags, job.rules.danger_depth_mm)

@@ -205,7 +205,5 @@ pub proof fn other_patches_are_behind(other: [Patch], whole: [Patch], job: Job) 
 }
 
 pub proof fn filling_all_takes_turns(whole: [Patch], job: Job) {
-  require every patch in whole { patch.is_chosen }
-
-  claim takes_turns(whole, whole, job)
+  claim if every patch in whole { patch.is_chosen } { takes_turns(whole, whole, job) }
 }
