@@ -36,17 +36,24 @@ pub fn order(stakes: [Stake], has_turn: [Bool]) -> List<Size> {
     if has_turn[at] { result.has(at) }
   }
 
-  var waiting = List<Size>()
-  for at in 0..stakes.size {
-    invariant every i in 0..waiting.size, j in i + 1..waiting.size { waiting[i] < waiting[j] }
-    invariant every done in waiting { done < at and has_turn[done] }
-    invariant every done in 0..at {
-      if has_turn[done] { waiting.has(done) }
+  var waiting = List<Turn>()
+  for at, stake in stakes {
+    invariant every i in 0..waiting.size, j in i + 1..waiting.size { waiting[i].at < waiting[j].at }
+    invariant every turn in waiting {
+      turn.at < at and has_turn[turn.at] and turn.stake == stakes[turn.at]
     }
 
-    if has_turn[at] { waiting.push(at) }
+    invariant every done in 0..at {
+      if has_turn[done] {
+        any turn in waiting { turn.at == done }
+      }
+    }
+
+    if has_turn[at] { waiting.push(Turn { at, stake }) }
   }
 
-  waiting.sort_with((a, b) => stakes[a].is_above(stakes[b]))
-  waiting
+  waiting.sort_with((a, b) => a.stake.is_above(b.stake))
+  waiting.map(turn => turn.at)
 }
+
+data Turn { at: Size, stake: Stake }
