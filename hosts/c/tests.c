@@ -311,7 +311,29 @@ static void test_a_dangerous_dip_is_filled_quickly_and_only_if_we_say_so(void) {
 
   // The same load is spread over 50 km, and then all 100,001 dips are dangerous.
   EXPECT(is_deep_dip_filled(200001, 80, 294000 + 7400));
-  EXPECT(!is_deep_dip_filled(200001, 70, 303800));
+  EXPECT(is_deep_dip_filled(200001, 70, 294000 + 7400));
+}
+
+// The left track is washboard that's all dangerous, and its deepest hole is at station 3,001.
+static void test_a_short_load_goes_quickly_to_the_deepest_hole(int stations) {
+  static int32_t washboard[LONG_ROAD], level[LONG_ROAD];
+  for (int at = 0; at < stations; at++) washboard[at] = at % 2 ? -100 : 0;
+  washboard[3001] = -130;
+
+  dips_Survey survey = {.spacing_mm = 250, .left = {washboard, stations}, .right = {level, stations}};
+  dips_Rules how = {.straightedge_mm = 3000, .tolerance_mm = 3, .min_depth_mm = 15,
+                    .merge_within_mm = 750, .patch_width_mm = 600, .may_split = true,
+                    .danger_depth_mm = 90};
+  dips_Load load = {.bags = 60, .bag_ml = 11000};
+  clock_t start = clock();
+  dips_PlanOrProblem result = dips_plan(&survey, &how, &load);
+  EXPECT(clock() - start < 10 * CLOCKS_PER_SEC);
+  EXPECT(result.kind == dips_PlanOrProblem_ok && result.ok.bags_used == load.bags);
+
+  for (int at = 1; at < stations; at += 2) {
+    EXPECT((result.ok.left.data[at] == 0) == (at <= 83 || at == 3001));
+  }
+  dips_drop_Plan(&result.ok);
 }
 
 // Returns the bags that a plan uses, if it can be made in `limit` bytes.
@@ -374,4 +396,6 @@ int main(void) {
   test_a_long_road_of_speed_bumps();
   test_a_long_row_is_split_quickly_and_only_if_we_say_so();
   test_a_dangerous_dip_is_filled_quickly_and_only_if_we_say_so();
+  test_a_short_load_goes_quickly_to_the_deepest_hole(4001);
+  test_a_short_load_goes_quickly_to_the_deepest_hole(400001);
 }
