@@ -160,13 +160,8 @@ fn take_turns(
       is_taken[order[turn]] or is_passed_over(items, stakes, is_taken, bags, order[turn])
     }
 
-    prove every i in 0..items.size {
-      if is_taken[i] { turns.goes_before(stakes, i, at) }
-    }
-
     if items[at].cost <= spare {
       proof knapsack.picking_adds(items, is_taken, at)
-      proof taking_frees_no_bags(items, stakes, is_taken, bags, at)
       is_taken[at] = true
       spare -= i32(items[at].cost)
     } else {

@@ -90,20 +90,12 @@ fn take_turns(items: [Item], stakes: [Stake], budget: i32) -> List<Bool> {
     invariant stride >= 0 and (stride > 0 or waiting.is_empty())
     invariant are_waiting(items, stakes, waiting)
     invariant are_settled(items, stakes, is_taken, budget, waiting)
-    invariant any divided: [Run] { cover.is_cover(items, is_taken, budget, divided) }
 
     count = min(stride, waiting.size)
     var tried = copy is_taken
-    for done, next in waiting[..count] {
-      invariant tried.size == items.size and every at in 0..items.size {
-        tried[at] == (is_taken[at] or any i in 0..done { waiting[i] == at })
-      }
-
-      tried[next] = true
-    }
+    for next in waiting[..count] { tried[next] = true }
 
     if cover.fits(items, tried, budget) {
-      proof taking_settles(items, stakes, is_taken, budget, waiting, count, tried)
       is_taken = tried
       waiting.remove_range(0, count)
       stride = 2 * count

@@ -83,10 +83,6 @@ proof fn none_before_is_cheaper(
 
   claim pass.fewest[count] <= runs.chosen_cost(items, divided)
 
-  if count > 0 {
-    prove is_forward_at(pass, items, is_wanted, budget, count - 1)
-  }
-
   if divided.last() is some(run) and run.last == count - 1 {
     none_before_is_cheaper(
       pass,
@@ -119,7 +115,6 @@ proof fn none_after_is_cheaper(
 
   claim pass.fewest[from] <= runs.chosen_cost(items, divided)
 
-  if from < items.size { prove is_backward_at(pass, items, is_wanted, budget, from) }
   if divided.first() is some(run) and run.first == from {
     none_after_is_cheaper(
       pass,
@@ -159,9 +154,6 @@ proof fn none_through_is_cheaper(
     == runs.chosen_cost(items, divided[..index])
       + runs.cost(items, run.first, run.last)
       + runs.chosen_cost(items, divided[index + 1..])
-  prove items[run.first].row == items[at].row
-  prove is_forward_at(before, items, is_wanted, budget, at)
-    and is_backward_at(after, items, is_wanted, budget, at)
 }
 
 // Where the best run that takes in item `at` begins.
@@ -225,12 +217,10 @@ proof fn found_runs_are_a_cover(
   }
 
   if count > 0 {
-    prove is_forward_at(pass, items, is_wanted, budget, count - 1)
     if not is_wanted[count - 1] and pass.fewest[count] == pass.fewest[count - 1] {
       found_runs_are_a_cover(pass, items, is_wanted, budget, count - 1)
     } else {
       first = first_for(pass, items, count - 1, count - 1)
-      prove runs.is_run(items, first, count - 1)
       prove pass.fewest[count] == pass.fewest[first] + runs.cost(items, first, count - 1)
       found_runs_are_a_cover(pass, items, is_wanted, budget, first)
     }

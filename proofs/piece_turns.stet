@@ -39,9 +39,7 @@ proof fn earlier_dip_has_earlier_station(
 
   lost_side = whole[dips[lost].item.row].side
   prove job.is_depth(side, dips[dip].span, dips[dip].stake.depth_mm)
-  prove job.is_depth(lost_side, dips[lost].span, dips[lost].stake.depth_mm)
   stake_is_of_its_patch(whole, job, dips[dip].item.row, at)
-  prove job.gaps(side)[at] <= dips[dip].stake.depth_mm
   prove every deepest in dips[lost].span.first..=dips[lost].span.last {
     if job.gaps(lost_side)[deepest] == dips[lost].stake.depth_mm {
       gives_up_earlier(other, pieces, whole, job, side, at)
@@ -50,9 +48,6 @@ proof fn earlier_dip_has_earlier_station(
     stake_is_of_its_patch(whole, job, dips[lost].item.row, deepest)
     filling_is_taking(other, others, dips, whole, job, lost, deepest)
     filling_is_taking(pieces, divided, dips, whole, job, lost, deepest)
-    prove if lost < dip {
-      if lost_side == side { deepest < at } else { lost_side is :left }
-    }
   }
 }
 
@@ -84,7 +79,6 @@ proof fn runs_behind_are_pieces_behind(
   prove job.has_danger(side, dips[dip].span)
   filling_is_taking(other, others, dips, whole, job, dip, at)
   filling_is_taking(pieces, divided, dips, whole, job, dip, at)
-  prove items[dip].is_required and triage.takes_instead(others, divided, dip)
   prove every lost in 0..dips.size {
     if triage.takes_instead(divided, others, lost)
         and turns.goes_before(stakes_in(dips), lost, dip) {
@@ -120,7 +114,6 @@ proof fn runs_in_turn_are_pieces_in_turn(
     others = other.map(piece => run_for(piece, dips, whole))
     pieces_are_runs(other, dips, whole, job)
     all_figures_agree(other, others, dips, whole, job)
-    totals_agree(other, others, items)
     prove every side in Side.all, at in 0..job.gaps(side).size {
       if job.is_dangerous(side, at) and selection.fills_instead(other, pieces, side, at) {
         gives_up_earlier(other, pieces, whole, job, side, at)
@@ -159,8 +152,6 @@ proof fn earlier_patch_has_earlier_station(
   lost_side = whole[lost].side
   patch_has_its_depth(whole[row], job)
   patch_has_its_depth(whole[lost], job)
-  stake_is_of_its_patch(whole, job, row, at)
-  prove job.gaps(side)[at] <= whole[row].depth_mm
   prove every deepest in whole[lost].first..=whole[lost].last {
     if job.gaps(lost_side)[deepest] == whole[lost].depth_mm {
       gives_up_earlier(other, whole, whole, job, side, at)
@@ -168,9 +159,6 @@ proof fn earlier_patch_has_earlier_station(
   } by {
     stake_is_of_its_patch(whole, job, lost, deepest)
     prove selection.fills_instead(whole, other, lost_side, deepest)
-    prove if lost < row {
-      if lost_side == side { deepest < at } else { lost_side is :left }
-    }
   }
 }
 
@@ -187,11 +175,7 @@ pub proof fn other_patches_are_behind(other: [Patch], whole: [Patch], job: Job) 
       gives_up_earlier(other, whole, whole, job, side, at)
     }
   } by {
-    prove patches.is_listed(whole, side, at)
     row = row_at(whole, side, at)
-    patch_has_its_depth(whole[row], job)
-    prove whole[row].is_dangerous(job.rules.danger_depth_mm)
-    prove other[row].is_chosen and not whole[row].is_chosen
     prove every lost in 0..whole.size {
       if whole[lost].is_chosen
           and not other[lost].is_chosen

@@ -74,8 +74,6 @@ proof fn being_behind_gives_up_earlier(
     if selection.is_filled(other, side, at) or selection.is_filled(list, side, at) {
       job.stake_at(whole, side, at).usefulness == patch_usefulness(survey, job.rules, side, at)
     }
-  } by {
-    prove patches.is_listed(whole, side, at)
   }
 
   prove every side in Side.all, at in 0..survey.left.size {

@@ -36,13 +36,6 @@ spec fn are_settled(
   }
 }
 
-proof fn more_costs_no_less(items: [Item], picks: [Bool], more: [Bool]) {
-  require picks.size == items.size, more.size == items.size
-  require every i in 0..items.size { more[i] or not picks[i] }
-
-  claim knapsack.cost_of(items, more) >= knapsack.cost_of(items, picks)
-}
-
 proof fn too_large_is_passed_over(
   items: [Item],
   stakes: [Stake],
@@ -64,24 +57,6 @@ proof fn too_large_is_passed_over(
         and picks[at]
         and every i in 0..items.size { picks[i] or not is_taken[i] } {
       knapsack.cost_of(items, picks) > bags
-    }
-  } by {
-    more_costs_no_less(items, is_taken.with_item_at(at, true), picks)
-  }
-}
-
-proof fn taking_frees_no_bags(
-  items: [Item],
-  stakes: [Stake],
-  is_taken: [Bool],
-  bags: Int,
-  next: Int,
-) {
-  require 0 <= next < is_taken.size
-
-  claim every at in 0..items.size {
-    if is_passed_over(items, stakes, is_taken, bags, at) {
-      is_passed_over(items, stakes, is_taken.with_item_at(next, true), bags, at)
     }
   }
 }

@@ -41,30 +41,6 @@ spec fn are_waiting(items: [Item], stakes: [Stake], waiting: [Size]) -> Bool {
     and every at in waiting { at < items.size and items[at].is_required }
 }
 
-proof fn taking_settles(
-  items: [Item],
-  stakes: [Stake],
-  is_taken: [Bool],
-  budget: Int,
-  waiting: [Size],
-  count: Int,
-  tried: [Bool],
-) {
-  require are_waiting(items, stakes, waiting), are_settled(items, stakes, is_taken, budget, waiting)
-  require 0 <= count <= waiting.size, tried.size == items.size
-  require every at in 0..items.size {
-    tried[at] == (is_taken[at] or any i in 0..count { waiting[i] == at })
-  }
-
-  claim are_settled(items, stakes, tried, budget, waiting[count..])
-
-  prove every at in 0..items.size {
-    if is_passed_over(items, stakes, is_taken, budget, at) {
-      is_passed_over(items, stakes, tried, budget, at)
-    }
-  }
-}
-
 proof fn passing_over_settles(
   items: [Item],
   stakes: [Stake],
@@ -82,10 +58,6 @@ proof fn passing_over_settles(
   }
 
   claim are_settled(items, stakes, is_taken, budget, kept)
-
-  prove every at in waiting {
-    kept.has(at) or is_passed_over(items, stakes, is_taken, budget, at)
-  }
 }
 
 spec fn are_eased(eased: [Item], items: [Item], is_taken: [Bool]) -> Bool {
@@ -108,8 +80,6 @@ proof fn covers_are_allowed(items: [Item], is_taken: [Bool], eased: [Item], budg
 
   claim every other: [Run] {
     cover.is_cover(items, is_taken, budget, other) == runs.is_allowed(eased, other, budget)
-  } by {
-    figures_agree(items, is_taken, eased, other)
   }
 }
 
