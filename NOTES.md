@@ -1,9 +1,7 @@
 # Notes
 
 ## Open questions
-What should happen when the load can't fill every dangerous dip? The ticket for the danger depth says that every one is filled, but the plan may never need more bags than we have (rule 4), and that rule wins. For now the plan fills what it can of the dangerous dips first, and lists the rest as unchosen. It could be refused instead, but then one washout that's too large for the load would leave the neighbors with no plan for the other dangerous holes.
-
-One result is that allowing splits can now make a plan less useful (rule 6). That only happens when a piece fills a dangerous dip that whole patches had to leave.
+None.
 
 ## Rules that must always hold
 1. A road of constant slope has no dips, whatever marks it has, passable or not.
@@ -11,13 +9,14 @@ One result is that allowing splits can now make a plan less useful (rule 6). Tha
 3. The chosen patches never overlap.
 4. The chosen patches never need more whole bags than we have.
 5. The proposed profile is never lower than the measured one.
-6. No other set of patches that fits the load, and fills the dangerous dips that the chosen one does, is more useful. If patches may be split, no other such set of pieces is. So allowing splits never makes a plan less useful, unless that fills a dangerous dip that would have been left.
+6. No other set of patches that fits the load, and fills the dangerous dips that the chosen one does, is more useful. If patches may be split, no other such set of pieces is. So allowing splits never makes a plan less useful, unless that fills a dangerous dip that would have been left. If nothing is split, the plan is as useful as with splits off, and fills the same dangerous dips.
 7. A patch never stands above the straightedge, and the road outside the chosen patches is left alone.
 8. Making a mark passable never makes any gap smaller.
 9. A dip is filled whole or not at all, and lies under exactly one listed patch.
 10. If the load can fill every patch whole, allowing splits changes nothing.
-11. Every dangerous dip is filled, if the load can fill them all. If it can't, none is left that could be filled along with the dangerous dips that are.
+11. Every dangerous dip is filled, if the load can fill them all. If it can't, one is only left if the load can't fill it along with the filled dips that are at least as deep.
 12. On a road with no dangerous dip, setting a danger depth changes nothing in the plan.
+13. plan_road reads or refuses every line but comments and blanks.
 
 ## Other rules
 - A mark isn't passable unless the caller says so. In plan_road, `bump` is passable and `drain` is not.
@@ -34,7 +33,6 @@ One result is that allowing splits can now make a plan less useful (rule 6). Tha
 - Allowing splits doesn't change which requests are refused.
 - A dip is dangerous if one of its gaps is at least the danger depth. A danger depth of zero means that there's none, and any other that's below the least depth is refused. plan_road sets none.
 - With splits off, a dangerous dip is filled by choosing its whole patch. With splits on, any piece that includes it will do.
-- If the load can't fill every dangerous dip, the request isn't refused. The plan takes the most useful set of dangerous patches that fits, or with splits on the most useful set of dangerous dips, counting only their own gaps. It's then the most useful plan that fills those.
 - A dip across both tracks is a patch in each, and one may be chosen without the other.
 - The straightedge rests on a bump that nobody marked, so the road beside it reads as a dip.
 - No request is refused for being slow.

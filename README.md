@@ -104,10 +104,16 @@ piece that includes it will do. Ties go as usual, except that of two patches wit
 usefulness, the later may be chosen alone if it has a dangerous dip.
 
 **The load may be too small for them all.** The request isn't refused, and the plan still fits the
-load. It takes the most useful set of dangerous patches that fits, or with splits on of dangerous
-dips, counting only their own gaps, and is the most useful plan that fills those. So always look for
-a listed patch that isn't chosen, and whose `depth_mm` is at least the danger depth. Allowing splits
-may let it be filled, and otherwise it needs more bags.
+load. The dangerous dips take turns, in the same order with splits on or off:
+
+1. The deepest goes first. A dip's depth is its largest gap.
+2. Of equally deep dips, the one whose whole patch, before any split, is more useful goes first.
+   After that the left track goes first, and then the lower station.
+
+In its turn, a dip is taken if some plan that fits the load fills it and all those already taken.
+Otherwise it's passed over, and the turns go on. The plan is the most useful one that fills the dips
+that were taken. So always look for a listed patch that isn't chosen, and whose `depth_mm` is at least
+the danger depth. Allowing splits may let it be filled, and otherwise it needs more bags.
 
 ## Which marks to make passable
 Set `.is_passable = true` on a speed bump, or on a grate that's level with the road, so that a hole
@@ -146,8 +152,8 @@ Splits add no time if every patch fits. Otherwise they add time for each dip tim
 bags that buys more. They take the most time and memory when many pieces of a row are about equally
 useful for their size, as on the road that deepens.
 
-On a road with a dangerous dip, the choice is made in two rounds. On roads like these, that took no
-longer with splits off, and up to about twice as long with them on.
+On roads like these, a danger depth took no longer with splits off, and usually not with them on. It
+took three times as long where thousands of dangerous dips competed for the room in part-used bags.
 
 ## What's proved
 These hold for every input, with splits on or off. Most are claims on `plan` and `write_gaps` in
@@ -201,8 +207,9 @@ danger depth change are in proved.stet.
 **Dangerous dips**
 - Every dangerous dip is filled, out to its shallow edges, if the listed patches that have one fit
   the load together. With splits on, they're all filled if any set of pieces that fits fills them.
-- However small the load, a dangerous dip is only left if it can't be filled along with the dangerous
-  dips that are. With splits off, each of those counts as its whole patch.
+- However small the load, a dangerous dip is only left if it can't be filled along with the filled
+  dips that are at least as deep. With splits off, each of those counts as its whole patch.
+- The dangerous dips that are filled are exactly those that the turns above would take.
 - On a road with no dangerous dip, setting a valid danger depth changes nothing in the plan, nor
   whether the request is refused.
 
@@ -221,17 +228,17 @@ splits on of their pieces, and a patch that's cut some other way might do more g
 Depth is always the gap under the straightedge. A hole that it can't span, such as one that's longer
 than it is, can be deeper than it reads. So it may not count as dangerous, or be filled to the top.
 
-If the load can't fill every dangerous dip, the proofs don't say which are filled. The deepest may be
-left, even if it would be filled with no danger depth. Allowing splits may change which are left, and
-filling an equally dangerous dip instead might have made a more useful plan.
+The deepest dip is still left if it needs more than the whole load, or with splits off if its patch
+does. So allowing splits may change which dangerous dips are left.
 
 ## What's only tested
 - The words of each refusal's message.
 - That a large number of bags doesn't by itself take much memory.
 - That 1 km of washboard is planned within ten seconds, with splits on, with or without a danger
   depth.
-- That if the load can't fill every dangerous dip, it fills the most useful set of dangerous patches,
-  or with splits on of dangerous dips.
+- That a plan in which nothing is split is as useful as the one with splits off, and fills the same
+  dangerous dips.
+- Which lines plan_road reads, skips and refuses.
 - Calling from C, and that `is_passable`, `may_split` and `danger_depth_mm` are off if they're left
   at zero. hosts/c/tests.c does that, up to a road of 50 km, and test/hosts.sh also runs
   hosts/c/plan_road.c and the example above.
