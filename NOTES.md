@@ -24,7 +24,7 @@ None.
 - Where marks overlap in a track, a station can be passed only if every mark on it in that track is passable, whatever their order.
 - A passable mark's stations have a gap of 0, and no dip or patch lies across it. So holes on its two sides are separate patches, however near.
 - A patch's usefulness is the sum of the squares of its gaps, so a deep hole counts for more than a shallow sag that takes as much material.
-- Patches don't share a bag. Each is rounded up to whole bags, and loose material can be passed as bags of a liter or a milliliter.
+- Patches don't share a bag. Each is rounded up to whole bags.
 - A listed patch is filled whole or not at all. One that needs more than the whole load is listed and never chosen. Unless patches may be split, that goes even for a row of holes that were merged.
 - Patches aren't split unless the caller says that they may be. In plan_road, that's the word `split` after the number of bags, and any other word there is a usage error.
 - If they may be, the plan chooses among pieces. A piece is one or more consecutive dips of one patch, with the road between them. Its figures come from its gaps as a patch's do, and pieces don't share a bag. The road between two pieces is left alone.

@@ -125,28 +125,47 @@ A hole can still be hidden, or read shallower than it is, beside a mark that isn
 too long for the straightedge to reach across, or that ends the road. Marked stations count toward
 the straightedge's length, and it has to span the mark and the hole together to see the full depth.
 
+## Loose material
+**Pass loose material in tenths of a liter,** so that 5 cubic meters is
+`{.bags = 50000, .bag_ml = 100}`. Milliliters are accepted too, but they can take minutes:
+
+| 2 km of road | Load | In milliliters | In tenths of a liter |
+|-|-|-|-|
+| Washboard, a station every 50 mm, 457 mm wide, splits on | 5 m³ | 148 s, 400 MB | 3.6 s |
+| 2,000 potholes, all about 40 mm deep, a station every 10 mm, 457 mm wide | 10 m³ | 109 s, 1 GB | 1.4 s |
+| 2,000 potholes, all about 40 mm deep, a station every 50 mm, 305 mm wide | 5 m³ | 24 s, 580 MB | 0.3 s |
+
+The choice is exact, so it works out the best plan for each number of bags that buys more than one
+fewer would. When many patches or pieces are about equally deep, and their volumes aren't round
+numbers, nearly every milliliter does. Small things decide that: the last road takes about 1 s in
+milliliters if its patches are 600 mm wide.
+
+Each patch is rounded up to whole bags, so a larger unit wastes a little. On these roads, tenths of a
+liter lost under 1% of the usefulness, and whole liters lost up to 6%.
+
 ## Time and memory
+These are measurements of particular roads, and not limits. Another road of the same size can take
+far longer, as those above do, and no request is refused for being slow.
+
 | Road, with a 3 m straightedge | Load | Time | Memory |
 |-|-|-|-|
 | 50 km, a station every 50 mm, 50,000 patches | 2,000 bags | 1 s | 30 MB |
 | The same | 60,000 bags | 10 s | 200 MB |
-| 2 km, a station every 50 mm, 2,000 patches | 5,000,000 bags of 1 ml | 2 to 4 s | 20 to 450 MB |
 | 1 km, a station every millimeter | 500 bags | 14 s | 20 MB |
 
 Measuring takes time for each station times each one under the straightedge, and for each mark's
 length. Unless every patch fits, choosing takes time for each patch times each number of bags that
-buys more than one bag fewer would. It needs the most memory when many patches are about equally
-useful for their size.
+buys more than one bag fewer would. It takes the most time and memory when many patches are about
+equally useful for their size.
 
 | Road, with splits on | Load | Time | Memory |
 |-|-|-|-|
 | 1 km, a station every 250 mm, all washboard, 4,000 dips | 60 bags | 0.03 s | 2 MB |
-| 50 km of uneven washboard, 200,000 dips | 60 bags | 0.5 s | 40 MB |
-| The same | 2,000 bags | 12 s | 40 MB |
+| 50 km of uneven washboard, 200,000 dips | 60 bags | 0.5 s | 45 MB |
+| The same | 2,000 bags | 12 s | 50 MB |
 | 10 km of washboard that deepens steadily, 40,000 dips | 2,000 bags | 25 s | 500 MB |
 | 50 km, a station every 50 mm, 50,000 patches of one dip | 2,000 bags | 3 s | 35 MB |
 | The same | 60,000 bags | 1 minute | 400 MB |
-| 2 km, a station every 50 mm, 2,000 patches of one dip | 5,000,000 bags of 1 ml | 10 s | 75 MB |
 
 Splits add no time if every patch fits. Otherwise they add time for each dip times each number of
 bags that buys more. They take the most time and memory when many pieces of a row are about equally
@@ -234,6 +253,7 @@ does. So allowing splits may change which dangerous dips are left.
 ## What's only tested
 - The words of each refusal's message.
 - That a large number of bags doesn't by itself take much memory.
+- That roads like those under Loose material take under 30 s and 128 MB, in tenths of a liter.
 - That 1 km of washboard is planned within ten seconds, with splits on, with or without a danger
   depth.
 - That a plan in which nothing is split is as useful as the one with splits off, and fills the same

@@ -29,7 +29,8 @@ pub data Rules {
   danger_depth_mm: i32 = 0,
 }
 
-// The material on the truck. `bag_ml` is the volume that one bag fills once it's compacted.
+// The material on the truck. `bag_ml` is the volume that one bag fills once it's compacted. Pass
+// loose material as bags of 100 ml, since bags of 1 ml can take minutes to plan.
 pub data Load { bags: i32, bag_ml: i32 }
 
 // A stretch of one track to fill up to the straightedge, from station `first` to station `last`,

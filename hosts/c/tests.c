@@ -346,8 +346,8 @@ static int32_t bags_used_within(size_t limit, dips_Survey survey, dips_Rules how
   return result.ok.bags_used;
 }
 
-// Loose material is passed as bags of a milliliter. Here it's 5 cubic meters, for 2 km of road with
-// 2,000 uneven potholes.
+// Bags of a milliliter are accepted. Here they make 5 cubic meters, for 2 km of road with 2,000
+// uneven potholes.
 static void test_a_loose_load_takes_little_memory(void) {
   enum { STATIONS = 40000 };
   static int32_t heights[STATIONS];
@@ -361,6 +361,50 @@ static void test_a_loose_load_takes_little_memory(void) {
   dips_Survey survey = {.spacing_mm = 50, .left = {heights, STATIONS}, .right = {heights, STATIONS}};
   dips_Load load = {.bags = 5000000, .bag_ml = 1};
   EXPECT(bags_used_within(64 << 20, survey, rules, load) == load.bags);
+}
+
+// Returns a number below `limit`, from the same sequence on every machine.
+static int draw(int limit) {
+  static uint64_t state = 1;
+  state = state * 6364136223846793005u + 1442695040888963407u;
+  return (int)((state >> 33) % (uint64_t)limit);
+}
+
+// README.md says to pass loose material in tenths of a liter. It takes the heights of both tracks,
+// one after the other, of a road that would take far more time and memory in milliliters.
+static void expect_quick_in_tenths(const int32_t *heights, int32_t spacing_mm, int32_t width_mm,
+                                   bool may_split, int32_t liters) {
+  size_t stations = 2000000 / spacing_mm;
+  dips_Survey survey = {
+      .spacing_mm = spacing_mm, .left = {heights, stations}, .right = {heights + stations, stations}};
+  dips_Rules how = {.straightedge_mm = 3000, .tolerance_mm = 3, .min_depth_mm = 15,
+                    .merge_within_mm = 750, .patch_width_mm = width_mm, .may_split = may_split};
+  dips_Load load = {.bags = 10 * liters, .bag_ml = 100};
+  clock_t start = clock();
+  EXPECT(bags_used_within(128 << 20, survey, how, load) == load.bags);
+  EXPECT(clock() - start < 30 * CLOCKS_PER_SEC);
+}
+
+// 2 km with a pothole every 2 m in each track. They're 200 to 600 mm long, and about 40 mm deep.
+static void test_like_potholes_in_tenths(int32_t spacing_mm, int32_t width_mm, int32_t liters) {
+  static int32_t heights[LONG_ROAD];
+  memset(heights, 0, sizeof heights);
+  for (int hole = 0; hole < 2000; hole++) {
+    int first = hole * 2000 / spacing_mm + 10, length = (200 + draw(401)) / spacing_mm;
+    for (int at = first; at < first + length; at++) heights[at] = -39 - draw(3);
+  }
+  expect_quick_in_tenths(heights, spacing_mm, width_mm, false, liters);
+}
+
+// 2 km of waves that are 650 mm long, and whose depth drifts between 17 and 33 mm.
+static void test_washboard_in_tenths(void) {
+  static int32_t heights[2 * 40000];
+  const int percents[] = {0, 6, 22, 44, 68, 87, 99, 99, 87, 68, 44, 22, 6};
+  for (int at = 0; at < (int)COUNT(heights); at++) {
+    int depth = 17 + abs(at % 4400 - 2200) * 16 / 2200;
+    heights[at] = draw(3) - 1 - depth * percents[at % 13] / 100;
+  }
+  expect_quick_in_tenths(heights, 50, 457, true, 5000);
 }
 
 // The two holes take 1.4 and 0.4 billion bags, and only the deeper one is filled.
@@ -389,6 +433,9 @@ int main(void) {
   test_each_refusal_says_what_is_wrong();
   test_the_deeper_pothole_gets_the_bags();
   test_a_loose_load_takes_little_memory();
+  test_like_potholes_in_tenths(10, 457, 10000);
+  test_like_potholes_in_tenths(50, 305, 5000);
+  test_washboard_in_tenths();
   test_two_patches_take_little_memory_whatever_the_load();
   test_running_out_of_memory_can_be_survived();
   test_a_long_road(2000);
