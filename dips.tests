@@ -154,7 +154,7 @@ test "an even road has no dips beside its speed bump or its drain, unless they a
   expect plan(Survey { ..road, marks: [marks[each(0, 1)]] }, usual_rules, load).bags_used > 0
 }
 
-// The next two show the price of rules that NOTES.md gives.
+// The next two show limits that README.md gives.
 test "a hole is missed if a mark that isn't passable is inside it, or right beside it" {
   (heights, mark) = each(
     ([i32(0), 0, -60, -60, -60, 0, 0], Mark { first: 3, last: 3 }),
