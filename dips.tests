@@ -1,10 +1,5 @@
 import ./survey { Mark }
-
-fn gaps_of(survey: Survey, side: Side, straightedge_mm: i32) -> List<u32> {
-  var gaps = List.filled(survey.left.size, u32(99))
-  write_gaps(survey, side, straightedge_mm, edit gaps)
-  gaps
-}
+import ./tests/helpers { gaps_of }
 
 const two_holes: [i32] = [0, -20, 0, 0, -30, 0]
 

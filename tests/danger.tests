@@ -1,27 +1,12 @@
 // Holes that are deep enough to be dangerous, which a plan fills before any other.
 
 import ../dips { Plan }
-import ../patches { Load, Rules }
+import ../patches { Rules }
 import ../survey { Survey }
-
-const usual_rules = Rules {
-  straightedge_mm: 3000,
-  tolerance_mm: 3,
-  min_depth_mm: 15,
-  merge_within_mm: 750,
-  patch_width_mm: 600,
-}
-
-fn road_of(left: [i32], right: [i32]) -> Survey {
-  Survey { spacing_mm: 250, left, right, marks: [] }
-}
+import ./helpers { load_of, road_of, usual_rules }
 
 fn plan(road: Survey, bags: i32, danger_depth_mm: i32, may_split: Bool = false) -> Plan {
-  dips.plan(
-    road,
-    Rules { ..usual_rules, danger_depth_mm, may_split },
-    Load { bags, bag_ml: 11_000 },
-  )
+  dips.plan(road, Rules { ..usual_rules, danger_depth_mm, may_split }, load_of(bags))
 }
 
 fn chosen(made: Plan) -> List<Text> {

@@ -1,18 +1,11 @@
 // Holes beside a speed bump, which the straightedge finds if the bump's mark is passable.
 
 import ../dips { Plan }
-import ../patches { Load, Patch, Rules }
+import ../patches { Patch, Rules }
 import ../survey { Mark, Side, Survey }
+import ./helpers { gaps_of, load_of, road_of, usual_rules }
 
-const rules = Rules {
-  straightedge_mm: 3000,
-  tolerance_mm: 3,
-  min_depth_mm: 15,
-  merge_within_mm: 750,
-  patch_width_mm: 600,
-}
-
-const load = Load { bags: 6, bag_ml: 11_000 }
+const load = load_of(6)
 const flat: [i32] = [0, 0, 0, 0, 0, 0, 0]
 const hole_and_bump: [i32] = [0, 0, 0, -80, 90, 90, 0]
 const bump = Mark { first: 4, last: 5, is_passable: true }
@@ -29,19 +22,11 @@ const patch_beside_bump = Patch {
 }
 
 // A road whose right track is flat.
-fn road_with(left: [i32], marks: [Mark]) -> Survey {
-  Survey { spacing_mm: 250, left, right: flat[..left.size], marks }
-}
-
-fn gaps_of(road: Survey, side: Side, straightedge_mm: i32 = 3000) -> List<u32> {
-  var gaps = List.filled(road.left.size, u32(99))
-  dips.write_gaps(road, side, straightedge_mm, edit gaps)
-  gaps
-}
+fn road_with(left: [i32], marks: [Mark]) -> Survey { road_of(left, flat[..left.size], marks) }
 
 fn shows_nothing(road: Survey, straightedge_mm: i32 = 3000) -> Bool {
   Side.all.all(side => gaps_of(road, side, straightedge_mm).all(gap => gap == 0))
-    and dips.plan(road, Rules { ..rules, straightedge_mm }, load).patches.is_empty()
+    and dips.plan(road, Rules { ..usual_rules, straightedge_mm }, load).patches.is_empty()
 }
 
 test "a hole is found across one passable mark, or two that touch" {
@@ -49,7 +34,7 @@ test "a hole is found across one passable mark, or two that touch" {
   marks: List<Mark> = if each(false, true) { halves } else { [bump] }
   road = road_with(hole_and_bump, marks)
   expect gaps_of(road, :left) == [0, 0, 0, 80, 0, 0, 0]
-  expect dips.plan(road, rules, load) == Plan {
+  expect dips.plan(road, usual_rules, load) == Plan {
     patches: [patch_beside_bump],
     bags_used: 2,
     left: [0, 0, 0, 0, 90, 90, 0],
@@ -60,7 +45,7 @@ test "a hole is found across one passable mark, or two that touch" {
 test "a hole is found between two passable marks" {
   marks = [Mark { ..bump, first: 1, last: 2 }, bump]
   road = road_with([0, 90, 90, -80, 90, 90, 0], marks)
-  expect dips.plan(road, rules, load).patches == [patch_beside_bump]
+  expect dips.plan(road, usual_rules, load).patches == [patch_beside_bump]
 }
 
 test "a mark isn't passable unless it says so" {
@@ -70,11 +55,11 @@ test "a mark isn't passable unless it says so" {
 test "a longer hole is measured in full only if the mark is passable" {
   left: [i32] = [0, 0, -80, -80, 90, 90, 0]
   whole = Patch { ..patch_beside_bump, first: 2, volume_ml: 24_000, bags: 3, usefulness: 12_800 }
-  expect dips.plan(road_with(left, [bump]), rules, load).patches == [whole]
+  expect dips.plan(road_with(left, [bump]), usual_rules, load).patches == [whole]
 
   part = Patch { ..whole, last: 2, depth_mm: 40, volume_ml: 6000, bags: 1, usefulness: 1600 }
   marks = [Mark { ..bump, is_passable: false }]
-  expect dips.plan(road_with(left, marks), rules, load).patches == [part]
+  expect dips.plan(road_with(left, marks), usual_rules, load).patches == [part]
 }
 
 test "holes on the two sides of a passable mark are separate patches" {
@@ -82,7 +67,7 @@ test "holes on the two sides of a passable mark are separate patches" {
   road = road_with([0, 0, -40, 90, -60, 0, 0], marks)
   expect gaps_of(road, :left) == [0, 0, 40, 0, 60, 0, 0]
 
-  made = dips.plan(road, rules, Load { ..load, bags: 1 })
+  made = dips.plan(road, usual_rules, load_of(1))
   listed =
     made.patches.map(patch => "{patch.first}-{patch.last}: {patch.volume_ml} ml, {patch.bags}")
   expect listed == ["2-2: 6000 ml, 1", "4-4: 9000 ml, 1"]
@@ -93,7 +78,7 @@ test "holes on the two sides of a passable mark are separate patches" {
 test "a passable mark counts toward the straightedge's length" {
   marks = [bump]
   road = road_with(hole_and_bump, marks)
-  just_enough = Rules { ..rules, straightedge_mm: 1000 }
+  just_enough = Rules { ..usual_rules, straightedge_mm: 1000 }
   expect dips.plan(road, just_enough, load).patches == [patch_beside_bump]
   expect shows_nothing(road, 999)
 }
@@ -106,8 +91,8 @@ test "a passable mark at either end of the road hides the hole beside it" {
 test "where marks overlap in a track, all of them have to be passable" {
   drain = Mark { first: 5, last: 5, only_in: :right }
   marks = each([bump, drain], [drain, bump])
-  road = Survey { spacing_mm: 250, left: hole_and_bump, right: hole_and_bump, marks }
-  expect dips.plan(road, rules, load).patches == [patch_beside_bump]
+  road = road_of(hole_and_bump, hole_and_bump, marks)
+  expect dips.plan(road, usual_rules, load).patches == [patch_beside_bump]
   expect gaps_of(road, :right) == [0, 0, 0, 0, 0, 0, 0]
 }
 
@@ -115,22 +100,22 @@ test "on a slope, the hole is filled to the slope and a passable mark's heights 
   left: [i32] = [0, 10, 20, -50, 130, 140, 60, 70]
   right: [i32] = [0, 10, 20, 30, 130, -140, 60, 70]
   marks = [bump]
-  road = Survey { spacing_mm: 250, left, right, marks }
+  road = road_of(left, right, marks)
   expect gaps_of(road, :left) == [0, 0, 0, 80, 0, 0, 0, 0]
   expect gaps_of(road, :right) == [0, 0, 0, 0, 0, 0, 0, 0]
 
-  made = dips.plan(road, rules, load)
+  made = dips.plan(road, usual_rules, load)
   expect made.left == [0, 10, 20, 30, 130, 140, 60, 70] and made.right == right
 }
 
 test "a passable mark is never rested on or raised, however high or low it is" {
   height = each(i32.min_value(), -80, i32.max_value())
-  made = dips.plan(road_with([0, 0, 0, -80, height, height, 0], [bump]), rules, load)
+  made = dips.plan(road_with([0, 0, 0, -80, height, height, 0], [bump]), usual_rules, load)
   expect made.patches == [patch_beside_bump] and made.left == [0, 0, 0, 0, height, height, 0]
 }
 
 test "a passable mark that's backward or off the road is refused" {
   (first, last) = each((-1, 0), (5, 4), (6, 7))
   marks = [bump, Mark { ..bump, first, last }]
-  expect dips.plan(road_with(hole_and_bump, marks), rules, load) fails :bad_mark(1)
+  expect dips.plan(road_with(hole_and_bump, marks), usual_rules, load) fails :bad_mark(1)
 }

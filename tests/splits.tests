@@ -2,35 +2,16 @@
 // them.
 
 import ../dips { Plan }
-import ../patches { Load, Patch, Rules }
+import ../patches { Load, Rules }
 import ../survey { Mark, Survey }
+import ./helpers { describe, listed, load_of, road_of, usual_rules }
 
-const whole_only = Rules {
-  straightedge_mm: 3000,
-  tolerance_mm: 3,
-  min_depth_mm: 15,
-  merge_within_mm: 750,
-  patch_width_mm: 600,
-}
-
-const with_splits = Rules { ..whole_only, may_split: true }
-
-fn load_of(bags: i32) -> Load { Load { bags, bag_ml: 11_000 } }
+const with_splits = Rules { ..usual_rules, may_split: true }
 
 // Plans a road whose right track is flat.
 fn plan_left(left: [i32], bags: i32, rules: Rules = with_splits) -> Plan {
-  right = List.filled(left.size, i32(0))
-  dips.plan(Survey { spacing_mm: 250, left, right, marks: [] }, rules, load_of(bags))
+  dips.plan(road_of(left, List.filled(left.size, i32(0))), rules, load_of(bags))
 }
-
-fn describe(patch: Patch) -> Text {
-  figures = "{patch.depth_mm} mm, {patch.volume_ml} ml, {patch.bags} bags, {patch.usefulness}"
-  action = if patch.is_chosen { "fill" } else { "leave" }
-  split = if patch.is_split { " split" } else { "" }
-  "{patch.side} {patch.first}-{patch.last}: {figures}, {action}{split}"
-}
-
-fn listed(made: Plan) -> List<Text> { made.patches.map(describe) }
 
 const deep_in_the_middle: [i32] = [0, -30, 0, -120, 0, -30, 0]
 
@@ -48,7 +29,7 @@ test "a patch that's all filled or all left isn't split" {
   row = "left 1-5: 120 mm, 27000 ml, 3 bags, 16200"
   expect listed(plan_left(deep_in_the_middle, 3)) == ["{row}, fill"]
   expect listed(plan_left(deep_in_the_middle, 0)) == ["{row}, leave"]
-  expect listed(plan_left(deep_in_the_middle, 2, whole_only)) == ["{row}, leave"]
+  expect listed(plan_left(deep_in_the_middle, 2, usual_rules)) == ["{row}, leave"]
 }
 
 test "a piece takes in the road between its dips, and not the road beside it" {
@@ -93,7 +74,7 @@ test "pieces in both tracks compete for the load, and none crosses a mark" {
   marks = [Mark { first: 2, last: 2, only_in: :left, is_passable: true }]
   left: [i32] = [0, -30, 90, -40, 0, -60, 0]
   right: [i32] = [0, -50, 0, -20, 0, -20, 0]
-  made = dips.plan(Survey { spacing_mm: 250, left, right, marks }, with_splits, load_of(2))
+  made = dips.plan(road_of(left, right, marks), with_splits, load_of(2))
   expect listed(made) == [
     "left 1-1: 30 mm, 4500 ml, 1 bags, 900, leave",
     "left 3-3: 40 mm, 6000 ml, 1 bags, 1600, leave split",
@@ -108,7 +89,7 @@ test "a kilometer of washboard gets one piece, over its deep hole" {
   left = List.filled_by(4001, at => if at % 2 == 1 { i32(-30) } else { 0 })
   var right = copy left
   right[2001] = -120
-  road = Survey { spacing_mm: 250, left, right, marks: [] }
+  road = road_of(left, right)
 
   made = dips.plan(road, with_splits, load_of(60))
   [piece] = made.patches.filter(patch => patch.is_chosen) else panic("one piece is chosen")
@@ -116,7 +97,7 @@ test "a kilometer of washboard gets one piece, over its deep hole" {
   expect describe(piece)
     == "right {piece.first}-{piece.first + 284}: 120 mm, 657000 ml, 60 bags, 142200, fill split"
   expect describe(made.patches[0]) == "left 1-3999: 30 mm, 9000000 ml, 819 bags, 1800000, leave"
-  expect dips.plan(road, whole_only, load_of(60)).bags_used == 0
+  expect dips.plan(road, usual_rules, load_of(60)).bags_used == 0
 }
 
 test "splits don't change which requests are too large" {
@@ -125,10 +106,10 @@ test "splits don't change which requests are too large" {
   abyss: [i32] = [2_000_000_000, -200_000_000, 2_000_000_000, 100_000_000, 2_000_000_000]
   road = Survey { spacing_mm: 1, left: abyss, right: abyss, marks: [] }
   load = Load { bags: 2, bag_ml: 1_320_000_000 }
-  expect dips.plan(road, whole_only, load).bags_used == 2
+  expect dips.plan(road, usual_rules, load).bags_used == 2
   expect dips.plan(road, with_splits, load).patches.map(patch => patch.is_chosen)
     == [true, false, true, false]
 
-  apart = Rules { ..whole_only, merge_within_mm: 0, may_split: each(false, true) }
+  apart = Rules { ..usual_rules, merge_within_mm: 0, may_split: each(false, true) }
   expect dips.plan(road, apart, load) fails :too_large
 }
