@@ -1,35 +1,21 @@
 import random
-import ./runs { Tally }
+import ./tests/rows { bags_for, items_of }
 
-// A bag holds this much in these tests.
-const bag = 10
-
-// Takes each row as its items' volumes. Nothing lies between the items.
-fn items_of(rows: [List<Size>]) -> List<Item> {
-  var items = List<Item>()
-  for row, volumes in rows {
-    var volume = 0, start = Tally { bags: 0, rest: 0, value: 0 }
-    for more in volumes {
-      volume += more
-      end = Tally { bags: volume / bag, rest: volume % bag, value: 0 }
-      items.push(Item { row, start, end })
-      start = end
-    }
-  }
-
-  items
+// Takes each row as its items' volumes, since their values don't matter here.
+fn items_sized(rows: [List<Size>]) -> List<Item> {
+  items_of(rows.map(volumes => volumes.map(volume => (volume, 0))))
 }
 
 test "items share a bag across what lies between them, but only in one row" {
-  expect fits(items_of([[3, 4, 3]]), [true, false, true], 1)
-  expect not fits(items_of([[3, 5, 3]]), [true, false, true], 1)
-  expect fits(items_of([[3, 50, 3]]), [true, false, true], 2)
-  expect not fits(items_of([[3], [3]]), [true, true], 1)
+  expect fits(items_sized([[3, 4, 3]]), [true, false, true], 1)
+  expect not fits(items_sized([[3, 5, 3]]), [true, false, true], 1)
+  expect fits(items_sized([[3, 50, 3]]), [true, false, true], 2)
+  expect not fits(items_sized([[3], [3]]), [true, true], 1)
   expect fits([], [], 0)
 }
 
 test "with no bag to spare, only the neighbors that fit in the last one can be added" {
-  items = items_of([[1, 4, 6, 3, 2], [1]])
+  items = items_sized([[1, 4, 6, 3, 2], [1]])
   expect fits_with_each(items, [false, false, true, false, false, false], 1)
     == [false, true, true, true, false, false]
 }
@@ -45,9 +31,8 @@ fn fewest_bags(items: [Item], is_wanted: [Bool], first: Size) -> Int {
 
   for last in first..items.size {
     if items[last].row != items[first].row { break }
-    (start, end) = (items[first].start, items[last].end)
-    volume = (end.bags - start.bags) * bag + end.rest - start.rest
-    fewest = min(fewest, volume.ceil_div(bag) + fewest_bags(items, is_wanted, last + 1))
+    bags = bags_for(items[first], items[last])
+    fewest = min(fewest, bags + fewest_bags(items, is_wanted, last + 1))
   }
 
   fewest
@@ -60,7 +45,7 @@ test "the answers are those of trying every way" (seed: u64) {
     rows[rows.size - 1].push(1 + rng.below(if rng.below(3) == 0 { 25 } else { 6 }))
   }
 
-  items = items_of(rows)
+  items = items_sized(rows)
   is_wanted = items.map(_ => rng.below(3) == 0)
   needed = fewest_bags(items, is_wanted, 0)
   budget = i32(max(needed + each(-1, 0, 1), 0))

@@ -1,23 +1,5 @@
 import random
-
-// A bag holds this much in these tests.
-const bag = 10
-
-// Takes each row as its items' volumes and values. Nothing lies between the items.
-fn items_of(rows: [List<(Size, Amount)>], required: [Int]) -> List<Item> {
-  var items = List<Item>()
-  for row, pairs in rows {
-    var volume = 0, start = Tally { bags: 0, rest: 0, value: 0 }
-    for (more, value) in pairs {
-      volume += more
-      end = Tally { bags: volume / bag, rest: volume % bag, value: start.value + value }
-      items.push(Item { row, start, end, is_required: required.has(items.size) })
-      start = end
-    }
-  }
-
-  items
-}
+import ./tests/rows { bags_for, items_of }
 
 // Shows a chosen run in brackets.
 fn divided(rows: [List<(Size, Amount)>], budget: i32, required: [Int] = []) -> Text {
@@ -73,9 +55,8 @@ fn every_score(items: [Item], first: Size) -> List<(Int, Int, Int)> {
 }
 
 fn with_run(score: (Int, Int, Int), items: [Item], first: Size, last: Size) -> (Int, Int, Int) {
-  (start, end) = (items[first].start, items[last].end)
-  volume = (end.bags - start.bags) * bag + end.rest - start.rest
-  (score.0 + end.value - start.value, score.1 - volume.ceil_div(bag), score.2 - 1)
+  value = items[last].end.value - items[first].start.value
+  (score.0 + value, score.1 - bags_for(items[first], items[last]), score.2 - 1)
 }
 
 test "the choice is as good as the best of all sets" (seed: u64) {

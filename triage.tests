@@ -1,24 +1,12 @@
 import ./knapsack { Amount }
-import ./runs { Tally }
-
-// A bag holds this much in these tests.
-const bag = 10
+import ./tests/rows { items_of }
 
 // Takes each row as its items' volumes, values and depths. Those with a depth are required. Returns
 // the first and last item of each chosen run.
 fn chosen(rows: [List<(Size, Amount, u32)>], budget: i32) -> List<(Int, Int)> {
-  var items = List<Item>(), stakes = List<Stake>()
-  for row, figures in rows {
-    var volume = 0, start = Tally { bags: 0, rest: 0, value: 0 }
-    for (more, value, depth_mm) in figures {
-      volume += more
-      end = Tally { bags: volume / bag, rest: volume % bag, value: start.value + value }
-      items.push(Item { row, start, end, is_required: depth_mm > 0 })
-      stakes.push(Stake { depth_mm, usefulness: 0 })
-      start = end
-    }
-  }
-
+  stakes = rows.flat_map(row => row.map(((_, _, depth_mm)) => Stake { depth_mm, usefulness: 0 }))
+  required = List.filled_by(stakes.size, at => Int(at)).filter(at => stakes[at].depth_mm > 0)
+  items = items_of(rows.map(row => row.map(((volume, value, _)) => (volume, value))), required)
   divided = choose(items, stakes, budget)
   divided.filter(run => run.is_chosen).map(run => (Int(run.first), Int(run.last)))
 }

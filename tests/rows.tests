@@ -1,0 +1,29 @@
+// Builds the items for the tests of runs.stet, cover.stet and triage.stet.
+
+import ../knapsack { Amount }
+import ../runs { Item, Tally }
+
+// A bag holds this much in these tests.
+const bag = 10
+
+// Takes each row as its items' volumes and values. Nothing lies between the items.
+pub fn items_of(rows: [List<(Size, Amount)>], required: [Int] = []) -> List<Item> {
+  var items = List<Item>()
+  for row, pairs in rows {
+    var volume = 0, start = Tally { bags: 0, rest: 0, value: 0 }
+    for (more, value) in pairs {
+      volume += more
+      end = Tally { bags: volume / bag, rest: volume % bag, value: start.value + value }
+      items.push(Item { row, start, end, is_required: required.has(items.size) })
+      start = end
+    }
+  }
+
+  items
+}
+
+// The bags that a run takes. The slow searches use this, and not the code's `bags_between`.
+pub fn bags_for(first: Item, last: Item) -> Int {
+  volume = (last.end.bags - first.start.bags) * bag + last.end.rest - first.start.rest
+  volume.ceil_div(bag)
+}
