@@ -9,6 +9,8 @@ compile() {
     -o "dist/$(basename "$1" .c)"
 }
 
+# --- The library ---
+
 compile hosts/c/tests.c
 dist/tests
 
@@ -17,6 +19,8 @@ sed -n '/^```c$/,/^```$/p' README.md | grep -v '^```' > dist/example.c
 compile dist/example.c
 dist/example > dist/example.txt
 echo 'Fill stations 2 to 3' | diff - dist/example.txt
+
+# --- The plans that plan_road prints ---
 
 compile hosts/c/plan_road.c
 dist/plan_road 6 < hosts/c/lane.txt > dist/lane_plan.txt
@@ -72,20 +76,21 @@ left      0.25     1.25       120     27.0     3  leave
 0 of 2 bags used
 END
 
-# Takes the arguments, the survey, and the exit status and message that are expected.
+# --- Its arguments and its output ---
+
+# Takes the arguments, the survey, and the exit status and message that are expected. The survey has
+# escapes as printf takes them, and nothing but the message may be printed.
 expect_refusal() {
   status=0
-  message=$(printf '%b\n' "$2" | dist/plan_road $1 2>&1) || status=$?
+  message=$(printf '%b' "$2" | dist/plan_road $1 2>&1) || status=$?
   [ "$status $message" = "$3" ] || { echo "expected '$3', but got '$status $message'"; exit 1; }
 }
 
-for line in '5' '5 five' '5 5 drian' '5 5 drain 5' '5 2147483648'; do
-  expect_refusal 6 "$line" '1 line 1: expected LEFT RIGHT [bump|drain]'
-done
 for arguments in '' six '2 splat' '2 splits' '2 split split' split 'split 2'; do
-  expect_refusal "$arguments" '5 5' '2 usage: plan_road BAGS [split] < SURVEY'
+  expect_refusal "$arguments" '5 5\n' '2 usage: plan_road BAGS [split] < SURVEY'
 done
-expect_refusal -1 '5 5' "1 the number of bags can't be negative, and a bag's volume must be positive"
+expect_refusal -1 '5 5\n' \
+  "1 the number of bags can't be negative, and a bag's volume must be positive"
 
 # A plan that can't be written is an error, wherever in the plan the output's buffer fills up.
 : > dist/holes.txt
@@ -97,32 +102,46 @@ for holes in $(seq 300); do
     { echo "with $holes holes and no output, got '$status $message'"; exit 1; }
 done
 
+# --- Survey lines: their words ---
+
+bad_line='expected LEFT RIGHT [bump|drain]'
+
+# Takes the number of the line that's refused, and the survey.
+expect_bad_line() { expect_refusal 6 "$2" "1 line $1: $bad_line"; }
+
+# A station is two heights that fit in 32 bits, and perhaps a mark.
+for line in '5' '5 five' '5 5 drian' '5 5 drain 5' '5 2147483648'; do
+  expect_bad_line 1 "$line\n"
+done
+
+# A comment's first word is # alone.
+expect_bad_line 1 '#culvert\n0 0\n'
+
+# A spreadsheet writes #N/A for a missing height, and just a tab for a row of empty cells.
+expect_bad_line 3 '0 0\n-60 -60\n#N/A -90 drain\n-60 -60\n0 0\n'
+expect_bad_line 3 '0 0\n-60 -60\n\t\n0 0\n'
+
+# --- Survey lines: zero bytes ---
+
 # A damaged file can have zero bytes in place of its text, and here they hide a drain's mark.
-expect_refusal 6 '0 0\n-60 -60\0000drain\n0 0' '1 line 2: expected LEFT RIGHT [bump|drain]'
+expect_bad_line 2 '0 0\n-60 -60\0000drain\n0 0\n'
 
 # That goes for every place in every kind of line, since no line may be read only in part.
 for line in '5 5' '5 5 drain' '# a comment' ' '; do
   before='' after=$line
   while :; do
-    expect_refusal 6 "$before\\0000$after" '1 line 1: expected LEFT RIGHT [bump|drain]'
+    expect_bad_line 1 "$before\\0000$after\n"
     [ -n "$after" ] || break
     after=${after#?}
     before=${line%"$after"}
   done
 done
 
-# A spreadsheet writes #N/A for a missing height, and just a tab for a row of empty cells.
-expect_refusal 6 '0 0\n-60 -60\n#N/A -90 drain\n-60 -60\n0 0' '1 line 3: expected LEFT RIGHT [bump|drain]'
-expect_refusal 6 '0 0\n-60 -60\n\t\n0 0' '1 line 3: expected LEFT RIGHT [bump|drain]'
-expect_refusal 6 '#culvert\n0 0' '1 line 1: expected LEFT RIGHT [bump|drain]'
+# --- Survey lines: carriage returns ---
 
 # A lone carriage return looks like the end of a comment, and here a drain or a whole lane follows.
-expect_refusal 6 '0 0\n-60 -60\n# culvert\r-90 -90 drain\n-60 -60\n0 0' \
-  '1 line 3: expected LEFT RIGHT [bump|drain]'
-status=0
-message=$(tr '\n' '\r' < hosts/c/lane.txt | dist/plan_road 6 2>&1) || status=$?
-[ "$status $message" = '1 line 1: expected LEFT RIGHT [bump|drain]' ] ||
-  { echo "with carriage returns for newlines, got '$status $message'"; exit 1; }
+expect_bad_line 3 '0 0\n-60 -60\n# culvert\r-90 -90 drain\n-60 -60\n0 0\n'
+expect_bad_line 1 "$(tr '\n' '\r' < hosts/c/lane.txt)"
 
 # One may come before a newline, or end the input.
 for ending in '' '\r'; do
@@ -135,6 +154,8 @@ right     0.25     0.25        60      9.0     1  fill
 2 of 6 bags used
 END
 done
+
+# --- Survey lines: every short one ---
 
 # Prints what plan_road says of a road with this text as its third line, and its exit status.
 outcome() {
@@ -154,7 +175,7 @@ matches() { printf '%s\n' "$1" | grep -Eqx "$2"; }
 # A carriage return can only end a line.
 if_skipped=$(printf '0 0\n0 0\n-60 -60\n0 0\n' | dist/plan_road 6 && echo 0)
 if_read=$(outcome '0 0')
-if_refused=$(printf 'line 3: expected LEFT RIGHT [bump|drain]\n1')
+if_refused=$(printf 'line 3: %s\n1' "$bad_line")
 [ "$if_read" != "$if_skipped" ]
 gap='( |\\t)'
 texts 4 '' | while IFS= read -r line; do

@@ -34,6 +34,15 @@ static const dips_Rules rules = {
     .patch_width_mm = 400,
 };
 
+// These are plan_road's rules. They leave may_split and danger_depth_mm at zero.
+static const dips_Rules usual_rules = {
+    .straightedge_mm = 3000,
+    .tolerance_mm = 3,
+    .min_depth_mm = 15,
+    .merge_within_mm = 750,
+    .patch_width_mm = 600,
+};
+
 static void test_gaps_are_written_to_our_buffer(void) {
   uint32_t gaps[COUNT(left)];
   dips_MutableU32Slice buffer = {gaps, COUNT(gaps)};
@@ -250,8 +259,7 @@ static int64_t usefulness_on_washboard(int stations, dips_Load load, bool may_sp
   holed[stations / 2 + 1] = -120;
 
   dips_Survey survey = {.spacing_mm = 250, .left = {shallow, stations}, .right = {holed, stations}};
-  dips_Rules how = {.straightedge_mm = 3000, .tolerance_mm = 3, .min_depth_mm = 15,
-                    .merge_within_mm = 750, .patch_width_mm = 600};
+  dips_Rules how = usual_rules;
   if (may_split) how.may_split = true;
   dips_PlanOrProblem result = dips_plan(&survey, &how, &load);
   EXPECT(result.kind == dips_PlanOrProblem_ok);
@@ -287,8 +295,8 @@ static bool is_deep_dip_filled(int stations, int32_t danger_depth_mm, int64_t us
   memcpy(holed + 2000, dip, sizeof dip);
 
   dips_Survey survey = {.spacing_mm = 250, .left = {washboard, stations}, .right = {holed, stations}};
-  dips_Rules how = {.straightedge_mm = 3000, .tolerance_mm = 3, .min_depth_mm = 15,
-                    .merge_within_mm = 750, .patch_width_mm = 600, .may_split = true};
+  dips_Rules how = usual_rules;
+  how.may_split = true;
   if (danger_depth_mm) how.danger_depth_mm = danger_depth_mm;
   dips_Load load = {.bags = 60, .bag_ml = 11000};
   dips_PlanOrProblem result = dips_plan(&survey, &how, &load);
@@ -321,9 +329,9 @@ static void test_a_short_load_goes_quickly_to_the_deepest_hole(int stations) {
   washboard[3001] = -130;
 
   dips_Survey survey = {.spacing_mm = 250, .left = {washboard, stations}, .right = {level, stations}};
-  dips_Rules how = {.straightedge_mm = 3000, .tolerance_mm = 3, .min_depth_mm = 15,
-                    .merge_within_mm = 750, .patch_width_mm = 600, .may_split = true,
-                    .danger_depth_mm = 90};
+  dips_Rules how = usual_rules;
+  how.may_split = true;
+  how.danger_depth_mm = 90;
   dips_Load load = {.bags = 60, .bag_ml = 11000};
   clock_t start = clock();
   dips_PlanOrProblem result = dips_plan(&survey, &how, &load);
@@ -377,8 +385,9 @@ static void expect_quick_in_tenths(const int32_t *heights, int32_t spacing_mm, i
   size_t stations = 2000000 / spacing_mm;
   dips_Survey survey = {
       .spacing_mm = spacing_mm, .left = {heights, stations}, .right = {heights + stations, stations}};
-  dips_Rules how = {.straightedge_mm = 3000, .tolerance_mm = 3, .min_depth_mm = 15,
-                    .merge_within_mm = 750, .patch_width_mm = width_mm, .may_split = may_split};
+  dips_Rules how = usual_rules;
+  how.patch_width_mm = width_mm;
+  how.may_split = may_split;
   dips_Load load = {.bags = 10 * liters, .bag_ml = 100};
   clock_t start = clock();
   EXPECT(bags_used_within(128 << 20, survey, how, load) == load.bags);
