@@ -76,6 +76,13 @@ left      0.25     1.25       120     27.0     3  leave
 0 of 2 bags used
 END
 
+# An empty survey reads as a sound road.
+dist/plan_road 6 < /dev/null > dist/empty_plan.txt
+diff - dist/empty_plan.txt <<'END'
+track   from m     to m  depth mm   liters  bags
+0 of 6 bags used
+END
+
 # --- Its arguments and its output ---
 
 # Takes the arguments, the survey, and the exit status and message that are expected. The survey has
@@ -114,8 +121,9 @@ for line in '5' '5 five' '5 5 drian' '5 5 drain 5' '5 2147483648'; do
   expect_bad_line 1 "$line\n"
 done
 
-# A comment's first word is # alone.
+# A comment is a whole line, whose first word is # alone.
 expect_bad_line 1 '#culvert\n0 0\n'
+expect_bad_line 2 '0 0\n-60 -60 # hole\n0 0\n'
 
 # A spreadsheet writes #N/A for a missing height, and just a tab for a row of empty cells.
 expect_bad_line 3 '0 0\n-60 -60\n#N/A -90 drain\n-60 -60\n0 0\n'

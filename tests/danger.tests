@@ -2,8 +2,8 @@
 
 import ../dips { Plan }
 import ../patches { Rules }
-import ../survey { Survey }
-import ./helpers { load_of, road_of, usual_rules }
+import ../survey { Mark, Survey }
+import ./helpers { listed, load_of, road_of, usual_rules }
 
 fn plan(road: Survey, bags: i32, danger_depth_mm: i32, may_split: Bool = false) -> Plan {
   dips.plan(road, Rules { ..usual_rules, danger_depth_mm, may_split }, load_of(bags))
@@ -143,6 +143,36 @@ test "of equally deep dips, the one in the more useful patch goes first, and the
 
   expect chosen(plan(road_of(paired, lone), 2, 90, may_split)) == ["left 1-3: 2 bags, 10600"]
   expect chosen(plan(road_of(lone, lone), 2, 90, may_split)) == ["left 1-1: 2 bags, 8100"]
+}
+
+test "a dangerous hole beside a speed bump is only filled if the mark is passable" {
+  (left, right): ([i32], [i32]) = ([0, 0, 0, -100, 90, 90, 0], [0, -72, 0, 0, 0, -72, 0])
+  both_mild: List<Text> = ["right 1-1: 1 bags, 5184", "right 5-5: 1 bags, 5184"]
+  may_split = each(false, true)
+
+  passable = [Mark { first: 4, last: 5, only_in: :left, is_passable: true }]
+  road = road_of(left, right, passable)
+  expect chosen(plan(road, 2, 100, may_split)) == ["left 3-3: 2 bags, 10000"]
+  expect chosen(plan(road, 2, 0, may_split)) == both_mild
+
+  blocking = [Mark { first: 4, last: 5, only_in: :left }]
+  made = plan(road_of(left, right, blocking), 2, each(100, 0), may_split)
+  expect chosen(made) == both_mild and made.patches.all(patch => patch.side is :right)
+}
+
+test "two dangerous dips that would take too many bags apart are filled as one piece" {
+  road = road_of([0, -90, 0, -15, 0, -90, 0, -30, 0], [0, -88, -88, -44, 0, 0, 0, 0, 0])
+  expect listed(plan(road, 3, 90, may_split: true)) == [
+    "left 1-5: 90 mm, 29250 ml, 3 bags, 16425, fill split",
+    "left 7-7: 30 mm, 4500 ml, 1 bags, 900, leave split",
+    "right 1-3: 88 mm, 33000 ml, 3 bags, 17424, leave",
+  ]
+
+  (danger_depth_mm, may_split) = each((i32(90), false), (i32(0), false), (i32(0), true))
+  expect listed(plan(road, 3, danger_depth_mm, may_split)) == [
+    "left 1-7: 90 mm, 33750 ml, 4 bags, 17325, leave",
+    "right 1-3: 88 mm, 33000 ml, 3 bags, 17424, fill",
+  ]
 }
 
 fn first_chosen(made: Plan) -> Int {
