@@ -1,4 +1,4 @@
-// Works out whether some runs that fit a number of bags can take in all the wanted items.
+// Works out whether some runs that fit a number of bags can fill all the wanted items.
 //
 // That depends on more than each item's own bags, since neighbors can share a run. It takes one
 // pass, because of all the runs that reach an item, just one needs to be kept.
@@ -15,20 +15,20 @@ data Edge { bags: Int, rest: Int } where -(1 << 57) <= bags <= 1 << 57
 
 // What a pass has found. `fewest[at]` is the bags for the wanted items that it had passed at the
 // boundary before item `at`, or `budget + 1` if that's too many. `edges[at]` is the best place
-// behind it for the far end of a run that takes in that item.
+// behind it for the far end of a run that fills that item.
 data Pass { fewest: List<Size>, edges: List<Edge> }
 
-// Whether the chosen runs fit the budget, and take in every wanted item.
+// Whether the chosen runs fit the budget, and fill every wanted item.
 pub spec fn is_cover(items: [Item], is_wanted: [Bool], budget: Int, divided: [Run]) -> Bool {
   runs.are_runs(items, divided)
     and runs.chosen_cost(items, divided) <= budget
     and every at in 0..is_wanted.size {
-      if is_wanted[at] { runs.is_taken(divided, at) }
+      if is_wanted[at] { runs.is_filled(divided, at) }
     }
 }
 
-// Whether the wanted items can all be taken in.
-pub fn fits(items: [Item], is_wanted: [Bool], budget: i32) -> Bool {
+// Whether the wanted items can all be filled.
+pub fn can_fill(items: [Item], is_wanted: [Bool], budget: i32) -> Bool {
   proved require budget >= 0, runs.are_rows(items), is_wanted.size == items.size
 
   claim result == any divided: [Run] { is_cover(items, is_wanted, budget, divided) }
@@ -50,14 +50,14 @@ pub fn fits(items: [Item], is_wanted: [Bool], budget: i32) -> Bool {
   pass.fewest[items.size] <= budget
 }
 
-// Returns whether each item can be taken in along with all the wanted ones.
-pub fn fits_with_each(items: [Item], is_wanted: [Bool], budget: i32) -> List<Bool> {
+// Returns whether each item can be filled along with all the wanted ones.
+pub fn can_fill_with_each(items: [Item], is_wanted: [Bool], budget: i32) -> List<Bool> {
   proved require budget >= 0, runs.are_rows(items), is_wanted.size == items.size
 
   claim result.size == items.size
   claim every divided: [Run] {
     if is_cover(items, is_wanted, budget, divided) {
-      every at in 0..items.size { result[at] or not runs.is_taken(divided, at) }
+      every at in 0..items.size { result[at] or not runs.is_filled(divided, at) }
     }
   }
 
@@ -65,7 +65,7 @@ pub fn fits_with_each(items: [Item], is_wanted: [Bool], budget: i32) -> List<Boo
   prove every divided: [Run] {
     if is_cover(items, is_wanted, budget, divided) {
       every at in 0..items.size {
-        if runs.is_taken(divided, at) { bags_between(before.edges[at], after.edges[at]) <= budget }
+        if runs.is_filled(divided, at) { bags_between(before.edges[at], after.edges[at]) <= budget }
       }
     }
   } by {

@@ -7,20 +7,20 @@ fn items_sized(rows: [List<Size>]) -> List<Item> {
 }
 
 test "items share a bag across what lies between them, but only in one row" {
-  expect fits(items_sized([[3, 4, 3]]), [true, false, true], 1)
-  expect not fits(items_sized([[3, 5, 3]]), [true, false, true], 1)
-  expect fits(items_sized([[3, 50, 3]]), [true, false, true], 2)
-  expect not fits(items_sized([[3], [3]]), [true, true], 1)
-  expect fits([], [], 0)
+  expect can_fill(items_sized([[3, 4, 3]]), [true, false, true], 1)
+  expect not can_fill(items_sized([[3, 5, 3]]), [true, false, true], 1)
+  expect can_fill(items_sized([[3, 50, 3]]), [true, false, true], 2)
+  expect not can_fill(items_sized([[3], [3]]), [true, true], 1)
+  expect can_fill([], [], 0)
 }
 
 test "with no bag to spare, only the neighbors that fit in the last one can be added" {
   items = items_sized([[1, 4, 6, 3, 2], [1]])
-  expect fits_with_each(items, [false, false, true, false, false, false], 1)
+  expect can_fill_with_each(items, [false, false, true, false, false, false], 1)
     == [false, true, true, true, false, false]
 }
 
-// Tries every way to take in the wanted items from `first` on.
+// Tries every way to fill the wanted items from `first` on.
 fn fewest_bags(items: [Item], is_wanted: [Bool], first: Size) -> Int {
   if first == items.size { return 0 }
   var fewest = if is_wanted[first] {
@@ -49,9 +49,9 @@ test "the answers are those of trying every way" (seed: u64) {
   is_wanted = items.map(_ => rng.below(3) == 0)
   needed = fewest_bags(items, is_wanted, 0)
   budget = i32(max(needed + each(-1, 0, 1), 0))
-  expect fits(items, is_wanted, budget) == (needed <= budget)
+  expect can_fill(items, is_wanted, budget) == (needed <= budget)
 
-  for at, does_fit in fits_with_each(items, is_wanted, budget) {
+  for at, does_fit in can_fill_with_each(items, is_wanted, budget) {
     var more = copy is_wanted
     more[at] = true
     expect does_fit == (fewest_bags(items, more, 0) <= budget)

@@ -91,7 +91,7 @@ export fn plan(survey: Survey, rules: Rules, load: Load) -> Plan fails Problem {
   claim if succeeds { result.patches_only_dips(survey, rules) }
   claim if succeeds { result.misses_no_dip(survey, rules) }
   claim if succeeds {
-    selection.is_best_choice(result.patches, load.bags, rules.danger_depth_mm)
+    selection.is_best(result.patches, load.bags, rules.danger_depth_mm)
   }
 
   claim if succeeds {

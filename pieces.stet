@@ -74,7 +74,7 @@ pub spec fn are_pieces(pieces: [Patch], whole: [Patch], job: Job) -> Bool {
   }
 }
 
-// Whether the pieces take in every dip, say whether they're split, and leave dips that are side by
+// Whether the pieces cover every dip, say whether they're split, and leave dips that are side by
 // side in one piece.
 pub spec fn is_listing(pieces: [Patch], whole: [Patch], job: Job) -> Bool {
   are_pieces(pieces, whole, job)
@@ -122,7 +122,7 @@ pub spec fn Job.stake_at(self, whole: [Patch], side: Side, at: Int) -> Stake {
 }
 
 // Whether `other` leaves a station that `pieces` fills, and whose turn is before this one's.
-pub spec fn gives_up_earlier(
+pub spec fn leaves_earlier_gap(
   other: [Patch],
   pieces: [Patch],
   whole: [Patch],
@@ -139,10 +139,10 @@ pub spec fn gives_up_earlier(
 }
 
 // Whether `other` only fills another dangerous gap by leaving one whose turn is earlier.
-pub spec fn is_behind(other: [Patch], pieces: [Patch], whole: [Patch], job: Job) -> Bool {
+pub spec fn gives_up_earlier(other: [Patch], pieces: [Patch], whole: [Patch], job: Job) -> Bool {
   every side in Side.all, at in 0..job.gaps(side).size {
     if job.is_dangerous(side, at) and selection.fills_instead(other, pieces, side, at) {
-      gives_up_earlier(other, pieces, whole, job, side, at)
+      leaves_earlier_gap(other, pieces, whole, job, side, at)
     }
   }
 }
@@ -150,7 +150,7 @@ pub spec fn is_behind(other: [Patch], pieces: [Patch], whole: [Patch], job: Job)
 pub spec fn takes_turns(pieces: [Patch], whole: [Patch], job: Job) -> Bool {
   every other: [Patch] {
     if are_pieces(other, whole, job) and selection.chosen_bags(other) <= job.load.bags {
-      is_behind(other, pieces, whole, job)
+      gives_up_earlier(other, pieces, whole, job)
     }
   }
 }
@@ -162,7 +162,7 @@ pub fn choose(whole: [Patch], job: Job) -> List<Patch> fails Problem {
 
   claim succeeds and is_listing(result, whole, job)
   claim succeeds and selection.chosen_bags(result) <= job.load.bags and is_best(result, whole, job)
-  claim succeeds and selection.is_best_choice(result, job.load.bags, job.rules.danger_depth_mm)
+  claim succeeds and selection.is_best(result, job.load.bags, job.rules.danger_depth_mm)
   claim succeeds and selection.breaks_ties_right(result, job.rules.danger_depth_mm)
   claim succeeds and takes_turns(result, whole, job)
 

@@ -322,8 +322,7 @@ proof fn pieces_are_useful(list: [Patch], survey: Survey, rules: Rules, load: Lo
 }
 
 proof fn all_that_fit_are_chosen(list: [Patch], bags: Int, danger_mm: i32) {
-  require selection.is_best_choice(list, bags, danger_mm),
-    every patch in list { patch.usefulness > 0 }
+  require selection.is_best(list, bags, danger_mm), every patch in list { patch.usefulness > 0 }
   require list.size <= 1 << 48
 
   claim if list.sum(patch => patch.bags) <= bags {
@@ -414,13 +413,13 @@ spec fn fills_dangerous_gaps(list: [Patch], survey: Survey, rules: Rules) -> Boo
 proof fn dangerous_patches_are_chosen(list: [Patch], rules: Rules, bags: Int) {
   spec danger_mm = rules.danger_depth_mm
 
-  require selection.is_best_choice(list, bags, danger_mm), dangerous_bags(list, rules) <= bags
+  require selection.is_best(list, bags, danger_mm), dangerous_bags(list, rules) <= bags
   require list.size <= 1 << 48
 
   claim every patch in list { patch.is_chosen or not patch.is_dangerous(danger_mm) }
 
   safe = list.map(patch => Patch { ..patch, is_chosen: patch.is_dangerous(danger_mm) })
-  prove selection.is_as_safe(safe, list, danger_mm)
+  prove selection.are_same_patches(list, safe) and selection.is_as_safe(safe, list, danger_mm)
   prove selection.chosen_bags(safe) == dangerous_bags(list, rules)
 }
 

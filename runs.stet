@@ -96,14 +96,23 @@ pub spec fn is_better(items: [Item], a: [Run], b: [Run]) -> Bool {
   }
 }
 
-pub spec fn is_taken(runs: [Run], at: Int) -> Bool {
+pub spec fn is_filled(runs: [Run], at: Int) -> Bool {
   any run in runs { run.is_chosen and run.first <= at <= run.last }
 }
 
-// Whether the chosen runs fit the budget, and take in every required item.
+// Whether `a` fills an item that `b` leaves.
+pub spec fn fills_instead(a: [Run], b: [Run], at: Int) -> Bool {
+  is_filled(a, at) and not is_filled(b, at)
+}
+
+pub spec fn fits(items: [Item], runs: [Run], budget: Int) -> Bool {
+  are_runs(items, runs) and chosen_cost(items, runs) <= budget
+}
+
+// Whether the chosen runs fit the budget, and fill every required item.
 pub spec fn is_allowed(items: [Item], runs: [Run], budget: Int) -> Bool {
-  are_runs(items, runs) and chosen_cost(items, runs) <= budget and every at in 0..items.size {
-    if items[at].is_required { is_taken(runs, at) }
+  fits(items, runs, budget) and every at in 0..items.size {
+    if items[at].is_required { is_filled(runs, at) }
   }
 }
 
@@ -145,7 +154,7 @@ pub spec fn divides_all(items: [Item], runs: [Run]) -> Bool {
     }
 }
 
-// Divides all the items into runs, in order, and chooses the most valuable that fit and take in the
+// Divides all the items into runs, in order, and chooses the most valuable that fit and fill the
 // required items. Of several sets that are worth the same, it takes the cheapest, and then the one
 // with the fewest runs. A run that isn't chosen is as long as it can be.
 pub fn choose(items: [Item], budget: i32) -> List<Run> {
@@ -197,7 +206,7 @@ fn OpenRun.spend_to(self, end: Tally) -> Int {
 fn OpenRun.score_to(self, end: Tally) -> i128 { @score + points(end.value) }
 
 // Whether this run needs less room than the other, or else the same for at least as good a score.
-fn OpenRun.goes_before(self, other: OpenRun) -> Bool {
+fn OpenRun.ranks_before(self, other: OpenRun) -> Bool {
   if @spend != other.spend { return @spend < other.spend }
   if @spare != other.spare { return @spare > other.spare }
   @score >= other.score
@@ -214,7 +223,7 @@ fn begin_runs(open: [OpenRun], best: [Step], first: Size, start: Tally) -> List<
   merged.reserve(open.size + best.size)
   for at, step in best {
     begun = step.begin_run(first, start)
-    while done < open.size and open[done].goes_before(begun) {
+    while done < open.size and open[done].ranks_before(begun) {
       invariant done <= open.size and is_merged_up_to(merged, open, done, best, at, first, start)
 
       add_unless_beaten(edit merged, open[done])
@@ -234,7 +243,7 @@ fn begin_runs(open: [OpenRun], best: [Step], first: Size, start: Tally) -> List<
 }
 
 fn add_unless_beaten(edit open: List<OpenRun>, run: OpenRun) {
-  proved require are_ranked(open), all_go_before(open, run)
+  proved require are_ranked(open), all_rank_before(open, run)
 
   claim are_ranked(open) and is_matched(open, run)
   claim open == old open or open == old open + [run]

@@ -32,7 +32,7 @@ test "values are compared exactly, even if they add up to more than an Int holds
   expect divided([[(10, most - 1)], [(10, most)], [(10, most)]], 2) == "0-0 [1-1] [2-2]"
 }
 
-test "a required item is taken in, by whichever run does the most good" {
+test "a required item is filled, by whichever run does the most good" {
   expect divided([[(5, 1), (5, 2), (5, 7), (5, 7)]], 1, required: [1]) == "0-0 [1-2] 3-3"
   expect divided([[(5, 1), (5, 2), (5, 7), (5, 7)]], 1, required: [0, 1]) == "[0-1] 2-3"
   expect divided([[(10, 4)], [(10, 4)]], 1, required: [1]) == "0-0 [1-1]"

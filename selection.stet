@@ -39,17 +39,19 @@ pub spec fn are_same_patches(a: [Patch], b: [Patch]) -> Bool {
   a.size == b.size and every i in 0..a.size { b[i] == Patch { ..a[i], is_chosen: b[i].is_chosen } }
 }
 
-// Whether `other` is a choice from the same patches, and has every dangerous one that's chosen.
-pub spec fn is_as_safe(other: [Patch], patches: [Patch], danger_mm: i32) -> Bool {
-  are_same_patches(patches, other) and every i in 0..patches.size {
-    if patches[i].is_chosen and patches[i].is_dangerous(danger_mm) { other[i].is_chosen }
+// Whether `a` chooses every dangerous patch that `b` does, going by their positions.
+pub spec fn is_as_safe(a: [Patch], b: [Patch], danger_mm: i32) -> Bool {
+  every i in 0..b.size {
+    if b[i].is_chosen and b[i].is_dangerous(danger_mm) { i < a.size and a[i].is_chosen }
   }
 }
 
 // Whether no other choice that's as safe fits in `bags` and is safer, or more useful.
-pub spec fn is_best_choice(patches: [Patch], bags: Int, danger_mm: i32) -> Bool {
+pub spec fn is_best(patches: [Patch], bags: Int, danger_mm: i32) -> Bool {
   every other: [Patch] {
-    if is_as_safe(other, patches, danger_mm) and chosen_bags(other) <= bags {
+    if are_same_patches(patches, other)
+        and chosen_bags(other) <= bags
+        and is_as_safe(other, patches, danger_mm) {
       is_as_safe(patches, other, danger_mm)
         and chosen_usefulness(other) <= chosen_usefulness(patches)
     }
@@ -60,7 +62,9 @@ pub spec fn is_best_choice(patches: [Patch], bags: Int, danger_mm: i32) -> Bool 
 // earlier one with the same bags and usefulness is left, unless it's dangerous.
 pub spec fn breaks_ties_right(patches: [Patch], danger_mm: i32) -> Bool {
   (every other: [Patch] {
-    if is_as_safe(other, patches, danger_mm) and chosen_bags(other) < chosen_bags(patches) {
+    if are_same_patches(patches, other)
+        and chosen_bags(other) < chosen_bags(patches)
+        and is_as_safe(other, patches, danger_mm) {
       chosen_usefulness(other) < chosen_usefulness(patches)
     }
   }) and prefers_earlier(patches, danger_mm)
@@ -77,22 +81,23 @@ pub spec fn prefers_earlier(patches: [Patch], danger_mm: i32) -> Bool {
   }
 }
 
-// Whether a choice that fits can only have another dangerous patch by leaving one that goes before
-// it.
+// Whether `other` only chooses another dangerous patch by leaving one whose turn is earlier.
+pub spec fn gives_up_earlier(other: [Patch], patches: [Patch], danger_mm: i32) -> Bool {
+  other.size == patches.size and every at in 0..patches.size {
+    if patches[at].is_dangerous(danger_mm) and other[at].is_chosen and not patches[at].is_chosen {
+      any lost in 0..patches.size {
+        patches[lost].is_chosen
+          and not other[lost].is_chosen
+          and turns.goes_before(patches.map(stake_of), lost, at)
+      }
+    }
+  }
+}
+
 pub spec fn takes_turns(patches: [Patch], bags: Int, danger_mm: i32) -> Bool {
   every other: [Patch] {
     if are_same_patches(patches, other) and chosen_bags(other) <= bags {
-      every at in 0..patches.size {
-        if patches[at].is_dangerous(danger_mm)
-            and other[at].is_chosen
-            and not patches[at].is_chosen {
-          any lost in 0..patches.size {
-            patches[lost].is_chosen
-              and not other[lost].is_chosen
-              and turns.goes_before(patches.map(stake_of), lost, at)
-          }
-        }
-      }
+      gives_up_earlier(other, patches, danger_mm)
     }
   }
 }
@@ -107,7 +112,7 @@ pub fn choose(edit patches: [Patch], bags: i32, danger_mm: i32) -> i32 fails Pro
   claim if fails { total_usefulness(old patches) > Int.max_value() }
   claim if succeeds { result == chosen_bags(patches) and result <= bags }
   claim if succeeds {
-    is_best_choice(patches, bags, danger_mm) and breaks_ties_right(patches, danger_mm)
+    is_best(patches, bags, danger_mm) and breaks_ties_right(patches, danger_mm)
   }
 
   claim if succeeds { takes_turns(patches, bags, danger_mm) }

@@ -8,44 +8,37 @@ import ./cover
 import ./runs { Item, Run }
 import ./turns { Stake }
 
-// Whether `a` takes in every required item that `b` does.
-pub spec fn is_as_safe(items: [Item], a: [Run], b: [Run]) -> Bool {
+// Whether `a` fills every required item that `b` does.
+pub spec fn is_as_safe(a: [Run], b: [Run], items: [Item]) -> Bool {
   every at in 0..items.size {
-    if items[at].is_required and runs.is_taken(b, at) { runs.is_taken(a, at) }
+    if items[at].is_required and runs.is_filled(b, at) { runs.is_filled(a, at) }
   }
-}
-
-pub spec fn fits(items: [Item], divided: [Run], budget: Int) -> Bool {
-  runs.are_runs(items, divided) and runs.chosen_cost(items, divided) <= budget
 }
 
 // Whether no other set that's as safe fits the budget and is safer, or better.
 pub spec fn is_best(items: [Item], divided: [Run], budget: Int) -> Bool {
   every other: [Run] {
-    if fits(items, other, budget) and is_as_safe(items, other, divided) {
-      is_as_safe(items, divided, other) and not runs.is_better(items, other, divided)
+    if runs.fits(items, other, budget) and is_as_safe(other, divided, items) {
+      is_as_safe(divided, other, items) and not runs.is_better(items, other, divided)
     }
   }
 }
 
-// Whether a set that fits can only take in another required item by leaving one that goes before
-// it.
-pub spec fn takes_turns(items: [Item], stakes: [Stake], divided: [Run], budget: Int) -> Bool {
-  every other: [Run] {
-    if fits(items, other, budget) {
-      every at in 0..items.size {
-        if items[at].is_required and takes_instead(other, divided, at) {
-          any lost in 0..items.size {
-            takes_instead(divided, other, lost) and turns.goes_before(stakes, lost, at)
-          }
-        }
+// Whether `other` only fills another required item by leaving one whose turn is earlier.
+pub spec fn gives_up_earlier(other: [Run], divided: [Run], items: [Item], stakes: [Stake]) -> Bool {
+  every at in 0..items.size {
+    if items[at].is_required and runs.fills_instead(other, divided, at) {
+      any lost in 0..items.size {
+        runs.fills_instead(divided, other, lost) and turns.goes_before(stakes, lost, at)
       }
     }
   }
 }
 
-pub spec fn takes_instead(a: [Run], b: [Run], at: Int) -> Bool {
-  runs.is_taken(a, at) and not runs.is_taken(b, at)
+pub spec fn takes_turns(items: [Item], stakes: [Stake], divided: [Run], budget: Int) -> Bool {
+  every other: [Run] {
+    if runs.fits(items, other, budget) { gives_up_earlier(other, divided, items, stakes) }
+  }
 }
 
 // Does as `runs.choose` does, but only requires the items that fit in their turns. That's all the
@@ -95,7 +88,7 @@ fn take_turns(items: [Item], stakes: [Stake], budget: i32) -> List<Bool> {
     var tried = copy is_taken
     for next in waiting[..count] { tried[next] = true }
 
-    if cover.fits(items, tried, budget) {
+    if cover.can_fill(items, tried, budget) {
       is_taken = tried
       waiting.remove_range(0, count)
       stride = 2 * count
@@ -103,10 +96,10 @@ fn take_turns(items: [Item], stakes: [Stake], budget: i32) -> List<Bool> {
       stride = count / 2
     } else {
       // This one is passed over, and so is any other that no longer fits, since it never will.
-      does_fit = cover.fits_with_each(items, is_taken, budget)
+      does_fit = cover.can_fill_with_each(items, is_taken, budget)
       kept = those_that_fit(waiting[1..], does_fit)
       prove every other: [Run] {
-        if cover.is_cover(items, is_taken, budget, other) and runs.is_taken(other, waiting[0]) {
+        if cover.is_cover(items, is_taken, budget, other) and runs.is_filled(other, waiting[0]) {
           cover.is_cover(items, tried, budget, other)
         }
       }

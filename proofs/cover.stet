@@ -64,7 +64,7 @@ spec fn is_backward(pass: Pass, items: [Item], is_wanted: [Bool], budget: Int) -
     and every at in 0..items.size { is_backward_at(pass, items, is_wanted, budget, at) }
 }
 
-// No runs take in the wanted items before `count` with fewer bags than the pass found.
+// No runs fill the wanted items before `count` with fewer bags than the pass found.
 proof fn none_before_is_cheaper(
   pass: Pass,
   items: [Item],
@@ -76,7 +76,7 @@ proof fn none_before_is_cheaper(
   require is_forward(pass, items, is_wanted, budget), runs.are_runs(items, divided)
   require 0 <= count <= items.size, every run in divided { run.last < count }
   require every at in 0..count {
-    if is_wanted[at] { runs.is_taken(divided, at) }
+    if is_wanted[at] { runs.is_filled(divided, at) }
   }
 
   decreases count + divided.size
@@ -108,7 +108,7 @@ proof fn none_after_is_cheaper(
   require is_backward(pass, items, is_wanted, budget), runs.are_runs(items, divided)
   require 0 <= from <= items.size, every run in divided { run.first >= from }
   require every at in from..items.size {
-    if is_wanted[at] { runs.is_taken(divided, at) }
+    if is_wanted[at] { runs.is_filled(divided, at) }
   }
 
   decreases items.size - from + divided.size
@@ -129,7 +129,7 @@ proof fn none_after_is_cheaper(
   }
 }
 
-// The run at `index` takes in item `at`, and neither it nor those on each side beat the passes.
+// The run at `index` fills item `at`, and neither it nor those on each side beat the passes.
 proof fn none_through_is_cheaper(
   before: Pass,
   after: Pass,
@@ -156,7 +156,7 @@ proof fn none_through_is_cheaper(
       + runs.chosen_cost(items, divided[index + 1..])
 }
 
-// Where the best run that takes in item `at` begins.
+// Where the best run that fills item `at` begins.
 spec fn first_for(pass: Pass, items: [Item], at: Int, tried: Int) -> Size {
   opaque
 
@@ -213,7 +213,7 @@ proof fn found_runs_are_a_cover(
     and every run in found { run.last < count }
   claim runs.chosen_cost(items, found) == pass.fewest[count]
   claim every at in 0..count {
-    if is_wanted[at] { runs.is_taken(found, at) }
+    if is_wanted[at] { runs.is_filled(found, at) }
   }
 
   if count > 0 {

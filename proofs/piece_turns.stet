@@ -31,27 +31,27 @@ proof fn earlier_dip_has_earlier_station(
   require are_pieces_for(other, others, dips, whole, job),
     are_pieces_for(pieces, divided, dips, whole, job)
   require turns.goes_before(stakes_in(dips), lost, dip), dips[dip].span.has(at)
-  require triage.takes_instead(divided, others, lost)
+  require runs.fills_instead(divided, others, lost)
 
   spec side = whole[dips[dip].item.row].side
 
-  claim gives_up_earlier(other, pieces, whole, job, side, at)
+  claim leaves_earlier_gap(other, pieces, whole, job, side, at)
 
   lost_side = whole[dips[lost].item.row].side
   prove job.is_depth(side, dips[dip].span, dips[dip].stake.depth_mm)
   stake_is_of_its_patch(whole, job, dips[dip].item.row, at)
   prove every deepest in dips[lost].span.first..=dips[lost].span.last {
     if job.gaps(lost_side)[deepest] == dips[lost].stake.depth_mm {
-      gives_up_earlier(other, pieces, whole, job, side, at)
+      leaves_earlier_gap(other, pieces, whole, job, side, at)
     }
   } by {
     stake_is_of_its_patch(whole, job, dips[lost].item.row, deepest)
-    filling_is_taking(other, others, dips, whole, job, lost, deepest)
-    filling_is_taking(pieces, divided, dips, whole, job, lost, deepest)
+    filling_agrees(other, others, dips, whole, job, lost, deepest)
+    filling_agrees(pieces, divided, dips, whole, job, lost, deepest)
   }
 }
 
-proof fn runs_behind_are_pieces_behind(
+proof fn runs_in_turn_leave_earlier_gap(
   other: [Patch],
   others: [Run],
   pieces: [Patch],
@@ -68,21 +68,20 @@ proof fn runs_behind_are_pieces_behind(
   require are_pieces_for(other, others, dips, whole, job),
     are_pieces_for(pieces, divided, dips, whole, job)
   require triage.takes_turns(items, stakes_in(dips), divided, job.load.bags),
-    triage.fits(items, others, job.load.bags)
+    runs.fits(items, others, job.load.bags)
   require job.is_dangerous(side, at), selection.fills_instead(other, pieces, side, at)
 
-  claim gives_up_earlier(other, pieces, whole, job, side, at)
+  claim leaves_earlier_gap(other, pieces, whole, job, side, at)
 
   danger_is_in_dip(side, at, job)
   prove any patch in whole { patch.covers(side, at) }
   dip = dip_at(dips, row_at(whole, side, at), at)
   prove job.has_danger(side, dips[dip].span)
-  filling_is_taking(other, others, dips, whole, job, dip, at)
-  filling_is_taking(pieces, divided, dips, whole, job, dip, at)
+  filling_agrees(other, others, dips, whole, job, dip, at)
+  filling_agrees(pieces, divided, dips, whole, job, dip, at)
   prove every lost in 0..dips.size {
-    if triage.takes_instead(divided, others, lost)
-        and turns.goes_before(stakes_in(dips), lost, dip) {
-      gives_up_earlier(other, pieces, whole, job, side, at)
+    if runs.fills_instead(divided, others, lost) and turns.goes_before(stakes_in(dips), lost, dip) {
+      leaves_earlier_gap(other, pieces, whole, job, side, at)
     }
   } by {
     earlier_dip_has_earlier_station(other, others, pieces, divided, dips, whole, job, dip, at, lost)
@@ -108,7 +107,7 @@ proof fn runs_in_turn_are_pieces_in_turn(
 
   prove every other: [Patch] {
     if are_pieces(other, whole, job) and selection.chosen_bags(other) <= job.load.bags {
-      is_behind(other, pieces, whole, job)
+      gives_up_earlier(other, pieces, whole, job)
     }
   } by {
     others = other.map(piece => run_for(piece, dips, whole))
@@ -116,10 +115,10 @@ proof fn runs_in_turn_are_pieces_in_turn(
     all_figures_agree(other, others, dips, whole, job)
     prove every side in Side.all, at in 0..job.gaps(side).size {
       if job.is_dangerous(side, at) and selection.fills_instead(other, pieces, side, at) {
-        gives_up_earlier(other, pieces, whole, job, side, at)
+        leaves_earlier_gap(other, pieces, whole, job, side, at)
       }
     } by {
-      runs_behind_are_pieces_behind(other, others, pieces, divided, dips, whole, job, side, at)
+      runs_in_turn_leave_earlier_gap(other, others, pieces, divided, dips, whole, job, side, at)
     }
   }
 }
@@ -147,14 +146,14 @@ proof fn earlier_patch_has_earlier_station(
 
   spec side = whole[row].side
 
-  claim gives_up_earlier(other, whole, whole, job, side, at)
+  claim leaves_earlier_gap(other, whole, whole, job, side, at)
 
   lost_side = whole[lost].side
   patch_has_its_depth(whole[row], job)
   patch_has_its_depth(whole[lost], job)
   prove every deepest in whole[lost].first..=whole[lost].last {
     if job.gaps(lost_side)[deepest] == whole[lost].depth_mm {
-      gives_up_earlier(other, whole, whole, job, side, at)
+      leaves_earlier_gap(other, whole, whole, job, side, at)
     }
   } by {
     stake_is_of_its_patch(whole, job, lost, deepest)
@@ -162,17 +161,17 @@ proof fn earlier_patch_has_earlier_station(
   }
 }
 
-pub proof fn other_patches_are_behind(other: [Patch], whole: [Patch], job: Job) {
+pub proof fn other_patches_give_up_earlier(other: [Patch], whole: [Patch], job: Job) {
   require are_whole(whole, job),
     selection.takes_turns(whole, job.load.bags, job.rules.danger_depth_mm)
   require selection.are_same_patches(whole, other), selection.chosen_bags(other) <= job.load.bags
   require other.size <= 1 << 48
 
-  claim is_behind(other, whole, whole, job)
+  claim gives_up_earlier(other, whole, whole, job)
 
   prove every side in Side.all, at in 0..job.gaps(side).size {
     if job.is_dangerous(side, at) and selection.fills_instead(other, whole, side, at) {
-      gives_up_earlier(other, whole, whole, job, side, at)
+      leaves_earlier_gap(other, whole, whole, job, side, at)
     }
   } by {
     row = row_at(whole, side, at)
@@ -180,7 +179,7 @@ pub proof fn other_patches_are_behind(other: [Patch], whole: [Patch], job: Job) 
       if whole[lost].is_chosen
           and not other[lost].is_chosen
           and turns.goes_before(whole.map(selection.stake_of), lost, row) {
-        gives_up_earlier(other, whole, whole, job, side, at)
+        leaves_earlier_gap(other, whole, whole, job, side, at)
       }
     } by {
       earlier_patch_has_earlier_station(other, whole, job, row, at, lost)

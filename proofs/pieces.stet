@@ -411,7 +411,7 @@ proof fn danger_is_in_dip(side: Side, at: Int, job: Job) {
   claim job.is_in_dip(side, at)
 }
 
-proof fn filling_is_taking(
+proof fn filling_agrees(
   pieces: [Patch],
   divided: [Run],
   dips: [Dip],
@@ -427,7 +427,7 @@ proof fn filling_is_taking(
 
   spec side = whole[dips[dip].item.row].side
 
-  claim selection.is_filled(pieces, side, at) == runs.is_taken(divided, dip)
+  claim selection.is_filled(pieces, side, at) == runs.is_filled(divided, dip)
 }
 
 proof fn safety_agrees(
@@ -444,20 +444,20 @@ proof fn safety_agrees(
 
   spec items = items_in(dips)
 
-  claim is_as_safe(a, b, job) == triage.is_as_safe(items, a_runs, b_runs)
+  claim is_as_safe(a, b, job) == triage.is_as_safe(a_runs, b_runs, items)
 
   if is_as_safe(a, b, job) {
     prove every dip in 0..dips.size {
-      if items[dip].is_required and runs.is_taken(b_runs, dip) { runs.is_taken(a_runs, dip) }
+      if items[dip].is_required and runs.is_filled(b_runs, dip) { runs.is_filled(a_runs, dip) }
     } by {
       side = whole[dips[dip].item.row].side
       at = danger_in(side, dips[dip].span, job)
-      filling_is_taking(a, a_runs, dips, whole, job, dip, at)
-      filling_is_taking(b, b_runs, dips, whole, job, dip, at)
+      filling_agrees(a, a_runs, dips, whole, job, dip, at)
+      filling_agrees(b, b_runs, dips, whole, job, dip, at)
     }
   }
 
-  if triage.is_as_safe(items, a_runs, b_runs) {
+  if triage.is_as_safe(a_runs, b_runs, items) {
     prove every side in Side.all, at in 0..job.gaps(side).size {
       if job.is_dangerous(side, at) and selection.is_filled(b, side, at) {
         selection.is_filled(a, side, at)
@@ -468,7 +468,7 @@ proof fn safety_agrees(
       prove any patch in whole { patch.covers(side, at) }
       dip = dip_at(dips, row, at)
       prove job.has_danger(side, dips[dip].span)
-      filling_is_taking(a, a_runs, dips, whole, job, dip, at)
+      filling_agrees(a, a_runs, dips, whole, job, dip, at)
     }
   }
 }
@@ -542,7 +542,7 @@ proof fn best_pieces_are_best_choice(pieces: [Patch], whole: [Patch], job: Job) 
     selection.prefers_earlier(pieces, job.rules.danger_depth_mm)
   require selection.chosen_bags(pieces) <= job.load.bags
 
-  claim selection.is_best_choice(pieces, job.load.bags, job.rules.danger_depth_mm)
+  claim selection.is_best(pieces, job.load.bags, job.rules.danger_depth_mm)
   claim selection.breaks_ties_right(pieces, job.rules.danger_depth_mm)
 
   prove every other: [Patch] {

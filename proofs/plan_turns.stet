@@ -54,18 +54,12 @@ proof fn stakes_agree(whole: [Patch], survey: Survey, job: Job) {
   }
 }
 
-proof fn being_behind_gives_up_earlier(
-  other: [Patch],
-  list: [Patch],
-  whole: [Patch],
-  survey: Survey,
-  job: Job,
-) {
+proof fn giving_up_agrees(other: [Patch], list: [Patch], whole: [Patch], survey: Survey, job: Job) {
   require is_job_for(job, survey),
     are_needed(whole, survey, job.rules),
     pieces.are_whole(whole, job)
   require pieces.are_pieces(other, whole, job), pieces.are_pieces(list, whole, job)
-  require pieces.is_behind(other, list, whole, job)
+  require pieces.gives_up_earlier(other, list, whole, job)
 
   claim gives_up_earlier(other, list, survey, job.rules)
 
@@ -113,11 +107,11 @@ proof fn listing_takes_turns(made: Plan, whole: [Patch], survey: Survey, rules: 
       if rules.may_split {
         pieces_agree(other, whole, survey, job)
       } else {
-        pieces.other_patches_are_behind(other, whole, job)
+        pieces.other_patches_give_up_earlier(other, whole, job)
       }
 
       prove pieces.are_pieces(other, whole, job)
-      being_behind_gives_up_earlier(other, made.patches, whole, survey, job)
+      giving_up_agrees(other, made.patches, whole, survey, job)
     }
   } else {
     prove every side in Side.all, at in 0..survey.left.size {

@@ -11,7 +11,7 @@ spec fn score_of(items: [Item], runs: [Run]) -> Int {
   chosen_value(items, runs) * points_per_value - chosen_count(runs)
 }
 
-spec fn fits(items: [Item], first: Int, last: Int, spend: Int) -> Bool {
+spec fn can_afford(items: [Item], first: Int, last: Int, spend: Int) -> Bool {
   is_run(items, first, last) and 1 <= cost(items, first, last) <= spend
 }
 
@@ -36,7 +36,7 @@ spec fn most_leaving(items: [Item], last: Int, spend: Int) -> Int {
   if is_required(items, last) { 0 } else { most(items, last, spend) }
 }
 
-// The same as `most`, if a run that takes in the last item has to begin at one of the first
+// The same as `most`, if a run that fills the last item has to begin at one of the first
 // `tried`.
 spec fn most_trying(items: [Item], count: Int, tried: Int, spend: Int) -> Int {
   decreases (max(count, 0), max(tried, 0))
@@ -48,7 +48,7 @@ spec fn most_trying(items: [Item], count: Int, tried: Int, spend: Int) -> Int {
   if tried <= 0 { return most_trying(items, count - 1, count - 1, spend) }
   (first, last) = (tried - 1, count - 1)
   without = most_trying(items, count, first, spend)
-  if not fits(items, first, last, spend) { return without }
+  if not can_afford(items, first, last, spend) { return without }
   before = most_trying(items, first, first, spend - cost(items, first, last))
   max(without, before + gain(items, first, last))
 }
@@ -64,13 +64,13 @@ proof fn most_is_best_ending(items: [Item], last: Int, spend: Int) {
 
   claim most_leaving(items, last, spend) <= most(items, last + 1, spend)
   claim every first in 0..=last {
-    if fits(items, first, last, spend) {
+    if can_afford(items, first, last, spend) {
       most_ending(items, first, last, spend) <= most(items, last + 1, spend)
     }
   }
 
   claim most(items, last + 1, spend) == most_leaving(items, last, spend) or any first in 0..=last {
-    fits(items, first, last, spend)
+    can_afford(items, first, last, spend)
       and most_ending(items, first, last, spend) == most(items, last + 1, spend)
   }
 
@@ -85,11 +85,11 @@ proof fn trying_finds_best_ending(items: [Item], last: Int, tried: Int, spend: I
 
   claim most_leaving(items, last, spend) <= found
   claim every first in 0..tried {
-    if fits(items, first, last, spend) { most_ending(items, first, last, spend) <= found }
+    if can_afford(items, first, last, spend) { most_ending(items, first, last, spend) <= found }
   }
 
   claim found == most_leaving(items, last, spend) or any first in 0..tried {
-    fits(items, first, last, spend) and most_ending(items, first, last, spend) == found
+    can_afford(items, first, last, spend) and most_ending(items, first, last, spend) == found
   }
 
   if tried > 0 { trying_finds_best_ending(items, last, tried - 1, spend) }
@@ -137,7 +137,7 @@ proof fn more_items_buy_no_less(items: [Item], fewer: Int, more: Int, spend: Int
 proof fn nothing_beats_most(items: [Item], runs: [Run], count: Int, spend: Int) {
   require are_rows(items), are_runs(items, runs), count >= 0, every run in runs { run.last < count }
   require every at in 0..count {
-    if is_required(items, at) { is_taken(runs, at) }
+    if is_required(items, at) { is_filled(runs, at) }
   }
 
   decreases runs.size
@@ -164,7 +164,7 @@ proof fn nothing_beats_most(items: [Item], runs: [Run], count: Int, spend: Int) 
   }
 }
 
-// If some set takes in all the required items, so does the best, since it keeps its head start.
+// If some set fills all the required items, so does the best, since it keeps its head start.
 proof fn best_keeps_head_start(items: [Item], budget: i32, spend: Int) {
   require are_rows(items), is_least_for_value(items, budget, spend)
   require any runs: [Run] { is_allowed(items, runs, budget) }
@@ -291,7 +291,7 @@ spec fn needs_no_more(a: OpenRun, spend: Int, spare: Int) -> Bool {
   a.spend < spend or (a.spend == spend and a.spare >= spare)
 }
 
-spec fn all_go_before(open: [OpenRun], run: OpenRun) -> Bool {
+spec fn all_rank_before(open: [OpenRun], run: OpenRun) -> Bool {
   every earlier in open { needs_no_more(earlier, run.spend, run.spare) }
 }
 
@@ -334,8 +334,8 @@ spec fn is_merged_up_to(
   0 <= done <= open.size
     and 0 <= at <= best.size
     and are_ranked(merged)
-    and (done == open.size or all_go_before(merged, open[done]))
-    and (at == best.size or all_go_before(merged, best[at].begin_run(first, start)))
+    and (done == open.size or all_rank_before(merged, open[done]))
+    and (at == best.size or all_rank_before(merged, best[at].begin_run(first, start)))
     and (every i in 0..done { is_matched(merged, open[i]) })
     and (every i in 0..at { is_matched(merged, best[i].begin_run(first, start)) })
     and every run in merged {
@@ -369,7 +369,9 @@ spec fn are_open(open: [OpenRun], items: [Item], last: Int, budget: Int) -> Bool
   are_ranked(open)
     and (every run in open { is_real(run, items, last) })
     and every first in 0..=last, before in 0..=budget {
-      if fits(items, first, last, budget - before) { has_stand_in(open, items, first, before) }
+      if can_afford(items, first, last, budget - before) {
+        has_stand_in(open, items, first, before)
+      }
     }
 }
 
@@ -399,18 +401,18 @@ proof fn begun_runs_are_open(
   }
 
   prove every first in 0..at, before in 0..=budget {
-    if fits(items, first, at, budget - before) { has_stand_in(merged, items, first, before) }
+    if can_afford(items, first, at, budget - before) { has_stand_in(merged, items, first, before) }
   } by {
-    prove is_run(items, at - 1, at) and fits(items, first, at - 1, budget - before)
+    prove is_run(items, at - 1, at) and can_afford(items, first, at - 1, budget - before)
     prove has_stand_in(kept, items, first, before)
   }
 }
 
 // The endings.
 
-// Whether the best use of `spend` has to take in item `last`, and can do so by this run.
+// Whether the best use of `spend` has to fill item `last`, and can do so by this run.
 spec fn is_ending(items: [Item], first: Int, last: Int, spend: Int) -> Bool {
-  fits(items, first, last, spend)
+  can_afford(items, first, last, spend)
     and most(items, last + 1, spend) == most_ending(items, first, last, spend)
     and most(items, last + 1, spend) > most_leaving(items, last, spend)
 }

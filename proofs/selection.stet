@@ -130,7 +130,7 @@ proof fn rounds_make_best_choice(
   require knapsack.is_cheapest(others, second), knapsack.prefers_earlier(others, second)
 
   claim chosen_bags(patches) <= bags and takes_turns(patches, bags, danger_mm)
-  claim is_best_choice(patches, bags, danger_mm) and breaks_ties_right(patches, danger_mm)
+  claim is_best(patches, bags, danger_mm) and breaks_ties_right(patches, danger_mm)
 
   totals_agree(patches, is_dangerous, items, first, others, second)
   prove every other: [Patch] {
@@ -148,7 +148,9 @@ proof fn rounds_make_best_choice(
   }
 
   prove every other: [Patch] {
-    if is_as_safe(other, patches, danger_mm) and chosen_bags(other) <= bags {
+    if are_same_patches(patches, other)
+        and chosen_bags(other) <= bags
+        and is_as_safe(other, patches, danger_mm) {
       is_as_safe(patches, other, danger_mm)
         and chosen_usefulness(other) <= chosen_usefulness(patches)
         and if chosen_bags(other) < chosen_bags(patches) {

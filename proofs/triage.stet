@@ -2,7 +2,7 @@
 
 part of triage
 
-// Whether no runs that fit can take in item `at` along with the taken items that go before it.
+// Whether no runs that fit can fill item `at` along with the taken items that go before it.
 spec fn is_passed_over(
   items: [Item],
   stakes: [Stake],
@@ -11,9 +11,9 @@ spec fn is_passed_over(
   at: Int,
 ) -> Bool {
   every other: [Run] {
-    if fits(items, other, budget) and runs.is_taken(other, at) {
+    if runs.fits(items, other, budget) and runs.is_filled(other, at) {
       any lost in 0..is_taken.size {
-        is_taken[lost] and turns.goes_before(stakes, lost, at) and not runs.is_taken(other, lost)
+        is_taken[lost] and turns.goes_before(stakes, lost, at) and not runs.is_filled(other, lost)
       }
     }
   }
@@ -53,7 +53,7 @@ proof fn passing_over_settles(
   require every at in kept { waiting.has(at) }
   require every at in waiting {
     kept.has(at) or every other: [Run] {
-      not (cover.is_cover(items, is_taken, budget, other) and runs.is_taken(other, at))
+      not (cover.is_cover(items, is_taken, budget, other) and runs.is_filled(other, at))
     }
   }
 
@@ -102,8 +102,8 @@ proof fn turns_make_best_runs(
 
   figures_agree(items, is_taken, eased, divided)
   prove every other: [Run] {
-    if fits(items, other, budget) and is_as_safe(items, other, divided) {
-      is_as_safe(items, divided, other) and not runs.is_better(items, other, divided)
+    if runs.fits(items, other, budget) and is_as_safe(other, divided, items) {
+      is_as_safe(divided, other, items) and not runs.is_better(items, other, divided)
     }
   } by {
     figures_agree(items, is_taken, eased, other)
