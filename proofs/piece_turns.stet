@@ -76,7 +76,7 @@ proof fn runs_in_turn_leave_earlier_gap(
   danger_is_in_dip(side, at, job)
   prove any patch in whole { patch.covers(side, at) }
   dip = dip_at(dips, row_at(whole, side, at), at)
-  prove job.has_danger(side, dips[dip].span)
+  prove job.is_depth(side, dips[dip].span, dips[dip].stake.depth_mm)
   filling_agrees(other, others, dips, whole, job, dip, at)
   filling_agrees(pieces, divided, dips, whole, job, dip, at)
   prove every lost in 0..dips.size {

@@ -42,7 +42,7 @@ spec fn is_dip_for(dip: Dip, span: Span, patch: Patch, row: Int, job: Job) -> Bo
     and dip.span.last == patch.first + span.last
     and is_tally(dip.item.start, under[..span.first], job)
     and is_tally(dip.item.end, under[..span.last + 1], job)
-    and dip.item.is_required == has_danger(under[span.first..span.last + 1], job)
+    and dip.item.is_required == patches.is_dangerous(dip.stake.depth_mm, job.rules.danger_depth_mm)
     and is_depth(dip.stake.depth_mm, under[span.first..span.last + 1])
     and dip.stake.usefulness == patch.usefulness
 }
@@ -61,25 +61,13 @@ spec fn Job.is_depth(self, side: Side, span: Span, depth_mm: u32) -> Bool {
     and every at in span.first..=span.last { @gaps(side)[at] <= depth_mm }
 }
 
-spec fn has_danger(gaps: [u32], job: Job) -> Bool {
-  opaque
-
-  any gap in gaps { patches.is_dangerous(gap, job.rules.danger_depth_mm) }
-}
-
-spec fn Job.has_danger(self, side: Side, span: Span) -> Bool {
-  opaque
-
-  any at in span.first..=span.last { @is_dangerous(side, at) }
-}
-
 spec fn is_dip_under(dip: Dip, patch: Patch, job: Job) -> Bool {
   patch.first <= dip.span.first <= dip.span.last <= patch.last
     and job.has_dip_edges(patch.side, dip.span)
     and (every at in dip.span.first..=dip.span.last { job.is_in_dip(patch.side, at) })
     and is_tally(dip.item.start, job.between(patch.side, patch.first, dip.span.first), job)
     and is_tally(dip.item.end, job.between(patch.side, patch.first, dip.span.last + 1), job)
-    and dip.item.is_required == job.has_danger(patch.side, dip.span)
+    and dip.item.is_required == patches.is_dangerous(dip.stake.depth_mm, job.rules.danger_depth_mm)
     and job.is_depth(patch.side, dip.span, dip.stake.depth_mm)
     and dip.stake.usefulness == patch.usefulness
 }
@@ -143,12 +131,6 @@ proof fn found_dips_are_under(dips: [Dip], found: [Span], patch: Patch, row: Int
   }
 
   prove every i in 0..dips.size {
-    dips[i].item.is_required == job.has_danger(patch.side, dips[i].span)
-  } by {
-    danger_is_on_track(patch, found[i], dips[i].span, job)
-  }
-
-  prove every i in 0..dips.size {
     job.is_depth(patch.side, dips[i].span, dips[i].stake.depth_mm)
   } by {
     depth_is_on_track(patch, found[i], dips[i].span, job, dips[i].stake.depth_mm)
@@ -162,15 +144,6 @@ proof fn depth_is_on_track(patch: Patch, span: Span, on_track: Span, job: Job, d
   require on_track.first == patch.first + span.first, on_track.last == patch.first + span.last
 
   claim job.is_depth(patch.side, on_track, depth_mm)
-}
-
-proof fn danger_is_on_track(patch: Patch, span: Span, on_track: Span, job: Job) {
-  spec under = job.between(patch.side, patch.first, patch.last + 1)
-
-  require span.first <= span.last < under.size
-  require on_track.first == patch.first + span.first, on_track.last == patch.first + span.last
-
-  claim has_danger(under[span.first..span.last + 1], job) == job.has_danger(patch.side, on_track)
 }
 
 // A run's figures.
@@ -451,9 +424,13 @@ proof fn safety_agrees(
       if items[dip].is_required and runs.is_filled(b_runs, dip) { runs.is_filled(a_runs, dip) }
     } by {
       side = whole[dips[dip].item.row].side
-      at = danger_in(side, dips[dip].span, job)
-      filling_agrees(a, a_runs, dips, whole, job, dip, at)
-      filling_agrees(b, b_runs, dips, whole, job, dip, at)
+      prove job.is_depth(side, dips[dip].span, dips[dip].stake.depth_mm)
+      prove every at in dips[dip].span.first..=dips[dip].span.last {
+        if job.is_dangerous(side, at) { runs.is_filled(a_runs, dip) }
+      } by {
+        filling_agrees(a, a_runs, dips, whole, job, dip, at)
+        filling_agrees(b, b_runs, dips, whole, job, dip, at)
+      }
     }
   }
 
@@ -467,7 +444,7 @@ proof fn safety_agrees(
       row = row_at(whole, side, at)
       prove any patch in whole { patch.covers(side, at) }
       dip = dip_at(dips, row, at)
-      prove job.has_danger(side, dips[dip].span)
+      prove job.is_depth(side, dips[dip].span, dips[dip].stake.depth_mm)
       filling_agrees(a, a_runs, dips, whole, job, dip, at)
     }
   }
@@ -481,17 +458,6 @@ spec fn row_at(whole: [Patch], side: Side, at: Int) -> Int {
   }
 
   whole.find_where(patch => patch.covers(side, at)) else 0
-}
-
-spec fn danger_in(side: Side, span: Span, job: Job) -> Int {
-  opaque
-
-  decreases max(span.last - span.first, 0)
-
-  claim if job.has_danger(side, span) { span.has(result) and job.is_dangerous(side, result) }
-
-  if span.first >= span.last or job.is_dangerous(side, span.first) { return span.first }
-  danger_in(side, Span { ..span, first: span.first + 1 }, job)
 }
 
 proof fn best_runs_are_best_pieces(
@@ -568,9 +534,7 @@ proof fn listed_safety_agrees(a: [Patch], b: [Patch], job: Job) {
 
   claim selection.is_as_safe(a, b, danger_mm) == is_as_safe(a, b, job)
 
-  prove every i in 0..b.size {
-    b[i].is_dangerous(danger_mm) == job.has_danger(b[i].side, b[i].span())
-  }
+  prove every piece in b { job.is_depth(piece.side, piece.span(), piece.depth_mm) }
 }
 
 // Patches that aren't split.
