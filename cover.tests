@@ -20,19 +20,19 @@ test "with no bag to spare, only the neighbors that fit in the last one can be a
     == [false, true, true, true, false, false]
 }
 
-// Tries every way to fill the wanted items from `first` on.
-fn fewest_bags(items: [Item], is_wanted: [Bool], first: Size) -> Int {
+// Tries every way to fill the required items from `first` on.
+fn fewest_bags(items: [Item], is_required: [Bool], first: Size) -> Int {
   if first == items.size { return 0 }
-  var fewest = if is_wanted[first] {
+  var fewest = if is_required[first] {
     Int.max_value()
   } else {
-    fewest_bags(items, is_wanted, first + 1)
+    fewest_bags(items, is_required, first + 1)
   }
 
   for last in first..items.size {
     if items[last].row != items[first].row { break }
     bags = bags_for(items[first], items[last])
-    fewest = min(fewest, bags + fewest_bags(items, is_wanted, last + 1))
+    fewest = min(fewest, bags + fewest_bags(items, is_required, last + 1))
   }
 
   fewest
@@ -46,13 +46,13 @@ test "the answers are those of trying every way" (seed: u64) {
   }
 
   items = items_sized(rows)
-  is_wanted = items.map(_ => rng.below(3) == 0)
-  needed = fewest_bags(items, is_wanted, 0)
+  is_required = items.map(_ => rng.below(3) == 0)
+  needed = fewest_bags(items, is_required, 0)
   budget = i32(max(needed + each(-1, 0, 1), 0))
-  expect can_fill(items, is_wanted, budget) == (needed <= budget)
+  expect can_fill(items, is_required, budget) == (needed <= budget)
 
-  for at, does_fit in can_fill_with_each(items, is_wanted, budget) {
-    var more = copy is_wanted
+  for at, does_fit in can_fill_with_each(items, is_required, budget) {
+    var more = copy is_required
     more[at] = true
     expect does_fit == (fewest_bags(items, more, 0) <= budget)
   }

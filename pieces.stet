@@ -18,8 +18,7 @@ import ./turns { Stake }
 // `station_mm2`.
 pub data Job { left_gaps: [u32], right_gaps: [u32], station_mm2: Amount, rules: Rules, load: Load }
 
-// The item's row is the position of the dip's patch in the list, and it's required if the dip is
-// dangerous.
+// The item's row is the position of the dip's patch in the list.
 data Dip { span: Span, item: Item, stake: Stake }
 
 pub fn Job.gaps(self, side: Side) -> [u32] {
@@ -168,7 +167,10 @@ pub fn choose(whole: [Patch], job: Job) -> List<Patch> fails Problem {
 
   dips = dips_of(whole, job)
   proof dips_are_rows(dips, whole, job)
-  divided = triage.choose(dips.map(dip => dip.item), dips.map(dip => dip.stake), job.load.bags)
+  (items, stakes) = (dips.map(dip => dip.item), dips.map(dip => dip.stake))
+  is_dangerous =
+    stakes.map(stake => patches.is_dangerous(stake.depth_mm, job.rules.danger_depth_mm))
+  divided = triage.choose(items, stakes, is_dangerous, job.load.bags)
 
   var pieces = List<Patch>()
   for run in divided {
@@ -208,9 +210,8 @@ fn dips_under(patch: Patch, row: Size, job: Job) -> List<Dip> {
     end = sums.tally_up_to(span.last + 1, under, job)
     on_track = Span { first: patch.first + span.first, last: patch.first + span.last }
     depth_mm = under[span.first..span.last + 1].max() else panic("a dip has a station")
-    is_required = patches.is_dangerous(depth_mm, job.rules.danger_depth_mm)
     stake = Stake { depth_mm, usefulness: patch.usefulness }
-    dips.push(Dip { span: on_track, item: Item { row, start, end, is_required }, stake })
+    dips.push(Dip { span: on_track, item: Item { row, start, end }, stake })
   }
 
   proof found_dips_are_under(dips, found, patch, row, job)

@@ -17,7 +17,7 @@ import ./knapsack { Amount }
 pub data Tally { bags: Size, rest: Amount, value: Amount }
 
 // `start` is the row's tally just before the item, and `end` is just after it.
-pub data Item { row: Size, start: Tally, end: Tally, is_required: Bool = false }
+pub data Item { row: Size, start: Tally, end: Tally }
 
 // The items from `first` to `last`, including both.
 pub data Run { first: Size, last: Size, is_chosen: Bool }
@@ -110,20 +110,20 @@ pub spec fn fits(items: [Item], runs: [Run], budget: Int) -> Bool {
 }
 
 // Whether the chosen runs fit the budget, and fill every required item.
-pub spec fn is_allowed(items: [Item], runs: [Run], budget: Int) -> Bool {
-  fits(items, runs, budget) and every at in 0..items.size {
-    if items[at].is_required { is_filled(runs, at) }
+pub spec fn is_allowed(items: [Item], is_required: [Bool], runs: [Run], budget: Int) -> Bool {
+  fits(items, runs, budget) and every at in 0..is_required.size {
+    if is_required[at] { is_filled(runs, at) }
   }
 }
 
-pub spec fn is_best(items: [Item], runs: [Run], budget: Int) -> Bool {
+pub spec fn is_best(items: [Item], is_required: [Bool], runs: [Run], budget: Int) -> Bool {
   every other: [Run] {
-    if is_allowed(items, other, budget) { not is_better(items, other, runs) }
+    if is_allowed(items, is_required, other, budget) { not is_better(items, other, runs) }
   }
 }
 
-pub spec fn has_required(items: [Item], first: Int, last: Int) -> Bool {
-  any at in 0..items.size { first <= at <= last and items[at].is_required }
+pub spec fn has_required(is_required: [Bool], first: Int, last: Int) -> Bool {
+  any at in 0..is_required.size { first <= at <= last and is_required[at] }
 }
 
 pub spec fn are_alike(items: [Item], a: Run, b: Run) -> Bool {
@@ -133,10 +133,10 @@ pub spec fn are_alike(items: [Item], a: Run, b: Run) -> Bool {
 
 // Whether no run is chosen while an earlier one that's just like it is left, unless it has a
 // required item.
-pub spec fn prefers_earlier(items: [Item], runs: [Run]) -> Bool {
+pub spec fn prefers_earlier(items: [Item], is_required: [Bool], runs: [Run]) -> Bool {
   every i in 0..runs.size, j in i + 1..runs.size {
     if runs[j].is_chosen and are_alike(items, runs[i], runs[j]) {
-      runs[i].is_chosen or has_required(items, runs[j].first, runs[j].last)
+      runs[i].is_chosen or has_required(is_required, runs[j].first, runs[j].last)
     }
   }
 }
@@ -157,33 +157,34 @@ pub spec fn divides_all(items: [Item], runs: [Run]) -> Bool {
 // Divides all the items into runs, in order, and chooses the most valuable that fit and fill the
 // required items. Of several sets that are worth the same, it takes the cheapest, and then the one
 // with the fewest runs. A run that isn't chosen is as long as it can be.
-pub fn choose(items: [Item], budget: i32) -> List<Run> {
-  proved require budget >= 0, are_rows(items)
-  proved require any runs: [Run] { is_allowed(items, runs, budget) }
+pub fn choose(items: [Item], is_required: [Bool], budget: i32) -> List<Run> {
+  proved require budget >= 0, are_rows(items), is_required.size == items.size
+  proved require any runs: [Run] { is_allowed(items, is_required, runs, budget) }
 
-  claim is_allowed(items, result, budget) and divides_all(items, result)
-  claim is_best(items, result, budget) and prefers_earlier(items, result)
+  claim is_allowed(items, is_required, result, budget) and divides_all(items, result)
+  claim is_best(items, is_required, result, budget) and prefers_earlier(items, is_required, result)
 
   var best: List<Step> = [Step { spend: 0, score: head_start }]
   var open = List<OpenRun>(), endings = List<List<Ending>>()
   for at, item in items {
     // The steps have the most that the items so far can buy, and no run that could still be the
     // best has been dropped.
-    invariant are_steps(best, items, at, budget) and are_open(open, items, at - 1, budget)
+    invariant are_steps(best, items, is_required, at, budget)
+      and are_open(open, items, is_required, at - 1, budget)
 
     spec earlier = open
     if at > 0 and items[at - 1].row != item.row { open.clear() }
     spec kept = open
     open = begin_runs(open, best, at, item.start)
-    proof begun_runs_are_open(items, at, budget, best, earlier, kept, open)
-    endings.push(end_runs(edit open, edit best, items, at, budget))
+    proof begun_runs_are_open(items, is_required, at, budget, best, earlier, kept, open)
+    endings.push(end_runs(edit open, edit best, items, is_required, at, budget))
   }
 
   spend = cheapest_of_best(best)
-  proof cheapest_step_is_least(best, items, budget, spend)
-  proof best_keeps_head_start(items, budget, spend)
-  runs = read_back(items, endings, budget, spend)
-  proof nothing_is_better(items, runs, budget, spend)
+  proof cheapest_step_is_least(best, items, is_required, budget, spend)
+  proof best_keeps_head_start(items, is_required, budget, spend)
+  runs = read_back(items, is_required, endings, budget, spend)
+  proof nothing_is_better(items, is_required, runs, budget, spend)
   runs
 }
 
@@ -260,16 +261,19 @@ fn end_runs(
   edit open: List<OpenRun>,
   edit best: List<Step>,
   items: [Item],
+  is_required: [Bool],
   last: Size,
   budget: i32,
 ) -> List<Ending> {
-  proved require are_rows(items), last < items.size, budget >= 0
-  proved require are_steps(best, items, last, budget), are_open(open, items, last, budget)
+  proved require are_rows(items), last < items.size, is_required.size == items.size, budget >= 0
+  proved require are_steps(best, items, is_required, last, budget),
+    are_open(open, items, is_required, last, budget)
 
-  claim are_steps(best, items, last + 1, budget) and are_open(open, items, last, budget)
-  claim are_endings(result, items, last, budget)
+  claim are_steps(best, items, is_required, last + 1, budget)
+    and are_open(open, items, is_required, last, budget)
+  claim are_endings(result, items, is_required, last, budget)
 
-  (end, is_required) = (items[last].end, items[last].is_required)
+  (end, may_leave) = (items[last].end, not is_required[last])
 
   // `best[whole]` is what `spend` buys without such a run, and it can afford the first `afforded`
   // of them. Each pass covers all the budgets up to where one of the two changes.
@@ -280,7 +284,7 @@ fn end_runs(
     decreases budget + 1 - spend
     invariant if spend <= budget { is_step_for(best, budget, whole, spend) }
     invariant if spend > 0 and afforded < open.size { open[afforded].spend_to(end) >= spend }
-    invariant are_endings(endings, items, last, spend - 1)
+    invariant are_endings(endings, items, is_required, last, spend - 1)
 
     while afforded < open.size and open[afforded].spend_to(end) <= spend {
       invariant afforded <= open.size
@@ -290,9 +294,9 @@ fn end_runs(
     }
 
     whole_end = if whole + 1 < best.size { best[whole + 1].spend } else { Int(budget) + 1 }
-    var next = whole_end, score = if is_required { 0 } else { best[whole].score }
+    var next = whole_end, score = if may_leave { best[whole].score } else { 0 }
     if afforded < open.size { next = min(next, open[afforded].spend_to(end)) }
-    proof afforded_run_is_best(items, last, budget, open, afforded, spend, next, score)
+    proof afforded_run_is_best(items, is_required, last, budget, open, afforded, spend, next, score)
     if afforded > 0 and open[afforded - 1].score_to(end) > score {
       run = open[afforded - 1]
       score = run.score_to(end)
@@ -301,7 +305,15 @@ fn end_runs(
 
     spec before = steps
     if steps.last()?.score != score { steps.push(Step { spend, score }) }
-    proof steps_reach_further(before, steps, items, last + 1, Step { spend, score }, next)
+    proof steps_reach_further(
+      before,
+      steps,
+      items,
+      is_required,
+      last + 1,
+      Step { spend, score },
+      next,
+    )
     if next == whole_end { whole += 1 }
     spend = next
   }
@@ -359,22 +371,31 @@ fn value_in(score: Score) -> i128 { (score + (points_per_value - 1)) / points_pe
 
 // Returns the runs that the best use of `spend` chooses and leaves, working back from the last
 // item.
-fn read_back(items: [Item], endings: [List<Ending>], budget: Int, spend: Size) -> List<Run> {
+fn read_back(
+  items: [Item],
+  is_required: [Bool],
+  endings: [List<Ending>],
+  budget: Int,
+  spend: Size,
+) -> List<Run> {
   proved require are_rows(items), endings.size == items.size, spend <= budget
-  proved require most(items, items.size, spend) > swing(spend)
-  proved require every at in 0..items.size { are_endings(endings[at], items, at, budget) }
+  proved require is_required.size == items.size
+  proved require most(items, is_required, items.size, spend) > swing(spend)
+  proved require every at in 0..items.size {
+    are_endings(endings[at], items, is_required, at, budget)
+  }
 
-  claim is_allowed(items, result, spend)
-  claim divides_all(items, result) and prefers_earlier(items, result)
-  claim head_start + score_of(items, result) == most(items, items.size, spend)
+  claim is_allowed(items, is_required, result, spend)
+  claim divides_all(items, result) and prefers_earlier(items, is_required, result)
+  claim head_start + score_of(items, result) == most(items, is_required, items.size, spend)
 
   var runs = List<Run>(), end = items.size, left = Int(spend)
   while end > 0 {
     decreases end
-    invariant is_read_back(items, runs.reversed(), end, left, spend)
+    invariant is_read_back(items, is_required, runs.reversed(), end, left, spend)
 
-    run = run_ending_at(items, endings, budget, end - 1, left)
-    proof one_more_is_read_back(items, runs.reversed(), end, left, spend, run)
+    run = run_ending_at(items, is_required, endings, budget, end - 1, left)
+    proof one_more_is_read_back(items, is_required, runs.reversed(), end, left, spend, run)
     if run.is_chosen {
       left -= bags_between(items[run.first].start, items[run.last].end)
     }
@@ -389,6 +410,7 @@ fn read_back(items: [Item], endings: [List<Ending>], budget: Int, spend: Size) -
 // Returns the last run in the best use of `spend` on the items up to `last`, chosen or not.
 fn run_ending_at(
   items: [Item],
+  is_required: [Bool],
   endings: [List<Ending>],
   budget: Int,
   last: Size,
@@ -398,10 +420,12 @@ fn run_ending_at(
     last < items.size,
     endings.size == items.size,
     0 <= spend <= budget
-  proved require most(items, last + 1, spend) > 0
-  proved require every at in 0..items.size { are_endings(endings[at], items, at, budget) }
+  proved require most(items, is_required, last + 1, spend) > 0
+  proved require every at in 0..items.size {
+    are_endings(endings[at], items, is_required, at, budget)
+  }
 
-  claim result.last == last and is_last_run(items, result, spend)
+  claim result.last == last and is_last_run(items, is_required, result, spend)
 
   if endings[last].first_where(ending => ending.has(spend)) is some(ending) {
     return Run { first: ending.first, last, is_chosen: true }
@@ -412,8 +436,8 @@ fn run_ending_at(
       and items[first - 1].row == items[last].row
       and not endings[first - 1].any(ending => ending.has(spend)) {
     invariant is_run(items, first, last)
-      and not has_required(items, first, last)
-      and most(items, first, spend) == most(items, last + 1, spend)
+      and not has_required(is_required, first, last)
+      and most(items, is_required, first, spend) == most(items, is_required, last + 1, spend)
 
     first -= 1
   }

@@ -1,9 +1,14 @@
 import random
 import ./tests/rows { bags_for, items_of }
 
+fn flags_at(positions: [Int], count: Size) -> List<Bool> {
+  List.filled_by(count, at => positions.has(at))
+}
+
 // Shows a chosen run in brackets.
 fn divided(rows: [List<(Size, Amount)>], budget: i32, required: [Int] = []) -> Text {
-  shown = choose(items_of(rows, required), budget).map(run => {
+  items = items_of(rows)
+  shown = choose(items, flags_at(required, items.size), budget).map(run => {
     if run.is_chosen { "[{run.first}-{run.last}]" } else { "{run.first}-{run.last}" }
   })
 
@@ -43,12 +48,14 @@ test "a required item is filled, by whichever run does the most good" {
 
 // Returns the value, the negated bags and the negated runs of every set of runs from item `first`
 // on that leaves no required item.
-fn every_score(items: [Item], first: Size) -> List<(Int, Int, Int)> {
+fn every_score(items: [Item], is_required: [Bool], first: Size) -> List<(Int, Int, Int)> {
   if first == items.size { return [(0, 0, 0)] }
-  var scores = if items[first].is_required { [] } else { every_score(items, first + 1) }
+  var scores = if is_required[first] { [] } else { every_score(items, is_required, first + 1) }
   for last in first..items.size {
     if items[last].row != items[first].row { break }
-    for score in every_score(items, last + 1) { scores.push(with_run(score, items, first, last)) }
+    for score in every_score(items, is_required, last + 1) {
+      scores.push(with_run(score, items, first, last))
+    }
   }
 
   scores
@@ -67,14 +74,15 @@ test "the choice is as good as the best of all sets" (seed: u64) {
   }
 
   // The budget is what the required items take, and some to spare.
-  items = items_of(rows, List.filled_by(each(0, 1, 3), _ => rng.below(9)))
-  scores = every_score(items, 0)
+  items = items_of(rows)
+  is_required = flags_at(List.filled_by(each(0, 1, 3), _ => rng.below(9)), items.size)
+  scores = every_score(items, is_required, 0)
   budget = i32(rng.below(8) + (scores.map(other => -other.1).min() else panic("one set takes all")))
 
   var score = (0, 0, 0)
-  for run in choose(items, budget) {
+  for run in choose(items, is_required, budget) {
     if run.is_chosen { score = with_run(score, items, run.first, run.last) }
-    expect run.is_chosen or not items[run.first..run.last + 1].any(item => item.is_required)
+    expect run.is_chosen or not is_required[run.first..run.last + 1].has(true)
   }
 
   expect scores.filter(other => -other.1 <= budget).max() == score

@@ -12,8 +12,6 @@ pub proof fn stake_is_of_its_patch(whole: [Patch], job: Job, row: Int, at: Int) 
     == Stake { depth_mm: job.gaps(side)[at], usefulness: whole[row].usefulness }
 }
 
-spec fn stakes_in(dips: [Dip]) -> [Stake] { dips.map(dip => dip.stake) }
-
 // Station `at` is in `dip`, and `other` leaves dip `lost`, whose turn is earlier.
 proof fn earlier_dip_has_earlier_station(
   other: [Patch],
@@ -67,7 +65,7 @@ proof fn runs_in_turn_leave_earlier_gap(
   require are_whole(whole, job), are_dips(dips, whole, whole.size, job), others.size <= 1 << 48
   require are_pieces_for(other, others, dips, whole, job),
     are_pieces_for(pieces, divided, dips, whole, job)
-  require triage.takes_turns(items, stakes_in(dips), divided, job.load.bags),
+  require triage.takes_turns(items, stakes_in(dips), dangers_in(dips, job), divided, job.load.bags),
     runs.fits(items, others, job.load.bags)
   require job.is_dangerous(side, at), selection.fills_instead(other, pieces, side, at)
 
@@ -101,7 +99,7 @@ proof fn runs_in_turn_are_pieces_in_turn(
   require are_whole(whole, job),
     are_dips(dips, whole, whole.size, job),
     are_pieces_for(pieces, divided, dips, whole, job)
-  require triage.takes_turns(items, stakes_in(dips), divided, job.load.bags)
+  require triage.takes_turns(items, stakes_in(dips), dangers_in(dips, job), divided, job.load.bags)
 
   claim takes_turns(pieces, whole, job)
 

@@ -42,7 +42,6 @@ spec fn is_dip_for(dip: Dip, span: Span, patch: Patch, row: Int, job: Job) -> Bo
     and dip.span.last == patch.first + span.last
     and is_tally(dip.item.start, under[..span.first], job)
     and is_tally(dip.item.end, under[..span.last + 1], job)
-    and dip.item.is_required == patches.is_dangerous(dip.stake.depth_mm, job.rules.danger_depth_mm)
     and is_depth(dip.stake.depth_mm, under[span.first..span.last + 1])
     and dip.stake.usefulness == patch.usefulness
 }
@@ -67,7 +66,6 @@ spec fn is_dip_under(dip: Dip, patch: Patch, job: Job) -> Bool {
     and (every at in dip.span.first..=dip.span.last { job.is_in_dip(patch.side, at) })
     and is_tally(dip.item.start, job.between(patch.side, patch.first, dip.span.first), job)
     and is_tally(dip.item.end, job.between(patch.side, patch.first, dip.span.last + 1), job)
-    and dip.item.is_required == patches.is_dangerous(dip.stake.depth_mm, job.rules.danger_depth_mm)
     and job.is_depth(patch.side, dip.span, dip.stake.depth_mm)
     and dip.stake.usefulness == patch.usefulness
 }
@@ -149,6 +147,13 @@ proof fn depth_is_on_track(patch: Patch, span: Span, on_track: Span, job: Job, d
 // A run's figures.
 
 spec fn items_in(dips: [Dip]) -> [Item] { dips.map(dip => dip.item) }
+
+spec fn stakes_in(dips: [Dip]) -> [Stake] { dips.map(dip => dip.stake) }
+
+// Whether each dip is dangerous.
+spec fn dangers_in(dips: [Dip], job: Job) -> [Bool] {
+  stakes_in(dips).map(stake => patches.is_dangerous(stake.depth_mm, job.rules.danger_depth_mm))
+}
 
 spec fn holds(bags: Int, gaps: [u32], job: Job) -> Bool {
   (bags - 1) * job.bag_mm3() < gaps.sum() * job.station_mm2 <= bags * job.bag_mm3()
@@ -415,13 +420,13 @@ proof fn safety_agrees(
   require are_whole(whole, job), are_dips(dips, whole, whole.size, job)
   require are_pieces_for(a, a_runs, dips, whole, job), are_pieces_for(b, b_runs, dips, whole, job)
 
-  spec items = items_in(dips)
+  spec is_dangerous = dangers_in(dips, job)
 
-  claim is_as_safe(a, b, job) == triage.is_as_safe(a_runs, b_runs, items)
+  claim is_as_safe(a, b, job) == triage.is_as_safe(a_runs, b_runs, is_dangerous)
 
   if is_as_safe(a, b, job) {
     prove every dip in 0..dips.size {
-      if items[dip].is_required and runs.is_filled(b_runs, dip) { runs.is_filled(a_runs, dip) }
+      if is_dangerous[dip] and runs.is_filled(b_runs, dip) { runs.is_filled(a_runs, dip) }
     } by {
       side = whole[dips[dip].item.row].side
       prove job.is_depth(side, dips[dip].span, dips[dip].stake.depth_mm)
@@ -434,7 +439,7 @@ proof fn safety_agrees(
     }
   }
 
-  if triage.is_as_safe(a_runs, b_runs, items) {
+  if triage.is_as_safe(a_runs, b_runs, is_dangerous) {
     prove every side in Side.all, at in 0..job.gaps(side).size {
       if job.is_dangerous(side, at) and selection.is_filled(b, side, at) {
         selection.is_filled(a, side, at)
@@ -473,7 +478,8 @@ proof fn best_runs_are_best_pieces(
   require are_whole(whole, job),
     are_dips(dips, whole, whole.size, job),
     are_pieces_for(pieces, divided, dips, whole, job)
-  require triage.is_best(items, divided, job.load.bags), runs.prefers_earlier(items, divided)
+  require triage.is_best(items, dangers_in(dips, job), divided, job.load.bags),
+    runs.prefers_earlier(items, dangers_in(dips, job), divided)
 
   claim selection.chosen_bags(pieces) == runs.chosen_cost(items, divided)
   claim is_best(pieces, whole, job) and selection.prefers_earlier(pieces, job.rules.danger_depth_mm)
@@ -481,7 +487,7 @@ proof fn best_runs_are_best_pieces(
   all_figures_agree(pieces, divided, dips, whole, job)
   totals_agree(pieces, divided, items)
   prove every i in 0..pieces.size {
-    if runs.has_required(items, divided[i].first, divided[i].last) {
+    if runs.has_required(dangers_in(dips, job), divided[i].first, divided[i].last) {
       pieces[i].is_dangerous(job.rules.danger_depth_mm)
     }
   }

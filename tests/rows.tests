@@ -7,14 +7,14 @@ import ../runs { Item, Tally }
 const bag = 10
 
 // Takes each row as its items' volumes and values. Nothing lies between the items.
-pub fn items_of(rows: [List<(Size, Amount)>], required: [Int] = []) -> List<Item> {
+pub fn items_of(rows: [List<(Size, Amount)>]) -> List<Item> {
   var items = List<Item>()
   for row, pairs in rows {
     var volume = 0, start = Tally { bags: 0, rest: 0, value: 0 }
     for (more, value) in pairs {
       volume += more
       end = Tally { bags: volume / bag, rest: volume % bag, value: start.value + value }
-      items.push(Item { row, start, end, is_required: required.has(items.size) })
+      items.push(Item { row, start, end })
       start = end
     }
   }
