@@ -7,16 +7,12 @@ must not panic
 
 part proofs/cover
 
-import ./runs { Item, Run }
-
-// A place in a row, as whole bags and the rest of another. It's moved away from the run that begins
-// or ends there by the bags that are spent beyond it, so that the run's bags include those.
-data Edge { bags: Int, rest: Int } where -(1 << 57) <= bags <= 1 << 57
+import ./runs { Item, Run, Volume, bags_between }
 
 // What a pass has found. `fewest[at]` is the bags for the required items that it had passed at the
-// boundary before item `at`, or `budget + 1` if that's too many. `edges[at]` is the best place
+// boundary before item `at`, or `budget + 1` if that's too many. `edges[at]` is the best edge
 // behind it for the far end of a run that fills that item.
-data Pass { fewest: List<Size>, edges: List<Edge> }
+data Pass { fewest: List<Size>, edges: List<Volume> }
 
 // Whether the required items can all be filled.
 pub fn can_fill(items: [Item], is_required: [Bool], budget: i32) -> Bool {
@@ -82,7 +78,7 @@ fn forward(items: [Item], is_required: [Bool], budget: i32) -> Pass {
     invariant every done in 0..at { is_forward_at(pass, items, is_required, budget, done) }
 
     var edge = start_of(item, pass.fewest[at])
-    if at > 0 and items[at - 1].row == item.row and edge.is_before(pass.edges[at - 1]) {
+    if at > 0 and items[at - 1].row == item.row and edge.is_below(pass.edges[at - 1]) {
       edge = pass.edges[at - 1]
     }
 
@@ -109,9 +105,7 @@ fn backward(items: [Item], is_required: [Bool], budget: i32) -> Pass {
     }
 
     var edge = end_of(item, pass.fewest[at + 1])
-    if at + 1 < items.size
-        and items[at + 1].row == item.row
-        and pass.edges[at + 1].is_before(edge) {
+    if at + 1 < items.size and items[at + 1].row == item.row and pass.edges[at + 1].is_below(edge) {
       edge = pass.edges[at + 1]
     }
 
@@ -125,21 +119,15 @@ fn backward(items: [Item], is_required: [Bool], budget: i32) -> Pass {
 }
 
 fn blank_pass(count: Size) -> Pass {
-  Pass { fewest: List.filled(count + 1, 0), edges: List.filled(count, Edge { bags: 0, rest: 0 }) }
+  Pass { fewest: List.filled(count + 1, 0), edges: List.filled(count, Volume { bags: 0, rest: 0 }) }
 }
 
-fn start_of(item: Item, spent_before: Size) -> Edge {
-  Edge { bags: item.start.bags - spent_before, rest: item.start.rest }
+// An edge is the volume up to where a run begins or ends. It's moved away from the run by the bags
+// that are spent beyond it, so that the run's bags include those.
+fn start_of(item: Item, spent_before: Size) -> Volume {
+  Volume { ..item.start.volume, bags: item.start.volume.bags - spent_before }
 }
 
-fn end_of(item: Item, spent_after: Size) -> Edge {
-  Edge { bags: item.end.bags + spent_after, rest: item.end.rest }
-}
-
-fn Edge.is_before(self, other: Edge) -> Bool {
-  @bags < other.bags or (@bags == other.bags and @rest < other.rest)
-}
-
-fn bags_between(start: Edge, end: Edge) -> Int {
-  end.bags - start.bags + if end.rest > start.rest { 1 } else { 0 }
+fn end_of(item: Item, spent_after: Size) -> Volume {
+  Volume { ..item.end.volume, bags: item.end.volume.bags + spent_after }
 }

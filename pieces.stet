@@ -7,7 +7,7 @@ part proofs/pieces, proofs/piece_turns
 import ./knapsack { Amount }
 import ./patches { Load, Patch, Rules, cubic_mm_per_ml }
 import ./problem { Problem }
-import ./runs { Item, Run, Tally }
+import ./runs { Item, Run, Tally, Volume }
 import ./selection
 import ./spans { Span }
 import ./survey { Side }
@@ -235,7 +235,8 @@ fn Sums.tally_up_to(edit self, count: Size, under: [u32], job: Job) -> Tally {
 
   @count = count
   (cubic_mm, bag_mm3) = (@total_mm * job.station_mm2, Int(job.load.bag_ml) * cubic_mm_per_ml)
-  Tally { bags: cubic_mm / bag_mm3, rest: cubic_mm % bag_mm3, value: @usefulness }
+  volume = Volume { bags: cubic_mm / bag_mm3, rest: cubic_mm % bag_mm3 }
+  Tally { volume, value: @usefulness }
 }
 
 fn piece_of(patch: Patch, span: Span, is_chosen: Bool, job: Job) -> Patch fails Problem {

@@ -12,9 +12,11 @@ part proofs/runs
 
 import ./knapsack { Amount }
 
-// What a row holds from its beginning up to some point. Its volume is `bags` full bags, and `rest`
-// of another.
-pub data Tally { bags: Size, rest: Amount, value: Amount }
+// `bags` full bags, and `rest` of another. It can be negative, if it's only compared with others.
+pub data Volume { bags: Int, rest: Amount } where -(1 << 57) <= bags <= 1 << 57
+
+// What a row holds from its beginning up to some point.
+pub data Tally { volume: Volume, value: Amount } where 0 <= volume.bags <= 1 << 56
 
 // `start` is the row's tally just before the item, and `end` is just after it.
 pub data Item { row: Size, start: Tally, end: Tally }
@@ -50,7 +52,11 @@ pub spec fn is_run(items: [Item], first: Int, last: Int) -> Bool {
 }
 
 pub spec fn cost(items: [Item], first: Int, last: Int) -> Int {
-  if is_run(items, first, last) { bags_between(items[first].start, items[last].end) } else { 0 }
+  if is_run(items, first, last) {
+    bags_between(items[first].start.volume, items[last].end.volume)
+  } else {
+    0
+  }
 }
 
 pub spec fn worth(items: [Item], first: Int, last: Int) -> Int {
@@ -190,18 +196,22 @@ pub fn choose(items: [Item], is_required: [Bool], budget: i32) -> List<Run> {
 
 fn points(value: Amount) -> i128 { i128(value) * points_per_value }
 
-// The whole bags that it takes to get from one tally to a later one.
-pub fn bags_between(start: Tally, end: Tally) -> Int {
+pub fn Volume.is_below(self, other: Volume) -> Bool {
+  @bags < other.bags or (@bags == other.bags and @rest < other.rest)
+}
+
+// The whole bags that it takes to get from one volume to a later one.
+pub fn bags_between(start: Volume, end: Volume) -> Int {
   end.bags - start.bags + if end.rest > start.rest { 1 } else { 0 }
 }
 
 fn Step.begin_run(self, first: Size, start: Tally) -> OpenRun {
   score = @score - points(start.value) - 1
-  OpenRun { first, spend: @spend - start.bags, spare: start.rest, score }
+  OpenRun { first, spend: @spend - start.volume.bags, spare: start.volume.rest, score }
 }
 
 fn OpenRun.spend_to(self, end: Tally) -> Int {
-  @spend + end.bags + if end.rest > @spare { 1 } else { 0 }
+  @spend + end.volume.bags + if end.volume.rest > @spare { 1 } else { 0 }
 }
 
 fn OpenRun.score_to(self, end: Tally) -> i128 { @score + points(end.value) }
@@ -397,7 +407,7 @@ fn read_back(
     run = run_ending_at(items, is_required, endings, budget, end - 1, left)
     proof one_more_is_read_back(items, is_required, runs.reversed(), end, left, spend, run)
     if run.is_chosen {
-      left -= bags_between(items[run.first].start, items[run.last].end)
+      left -= bags_between(items[run.first].start.volume, items[run.last].end.volume)
     }
 
     runs.push(run)

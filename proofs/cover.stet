@@ -30,7 +30,7 @@ spec fn is_forward_at(
     })
     and every first in 0..=at {
       if items[first].row == items[at].row {
-        not edge.is_before(start_of(items[first], pass.fewest[first]))
+        not edge.is_below(start_of(items[first], pass.fewest[first]))
       }
     }
 }
@@ -57,7 +57,7 @@ spec fn is_backward_at(
     })
     and every last in at..items.size {
       if items[last].row == items[at].row {
-        not end_of(items[last], pass.fewest[last + 1]).is_before(edge)
+        not end_of(items[last], pass.fewest[last + 1]).is_below(edge)
       }
     }
 }

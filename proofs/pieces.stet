@@ -18,8 +18,8 @@ spec fn Sums.are_of(self, under: [u32]) -> Bool {
 spec fn is_tally(tally: Tally, gaps: [u32], job: Job) -> Bool {
   opaque
 
-  tally.bags * job.bag_mm3() + tally.rest == gaps.sum() * job.station_mm2
-    and tally.rest < job.bag_mm3()
+  tally.volume.bags * job.bag_mm3() + tally.volume.rest == gaps.sum() * job.station_mm2
+    and tally.volume.rest < job.bag_mm3()
     and tally.value == patches.sum_of_squares(gaps)
 }
 
@@ -162,7 +162,7 @@ spec fn holds(bags: Int, gaps: [u32], job: Job) -> Bool {
 proof fn tallies_differ_by_gaps(start: Tally, end: Tally, before: [u32], under: [u32], job: Job) {
   require job.is_valid(), is_tally(start, before, job), is_tally(end, before + under, job)
 
-  claim holds(runs.bags_between(start, end), under, job)
+  claim holds(runs.bags_between(start.volume, end.volume), under, job)
   claim end.value - start.value == patches.sum_of_squares(under)
 }
 

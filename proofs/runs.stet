@@ -415,10 +415,10 @@ spec fn is_merged_up_to(
 spec fn is_real(run: OpenRun, items: [Item], is_required: [Bool], last: Int) -> Bool {
   if not is_run(items, run.first, last) { return false }
   start = items[run.first].start
-  run.spare == start.rest
-    and run.spend + start.bags >= 0
+  run.spare == start.volume.rest
+    and run.spend + start.volume.bags >= 0
     and run.score
-      == most(items, is_required, run.first, run.spend + start.bags)
+      == most(items, is_required, run.first, run.spend + start.volume.bags)
         - start.value * points_per_value
         - 1
 }
@@ -432,7 +432,7 @@ spec fn stands_in(
   before: Int,
 ) -> Bool {
   0 <= first < items.size
-    and needs_no_more(run, before - items[first].start.bags, items[first].start.rest)
+    and needs_no_more(run, before - items[first].start.volume.bags, items[first].start.volume.rest)
     and run.score
       >= most(items, is_required, first, before) - items[first].start.value * points_per_value - 1
 }
@@ -574,7 +574,7 @@ proof fn afforded_run_is_best(
         items,
         is_required,
         run.first,
-        run.spend + items[run.first].start.bags,
+        run.spend + items[run.first].start.volume.bags,
         spend - cost(items, run.first, last),
       )
     }

@@ -1,7 +1,7 @@
 // Builds the items for the tests of runs.stet, cover.stet and triage.stet.
 
 import ../knapsack { Amount }
-import ../runs { Item, Tally }
+import ../runs { Item, Tally, Volume }
 
 // A bag holds this much in these tests.
 const bag = 10
@@ -10,10 +10,11 @@ const bag = 10
 pub fn items_of(rows: [List<(Size, Amount)>]) -> List<Item> {
   var items = List<Item>()
   for row, pairs in rows {
-    var volume = 0, start = Tally { bags: 0, rest: 0, value: 0 }
+    var total = 0, start = Tally { volume: Volume { bags: 0, rest: 0 }, value: 0 }
     for (more, value) in pairs {
-      volume += more
-      end = Tally { bags: volume / bag, rest: volume % bag, value: start.value + value }
+      total += more
+      volume = Volume { bags: total / bag, rest: total % bag }
+      end = Tally { volume, value: start.value + value }
       items.push(Item { row, start, end })
       start = end
     }
@@ -24,6 +25,6 @@ pub fn items_of(rows: [List<(Size, Amount)>]) -> List<Item> {
 
 // The bags that a run takes. The slow searches use this, and not the code's `bags_between`.
 pub fn bags_for(first: Item, last: Item) -> Int {
-  volume = (last.end.bags - first.start.bags) * bag + last.end.rest - first.start.rest
-  volume.ceil_div(bag)
+  (start, end) = (first.start.volume, last.end.volume)
+  ((end.bags - start.bags) * bag + end.rest - start.rest).ceil_div(bag)
 }
