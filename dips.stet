@@ -4,11 +4,13 @@ must not panic
 
 part promises, refusals, proofs/dips, proofs/plan_turns
 
+import ./choices
 import ./patches { Load, Patch, Rules }
 import ./pieces { Job }
 import ./problem { Problem }
-import ./selection
+import ./profile
 import ./survey { Side, Survey }
+import ./whole_patches
 
 // Writes the widest gap that the straightedge shows over each station of one track, in millimeters
 // and rounded down. A marked station gets 0.
@@ -72,7 +74,7 @@ export fn plan(survey: Survey, rules: Rules, load: Load) -> Plan fails Problem {
   claim if succeeds { result.leaves_marks_alone(survey) }
   claim if succeeds { result.has_no_overlaps() }
   claim if succeeds {
-    result.bags_used == selection.chosen_bags(result.patches) and result.bags_used <= load.bags
+    result.bags_used == choices.chosen_bags(result.patches) and result.bags_used <= load.bags
   }
 
   claim if succeeds { patches.are_in_order(result.patches) }
@@ -91,11 +93,11 @@ export fn plan(survey: Survey, rules: Rules, load: Load) -> Plan fails Problem {
   claim if succeeds { result.patches_only_dips(survey, rules) }
   claim if succeeds { result.misses_no_dip(survey, rules) }
   claim if succeeds {
-    selection.is_best(result.patches, load.bags, rules.danger_depth_mm)
+    choices.is_best(result.patches, load.bags, rules.danger_depth_mm)
   }
 
   claim if succeeds {
-    selection.breaks_ties_right(result.patches, rules.danger_depth_mm)
+    choices.breaks_ties_right(result.patches, rules.danger_depth_mm)
   }
 
   claim if succeeds and rules.may_split { result.has_best_pieces(survey, rules, load) }
@@ -120,19 +122,19 @@ export fn plan(survey: Survey, rules: Rules, load: Load) -> Plan fails Problem {
   proof same_patches_are_needed(survey, rules, job.rules)
 
   // Whole patches are tried first even if they may be split, so that the same requests are refused.
-  var bags_used = selection.choose(edit found, load.bags, danger_depth_mm)
+  var bags_used = whole_patches.choose(edit found, load.bags, danger_depth_mm)
   spec whole = found
   proof needed_patches_are_whole(whole, survey, job)
   if rules.may_split and found.any(patch => not patch.is_chosen) {
     found = pieces.choose(found, job)
-    bags_used = selection.bags_used(found)
+    bags_used = choices.bags_used(found)
   } else {
     proof pieces.whole_patches_are_a_listing(whole, job)
     proof pieces.filling_all_takes_turns(whole, job)
   }
 
-  left = selection.profile(found, :left, survey.left, left_gaps)
-  right = selection.profile(found, :right, survey.right, right_gaps)
+  left = profile.proposed_heights(found, :left, survey.left, left_gaps)
+  right = profile.proposed_heights(found, :right, survey.right, right_gaps)
   made = Plan { patches: found, bags_used, left, right }
   proof listing_keeps_promises(made, whole, survey, job)
   proof same_promises_are_kept(made, survey, rules, job)

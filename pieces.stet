@@ -4,15 +4,16 @@ must not panic
 
 part proofs/pieces, proofs/piece_turns
 
+import ./choices
 import ./knapsack { Amount }
 import ./patches { Load, Patch, Rules, cubic_mm_per_ml }
 import ./problem { Problem }
 import ./runs { Item, Run, Tally, Volume }
-import ./selection
 import ./spans { Span }
 import ./survey { Side }
 import ./triage
 import ./turns { Stake }
+import ./whole_patches
 
 // What the patches were found from. Each station stands for a piece of road whose area is
 // `station_mm2`.
@@ -97,8 +98,8 @@ pub spec fn Job.is_dangerous(self, side: Side, at: Int) -> Bool {
 // Whether `a` fills every dangerous gap that `b` does.
 pub spec fn is_as_safe(a: [Patch], b: [Patch], job: Job) -> Bool {
   every side in Side.all, at in 0..job.gaps(side).size {
-    if job.is_dangerous(side, at) and selection.is_filled(b, side, at) {
-      selection.is_filled(a, side, at)
+    if job.is_dangerous(side, at) and choices.is_filled(b, side, at) {
+      choices.is_filled(a, side, at)
     }
   }
 }
@@ -107,9 +108,9 @@ pub spec fn is_as_safe(a: [Patch], b: [Patch], job: Job) -> Bool {
 pub spec fn is_best(pieces: [Patch], whole: [Patch], job: Job) -> Bool {
   every other: [Patch] {
     if are_pieces(other, whole, job)
-        and selection.chosen_bags(other) <= job.load.bags
+        and choices.chosen_bags(other) <= job.load.bags
         and is_as_safe(other, pieces, job) {
-      is_as_safe(pieces, other, job) and not selection.is_better(other, pieces)
+      is_as_safe(pieces, other, job) and not choices.is_better(other, pieces)
     }
   }
 }
@@ -132,7 +133,7 @@ pub spec fn leaves_earlier_gap(
   any lost_side in Side.all, lost in 0..job.gaps(lost_side).size {
     (theirs, own) = (job.stake_at(whole, lost_side, lost), job.stake_at(whole, side, at))
     is_listed_first = if lost_side == side { lost < at } else { lost_side is :left }
-    selection.fills_instead(pieces, other, lost_side, lost)
+    choices.fills_instead(pieces, other, lost_side, lost)
       and (theirs.is_above(own) or (theirs == own and is_listed_first))
   }
 }
@@ -140,7 +141,7 @@ pub spec fn leaves_earlier_gap(
 // Whether `other` only fills another dangerous gap by leaving one whose turn is earlier.
 pub spec fn gives_up_earlier(other: [Patch], pieces: [Patch], whole: [Patch], job: Job) -> Bool {
   every side in Side.all, at in 0..job.gaps(side).size {
-    if job.is_dangerous(side, at) and selection.fills_instead(other, pieces, side, at) {
+    if job.is_dangerous(side, at) and choices.fills_instead(other, pieces, side, at) {
       leaves_earlier_gap(other, pieces, whole, job, side, at)
     }
   }
@@ -148,7 +149,7 @@ pub spec fn gives_up_earlier(other: [Patch], pieces: [Patch], whole: [Patch], jo
 
 pub spec fn takes_turns(pieces: [Patch], whole: [Patch], job: Job) -> Bool {
   every other: [Patch] {
-    if are_pieces(other, whole, job) and selection.chosen_bags(other) <= job.load.bags {
+    if are_pieces(other, whole, job) and choices.chosen_bags(other) <= job.load.bags {
       gives_up_earlier(other, pieces, whole, job)
     }
   }
@@ -160,9 +161,9 @@ pub fn choose(whole: [Patch], job: Job) -> List<Patch> fails Problem {
   proved require are_whole(whole, job)
 
   claim succeeds and is_listing(result, whole, job)
-  claim succeeds and selection.chosen_bags(result) <= job.load.bags and is_best(result, whole, job)
-  claim succeeds and selection.is_best(result, job.load.bags, job.rules.danger_depth_mm)
-  claim succeeds and selection.breaks_ties_right(result, job.rules.danger_depth_mm)
+  claim succeeds and choices.chosen_bags(result) <= job.load.bags and is_best(result, whole, job)
+  claim succeeds and choices.is_best(result, job.load.bags, job.rules.danger_depth_mm)
+  claim succeeds and choices.breaks_ties_right(result, job.rules.danger_depth_mm)
   claim succeeds and takes_turns(result, whole, job)
 
   dips = dips_of(whole, job)

@@ -2,6 +2,8 @@
 
 part of dips
 
+import ./choices
+
 spec fn Plan.heights(self, side: Side) -> [i32] {
   match side {
     :left => @left
@@ -71,7 +73,7 @@ spec fn Plan.total_raise(self, survey: Survey, patch: Patch) -> Int {
 // A chosen patch rises exactly to the straightedge, and the rest of the road stays as it is.
 spec fn Plan.fills_to_straightedge(self, survey: Survey, rules: Rules) -> Bool {
   every side in Side.all, at in 0..survey.left.size {
-    if selection.is_filled(@patches, side, at) {
+    if choices.is_filled(@patches, side, at) {
       survey.is_widest_gap(side, rules.straightedge_mm, at, @raise(survey, side, at))
     } else {
       @raise(survey, side, at) == 0
@@ -130,9 +132,9 @@ spec fn Plan.keeps_leftovers_together(self, survey: Survey, rules: Rules) -> Boo
 spec fn Plan.has_best_pieces(self, survey: Survey, rules: Rules, load: Load) -> Bool {
   every other: [Patch] {
     if are_pieces(other, survey, rules, load)
-        and selection.chosen_bags(other) <= load.bags
+        and choices.chosen_bags(other) <= load.bags
         and is_as_safe(other, @patches, survey, rules) {
-      is_as_safe(@patches, other, survey, rules) and not selection.is_better(other, @patches)
+      is_as_safe(@patches, other, survey, rules) and not choices.is_better(other, @patches)
     }
   }
 }
@@ -150,10 +152,9 @@ spec fn Plan.takes_turns(self, survey: Survey, rules: Rules, load: Load) -> Bool
 // Whether for each dangerous gap that only `other` fills, it leaves one of `list`'s that's earlier.
 spec fn gives_up_earlier(other: [Patch], list: [Patch], survey: Survey, rules: Rules) -> Bool {
   every side in Side.all, at in 0..survey.left.size {
-    if has_dangerous_gap(survey, rules, side, at)
-        and selection.fills_instead(other, list, side, at) {
+    if has_dangerous_gap(survey, rules, side, at) and choices.fills_instead(other, list, side, at) {
       any lost_side in Side.all, lost in 0..survey.left.size {
-        selection.fills_instead(list, other, lost_side, lost)
+        choices.fills_instead(list, other, lost_side, lost)
           and goes_before(survey, rules, lost_side, lost, side, at)
       }
     }
@@ -207,10 +208,9 @@ spec fn Plan.fills_deepest_first(self, survey: Survey, rules: Rules, load: Load)
 // Whether for each dangerous gap that only `other` fills, it leaves one of `list`'s that's as deep.
 spec fn gives_up_as_deep(other: [Patch], list: [Patch], survey: Survey, rules: Rules) -> Bool {
   every side in Side.all, at in 0..survey.left.size {
-    if has_dangerous_gap(survey, rules, side, at)
-        and selection.fills_instead(other, list, side, at) {
+    if has_dangerous_gap(survey, rules, side, at) and choices.fills_instead(other, list, side, at) {
       any lost_side in Side.all, lost in 0..survey.left.size {
-        selection.fills_instead(list, other, lost_side, lost)
+        choices.fills_instead(list, other, lost_side, lost)
           and survey.widest_gaps(lost_side, rules.straightedge_mm)[lost]
             >= survey.widest_gaps(side, rules.straightedge_mm)[at]
       }
@@ -220,11 +220,11 @@ spec fn gives_up_as_deep(other: [Patch], list: [Patch], survey: Survey, rules: R
 
 // Whether `other` is a choice that the rules and the load allow.
 spec fn Plan.could_choose(self, other: [Patch], survey: Survey, rules: Rules, load: Load) -> Bool {
-  selection.chosen_bags(other) <= load.bags
+  choices.chosen_bags(other) <= load.bags
     and if rules.may_split {
       are_pieces(other, survey, rules, load)
     } else {
-      selection.are_same_patches(@patches, other)
+      choices.are_same_patches(@patches, other)
     }
 }
 
@@ -237,8 +237,8 @@ pub spec fn has_dangerous_gap(survey: Survey, rules: Rules, side: Side, at: Int)
 // Whether `a` fills every dangerous gap that `b` does.
 pub spec fn is_as_safe(a: [Patch], b: [Patch], survey: Survey, rules: Rules) -> Bool {
   every side in Side.all, at in 0..survey.left.size {
-    if has_dangerous_gap(survey, rules, side, at) and selection.is_filled(b, side, at) {
-      selection.is_filled(a, side, at)
+    if has_dangerous_gap(survey, rules, side, at) and choices.is_filled(b, side, at) {
+      choices.is_filled(a, side, at)
     }
   }
 }

@@ -1,8 +1,8 @@
 // What's proved about whole kinds of road.
 
+import ./choices
 import ./dips
 import ./patches { Load, Patch, Rules }
-import ./selection
 import ./spans
 import ./straightedge
 import ./survey { Mark, Side, Survey }
@@ -264,7 +264,7 @@ pub proof fn splits_make_no_plan_less_useful(
       and dips.plan(survey, after, load) returns split {
     // It may give up usefulness to fill a dangerous dip that whole patches had to leave.
     if dips.is_as_safe(whole.patches, split.patches, survey, after) {
-      selection.chosen_usefulness(split.patches) >= selection.chosen_usefulness(whole.patches)
+      choices.chosen_usefulness(split.patches) >= choices.chosen_usefulness(whole.patches)
     }
   }
 
@@ -272,7 +272,7 @@ pub proof fn splits_make_no_plan_less_useful(
       and dips.plan(survey, after, load) returns split {
     splits_change_no_piece(whole.patches, survey, before, after, load)
     prove if dips.is_as_safe(whole.patches, split.patches, survey, after) {
-      not selection.is_better(whole.patches, split.patches)
+      not choices.is_better(whole.patches, split.patches)
     }
   }
 }
@@ -322,7 +322,7 @@ proof fn pieces_are_useful(list: [Patch], survey: Survey, rules: Rules, load: Lo
 }
 
 proof fn all_that_fit_are_chosen(list: [Patch], bags: Int, danger_mm: i32) {
-  require selection.is_best(list, bags, danger_mm), every patch in list { patch.usefulness > 0 }
+  require choices.is_best(list, bags, danger_mm), every patch in list { patch.usefulness > 0 }
   require list.size <= 1 << 48
 
   claim if list.sum(patch => patch.bags) <= bags {
@@ -330,9 +330,9 @@ proof fn all_that_fit_are_chosen(list: [Patch], bags: Int, danger_mm: i32) {
   }
 
   all = list.map(patch => Patch { ..patch, is_chosen: true })
-  prove selection.are_same_patches(list, all)
-  prove selection.chosen_bags(all) == list.sum(patch => patch.bags)
-  prove selection.chosen_usefulness(all) == list.sum(patch => patch.usefulness)
+  prove choices.are_same_patches(list, all)
+  prove choices.chosen_bags(all) == list.sum(patch => patch.bags)
+  prove choices.chosen_usefulness(all) == list.sum(patch => patch.usefulness)
 }
 
 pub proof fn splits_change_no_refusal(survey: Survey, before: Rules, after: Rules, load: Load) {
@@ -352,7 +352,7 @@ pub spec fn is_in_dangerous_dip(survey: Survey, rules: Rules, side: Side, at: In
 // Whether every dangerous dip is under a chosen patch, out to its shallow edges.
 pub spec fn fills_dangerous_dips(list: [Patch], survey: Survey, rules: Rules) -> Bool {
   every side in Side.all, at in 0..survey.left.size {
-    if is_in_dangerous_dip(survey, rules, side, at) { selection.is_filled(list, side, at) }
+    if is_in_dangerous_dip(survey, rules, side, at) { choices.is_filled(list, side, at) }
   }
 }
 
@@ -390,11 +390,10 @@ pub proof fn dangerous_dips_are_filled_if_any_pieces_can(
   other: [Patch],
 ) {
   require rules.may_split, dips.are_pieces(other, survey, rules, load)
-  require selection.chosen_bags(other) <= load.bags, fills_dangerous_dips(other, survey, rules)
+  require choices.chosen_bags(other) <= load.bags, fills_dangerous_dips(other, survey, rules)
 
   claim if dips.plan(survey, rules, load) returns made {
-    fills_dangerous_dips(made.patches, survey, rules)
-      and not selection.is_better(other, made.patches)
+    fills_dangerous_dips(made.patches, survey, rules) and not choices.is_better(other, made.patches)
   }
 
   if dips.plan(survey, rules, load) returns made {
@@ -406,21 +405,21 @@ pub proof fn dangerous_dips_are_filled_if_any_pieces_can(
 
 spec fn fills_dangerous_gaps(list: [Patch], survey: Survey, rules: Rules) -> Bool {
   every side in Side.all, at in 0..survey.left.size {
-    if dips.has_dangerous_gap(survey, rules, side, at) { selection.is_filled(list, side, at) }
+    if dips.has_dangerous_gap(survey, rules, side, at) { choices.is_filled(list, side, at) }
   }
 }
 
 proof fn dangerous_patches_are_chosen(list: [Patch], rules: Rules, bags: Int) {
   spec danger_mm = rules.danger_depth_mm
 
-  require selection.is_best(list, bags, danger_mm), dangerous_bags(list, rules) <= bags
+  require choices.is_best(list, bags, danger_mm), dangerous_bags(list, rules) <= bags
   require list.size <= 1 << 48
 
   claim every patch in list { patch.is_chosen or not patch.is_dangerous(danger_mm) }
 
   safe = list.map(patch => Patch { ..patch, is_chosen: patch.is_dangerous(danger_mm) })
-  prove selection.are_same_patches(list, safe) and selection.is_as_safe(safe, list, danger_mm)
-  prove selection.chosen_bags(safe) == dangerous_bags(list, rules)
+  prove choices.are_same_patches(list, safe) and choices.is_as_safe(safe, list, danger_mm)
+  prove choices.chosen_bags(safe) == dangerous_bags(list, rules)
 }
 
 proof fn dangerous_gaps_are_filled(list: [Patch], survey: Survey, rules: Rules, load: Load) {
@@ -438,7 +437,7 @@ proof fn dangerous_gaps_are_filled(list: [Patch], survey: Survey, rules: Rules, 
   claim fills_dangerous_gaps(list, survey, rules)
 
   prove every side in Side.all, at in 0..survey.left.size {
-    if dips.has_dangerous_gap(survey, rules, side, at) { selection.is_filled(list, side, at) }
+    if dips.has_dangerous_gap(survey, rules, side, at) { choices.is_filled(list, side, at) }
   } by {
     dips.deep_gap_is_shown(survey, side, rules.straightedge_mm, at, rules.danger_depth_mm)
   }
@@ -448,7 +447,7 @@ proof fn filled_dips_fill_gaps(list: [Patch], survey: Survey, rules: Rules) {
   require rules.is_valid(), fills_dangerous_dips(list, survey, rules)
 
   claim every side in Side.all, at in 0..survey.left.size {
-    if dips.has_dangerous_gap(survey, rules, side, at) { selection.is_filled(list, side, at) }
+    if dips.has_dangerous_gap(survey, rules, side, at) { choices.is_filled(list, side, at) }
   } by {
     dips.deep_gap_is_shown(survey, side, rules.straightedge_mm, at, rules.danger_depth_mm)
   }
@@ -467,7 +466,7 @@ proof fn filled_gaps_fill_dips(list: [Patch], survey: Survey, rules: Rules, load
     if rules.danger_depth_mm != 0
         and gaps[deep] >= rules.danger_depth_mm
         and every i in min(at, deep)..=max(at, deep) { gaps[i] > rules.tolerance_mm } {
-      selection.is_filled(list, side, at)
+      choices.is_filled(list, side, at)
     }
   } by {
     dips.deep_gap_is_shown(survey, side, rules.straightedge_mm, deep, rules.danger_depth_mm)

@@ -3,6 +3,8 @@
 
 part of dips
 
+import ../choices
+
 proof fn bags_are_enough(
   made: Plan,
   survey: Survey,
@@ -18,7 +20,7 @@ proof fn bags_are_enough(
   }
 
   require every at in 0..gaps.size {
-    if selection.is_filled(made.patches, side, at) { made.raise(survey, side, at) == gaps[at] }
+    if choices.is_filled(made.patches, side, at) { made.raise(survey, side, at) == gaps[at] }
   }
 
   claim every patch in made.patches {
@@ -330,12 +332,12 @@ proof fn same_promises_are_kept(made: Plan, survey: Survey, rules: Rules, job: J
   require is_job_with(job, survey, rules)
   require made.lists_pieces(survey, job.rules), made.has_right_figures(survey, job.rules, load)
   require made.keeps_leftovers_together(survey, job.rules)
-  require selection.is_best(made.patches, load.bags, job.rules.danger_depth_mm)
-  require selection.breaks_ties_right(made.patches, job.rules.danger_depth_mm)
+  require choices.is_best(made.patches, load.bags, job.rules.danger_depth_mm)
+  require choices.breaks_ties_right(made.patches, job.rules.danger_depth_mm)
 
   claim made.lists_pieces(survey, rules) and made.keeps_leftovers_together(survey, rules)
-  claim selection.is_best(made.patches, load.bags, rules.danger_depth_mm)
-  claim selection.breaks_ties_right(made.patches, rules.danger_depth_mm)
+  claim choices.is_best(made.patches, load.bags, rules.danger_depth_mm)
+  claim choices.breaks_ties_right(made.patches, rules.danger_depth_mm)
   claim if made.has_best_pieces(survey, job.rules, load) {
     made.has_best_pieces(survey, rules, load)
   }

@@ -2,6 +2,8 @@
 
 part of pieces
 
+import ../choices
+
 pub proof fn stake_is_of_its_patch(whole: [Patch], job: Job, row: Int, at: Int) {
   require patches.are_in_order(whole), 0 <= row < whole.size
   require whole[row].first <= at <= whole[row].last, at < job.gaps(whole[row].side).size
@@ -67,7 +69,7 @@ proof fn runs_in_turn_leave_earlier_gap(
     are_pieces_for(pieces, divided, dips, whole, job)
   require triage.takes_turns(items, stakes_in(dips), dangers_in(dips, job), divided, job.load.bags),
     runs.fits(items, others, job.load.bags)
-  require job.is_dangerous(side, at), selection.fills_instead(other, pieces, side, at)
+  require job.is_dangerous(side, at), choices.fills_instead(other, pieces, side, at)
 
   claim leaves_earlier_gap(other, pieces, whole, job, side, at)
 
@@ -104,7 +106,7 @@ proof fn runs_in_turn_are_pieces_in_turn(
   claim takes_turns(pieces, whole, job)
 
   prove every other: [Patch] {
-    if are_pieces(other, whole, job) and selection.chosen_bags(other) <= job.load.bags {
+    if are_pieces(other, whole, job) and choices.chosen_bags(other) <= job.load.bags {
       gives_up_earlier(other, pieces, whole, job)
     }
   } by {
@@ -112,7 +114,7 @@ proof fn runs_in_turn_are_pieces_in_turn(
     pieces_are_runs(other, dips, whole, job)
     all_figures_agree(other, others, dips, whole, job)
     prove every side in Side.all, at in 0..job.gaps(side).size {
-      if job.is_dangerous(side, at) and selection.fills_instead(other, pieces, side, at) {
+      if job.is_dangerous(side, at) and choices.fills_instead(other, pieces, side, at) {
         leaves_earlier_gap(other, pieces, whole, job, side, at)
       }
     } by {
@@ -137,8 +139,8 @@ proof fn earlier_patch_has_earlier_station(
   at: Int,
   lost: Int,
 ) {
-  require are_whole(whole, job), selection.are_same_patches(whole, other)
-  require turns.goes_before(whole.map(selection.stake_of), lost, row),
+  require are_whole(whole, job), choices.are_same_patches(whole, other)
+  require turns.goes_before(whole.map(whole_patches.stake_of), lost, row),
     whole[row].first <= at <= whole[row].last
   require whole[lost].is_chosen, not other[lost].is_chosen
 
@@ -155,20 +157,20 @@ proof fn earlier_patch_has_earlier_station(
     }
   } by {
     stake_is_of_its_patch(whole, job, lost, deepest)
-    prove selection.fills_instead(whole, other, lost_side, deepest)
+    prove choices.fills_instead(whole, other, lost_side, deepest)
   }
 }
 
 pub proof fn other_patches_give_up_earlier(other: [Patch], whole: [Patch], job: Job) {
   require are_whole(whole, job),
-    selection.takes_turns(whole, job.load.bags, job.rules.danger_depth_mm)
-  require selection.are_same_patches(whole, other), selection.chosen_bags(other) <= job.load.bags
+    whole_patches.takes_turns(whole, job.load.bags, job.rules.danger_depth_mm)
+  require choices.are_same_patches(whole, other), choices.chosen_bags(other) <= job.load.bags
   require other.size <= 1 << 48
 
   claim gives_up_earlier(other, whole, whole, job)
 
   prove every side in Side.all, at in 0..job.gaps(side).size {
-    if job.is_dangerous(side, at) and selection.fills_instead(other, whole, side, at) {
+    if job.is_dangerous(side, at) and choices.fills_instead(other, whole, side, at) {
       leaves_earlier_gap(other, whole, whole, job, side, at)
     }
   } by {
@@ -176,7 +178,7 @@ pub proof fn other_patches_give_up_earlier(other: [Patch], whole: [Patch], job: 
     prove every lost in 0..whole.size {
       if whole[lost].is_chosen
           and not other[lost].is_chosen
-          and turns.goes_before(whole.map(selection.stake_of), lost, row) {
+          and turns.goes_before(whole.map(whole_patches.stake_of), lost, row) {
         leaves_earlier_gap(other, whole, whole, job, side, at)
       }
     } by {

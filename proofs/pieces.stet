@@ -2,6 +2,8 @@
 
 part of pieces
 
+import ../choices
+
 spec fn Job.bag_mm3(self) -> Int { @load.bag_ml * 1000 }
 
 // The gaps from station `from` up to station `to`.
@@ -306,9 +308,9 @@ proof fn all_figures_agree(pieces: [Patch], divided: [Run], dips: [Dip], whole: 
 proof fn totals_agree(pieces: [Patch], divided: [Run], items: [Item]) {
   require have_same_figures(pieces, divided, items)
 
-  claim selection.chosen_bags(pieces) == runs.chosen_cost(items, divided)
-  claim selection.chosen_usefulness(pieces) == runs.chosen_value(items, divided)
-  claim selection.chosen_count(pieces) == runs.chosen_count(divided)
+  claim choices.chosen_bags(pieces) == runs.chosen_cost(items, divided)
+  claim choices.chosen_usefulness(pieces) == runs.chosen_value(items, divided)
+  claim choices.chosen_count(pieces) == runs.chosen_count(divided)
 }
 
 proof fn runs_make_a_listing(
@@ -405,7 +407,7 @@ proof fn filling_agrees(
 
   spec side = whole[dips[dip].item.row].side
 
-  claim selection.is_filled(pieces, side, at) == runs.is_filled(divided, dip)
+  claim choices.is_filled(pieces, side, at) == runs.is_filled(divided, dip)
 }
 
 proof fn safety_agrees(
@@ -441,8 +443,8 @@ proof fn safety_agrees(
 
   if triage.is_as_safe(a_runs, b_runs, is_dangerous) {
     prove every side in Side.all, at in 0..job.gaps(side).size {
-      if job.is_dangerous(side, at) and selection.is_filled(b, side, at) {
-        selection.is_filled(a, side, at)
+      if job.is_dangerous(side, at) and choices.is_filled(b, side, at) {
+        choices.is_filled(a, side, at)
       }
     } by {
       danger_is_in_dip(side, at, job)
@@ -481,8 +483,8 @@ proof fn best_runs_are_best_pieces(
   require triage.is_best(items, dangers_in(dips, job), divided, job.load.bags),
     runs.prefers_earlier(items, dangers_in(dips, job), divided)
 
-  claim selection.chosen_bags(pieces) == runs.chosen_cost(items, divided)
-  claim is_best(pieces, whole, job) and selection.prefers_earlier(pieces, job.rules.danger_depth_mm)
+  claim choices.chosen_bags(pieces) == runs.chosen_cost(items, divided)
+  claim is_best(pieces, whole, job) and choices.prefers_earlier(pieces, job.rules.danger_depth_mm)
 
   all_figures_agree(pieces, divided, dips, whole, job)
   totals_agree(pieces, divided, items)
@@ -494,9 +496,9 @@ proof fn best_runs_are_best_pieces(
 
   prove every other: [Patch] {
     if are_pieces(other, whole, job)
-        and selection.chosen_bags(other) <= job.load.bags
+        and choices.chosen_bags(other) <= job.load.bags
         and is_as_safe(other, pieces, job) {
-      is_as_safe(pieces, other, job) and not selection.is_better(other, pieces)
+      is_as_safe(pieces, other, job) and not choices.is_better(other, pieces)
     }
   } by {
     others = other.map(piece => run_for(piece, dips, whole))
@@ -511,18 +513,18 @@ proof fn best_runs_are_best_pieces(
 proof fn best_pieces_are_best_choice(pieces: [Patch], whole: [Patch], job: Job) {
   require are_pieces(pieces, whole, job),
     is_best(pieces, whole, job),
-    selection.prefers_earlier(pieces, job.rules.danger_depth_mm)
-  require selection.chosen_bags(pieces) <= job.load.bags
+    choices.prefers_earlier(pieces, job.rules.danger_depth_mm)
+  require choices.chosen_bags(pieces) <= job.load.bags
 
-  claim selection.is_best(pieces, job.load.bags, job.rules.danger_depth_mm)
-  claim selection.breaks_ties_right(pieces, job.rules.danger_depth_mm)
+  claim choices.is_best(pieces, job.load.bags, job.rules.danger_depth_mm)
+  claim choices.breaks_ties_right(pieces, job.rules.danger_depth_mm)
 
   prove every other: [Patch] {
-    if selection.are_same_patches(pieces, other) {
+    if choices.are_same_patches(pieces, other) {
       are_pieces(other, whole, job)
-        and selection.is_as_safe(other, pieces, job.rules.danger_depth_mm)
+        and choices.is_as_safe(other, pieces, job.rules.danger_depth_mm)
           == is_as_safe(other, pieces, job)
-        and selection.is_as_safe(pieces, other, job.rules.danger_depth_mm)
+        and choices.is_as_safe(pieces, other, job.rules.danger_depth_mm)
           == is_as_safe(pieces, other, job)
     }
   } by {
@@ -532,13 +534,13 @@ proof fn best_pieces_are_best_choice(pieces: [Patch], whole: [Patch], job: Job) 
 }
 
 proof fn listed_safety_agrees(a: [Patch], b: [Patch], job: Job) {
-  require selection.are_same_patches(b, a),
+  require choices.are_same_patches(b, a),
     patches.are_in_order(b),
     every piece in b { job.is_estimated(piece) }
 
   spec danger_mm = job.rules.danger_depth_mm
 
-  claim selection.is_as_safe(a, b, danger_mm) == is_as_safe(a, b, job)
+  claim choices.is_as_safe(a, b, danger_mm) == is_as_safe(a, b, job)
 
   prove every piece in b { job.is_depth(piece.side, piece.span(), piece.depth_mm) }
 }
@@ -558,7 +560,7 @@ pub proof fn filling_all_is_best(whole: [Patch], job: Job) {
 
   prove every other: [Patch] {
     if are_pieces(other, whole, job) {
-      is_as_safe(whole, other, job) and not selection.is_better(other, whole)
+      is_as_safe(whole, other, job) and not choices.is_better(other, whole)
     }
   } by {
     pieces_do_no_better(other, whole, job, whole.size, 0)
@@ -568,12 +570,12 @@ pub proof fn filling_all_is_best(whole: [Patch], job: Job) {
 // Whether `other` does no better than filling the patches that are `done`, and the gaps `under` a
 // part of the next one.
 spec fn does_no_better(other: [Patch], done: [Patch], under: [u32], job: Job) -> Bool {
-  more = selection.chosen_usefulness(other) - selection.chosen_usefulness(done)
+  more = choices.chosen_usefulness(other) - choices.chosen_usefulness(done)
   more <= patches.sum_of_squares(under)
     and if more == patches.sum_of_squares(under) {
       under.sum() * job.station_mm2
-          <= (selection.chosen_bags(other) - selection.chosen_bags(done)) * job.bag_mm3()
-        and selection.chosen_count(other) >= selection.chosen_count(done) + min(more, 1)
+          <= (choices.chosen_bags(other) - choices.chosen_bags(done)) * job.bag_mm3()
+        and choices.chosen_count(other) >= choices.chosen_count(done) + min(more, 1)
     }
 }
 
@@ -620,10 +622,10 @@ proof fn pieces_do_no_better(other: [Patch], whole: [Patch], job: Job, row: Int,
 proof fn totals_with_one_more(list: [Patch], last: Patch) {
   spec count = if last.is_chosen { 1 } else { 0 }
 
-  claim selection.chosen_count(list + [last]) == selection.chosen_count(list) + count
-  claim selection.chosen_bags(list + [last]) == selection.chosen_bags(list) + count * last.bags
-  claim selection.chosen_usefulness(list + [last])
-    == selection.chosen_usefulness(list) + count * last.usefulness
+  claim choices.chosen_count(list + [last]) == choices.chosen_count(list) + count
+  claim choices.chosen_bags(list + [last]) == choices.chosen_bags(list) + count * last.bags
+  claim choices.chosen_usefulness(list + [last])
+    == choices.chosen_usefulness(list) + count * last.usefulness
 }
 
 proof fn sums_add_up(a: [u32], b: [u32]) {

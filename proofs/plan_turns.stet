@@ -2,6 +2,8 @@
 
 part of dips
 
+import ../choices
+
 spec fn squares_within(gaps: [u32], first: Int, last: Int) -> Int {
   range_list(0, gaps.size).sum(i => if first <= i <= last { gaps[i] * gaps[i] } else { 0 })
 }
@@ -65,7 +67,7 @@ proof fn giving_up_agrees(other: [Patch], list: [Patch], whole: [Patch], survey:
 
   stakes_agree(whole, survey, job)
   prove every side in Side.all, at in 0..survey.left.size {
-    if selection.is_filled(other, side, at) or selection.is_filled(list, side, at) {
+    if choices.is_filled(other, side, at) or choices.is_filled(list, side, at) {
       job.stake_at(whole, side, at).usefulness == patch_usefulness(survey, job.rules, side, at)
     }
   }
@@ -93,7 +95,7 @@ proof fn listing_takes_turns(made: Plan, whole: [Patch], survey: Survey, rules: 
   require if rules.may_split {
     pieces.takes_turns(made.patches, whole, job)
   } else {
-    made.patches == whole and selection.takes_turns(whole, load.bags, job.rules.danger_depth_mm)
+    made.patches == whole and whole_patches.takes_turns(whole, load.bags, job.rules.danger_depth_mm)
   }
 
   claim made.takes_turns(survey, rules, load) and made.fills_deepest_first(survey, rules, load)

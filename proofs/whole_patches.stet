@@ -1,6 +1,8 @@
 // Why taking the dangerous patches in turn, and then the best of the others, gives the best choice.
 
-part of selection
+part of whole_patches
+
+import ../choices
 
 // Whether no picks that fit can have item `at` along with the taken items that go before it.
 spec fn is_passed_over(
@@ -72,15 +74,20 @@ spec fn are_rounds(patches: [Patch], is_dangerous: [Bool], items: [Item], others
     }
 }
 
-spec fn are_picked(patches: [Patch], is_dangerous: [Bool], first: [Bool], second: [Bool]) -> Bool {
+spec fn are_chosen_by(
+  patches: [Patch],
+  is_dangerous: [Bool],
+  is_taken: [Bool],
+  is_picked: [Bool],
+) -> Bool {
   is_dangerous.size == patches.size
-    and first.size == patches.size
-    and second.size == patches.size
+    and is_taken.size == patches.size
+    and is_picked.size == patches.size
     and every i in 0..patches.size {
       if is_dangerous[i] {
-        patches[i].is_chosen == first[i]
+        patches[i].is_chosen == is_taken[i]
       } else {
-        patches[i].is_chosen == second[i] and not first[i]
+        patches[i].is_chosen == is_picked[i] and not is_taken[i]
       }
     }
 }
@@ -89,16 +96,17 @@ proof fn totals_agree(
   patches: [Patch],
   is_dangerous: [Bool],
   items: [Item],
-  first: [Bool],
+  is_taken: [Bool],
   others: [Item],
-  second: [Bool],
+  is_picked: [Bool],
 ) {
   require are_rounds(patches, is_dangerous, items, others),
-    are_picked(patches, is_dangerous, first, second)
+    are_chosen_by(patches, is_dangerous, is_taken, is_picked)
 
-  claim chosen_bags(patches) == knapsack.cost_of(items, first) + knapsack.cost_of(others, second)
-  claim chosen_usefulness(patches)
-    == knapsack.value_of(items, first) + knapsack.value_of(others, second)
+  claim choices.chosen_bags(patches)
+    == knapsack.cost_of(items, is_taken) + knapsack.cost_of(others, is_picked)
+  claim choices.chosen_usefulness(patches)
+    == knapsack.value_of(items, is_taken) + knapsack.value_of(others, is_picked)
 }
 
 proof fn bags_are_cost(patches: [Patch], items: [Item], picks: [Bool]) {
@@ -107,7 +115,7 @@ proof fn bags_are_cost(patches: [Patch], items: [Item], picks: [Bool]) {
     items[i].cost == patches[i].bags and picks[i] == patches[i].is_chosen
   }
 
-  claim chosen_bags(patches) == knapsack.cost_of(items, picks)
+  claim choices.chosen_bags(patches) == knapsack.cost_of(items, picks)
 }
 
 proof fn rounds_make_best_choice(
@@ -117,28 +125,28 @@ proof fn rounds_make_best_choice(
   items: [Item],
   stakes: [Stake],
   is_dangerous: [Bool],
-  first: [Bool],
+  is_taken: [Bool],
   others: [Item],
-  second: [Bool],
+  is_picked: [Bool],
 ) {
   require are_rounds(patches, is_dangerous, items, others),
-    are_picked(patches, is_dangerous, first, second)
+    are_chosen_by(patches, is_dangerous, is_taken, is_picked)
   require stakes == patches.map(stake_of),
     every i in 0..patches.size { is_dangerous[i] == patches[i].is_dangerous(danger_mm) }
-  require are_settled(items, stakes, is_dangerous, first, bags)
-  require knapsack.is_best(others, second, bags - knapsack.cost_of(items, first))
-  require knapsack.is_cheapest(others, second), knapsack.prefers_earlier(others, second)
+  require are_settled(items, stakes, is_dangerous, is_taken, bags)
+  require knapsack.is_best(others, is_picked, bags - knapsack.cost_of(items, is_taken))
+  require knapsack.is_cheapest(others, is_picked), knapsack.prefers_earlier(others, is_picked)
 
-  claim chosen_bags(patches) <= bags and takes_turns(patches, bags, danger_mm)
-  claim is_best(patches, bags, danger_mm) and breaks_ties_right(patches, danger_mm)
+  claim choices.chosen_bags(patches) <= bags and takes_turns(patches, bags, danger_mm)
+  claim choices.is_best(patches, bags, danger_mm) and choices.breaks_ties_right(patches, danger_mm)
 
-  totals_agree(patches, is_dangerous, items, first, others, second)
+  totals_agree(patches, is_dangerous, items, is_taken, others, is_picked)
   prove every other: [Patch] {
-    if are_same_patches(patches, other) and chosen_bags(other) <= bags {
+    if choices.are_same_patches(patches, other) and choices.chosen_bags(other) <= bags {
       every at in 0..patches.size {
-        if is_dangerous[at] and other[at].is_chosen and not first[at] {
+        if is_dangerous[at] and other[at].is_chosen and not is_taken[at] {
           any lost in 0..patches.size {
-            first[lost] and not other[lost].is_chosen and turns.goes_before(stakes, lost, at)
+            is_taken[lost] and not other[lost].is_chosen and turns.goes_before(stakes, lost, at)
           }
         }
       }
@@ -148,26 +156,26 @@ proof fn rounds_make_best_choice(
   }
 
   prove every other: [Patch] {
-    if are_same_patches(patches, other)
-        and chosen_bags(other) <= bags
-        and is_as_safe(other, patches, danger_mm) {
-      is_as_safe(patches, other, danger_mm)
-        and chosen_usefulness(other) <= chosen_usefulness(patches)
-        and if chosen_bags(other) < chosen_bags(patches) {
-          chosen_usefulness(other) < chosen_usefulness(patches)
+    if choices.are_same_patches(patches, other)
+        and choices.chosen_bags(other) <= bags
+        and choices.is_as_safe(other, patches, danger_mm) {
+      choices.is_as_safe(patches, other, danger_mm)
+        and choices.chosen_usefulness(other) <= choices.chosen_usefulness(patches)
+        and if choices.chosen_bags(other) < choices.chosen_bags(patches) {
+          choices.chosen_usefulness(other) < choices.chosen_usefulness(patches)
         }
     }
   } by {
-    prove is_as_safe(patches, other, danger_mm)
-    totals_agree(other, is_dangerous, items, first, others, other.map(patch => patch.is_chosen))
+    prove choices.is_as_safe(patches, other, danger_mm)
+    totals_agree(other, is_dangerous, items, is_taken, others, other.map(patch => patch.is_chosen))
   }
 
   // A dangerous patch that's left wouldn't fit in the bags that any other was given.
   prove every i in 0..patches.size, j in 0..patches.size {
-    if is_dangerous[i] and not first[i] and second[j] { others[j].cost < items[i].cost }
+    if is_dangerous[i] and not is_taken[i] and is_picked[j] { others[j].cost < items[i].cost }
   } by {
-    knapsack.picking_adds(items, first, i)
-    prove knapsack.cost_of(items, first.with_item_at(i, true)) > bags
-    prove others[j].cost <= knapsack.cost_of(others, second)
+    knapsack.picking_adds(items, is_taken, i)
+    prove knapsack.cost_of(items, is_taken.with_item_at(i, true)) > bags
+    prove others[j].cost <= knapsack.cost_of(others, is_picked)
   }
 }

@@ -1,3 +1,6 @@
+import ./profile
+import ./survey { Side }
+
 // A patch that's one station long.
 fn patch_at(side: Side, station: Size, bags: Size, usefulness: Size) -> Patch {
   Patch { side, first: station, last: station, depth_mm: 1, volume_ml: 1, bags, usefulness }
@@ -9,8 +12,8 @@ test "both tracks compete for one load, and only the chosen patches are filled" 
   expect found.map(patch => patch.is_chosen) == [false, true, true]
 
   (heights, gaps) = ([i32(5), -5, 5, -2, 5], [u32(0), 10, 0, 7, 0])
-  expect profile(found, :left, heights, gaps) == [5, -5, 5, 5, 5]
-  expect profile(found, :right, heights, gaps) == [5, 5, 5, -2, 5]
+  expect profile.proposed_heights(found, :left, heights, gaps) == [5, -5, 5, 5, 5]
+  expect profile.proposed_heights(found, :right, heights, gaps) == [5, 5, 5, -2, 5]
 }
 
 test "a patch that needs more than the load is left, and so are the spare bags" {
