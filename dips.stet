@@ -102,7 +102,6 @@ export fn plan(survey: Survey, rules: Rules, load: Load) -> Plan fails Problem {
 
   claim if succeeds and rules.may_split { result.has_best_pieces(survey, rules, load) }
   claim if succeeds { result.takes_turns(survey, rules, load) }
-  claim if succeeds { result.fills_deepest_first(survey, rules, load) }
 
   survey.validate()
   rules.validate()

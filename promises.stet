@@ -150,7 +150,7 @@ spec fn Plan.takes_turns(self, survey: Survey, rules: Rules, load: Load) -> Bool
 }
 
 // Whether for each dangerous gap that only `other` fills, it leaves one of `list`'s that's earlier.
-spec fn gives_up_earlier(other: [Patch], list: [Patch], survey: Survey, rules: Rules) -> Bool {
+pub spec fn gives_up_earlier(other: [Patch], list: [Patch], survey: Survey, rules: Rules) -> Bool {
   every side in Side.all, at in 0..survey.left.size {
     if has_dangerous_gap(survey, rules, side, at) and choices.fills_instead(other, list, side, at) {
       any lost_side in Side.all, lost in 0..survey.left.size {
@@ -195,31 +195,14 @@ spec fn patch_usefulness(survey: Survey, rules: Rules, side: Side, at: Int) -> I
   })
 }
 
-// A dangerous gap is only left if the load can't fill it along with the filled gaps that are at
-// least as deep.
-spec fn Plan.fills_deepest_first(self, survey: Survey, rules: Rules, load: Load) -> Bool {
-  every other: [Patch] {
-    if @could_choose(other, survey, rules, load) {
-      gives_up_as_deep(other, @patches, survey, rules)
-    }
-  }
-}
-
-// Whether for each dangerous gap that only `other` fills, it leaves one of `list`'s that's as deep.
-spec fn gives_up_as_deep(other: [Patch], list: [Patch], survey: Survey, rules: Rules) -> Bool {
-  every side in Side.all, at in 0..survey.left.size {
-    if has_dangerous_gap(survey, rules, side, at) and choices.fills_instead(other, list, side, at) {
-      any lost_side in Side.all, lost in 0..survey.left.size {
-        choices.fills_instead(list, other, lost_side, lost)
-          and survey.widest_gaps(lost_side, rules.straightedge_mm)[lost]
-            >= survey.widest_gaps(side, rules.straightedge_mm)[at]
-      }
-    }
-  }
-}
-
 // Whether `other` is a choice that the rules and the load allow.
-spec fn Plan.could_choose(self, other: [Patch], survey: Survey, rules: Rules, load: Load) -> Bool {
+pub spec fn Plan.could_choose(
+  self,
+  other: [Patch],
+  survey: Survey,
+  rules: Rules,
+  load: Load,
+) -> Bool {
   choices.chosen_bags(other) <= load.bags
     and if rules.may_split {
       are_pieces(other, survey, rules, load)

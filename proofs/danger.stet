@@ -72,3 +72,9 @@ proof fn filled_gaps_fill_dips(list: [Patch], survey: Survey, rules: Rules, load
     prove every i in min(at, deep)..=max(at, deep) { patches.is_in_dip(survey, rules, side, i) }
   }
 }
+
+proof fn earlier_is_as_deep(other: [Patch], list: [Patch], survey: Survey, rules: Rules) {
+  require dips.gives_up_earlier(other, list, survey, rules)
+
+  claim gives_up_as_deep(other, list, survey, rules)
+}

@@ -79,12 +79,6 @@ proof fn giving_up_agrees(other: [Patch], list: [Patch], whole: [Patch], survey:
   }
 }
 
-proof fn earlier_is_as_deep(other: [Patch], list: [Patch], survey: Survey, rules: Rules) {
-  require gives_up_earlier(other, list, survey, rules)
-
-  claim gives_up_as_deep(other, list, survey, rules)
-}
-
 proof fn listing_takes_turns(made: Plan, whole: [Patch], survey: Survey, rules: Rules, job: Job) {
   spec load = job.load
 
@@ -98,7 +92,7 @@ proof fn listing_takes_turns(made: Plan, whole: [Patch], survey: Survey, rules: 
     made.patches == whole and whole_patches.takes_turns(whole, load.bags, job.rules.danger_depth_mm)
   }
 
-  claim made.takes_turns(survey, rules, load) and made.fills_deepest_first(survey, rules, load)
+  claim made.takes_turns(survey, rules, load)
 
   if job.rules == rules {
     prove every other: [Patch] {
@@ -121,13 +115,5 @@ proof fn listing_takes_turns(made: Plan, whole: [Patch], survey: Survey, rules: 
     } by {
       deep_gap_is_shown(survey, side, rules.straightedge_mm, at, rules.danger_depth_mm)
     }
-  }
-
-  prove every other: [Patch] {
-    if gives_up_earlier(other, made.patches, survey, rules) {
-      gives_up_as_deep(other, made.patches, survey, rules)
-    }
-  } by {
-    earlier_is_as_deep(other, made.patches, survey, rules)
   }
 }

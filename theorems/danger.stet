@@ -63,6 +63,39 @@ pub proof fn dangerous_dips_are_filled_if_any_pieces_can(
   }
 }
 
+// Whether for each dangerous gap that only `other` fills, it leaves one of `list`'s that's as deep.
+pub spec fn gives_up_as_deep(other: [Patch], list: [Patch], survey: Survey, rules: Rules) -> Bool {
+  every side in Side.all, at in 0..survey.left.size {
+    if dips.has_dangerous_gap(survey, rules, side, at)
+        and choices.fills_instead(other, list, side, at) {
+      any lost_side in Side.all, lost in 0..survey.left.size {
+        choices.fills_instead(list, other, lost_side, lost)
+          and survey.widest_gaps(lost_side, rules.straightedge_mm)[lost]
+            >= survey.widest_gaps(side, rules.straightedge_mm)[at]
+      }
+    }
+  }
+}
+
+// A dangerous gap is only left if the load can't fill it along with the filled gaps that are at
+// least as deep. That follows from `Plan.takes_turns`, since no earlier turn is shallower.
+pub proof fn deepest_dips_are_filled_first(
+  survey: Survey,
+  rules: Rules,
+  load: Load,
+  other: [Patch],
+) {
+  claim if dips.plan(survey, rules, load) returns made {
+    if made.could_choose(other, survey, rules, load) {
+      gives_up_as_deep(other, made.patches, survey, rules)
+    }
+  }
+
+  if dips.plan(survey, rules, load) returns made and made.could_choose(other, survey, rules, load) {
+    earlier_is_as_deep(other, made.patches, survey, rules)
+  }
+}
+
 // Whether two sets of rules are the same, except that the second may have a danger depth.
 pub spec fn has_danger_depth_set(before: Rules, after: Rules) -> Bool {
   after.is_valid() and before == Rules { ..after, danger_depth_mm: 0 }
