@@ -2,7 +2,7 @@
 
 must not panic
 
-part promises, refusals, proofs/dips, proofs/plan_turns
+part promises, refusals, rules_in_force, proofs/dips, proofs/plan_turns
 
 import ./choices
 import ./patches { Load, Patch, Rules }
@@ -109,19 +109,15 @@ export fn plan(survey: Survey, rules: Rules, load: Load) -> Plan fails Problem {
 
   left_gaps = survey.gaps(:left, rules.straightedge_mm)
   right_gaps = survey.gaps(:right, rules.straightedge_mm)
-  var found = patches.find(survey, :left, left_gaps, rules, load)
-  found.append(patches.find(survey, :right, right_gaps, rules, load))
-
-  // On a road with no dangerous dip, the choice is made just as if there were no danger depth.
-  has_danger = patches.are_any_dangerous(left_gaps, rules.danger_depth_mm)
-    or patches.are_any_dangerous(right_gaps, rules.danger_depth_mm)
-  danger_depth_mm: i32 = if has_danger { rules.danger_depth_mm } else { 0 }
+  in_force = rules_in_force(rules, left_gaps, right_gaps)
   station_mm2 = Int(survey.spacing_mm) * rules.patch_width_mm
-  job = Job { left_gaps, right_gaps, station_mm2, rules: Rules { ..rules, danger_depth_mm }, load }
-  proof same_patches_are_needed(survey, rules, job.rules)
+  job = Job { left_gaps, right_gaps, station_mm2, rules: in_force, load }
+
+  var found = patches.find(survey, :left, left_gaps, in_force, load)
+  found.append(patches.find(survey, :right, right_gaps, in_force, load))
 
   // Whole patches are tried first even if they may be split, so that the same requests are refused.
-  var bags_used = whole_patches.choose(edit found, load.bags, danger_depth_mm)
+  var bags_used = whole_patches.choose(edit found, load.bags, in_force.danger_depth_mm)
   spec whole = found
   proof needed_patches_are_whole(whole, survey, job)
   if rules.may_split and found.any(patch => not patch.is_chosen) {
@@ -136,9 +132,9 @@ export fn plan(survey: Survey, rules: Rules, load: Load) -> Plan fails Problem {
   right = profile.proposed_heights(found, :right, survey.right, right_gaps)
   made = Plan { patches: found, bags_used, left, right }
   proof listing_keeps_promises(made, whole, survey, job)
-  proof same_promises_are_kept(made, survey, rules, job)
-  proof listing_takes_turns(made, whole, survey, rules, job)
+  proof listing_takes_turns(made, whole, survey, job)
   proof bags_are_enough(made, survey, rules, load, :left, left_gaps)
   proof bags_are_enough(made, survey, rules, load, :right, right_gaps)
+  proof promises_hold_under_own_rules(made, survey, rules, in_force, load)
   made
 }

@@ -84,10 +84,6 @@ pub fn is_dangerous(gap_mm: u32, danger_depth_mm: i32) -> Bool {
   danger_depth_mm != 0 and Int(gap_mm) >= danger_depth_mm
 }
 
-pub fn are_any_dangerous(gaps: [u32], danger_depth_mm: i32) -> Bool {
-  gaps.any(gap => is_dangerous(gap, danger_depth_mm))
-}
-
 // Whether it has a dangerous dip.
 pub fn Patch.is_dangerous(self, danger_depth_mm: i32) -> Bool {
   is_dangerous(@depth_mm, danger_depth_mm)

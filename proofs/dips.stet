@@ -304,55 +304,3 @@ proof fn listing_has_only_dips(made: Plan, whole: [Patch], survey: Survey, job: 
     not survey.is_marked(piece.side, at)
   }
 }
-
-// A danger depth that no gap reaches.
-
-// Whether the job is for these rules, or differs by a danger depth that no gap reaches.
-spec fn is_job_with(job: Job, survey: Survey, rules: Rules) -> Bool {
-  is_job_for(job, survey)
-    and rules.is_valid()
-    and (job.rules == rules
-      or (job.rules == Rules { ..rules, danger_depth_mm: 0 }
-        and every side in Side.all, gap in job.gaps(side) {
-          not patches.is_dangerous(gap, rules.danger_depth_mm)
-        }))
-}
-
-proof fn same_patches_are_needed(survey: Survey, rules: Rules, other: Rules) {
-  require other == Rules { ..rules, danger_depth_mm: other.danger_depth_mm }
-
-  claim every side in Side.all, at: Int {
-    patches.needs_patch(survey, rules, side, at) == patches.needs_patch(survey, other, side, at)
-  }
-}
-
-proof fn same_promises_are_kept(made: Plan, survey: Survey, rules: Rules, job: Job) {
-  spec load = job.load
-
-  require is_job_with(job, survey, rules)
-  require made.lists_pieces(survey, job.rules), made.has_right_figures(survey, job.rules, load)
-  require made.keeps_leftovers_together(survey, job.rules)
-  require choices.is_best(made.patches, load.bags, job.rules.danger_depth_mm)
-  require choices.breaks_ties_right(made.patches, job.rules.danger_depth_mm)
-
-  claim made.lists_pieces(survey, rules) and made.keeps_leftovers_together(survey, rules)
-  claim choices.is_best(made.patches, load.bags, rules.danger_depth_mm)
-  claim choices.breaks_ties_right(made.patches, rules.danger_depth_mm)
-  claim if made.has_best_pieces(survey, job.rules, load) {
-    made.has_best_pieces(survey, rules, load)
-  }
-
-  same_patches_are_needed(survey, rules, job.rules)
-
-  prove every side in Side.all, at in 0..survey.left.size {
-    has_dangerous_gap(survey, rules, side, at) == has_dangerous_gap(survey, job.rules, side, at)
-  } by {
-    if rules.danger_depth_mm != 0 {
-      deep_gap_is_shown(survey, side, rules.straightedge_mm, at, rules.danger_depth_mm)
-    }
-  }
-
-  prove every other: [Patch] {
-    are_pieces(other, survey, rules, load) == are_pieces(other, survey, job.rules, load)
-  }
-}

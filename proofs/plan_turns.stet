@@ -79,41 +79,32 @@ proof fn giving_up_agrees(other: [Patch], list: [Patch], whole: [Patch], survey:
   }
 }
 
-proof fn listing_takes_turns(made: Plan, whole: [Patch], survey: Survey, rules: Rules, job: Job) {
+proof fn listing_takes_turns(made: Plan, whole: [Patch], survey: Survey, job: Job) {
+  spec rules = job.rules
   spec load = job.load
 
-  require is_job_with(job, survey, rules),
-    are_needed(whole, survey, job.rules),
-    pieces.are_whole(whole, job)
+  require is_job_for(job, survey), are_needed(whole, survey, rules), pieces.are_whole(whole, job)
   require pieces.is_listing(made.patches, whole, job)
   require if rules.may_split {
     pieces.takes_turns(made.patches, whole, job)
   } else {
-    made.patches == whole and whole_patches.takes_turns(whole, load.bags, job.rules.danger_depth_mm)
+    made.patches == whole and whole_patches.takes_turns(whole, load.bags, rules.danger_depth_mm)
   }
 
   claim made.takes_turns(survey, rules, load)
 
-  if job.rules == rules {
-    prove every other: [Patch] {
-      if made.could_choose(other, survey, rules, load) {
-        gives_up_earlier(other, made.patches, survey, rules)
-      }
-    } by {
-      if rules.may_split {
-        pieces_agree(other, whole, survey, job)
-      } else {
-        pieces.other_patches_give_up_earlier(other, whole, job)
-      }
+  prove every other: [Patch] {
+    if made.could_choose(other, survey, rules, load) {
+      gives_up_earlier(other, made.patches, survey, rules)
+    }
+  } by {
+    if rules.may_split {
+      pieces_agree(other, whole, survey, job)
+    } else {
+      pieces.other_patches_give_up_earlier(other, whole, job)
+    }
 
-      prove pieces.are_pieces(other, whole, job)
-      giving_up_agrees(other, made.patches, whole, survey, job)
-    }
-  } else {
-    prove every side in Side.all, at in 0..survey.left.size {
-      not has_dangerous_gap(survey, rules, side, at)
-    } by {
-      deep_gap_is_shown(survey, side, rules.straightedge_mm, at, rules.danger_depth_mm)
-    }
+    prove pieces.are_pieces(other, whole, job)
+    giving_up_agrees(other, made.patches, whole, survey, job)
   }
 }
