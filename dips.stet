@@ -107,34 +107,33 @@ export fn plan(survey: Survey, rules: Rules, load: Load) -> Plan fails Problem {
   rules.validate()
   load.validate()
 
+  // Measure the gaps.
   left_gaps = survey.gaps(:left, rules.straightedge_mm)
   right_gaps = survey.gaps(:right, rules.straightedge_mm)
   in_force = rules_in_force(rules, left_gaps, right_gaps)
   station_mm2 = Int(survey.spacing_mm) * rules.patch_width_mm
   job = Job { left_gaps, right_gaps, station_mm2, rules: in_force, load }
 
+  // Find the patches.
   var found = patches.find(survey, :left, left_gaps, in_force, load)
   found.append(patches.find(survey, :right, right_gaps, in_force, load))
 
-  // Whole patches are tried first even if they may be split, so that the same requests are refused.
+  // Choose. Whole patches go first even if they may be split, so that the same requests are
+  // refused.
   var bags_used = whole_patches.choose(edit found, load.bags, in_force.danger_depth_mm)
   spec whole = found
   proof needed_patches_are_whole(whole, survey, job)
   if rules.may_split and found.any(patch => not patch.is_chosen) {
     found = pieces.choose(found, job)
     bags_used = choices.bags_used(found)
-  } else {
-    proof pieces.whole_patches_are_a_listing(whole, job)
-    proof pieces.filling_all_takes_turns(whole, job)
   }
 
+  // Fill what's chosen.
   left = profile.proposed_heights(found, :left, survey.left, left_gaps)
   right = profile.proposed_heights(found, :right, survey.right, right_gaps)
   made = Plan { patches: found, bags_used, left, right }
-  proof listing_keeps_promises(made, whole, survey, job)
-  proof listing_takes_turns(made, whole, survey, job)
-  proof bags_are_enough(made, survey, rules, load, :left, left_gaps)
-  proof bags_are_enough(made, survey, rules, load, :right, right_gaps)
+
+  proof steps_keep_promises(made, whole, survey, job)
   proof promises_hold_under_own_rules(made, survey, rules, in_force, load)
   made
 }

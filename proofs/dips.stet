@@ -1,9 +1,55 @@
-// Why the proposed profile takes as much as its patches were estimated to, and why a list of pieces
-// keeps the plan's promises.
+// Why the steps of `plan` keep its promises.
 
 part of dips
 
 import ../choices
+
+// `whole` is the choice of whole patches, which the plan either keeps or replaces by pieces.
+proof fn steps_keep_promises(made: Plan, whole: [Patch], survey: Survey, job: Job) {
+  spec rules = job.rules
+  spec load = job.load
+  spec is_split = rules.may_split and any patch in whole { not patch.is_chosen }
+
+  require is_job_for(job, survey), are_needed(whole, survey, rules), pieces.are_whole(whole, job)
+  require every patch in whole { not patch.is_split }
+  require if is_split {
+    pieces.is_listing(made.patches, whole, job)
+      and pieces.is_best(made.patches, whole, job)
+      and pieces.takes_turns(made.patches, whole, job)
+  } else {
+    made.patches == whole and whole_patches.takes_turns(whole, load.bags, rules.danger_depth_mm)
+  }
+
+  require every side in Side.all, at in 0..survey.left.size {
+    if choices.is_filled(made.patches, side, at) {
+      made.raise(survey, side, at) == job.gaps(side)[at]
+    }
+  }
+
+  claim made.lists_pieces(survey, rules) and made.has_right_figures(survey, rules, load)
+  claim made.keeps_dips_whole(survey, rules) and made.keeps_leftovers_together(survey, rules)
+  claim made.misses_no_dip(survey, rules) and made.patches_only_dips(survey, rules)
+  claim every piece in made.patches, at in piece.first..=piece.last {
+    not survey.is_marked(piece.side, at)
+  }
+
+  claim if rules.may_split { made.has_best_pieces(survey, rules, load) }
+  claim made.takes_turns(survey, rules, load) and made.has_enough_bags(survey, rules, load)
+
+  if not is_split {
+    pieces.whole_patches_are_a_listing(whole, job)
+    pieces.filling_all_takes_turns(whole, job)
+    if rules.may_split { pieces.filling_all_is_best(whole, job) }
+  }
+
+  listing_keeps_dips_whole(made, whole, survey, job)
+  listing_keeps_leftovers_together(made, whole, survey, job)
+  listing_has_only_dips(made, whole, survey, job)
+  best_pieces_agree(made, whole, survey, job)
+  listing_takes_turns(made, whole, survey, job)
+  bags_are_enough(made, survey, rules, load, :left, job.left_gaps)
+  bags_are_enough(made, survey, rules, load, :right, job.right_gaps)
+}
 
 proof fn bags_are_enough(
   made: Plan,
@@ -156,32 +202,6 @@ proof fn piece_agrees(piece: Patch, whole: [Patch], survey: Survey, job: Job) {
   if patches.is_one_patch(survey, job.rules, piece.side, piece.first, piece.last) {
     stretch_is_in_one_patch(whole, survey, job.rules, piece.side, piece.first, piece.last)
   }
-}
-
-proof fn listing_keeps_promises(made: Plan, whole: [Patch], survey: Survey, job: Job) {
-  spec rules = job.rules
-
-  require is_job_for(job, survey), are_needed(whole, survey, rules), pieces.are_whole(whole, job)
-  require pieces.is_listing(made.patches, whole, job)
-
-  spec is_all_filled = made.patches == whole and every patch in whole { patch.is_chosen }
-
-  claim made.lists_pieces(survey, rules) and made.has_right_figures(survey, rules, job.load)
-  claim made.keeps_dips_whole(survey, rules) and made.keeps_leftovers_together(survey, rules)
-  claim made.misses_no_dip(survey, rules) and made.patches_only_dips(survey, rules)
-  claim every piece in made.patches, at in piece.first..=piece.last {
-    not survey.is_marked(piece.side, at)
-  }
-
-  claim if is_all_filled or pieces.is_best(made.patches, whole, job) {
-    made.has_best_pieces(survey, rules, job.load)
-  }
-
-  listing_keeps_dips_whole(made, whole, survey, job)
-  listing_keeps_leftovers_together(made, whole, survey, job)
-  listing_has_only_dips(made, whole, survey, job)
-  if is_all_filled { pieces.filling_all_is_best(whole, job) }
-  best_pieces_agree(made, whole, survey, job)
 }
 
 proof fn best_pieces_agree(made: Plan, whole: [Patch], survey: Survey, job: Job) {
