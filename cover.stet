@@ -73,8 +73,9 @@ fn forward(items: [Item], is_required: [Bool], budget: i32) -> Pass {
 
   var pass = blank_pass(items.size)
   for at, item in items {
-    // The pass is right about the items before this one.
     invariant pass.has_size(items.size, budget) and pass.fewest[0] == 0
+
+    // The pass is right about the items before this one.
     invariant every done in 0..at { is_forward_at(pass, items, is_required, budget, done) }
 
     var edge = start_of(item, pass.fewest[at])
@@ -98,8 +99,9 @@ fn backward(items: [Item], is_required: [Bool], budget: i32) -> Pass {
 
   var pass = blank_pass(items.size)
   for at, item in reverse items {
-    // The pass is right about the items after this one.
     invariant pass.has_size(items.size, budget) and pass.fewest[items.size] == 0
+
+    // The pass is right about the items after this one.
     invariant every done in at..items.size {
       is_backward_at(pass, items, is_required, budget, done)
     }

@@ -296,12 +296,7 @@ fn end_runs(
     invariant if spend > 0 and afforded < open.size { open[afforded].spend_to(end) >= spend }
     invariant are_endings(endings, items, is_required, last, spend - 1)
 
-    while afforded < open.size and open[afforded].spend_to(end) <= spend {
-      invariant afforded <= open.size
-        and every at in 0..afforded { open[at].spend_to(end) <= spend }
-
-      afforded += 1
-    }
+    while afforded < open.size and open[afforded].spend_to(end) <= spend { afforded += 1 }
 
     whole_end = if whole + 1 < best.size { best[whole + 1].spend } else { Int(budget) + 1 }
     var next = whole_end, score = if may_leave { best[whole].score } else { 0 }

@@ -61,7 +61,6 @@ pub fn find_dips(gaps: [u32], tolerance: Int, min_depth: Int) -> List<Span> {
 
   var dips = List<Span>(), first = 0
   while first < gaps.size {
-    invariant are_apart(dips) and every dip in dips { dip.last + 1 < first }
     invariant every dip in dips, at in 0..gaps.size {
       if dip.has(at) { gaps[at] > tolerance }
     }

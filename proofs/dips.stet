@@ -8,11 +8,11 @@ import ../choices
 proof fn steps_keep_promises(made: Plan, whole: [Patch], survey: Survey, job: Job) {
   spec rules = job.rules
   spec load = job.load
-  spec is_split = rules.may_split and any patch in whole { not patch.is_chosen }
+  spec are_split = rules.may_split and any patch in whole { not patch.is_chosen }
 
   require is_job_for(job, survey), are_needed(whole, survey, rules), pieces.are_whole(whole, job)
   require every patch in whole { not patch.is_split }
-  require if is_split {
+  require if are_split {
     pieces.is_listing(made.patches, whole, job)
       and pieces.is_best(made.patches, whole, job)
       and pieces.takes_turns(made.patches, whole, job)
@@ -36,7 +36,8 @@ proof fn steps_keep_promises(made: Plan, whole: [Patch], survey: Survey, job: Jo
   claim if rules.may_split { made.has_best_pieces(survey, rules, load) }
   claim made.takes_turns(survey, rules, load) and made.has_enough_bags(survey, rules, load)
 
-  if not is_split {
+  // Whole patches are pieces too. If they may be split, they're only kept when all are chosen.
+  if not are_split {
     pieces.whole_patches_are_a_listing(whole, job)
     pieces.filling_all_takes_turns(whole, job)
     if rules.may_split { pieces.filling_all_is_best(whole, job) }
@@ -318,9 +319,5 @@ proof fn listing_has_only_dips(made: Plan, whole: [Patch], survey: Survey, job: 
     } by {
       deep_gap_is_shown(survey, piece.side, job.rules.straightedge_mm, at, job.rules.min_depth_mm)
     }
-  }
-
-  prove every piece in made.patches, at in piece.first..=piece.last {
-    not survey.is_marked(piece.side, at)
   }
 }

@@ -431,7 +431,6 @@ proof fn safety_agrees(
       if is_dangerous[dip] and runs.is_filled(b_runs, dip) { runs.is_filled(a_runs, dip) }
     } by {
       side = whole[dips[dip].item.row].side
-      prove job.is_depth(side, dips[dip].span, dips[dip].stake.depth_mm)
       prove every at in dips[dip].span.first..=dips[dip].span.last {
         if job.is_dangerous(side, at) { runs.is_filled(a_runs, dip) }
       } by {
