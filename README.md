@@ -177,7 +177,7 @@ took three times as long where thousands of dangerous dips competed for the room
 ## What's proved
 These hold for every input, with splits on or off. Most are claims on `plan` and `write_gaps` in
 dips.stet. Those about slopes, marks, real roads, filling every dangerous dip, and what splits or a
-danger depth change are in proved.stet.
+danger depth change are in theorems/.
 
 **The gaps**
 - The gaps are exactly as step 1 says, for the map and for the plan.

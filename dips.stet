@@ -1,4 +1,5 @@
 // Finds the dips in a road that are worth patching. These are the functions that C calls.
+// DESIGN.md says which file does what.
 
 must not panic
 
