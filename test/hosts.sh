@@ -83,6 +83,14 @@ track   from m     to m  depth mm   liters  bags
 0 of 6 bags used
 END
 
+# A last line that was cut short reads as a whole one. This one was `-120 -120`.
+printf '%s\n%s\n%s' '-120 -120' '-120 -120' '-120 -12' | dist/plan_road 6 > dist/cut_plan.txt
+diff - dist/cut_plan.txt <<'END'
+track   from m     to m  depth mm   liters  bags
+right     0.25     0.25        54      8.1     1  fill
+1 of 6 bags used
+END
+
 # --- Its arguments and its output ---
 
 # Takes the arguments, the survey, and the exit status and message that are expected. The survey has

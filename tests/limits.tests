@@ -55,3 +55,25 @@ test "loose material is rounded up to whole bags too, and a patch that's one sho
   short = plan_either_way([0, -30, 0], rules, Load { bags: 34, bag_ml: 100 })
   expect listed(short) == ["{patch}, leave"] and short.bags_used == 0
 }
+
+test "a sharp hollow is a patch again once it's filled, unless the least depth is above its gaps" {
+  left = List.filled_by(121, at => i32((at - 60) * (at - 60) / 2))
+  made = plan_either_way(left, usual_rules, load_of(60))
+  next_year = plan_either_way(made.left, usual_rules, load_of(60))
+  expect made.patches.map(patch => patch.depth_mm) == [18] and made.bags_used == 29
+  expect next_year.patches.map(patch => patch.depth_mm) == [18] and next_year.bags_used == 27
+
+  coarser = Rules { ..usual_rules, min_depth_mm: 19 }
+  expect plan_either_way(left, coarser, load_of(60)).patches.is_empty()
+}
+
+test "an unmarked stone makes the level road beside it count as dangerous" {
+  var left = List.filled(25, i32(0))
+  left[12] = 100
+  rules = Rules { ..usual_rules, danger_depth_mm: 90 }
+  [patch] = plan_either_way(left, rules, load_of(15)).patches else panic("there's one patch")
+  expect patch.is_dangerous(rules.danger_depth_mm) and patch.is_chosen and patch.bags == 15
+
+  marks = [Mark { first: 12, last: 12, is_passable: each(false, true) }]
+  expect plan_either_way(left, rules, load_of(15), marks).patches.is_empty()
+}
