@@ -1,33 +1,58 @@
 # dips
-A library for C programs that finds the dips in a road that are worth patching. You pass heights
-measured along both wheel tracks. It slides a straightedge along them, merges the dips into patches,
-and chooses the most useful set that one truckload can fill.
+This is a library for C programs that finds the dips in a road that are worth patching. It's for
+people who maintain a private road, and can afford one truckload of patching material a year. You pass
+it heights that were measured along both wheel tracks. It slides a virtual straightedge along them,
+merges the dips into patches, and chooses the most useful set that the load can fill.
+
+Read [Limits](#limits) before you trust a plan. To change the code, start with [DESIGN.md](DESIGN.md).
 
 ## Try it
+plan_road is a small C program that reads a survey and prints a plan. Build it from this folder:
+
     stet release dips.stet --lib c -o dist/c
     cc -O2 -iquote dist/c hosts/c/plan_road.c dist/c/libdips.a -pthread -o dist/plan_road
-    dist/plan_road 6 < hosts/c/lane.txt
 
-That plans a short lane, with a speed bump and a drain, for 6 bags:
+Each line of a survey is a *station*, which is a place where the road was measured. The stations are
+250 mm apart. A line has the heights of the left and right tracks in millimeters, and then `bump` or
+`drain` if one crosses the road there. This plans a short road with a load of 2 bags:
+
+```sh
+dist/plan_road 2 <<'END'
+# Three holes and a drain.
+0 0
+-30 0
+-40 0
+0 -20
+0 0
+-60 -60 drain
+0 0
+0 -50
+0 0
+END
+```
+
+It lists every patch that the road needs, and says which to fill. The drain is left alone.
 
     track   from m     to m  depth mm   liters  bags
-    left      1.00     2.25        46     19.8     2  fill
-    left     12.50    13.25        62     25.2     3  fill
-    right     1.25     1.50        34      8.0     1  fill
-    right     3.75     5.25        20     14.2     2  leave
-    right    14.25    14.25        25      3.8     1  leave
-    6 of 6 bags used
+    left      0.25     0.50        40     10.5     1  fill
+    right     0.75     0.75        20      3.0     1  leave
+    right     1.75     1.75        50      7.5     1  fill
+    2 of 2 bags used
 
-Write `split` after the number of bags to let it fill just the worst holes in a row.
+For a longer road, with a speed bump too, run `dist/plan_road 6 < hosts/c/lane.txt`.
 
-Each line of the survey is a station: its left and right heights, and then `bump` or `drain` if it's
-marked. A line is skipped if it's empty, has only spaces, or has `#` alone as its first word. Any
-other is refused with its number, such as a spreadsheet's row of empty cells or one with `#N/A`. So
-is a line with a carriage return anywhere but just before its newline or as the input's last byte,
-even if it's a comment.
+A line is skipped if it's empty, has only spaces, or has `#` alone as its first word, so a comment
+must be a whole line. Any other line that isn't a station is refused with its number, such as a
+spreadsheet's row of empty cells or one with `#N/A`. So is a line with a carriage return anywhere but
+just before its newline or as the input's last byte, even if it's a comment.
+
+plan_road's bags hold 11 liters. It uses a 3 m straightedge, a tolerance of 3 mm, a least depth of
+15 mm, a merging distance of 750 mm and patches that are 600 mm wide. Your own program can choose
+others, and [How it decides](#how-it-decides) says what they mean.
 
 ## Call it
-Build this the same way as plan_road.c. The generated dist/c/dips.h describes each field.
+Save this program, and build it the same way as plan_road.c. The generated dist/c/dips.h describes
+each field.
 
 ```c
 #include <stdio.h>
@@ -66,14 +91,14 @@ Heights are whole millimeters, at evenly spaced stations that are counted from 0
 
 1. **Gaps.** The straightedge rests on any two unmarked stations that it can reach, if every mark
    between them in that track is passable. A station's gap is the most by which it passes above,
-   rounded down, and a marked station's is 0. Mark any speed bump or stone, or the road beside it
-   reads as a dip.
+   rounded down, and a marked station's is 0.
 2. **Dips.** A dip is a run of gaps above `tolerance_mm`, of which one is at least `min_depth_mm`.
 3. **Patches.** Dips in one track share a patch if they're at most `merge_within_mm` apart, with no
    mark of either kind between. A patch is filled up to the straightedge. Its volume is the sum of
-   its gaps, times the spacing and `patch_width_mm`, and is rounded up to whole bags.
+   its gaps, times the spacing and `patch_width_mm`, and each patch is rounded up to whole bags.
 4. **The choice.** A patch's usefulness is the sum of the squares of its gaps. The chosen set has the
-   most usefulness that fits the load. If you set a danger depth, dangerous dips come first.
+   most usefulness that fits the load, and of sets that are equally useful, the fewest bags. If you
+   set a danger depth, dangerous dips come first.
 
 ## Splitting a row of holes
 A row of holes merges into one patch, which is all or nothing. Set `.may_split = true` in the rules,
@@ -83,15 +108,18 @@ one with the fewest bags is chosen, and then the one with the fewest pieces.
 
 A patch that's chosen whole, or of which nothing is chosen, is listed whole. Any other is replaced by
 its chosen pieces, and by one unchosen piece for each longest run of dips that's left. Those have
-`is_split` set. Here's `plan_road 2 split`, for three holes that would take 3 bags together:
+`is_split` set. In plan_road, write `split` after the number of bags. These three holes would take 3
+bags together:
+
+    printf '%s 0\n' 0 -30 0 -120 0 -30 0 | dist/plan_road 2 split
+
+With only 2 bags, it fills the worst of them:
 
     track   from m     to m  depth mm   liters  bags
     left      0.25     0.25        30      4.5     1  leave (split)
     left      0.75     0.75       120     18.0     2  fill (split)
     left      1.25     1.25        30      4.5     1  leave (split)
     2 of 2 bags used
-
-A dip is never split, so one dip that needs more than the whole load is still never filled.
 
 ## Filling dangerous holes first
 Two mild holes can add up to more usefulness than one that could burst a tire. Set
@@ -112,8 +140,7 @@ load. The dangerous dips take turns, in the same order with splits on or off:
 
 In its turn, a dip is taken if some plan that fits the load fills it and all those already taken.
 Otherwise it's passed over, and the turns go on. The plan is the most useful one that fills the dips
-that were taken. So always look for a listed patch that isn't chosen, and whose `depth_mm` is at least
-the danger depth. Allowing splits may let it be filled, and otherwise it needs more bags.
+that were taken.
 
 ## Which marks to make passable
 Set `.is_passable = true` on a speed bump, or on a grate that's level with the road, so that a hole
@@ -121,11 +148,44 @@ right beside it is found. Leave it unset on an open drain, or the slopes that le
 be filled. Where marks overlap in a track, the straightedge passes only if all of them are passable.
 In plan_road, `bump` is passable and `drain` is not.
 
-A hole can still be hidden, or read shallower than it is, beside a mark that isn't passable, that's
-too long for the straightedge to reach across, or that ends the road. Marked stations count toward
-the straightedge's length, and it has to span the mark and the hole together to see the full depth.
+## Limits
+### The straightedge can miss a hole, or see one that isn't there
+- A hole that the straightedge can't span, such as one that's longer than it is, can be deeper than
+  it reads. So it may not count as dangerous, or be filled to the top.
+- A hole can be hidden, or read shallower than it is, if a mark that isn't passable is inside it or
+  beside it. The same goes beside a mark that ends the road, or that's too long to reach across.
+  Marked stations count toward the straightedge's length, and it has to span the mark and the hole
+  together to see the full depth.
+- A mark between two levels of road shouldn't be passable, or the low side reads as a dip.
+- Mark every speed bump and stone, or the road beside it reads as a dip. An unmarked stone can even
+  make that road count as dangerous, so that it gets the load before real holes do.
+- A sharp hollow is a patch again every year, since filling it hardly changes its curve, unless the
+  least depth is above its gaps.
 
-## Loose material
+### A bad hole can be left
+- A patch that needs more than the whole load is listed, but never chosen. With splits off, that goes
+  even for a row of small holes that merged into one patch.
+- A dip is never split, so one that needs more than the whole load is never filled, however deep it
+  is. A pothole in a smooth hollow can be one long dip with it, and be left for that reason. A higher
+  tolerance parts them.
+- A plan gives no warning that a dangerous dip was left. So always look for a listed patch that isn't
+  chosen, and whose `depth_mm` is at least the danger depth. Allowing splits may let it be filled,
+  though another may then be left. Otherwise it needs more bags.
+- The choice is the best of the whole patches, or with splits on of their pieces. A patch that's cut
+  some other way might do more good.
+
+### plan_road can't tell that a survey is incomplete
+- It can't tell an empty survey from a sound road. For both, it lists no patch and exits with 0.
+- It can't tell a last line that was cut short from a whole one. If `-1200 -1200` is cut to
+  `-1200 -12`, it reads a station that's far higher on the right.
+
+### A mistake in C can abort the process
+A `dips_Side` that's neither left nor right, or a buffer that overlaps the survey, is caught at run
+time and aborts the process, as does running out of memory. To carry on instead, use `dips_TRY`,
+from dist/c/dips_rt.h. As with any C library, your pointers and sizes have to be true, and
+nothing checks that `is_passable`, `may_split` or `danger_depth_mm` was initialized.
+
+### Loose material is slow in milliliters
 **Pass loose material in tenths of a liter,** so that 5 cubic meters is
 `{.bags = 50000, .bag_ml = 100}`. Milliliters are accepted too, but they can take minutes:
 
@@ -143,8 +203,8 @@ milliliters if its patches are 600 mm wide.
 Each patch is rounded up to whole bags, so a larger unit wastes a little. On these roads, tenths of a
 liter lost under 1% of the usefulness, and whole liters lost up to 6%.
 
-## Time and memory
-These are measurements of particular roads, and not limits. Another road of the same size can take
+### Long roads and large loads take time and memory
+These are measurements of particular roads, and not promises. Another road of the same size can take
 far longer, as those above do, and no request is refused for being slow.
 
 | Road, with a 3 m straightedge | Load | Time | Memory |
@@ -175,9 +235,9 @@ On roads like these, a danger depth took no longer with splits off, and usually 
 took three times as long where thousands of dangerous dips competed for the room in part-used bags.
 
 ## What's proved
-These hold for every input, with splits on or off. Most are claims on `plan` and `write_gaps` in
-dips.stet. Those about slopes, marks, real roads, filling every dangerous dip, and what splits or a
-danger depth change are in theorems/.
+Stet's prover has shown that these hold for every input, with splits on or off. Most are claims on
+`plan` and `write_gaps` in dips.stet. Those about slopes, marks, real roads, filling every dangerous
+dip, and what splits or a danger depth change are in theorems/.
 
 **The gaps**
 - The gaps are exactly as step 1 says, for the map and for the plan.
@@ -241,32 +301,21 @@ danger depth change are in theorems/.
 - Every call ends, and no index or arithmetic goes out of range.
 
 **Where the proofs stop.** They suppose that there's enough memory, and set no limit on time. They
-end at the library's functions, and cover no C. The choice is the best of the whole patches, or with
-splits on of their pieces, and a patch that's cut some other way might do more good.
-
-Depth is always the gap under the straightedge. A hole that it can't span, such as one that's longer
-than it is, can be deeper than it reads. So it may not count as dangerous, or be filled to the top.
-
-The deepest dip is still left if it needs more than the whole load, or with splits off if its patch
-does. So allowing splits may change which dangerous dips are left.
+end at the library's functions, and cover no C. Depth in them is always the gap under the
+straightedge.
 
 ## What's only tested
-- The words of each refusal's message.
-- That a large number of bags doesn't by itself take much memory.
-- That roads like those under Loose material take under 30 s and 128 MB, in tenths of a liter.
-- That 1 km of washboard is planned within ten seconds, with splits on, with or without a danger
+- Each refusal's message says what's wrong.
+- A large number of bags doesn't by itself take much memory.
+- Roads like the three that are slow in milliliters take under 30 s and 128 MB in tenths of a liter.
+- A kilometer of washboard is planned within ten seconds, with splits on, with or without a danger
   depth.
-- That a plan in which nothing is split is as useful as the one with splits off, and fills the same
+- A plan in which nothing is split is as useful as the one with splits off, and fills the same
   dangerous dips.
-- Which lines plan_road reads, skips and refuses.
-- Calling from C, and that `is_passable`, `may_split` and `danger_depth_mm` are off if they're left
-  at zero. hosts/c/tests.c does that, up to a road of 50 km, and test/hosts.sh also runs
-  hosts/c/plan_road.c and the example above.
+- plan_road reads, skips and refuses the lines that this page says it does.
+- The library works when it's called from C, up to a road of 50 km, and `is_passable`, `may_split`
+  and `danger_depth_mm` are off if they're left at zero. hosts/c/tests.c tests that, and
+  test/hosts.sh also runs plan_road, the first survey above and the C example.
 
 A claim can be wrong too, so whole plans are also compared with a slow model, on random roads.
-
-## What's checked at run time
-A `dips_Side` that's neither left nor right, or a buffer that overlaps the survey, is caught at run
-time and aborts the process, as does running out of memory. To carry on instead, use `dips_TRY`,
-from dist/c/dips_rt.h. As with any C library, your pointers and sizes have to be true, and
-nothing checks that `is_passable`, `may_split` or `danger_depth_mm` was initialized.
+To check all of this, run `stet prove --thorough` and then `stet test --thorough --scripts`.

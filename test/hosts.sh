@@ -34,6 +34,10 @@ right    14.25    14.25        25      3.8     1  leave
 6 of 6 bags used
 END
 
+# A newcomer begins with the survey in README.md, so it has to print the plan that's shown first.
+sed -n '/^```sh$/,/^```$/p' README.md | grep -v '^```' | sh > dist/first_plan.txt
+sed -n '/^    track/,/bags used$/{s/^    //p;/bags used$/q;}' README.md | diff - dist/first_plan.txt
+
 # Plans a road with a hole just before two marked stations, and takes their marks.
 plan_hole_before() {
   printf '%s\n' '0 0' '0 0' '0 0' '-80 0' "90 90 $1" "90 90 $2" '0 0' |
